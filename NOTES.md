@@ -1,0 +1,28 @@
+# Notes
+
+## Open questions
+- **What if the pause can't be both final and brief?** A program can hide a structure of any size
+  by moving its only link between steps, and the pause is then the first to see it. SPEC.md asks
+  both that the pause finishes and that it's brief. Here brief wins: a pause that has traced
+  `trace_limit` words gives up, marking goes on in steps, and a new catch-up follows, with its own
+  count of rounds. A very large `trace_limit` gives exactly one pause for each collection.
+- **How brief is brief?** SPEC.md gives no number. Here a pause reads the dirty pages and at most
+  `trace_limit` more words, whatever the heap's size.
+
+## Rules that must always hold
+1. An object that I can reach from a root is never freed or changed, wherever I move links between
+   steps, and whichever page edges it straddles.
+2. A page that I write during or after its rescan is rescanned again, since its flag is cleared
+   first.
+3. Catch-up ends when the dirty count meets the target, fails to fall or reaches the round limit,
+   and at no other time.
+4. I'm never held up for long. A step keeps to its budget, and a pause to the dirty pages and
+   `trace_limit`.
+5. Every collection ends, and frees all that was unreachable when it began, unless I link it again.
+6. An object that has been freed can't be read, written or linked, even once its memory is reused.
+
+## Other rules
+- If several reasons to end catch-up hold at once, the one reported is the first in rule 3.
+- The first dirty count is taken before any round, so a quiet program gets no rounds at all.
+- Every write dirties its page, even one of data, of an unchanged value or of a new object.
+- Pages are only watched while a collection is marking. At other times none is dirty.
