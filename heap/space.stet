@@ -1,0 +1,98 @@
+// The simulated memory, and the objects that are laid out in it.
+//
+// An object is a run of 64-bit words that may begin anywhere and cross any number of pages:
+//
+//   1 word    how many links it has (the low half), and how many words of data (the high half)
+//   1 word    a serial number that no other object has had
+//   links     each is the address of an object, or 0 for none
+//   data      which the collector never reads
+//
+// The object at address 0 is the table of roots. It's in paged memory like any other, so a pause
+// only has to look at the roots that have changed.
+import ./bitmap { Bitmap }
+import ./dirty_pages { DirtyPages }
+
+pub const header_words = 2
+pub const root_table = 0
+pub const no_link = 0
+
+// Addresses are kept in 32 bits.
+pub const max_words = 1 << 32
+
+pub type Space {
+  pub readonly words: List<u64>,
+  page_shift: Int,
+  pub dirty: DirtyPages,
+  // Writes only set flags while this is true, as a runtime only protects pages while it marks.
+  pub is_watched: Bool = false,
+  // Every word of every object.
+  used: Bitmap,
+  // The first word of every object.
+  starts: Bitmap,
+  // The search for free words goes on from where the last one ended.
+  next_fit: Size = 0,
+  last_serial: u64 = 0,
+  pub readonly used_words: Size = 0,
+  pub readonly object_count: Size = 0,
+} where 0 <= page_shift <= 32
+
+pub fn Space.new(pages: Size, page_words: Size, roots: Size) -> Space {
+  require page_words.is_power_of_two()
+
+  size = pages * page_words
+  var space = Space {
+    words: List.filled(size, u64(0)),
+    page_shift: page_words.trailing_zeros(),
+    dirty: DirtyPages.new(pages),
+    used: Bitmap.new(size),
+    starts: Bitmap.new(size),
+  }
+
+  _ = space.allocate(roots, 0) else panic("the roots fit in the heap")
+  space
+}
+
+// Returns the address of a new object, or none if no run of free words is long enough.
+pub fn Space.allocate(edit self, links: Size, data: Size) -> Size? {
+  size = Size.of(header_words + links + data) else return none
+  address =
+    @used.find_gap(size, @next_fit, @words.size) else try @used.find_gap(size, 0, @words.size)
+  end = address + size
+
+  @used.add_range(address, end)
+  @starts.add(address)
+  @next_fit = end
+  @used_words += size
+  @object_count += 1
+  @last_serial += 1
+
+  @words[address] = u64(links) | (u64(data) << 32)
+  @words[address + 1] = @last_serial
+  @words[address + header_words..end].fill(0)
+  if @is_watched {
+    for page in @page_of(address)..=@page_of(end - 1) { @dirty.add(u32(page)) }
+  }
+
+  address
+}
+
+// This is all that happens when the program writes. It doesn't matter what the word is for.
+pub fn Space.write(edit self, address: Size, value: u64) {
+  claim @words[address] == value
+  claim if @is_watched { @dirty.has(@page_of(address)) }
+
+  @words[address] = value
+  if @is_watched { @dirty.add(u32(@page_of(address))) }
+}
+
+pub fn Space.page_of(self, address: Size) -> Size { address >> @page_shift }
+
+pub fn Space.has_object_at(self, address: Size) -> Bool {
+  address < @words.size and @starts.has(address)
+}
+
+pub fn Space.link_count(self, object: Size) -> Size { Int(u32.wrap(@words[object])) }
+
+pub fn Space.data_count(self, object: Size) -> Size { Int(@words[object] >> 32) }
+
+pub fn Space.serial(self, object: Size) -> u64 { @words[object + 1] }
