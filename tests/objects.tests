@@ -1,0 +1,52 @@
+import dirtymark { Layout, NoRoom, PagedHeap }
+import sim
+import tasks
+
+fn small_heap() -> PagedHeap { PagedHeap.new(Layout { pages: 4, page_words: 8, roots: 2 }) }
+
+test "an object starts empty, and keeps what's written to it" {
+  var heap = small_heap()
+  a = heap.allocate(links: 2, data: 9)
+  b = heap.allocate(links: 0)
+  expect heap.link_count(a) == 2 and heap.data_count(a) == 9
+  expect heap.root(1) is none and heap.link(a, 1) is none and heap.data(a, 8) == 0
+
+  heap.set_root(1, a)
+  heap.set_link(a, 1, b)
+  heap.set_data(a, 0, u64.max_value())
+  expect heap.root(0) is none and heap.root(1) == a
+  expect heap.link(a, 0) is none and heap.link(a, 1) == b
+  expect heap.data(a, 0) == u64.max_value()
+  expect heap.object_count() == 2 and heap.used_words() == 4 + 13 + 2
+
+  heap.set_link(a, 1, none)
+  expect heap.link(a, 1) is none
+}
+
+test "an object that doesn't fit is refused, and nothing changes" {
+  var heap = small_heap()
+  (links, data) = each((27, 0), (0, 27), (1 << 32, 0), (1 << 55, 1 << 55))
+  expect heap.allocate(links, data) fails NoRoom { .. }
+  expect heap.used_words() == 4
+  expect heap.allocate(13, 13) succeeds
+}
+
+type Place = root | link | data
+
+fn write_to(place: Place, index: Int) {
+  var heap = small_heap()
+  object = heap.allocate(links: 2, data: 2)
+  match place {
+    :root => heap.set_root(index, object)
+    :link => heap.set_link(object, index, object)
+    :data => heap.set_data(object, index, 1)
+  }
+}
+
+test "an index out of range panics, and can't reach a neighboring word" {
+  sim.allow_panics(1)
+  place = each(Place.all)
+  index = each(-1, 2)
+  expect write_to(place, 1) succeeds
+  expect tasks.isolated(() => write_to(place, index)) fails tasks.StopReport { .. }
+}
