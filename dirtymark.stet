@@ -3,7 +3,9 @@
 
 pub module
 
+import ./heap/marker { Marker }
 import ./heap/space { Space, header_words, max_words, no_link, root_table }
+import ./heap/sweeper { Sweeper }
 
 // The heap's size is fixed. A word has 64 bits, so the default page has 4 KiB.
 pub data Layout { pages: Size, page_words: Size = 512, roots: Size }
@@ -32,10 +34,19 @@ Freed is Shown {
   fn text(self) -> Text { "the object that was at address {@address} has been freed" }
 }
 
-pub type PagedHeap { pub readonly layout: Layout, space: Space }
+pub type PagedHeap { pub readonly layout: Layout, space: Space, marker: Marker }
 
 pub fn PagedHeap.new(layout: Layout) -> PagedHeap {
-  PagedHeap { layout, space: Space.new(layout.pages, layout.page_words, layout.roots) }
+  space = Space.new(layout.pages, layout.page_words, layout.roots)
+  PagedHeap { layout, marker: Marker.new(space.words.size), space }
+}
+
+// Frees everything that's unreachable, without letting the program run.
+pub fn PagedHeap.collect(edit self) {
+  @marker.start()
+  while not @marker.is_done() { _ = @marker.trace(@space, max_words) }
+  var sweeper = Sweeper.new()
+  _ = sweeper.sweep(edit @space, edit @marker.marks, max_words)
 }
 
 // Makes an object whose links are none and whose data is 0. It takes two more words for its header.

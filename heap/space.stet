@@ -26,9 +26,9 @@ pub type Space {
   // Writes only set flags while this is true, as a runtime only protects pages while it marks.
   pub is_watched: Bool = false,
   // Every word of every object.
-  used: Bitmap,
+  pub readonly used: Bitmap,
   // The first word of every object.
-  starts: Bitmap,
+  pub readonly starts: Bitmap,
   // The search for free words goes on from where the last one ended.
   next_fit: Size = 0,
   last_serial: u64 = 0,
@@ -76,6 +76,15 @@ pub fn Space.allocate(edit self, links: Size, data: Size) -> Size? {
   address
 }
 
+// Frees the given words of a block. An object is gone once its first word is.
+pub fn Space.free_in_block(edit self, block: Size, dead: u64) {
+  if dead == 0 { return }
+  @used_words -= dead.count_ones()
+  @object_count -= (dead & @starts.blocks[block]).count_ones()
+  @used.blocks[block] &= ~dead
+  @starts.blocks[block] &= ~dead
+}
+
 // This is all that happens when the program writes. It doesn't matter what the word is for.
 pub fn Space.write(edit self, address: Size, value: u64) {
   claim @words[address] == value
@@ -89,6 +98,11 @@ pub fn Space.page_of(self, address: Size) -> Size { address >> @page_shift }
 
 pub fn Space.has_object_at(self, address: Size) -> Bool {
   address < @words.size and @starts.has(address)
+}
+
+// Whether a word belongs to an object, and isn't its first.
+pub fn Space.is_inside_object(self, address: Size) -> Bool {
+  address < @words.size and @used.has(address) and not @starts.has(address)
 }
 
 pub fn Space.link_count(self, object: Size) -> Size { Int(u32.wrap(@words[object])) }

@@ -1,0 +1,73 @@
+// Marks what's reachable, a limited number of words at a time.
+import ./bitmap { Bitmap }
+import ./space { Space, header_words, root_table }
+
+// How far ahead in the queue a header is fetched, so that cache misses overlap.
+const prefetch_distance = 16
+
+pub type Marker {
+  // Has the first word of each marked object.
+  pub marks: Bitmap,
+  // queue[head..] are the marked objects whose links haven't been read yet.
+  queue: List<u32>,
+  head: Size = 0,
+  // The links that are left of the object being traced. A large one takes many steps.
+  next_link: Size = 0,
+  links_end: Size = 0,
+}
+
+pub fn Marker.new(heap_words: Size) -> Marker {
+  // An object is queued at most once in a collection. With room for them all, a pause never waits
+  // for the queue to be moved.
+  var queue = List<u32>()
+  queue.reserve(heap_words / header_words)
+  Marker { marks: Bitmap.new(heap_words), queue }
+}
+
+// The last sweep has already cleared the marks.
+pub fn Marker.start(edit self) {
+  @queue.clear()
+  @head = 0
+  @marks.add(root_table)
+  @queue.push(root_table)
+}
+
+// Whether every marked object's links have been read at least once.
+pub fn Marker.is_done(self) -> Bool { @head == @queue.size and @next_link == @links_end }
+
+// Follows links until it's done or has spent the budget, and returns what it spent: one for each
+// object, and one for each link.
+pub fn Marker.trace(edit self, space: Space, budget: Size) -> Size {
+  claim result <= budget
+  claim result == budget or @is_done()
+
+  var left = budget
+  while left > 0 and not @is_done() {
+    if @next_link == @links_end {
+      if @queue.get(@head + prefetch_distance) is some(later) { space.words.prefetch(later) }
+      object = @queue[@head]
+      @head += 1
+      @next_link = Int(object) + header_words
+      @links_end = @next_link + space.link_count(object)
+      left -= 1
+    }
+
+    count = min(left, @links_end - @next_link)
+    @mark_targets(space.words[@next_link..@next_link + count])
+    @next_link += count
+    left -= count
+  }
+
+  budget - left
+}
+
+// An empty link needs no test of its own. It's the root table's address, which is always marked.
+inline fn Marker.mark_targets(edit self, links: [u64]) {
+  for link in links {
+    target = u32(link)
+    if not @marks.has(target) {
+      @marks.add(target)
+      @queue.push(target)
+    }
+  }
+}
