@@ -19,6 +19,25 @@ pub fn Bitmap.add_range(edit self, from: Size, to: Size) {
   for block in (from >> 6)..=((to - 1) >> 6) { @blocks[block] |= mask_in(block, from, to) }
 }
 
+// Visits each position in from..to whose bit is set.
+pub inline fn Bitmap.each_in(self, from: Size, to: Size, visit: fn(Size)) {
+  require from < to
+
+  for block in (from >> 6)..=((to - 1) >> 6) {
+    var bits = @blocks[block] & mask_in(block, from, to)
+    while bits != 0 {
+      visit(block * block_words + bits.trailing_zeros())
+      bits &= bits - 1
+    }
+  }
+}
+
+// Returns the last position up to `at` whose bit is set, looking only in its own block.
+pub fn Bitmap.last_in_block(self, at: Size) -> Size? {
+  bits = @blocks[at >> 6] <<% (63 - (at & 63))
+  if bits == 0 { none } else { at - bits.leading_zeros() }
+}
+
 // Returns where the first run of `length` clear bits in from..to begins.
 pub fn Bitmap.find_gap(self, length: Size, from: Size, to: Size) -> Size? {
   var start = from

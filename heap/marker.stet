@@ -61,6 +61,21 @@ pub fn Marker.trace(edit self, space: Space, budget: Size) -> Size {
   budget - left
 }
 
+// Reads again the links in from..to that belong to marked objects, and marks their targets. Only
+// that part of a straddling object is read, since the rest has its own page's flag.
+pub fn Marker.rescan(edit self, space: Space, from: Size, to: Size) {
+  if space.object_across(from) is some(object) { @rescan_object(space, object, from, to) }
+  space.starts.each_in(from, to, object => @rescan_object(space, object, from, to))
+}
+
+inline fn Marker.rescan_object(edit self, space: Space, object: Size, from: Size, to: Size) {
+  if not @marks.has(object) { return }
+  links = object + header_words
+  first = max(links, from)
+  end = min(links + space.link_count(object), to)
+  if first < end { @mark_targets(space.words[first..end]) }
+}
+
 // An empty link needs no test of its own. It's the root table's address, which is always marked.
 inline fn Marker.mark_targets(edit self, links: [u64]) {
   for link in links {

@@ -9,7 +9,7 @@
 //
 // The object at address 0 is the table of roots. It's in paged memory like any other, so a pause
 // only has to look at the roots that have changed.
-import ./bitmap { Bitmap }
+import ./bitmap { Bitmap, block_words }
 import ./dirty_pages { DirtyPages }
 
 pub const header_words = 2
@@ -29,6 +29,8 @@ pub type Space {
   pub readonly used: Bitmap,
   // The first word of every object.
   pub readonly starts: Bitmap,
+  // For each block that begins inside an object, that object's address. Other entries are stale.
+  crossings: List<u32>,
   // The search for free words goes on from where the last one ended.
   next_fit: Size = 0,
   last_serial: u64 = 0,
@@ -46,6 +48,7 @@ pub fn Space.new(pages: Size, page_words: Size, roots: Size) -> Space {
     dirty: DirtyPages.new(pages),
     used: Bitmap.new(size),
     starts: Bitmap.new(size),
+    crossings: List.filled(size.ceil_div(block_words), u32(0)),
   }
 
   _ = space.allocate(roots, 0) else panic("the roots fit in the heap")
@@ -61,6 +64,7 @@ pub fn Space.allocate(edit self, links: Size, data: Size) -> Size? {
 
   @used.add_range(address, end)
   @starts.add(address)
+  @crossings[address / block_words + 1..end.ceil_div(block_words)].fill(u32(address))
   @next_fit = end
   @used_words += size
   @object_count += 1
@@ -96,6 +100,8 @@ pub fn Space.write(edit self, address: Size, value: u64) {
 
 pub fn Space.page_of(self, address: Size) -> Size { address >> @page_shift }
 
+pub fn Space.page_words(self) -> Size { 1 << @page_shift }
+
 pub fn Space.has_object_at(self, address: Size) -> Bool {
   address < @words.size and @starts.has(address)
 }
@@ -103,6 +109,12 @@ pub fn Space.has_object_at(self, address: Size) -> Bool {
 // Whether a word belongs to an object, and isn't its first.
 pub fn Space.is_inside_object(self, address: Size) -> Bool {
   address < @words.size and @used.has(address) and not @starts.has(address)
+}
+
+// Returns the object that begins before a word and includes it, however many pages back that is.
+pub fn Space.object_across(self, address: Size) -> Size? {
+  if not @is_inside_object(address) { return none }
+  @starts.last_in_block(address) else Int(@crossings[address / block_words])
 }
 
 pub fn Space.link_count(self, object: Size) -> Size { Int(u32.wrap(@words[object])) }

@@ -1,0 +1,51 @@
+// One round of catch-up. It rescans the pages that were dirty when it began, and then traces what
+// it found there. The pause is one more round, with the program stopped.
+import ./marker { Marker }
+import ./space { Space }
+
+pub type Round {
+  pages_left: Size,
+  // What's left of the page being rescanned.
+  next_word: Size = 0,
+  page_end: Size = 0,
+  // What it may still spend on tracing. Without a limit, one link to a large unmarked structure
+  // would lengthen the pause, or lengthen a round while the dirty pages piled up.
+  trace_left: Size,
+}
+
+pub fn Round.new(dirty_pages: Size, trace_limit: Size) -> Round {
+  Round { pages_left: dirty_pages, trace_left: trace_limit }
+}
+
+// A round that reaches its limit leaves the rest of the tracing in the marker's queue.
+pub fn Round.is_done(self, marker: Marker) -> Bool {
+  @has_rescanned_all() and (marker.is_done() or @trace_left == 0)
+}
+
+fn Round.has_rescanned_all(self) -> Bool { @pages_left == 0 and @next_word == @page_end }
+
+// Works until it's done or has spent the budget, and returns what it spent. A rescan costs one for
+// each word of the page, whatever is there.
+pub fn Round.run(edit self, edit space: Space, edit marker: Marker, budget: Size) -> Size {
+  claim result <= budget
+  claim result == budget or @is_done(marker)
+
+  var left = budget
+  while left > 0 and not @has_rescanned_all() {
+    if @next_word == @page_end {
+      page = space.dirty.take_oldest() else panic("only a round clears flags")
+      @pages_left -= 1
+      @next_word = Int(page) * space.page_words()
+      @page_end = @next_word + space.page_words()
+    }
+
+    count = min(left, @page_end - @next_word)
+    marker.rescan(space, @next_word, @next_word + count)
+    @next_word += count
+    left -= count
+  }
+
+  traced = marker.trace(space, min(left, @trace_left))
+  @trace_left -= traced
+  budget - left + traced
+}
