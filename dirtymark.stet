@@ -3,9 +3,15 @@
 
 pub module
 
-import ./heap/marker { Marker }
+import ./heap/catch_up
+import ./heap/collector { Collector }
 import ./heap/space { Space, header_words, max_words, no_link, root_table }
-import ./heap/sweeper { Sweeper }
+
+pub type Policy = collector.Policy
+pub type Phase = collector.Phase
+pub type Step = collector.Step
+pub type Pause = collector.Pause
+pub type StopReason = catch_up.StopReason
 
 // The heap's size is fixed. A word has 64 bits, so the default page has 4 KiB.
 pub data Layout { pages: Size, page_words: Size = 512, roots: Size }
@@ -34,31 +40,49 @@ Freed is Shown {
   fn text(self) -> Text { "the object that was at address {@address} has been freed" }
 }
 
-pub type PagedHeap { pub readonly layout: Layout, space: Space, marker: Marker }
+pub type PagedHeap { pub readonly layout: Layout, space: Space, collector: Collector }
 
-pub fn PagedHeap.new(layout: Layout) -> PagedHeap {
+pub fn PagedHeap.new(layout: Layout, policy: Policy = Policy {}) -> PagedHeap {
   space = Space.new(layout.pages, layout.page_words, layout.roots)
-  PagedHeap { layout, marker: Marker.new(space.words.size), space }
+  PagedHeap { layout, collector: Collector.new(policy, space.words.size), space }
 }
 
-// Frees everything that's unreachable, without letting the program run.
-pub fn PagedHeap.collect(edit self) {
-  @marker.start()
-  while not @marker.is_done() { _ = @marker.trace(@space, max_words) }
-  var sweeper = Sweeper.new()
-  _ = sweeper.sweep(edit @space, edit @marker.marks, max_words)
+// Begins a collection, unless one is under way. Only steps move it forward.
+pub fn PagedHeap.start_collection(edit self) { @collector.start(edit @space) }
+
+// Does at most `budget` words of the collector's work, and then the pause if it's due. Any object
+// that isn't reachable from a root may be freed.
+pub fn PagedHeap.step_within(edit self, budget: Size) -> ignorable Step {
+  claim result.work <= budget
+
+  @collector.step(edit @space, budget)
 }
+
+// Frees everything that's unreachable, without letting the program run, so it isn't brief.
+pub fn PagedHeap.collect(edit self) {
+  // A collection that's under way may already have marked what's now garbage.
+  @collector.finish(edit @space)
+  @collector.start(edit @space)
+  @collector.finish(edit @space)
+}
+
+pub fn PagedHeap.phase(self) -> Phase { @collector.phase() }
+
+pub fn PagedHeap.dirty_pages(self) -> Size { @space.dirty.count() }
 
 // Makes an object whose links are none and whose data is 0. It takes two more words for its header.
 // This never collects, so link the object from a root at any time before the next step.
 pub fn PagedHeap.allocate(edit self, links: Size, data: Size = 0) -> Object fails NoRoom {
   address = @space.allocate(links, data) else fail NoRoom { links, data }
+  @collector.adopt(address)
   @object_at(address)
 }
 
 // Whether an object can still be used. If not, any call that's given it fails with Freed.
 pub fn PagedHeap.has(self, object: Object) -> Bool {
-  @space.has_object_at(object.address) and @space.serial(object.address) == object.serial
+  @space.has_object_at(object.address)
+    and @space.serial(object.address) == object.serial
+    and not @collector.is_condemned(object.address)
 }
 
 pub fn PagedHeap.root(self, index: Int) -> Object? { @target(@link_address(root_table, index)) }

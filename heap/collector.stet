@@ -1,0 +1,136 @@
+// Takes a collection through its phases, a step at a time.
+//
+// Why nothing reachable is freed: while marking, each link from a marked object to an unmarked one
+// is either still to be read by the marker, or on a page that's dirty or being rescanned. A write
+// keeps that true by setting the flag. Sweeping only begins when a pause has left none of those.
+import ./catch_up { CatchUp, StopReason }
+import ./marker { Marker }
+import ./round { Round }
+import ./space { Space }
+import ./sweeper { Sweeper }
+
+// This is more than any heap has work for.
+const unlimited = 1 << 56
+
+// Work is counted in words that the collector looks at.
+pub data Policy {
+  // Catch-up ends once no more than this many pages are dirty.
+  target_dirty_pages: Size = 8,
+  // The most rounds that come before a pause.
+  max_rounds: Size = 12,
+  // The most work that a round or a pause does beyond rescanning its dirty pages.
+  trace_limit: Size = 8192,
+}
+
+pub type Phase = idle | marking | catching_up | sweeping
+
+// What a step did. Its `work` leaves out the pause's.
+pub data Step { work: Size, pause: Pause? = none }
+
+pub data Pause {
+  reason: StopReason,
+  // How many pages were dirty at the start of each round before it.
+  backlogs: List<Size>,
+  dirty_pages: Size,
+  work: Size,
+  // If it's false, the pause reached `trace_limit`, and marking goes on in steps.
+  has_finished: Bool,
+}
+
+type State = idle | marking | catching_up(CatchUp, Round) | sweeping(Sweeper)
+
+pub type Collector { policy: Policy, marker: Marker, state: State = :idle }
+
+pub fn Collector.new(policy: Policy, heap_words: Size) -> Collector {
+  Collector { policy, marker: Marker.new(heap_words) }
+}
+
+pub fn Collector.phase(self) -> Phase {
+  match @state {
+    :idle => :idle
+    :marking => :marking
+    :catching_up(_, _) => :catching_up
+    :sweeping(_) => :sweeping
+  }
+}
+
+pub fn Collector.start(edit self, edit space: Space) {
+  if @state is not :idle { return }
+  space.is_watched = true
+  @marker.start()
+  @state = :marking
+}
+
+pub fn Collector.step(edit self, edit space: Space, budget: Size) -> Step {
+  claim result.work <= budget
+
+  if edit @state is :sweeping(sweeper) {
+    work = sweeper.sweep(edit space, edit @marker.marks, budget)
+    if sweeper.is_done(@marker.marks) { @state = :idle }
+    return Step { work }
+  }
+
+  var work: Size = 0
+  if @state is :marking {
+    work = @marker.trace(space, budget)
+    if not @marker.is_done() { return Step { work } }
+
+    // An empty round leads straight to the first decision.
+    @state =
+      :catching_up(CatchUp.new(@policy.target_dirty_pages, @policy.max_rounds), Round.new(0, 0))
+  }
+
+  while edit @state is :catching_up(catch_up, round) {
+    work += round.run(edit space, edit @marker, budget - work)
+    if not round.is_done(@marker) { break }
+
+    // The pause comes in the same step as the decision, so no more pages get dirty in between.
+    if catch_up.decide(space.dirty.count()) is some(reason) {
+      backlogs = copy catch_up.backlogs
+      return Step { work, pause: @pause(edit space, reason, backlogs) }
+    }
+
+    round = Round.new(space.dirty.count(), @policy.trace_limit)
+  }
+
+  Step { work }
+}
+
+fn Collector.pause(
+  edit self,
+  edit space: Space,
+  reason: StopReason,
+  take backlogs: List<Size>,
+) -> Pause {
+  dirty_pages = space.dirty.count()
+  var round = Round.new(dirty_pages, @policy.trace_limit)
+  work = round.run(edit space, edit @marker, unlimited)
+
+  // Giving up can't go on forever. Each time, the catch-up or the pause has marked an object that's
+  // older than the collection, and there are only so many.
+  has_finished = @marker.is_done()
+  space.is_watched = not has_finished
+  @state = if has_finished { :sweeping(Sweeper.new()) } else { :marking }
+  Pause { reason, backlogs, dirty_pages, work, has_finished }
+}
+
+pub fn Collector.finish(edit self, edit space: Space) {
+  while @state is not :idle { _ = @step(edit space, unlimited) }
+}
+
+// An object that's made during a collection survives it. So a pause never has to trace new objects,
+// and allocating can't keep marking from ending.
+pub fn Collector.adopt(edit self, object: Size) {
+  needs_mark = match @state {
+    :idle => false
+    :marking | :catching_up(_, _) => true
+    :sweeping(sweeper) => not sweeper.has_passed(object)
+  }
+
+  if needs_mark { @marker.marks.add(object) }
+}
+
+// Whether an object is only waiting for the sweep. It's too late to link to it.
+pub fn Collector.is_condemned(self, object: Size) -> Bool {
+  @state is :sweeping(sweeper) and not sweeper.has_passed(object) and not @marker.marks.has(object)
+}
