@@ -7,7 +7,9 @@
   `trace_limit` words gives up, marking goes on in steps, and a new catch-up follows, with its own
   count of rounds. A very large `trace_limit` gives exactly one pause for each collection.
 - **How brief is brief?** SPEC.md gives no number. Here a pause reads the dirty pages and at most
-  `trace_limit` more words, whatever the heap's size.
+  `trace_limit` more words, whatever the heap's size. `step` works harder when the program writes
+  faster, so that few pages are left. `step_within` doesn't, and a program that outruns its budget
+  gets a long pause, since SPEC.md says to pause when the backlog stops shrinking.
 
 ## Rules that must always hold
 1. An object that I can reach from a root is never freed or changed, wherever I move links between

@@ -7,6 +7,8 @@ import ./heap/catch_up
 import ./heap/collector { Collector }
 import ./heap/space { Space, header_words, max_words, no_link, root_table }
 
+pub type StepWork = collector.StepWork
+
 pub type Policy = collector.Policy
 pub type Phase = collector.Phase
 pub type Step = collector.Step
@@ -50,8 +52,15 @@ pub fn PagedHeap.new(layout: Layout, policy: Policy = Policy {}) -> PagedHeap {
 // Begins a collection, unless one is under way. Only steps move it forward.
 pub fn PagedHeap.start_collection(edit self) { @collector.start(edit @space) }
 
-// Does at most `budget` words of the collector's work, and then the pause if it's due. Any object
-// that isn't reachable from a root may be freed.
+// Does a little of the collector's work, and then the pause if it's due. Any object that isn't
+// reachable from a root may be freed.
+//
+// During catch-up, the step grows with the number of pages dirtied since the last one. That keeps
+// the backlog falling until it's about what the program dirties between two steps.
+pub fn PagedHeap.step(edit self) -> ignorable Step { @step_within(@collector.paced_budget(@space)) }
+
+// This is `step` with a fixed budget. If the program dirties pages faster than that can rescan
+// them, catch-up stalls, and the pause has the whole backlog to rescan.
 pub fn PagedHeap.step_within(edit self, budget: Size) -> ignorable Step {
   claim result.work <= budget
 

@@ -12,11 +12,20 @@ import ./sweeper { Sweeper }
 // This is more than any heap has work for.
 const unlimited = 1 << 56
 
+// A paced step rescans this many pages for each that the program has just dirtied, so each round
+// cuts the backlog to about a quarter.
+const pace = 4
+
+pub type StepWork = Int where 1 <= it <= unlimited
+
 // Work is counted in words that the collector looks at.
 pub data Policy {
+  // A paced step's budget, before it adds anything to keep ahead of the program.
+  step_work: StepWork = 4096,
   // Catch-up ends once no more than this many pages are dirty.
   target_dirty_pages: Size = 8,
-  // The most rounds that come before a pause.
+  // The most rounds that come before a pause. With paced steps, 12 are enough for the largest heap
+  // of default pages.
   max_rounds: Size = 12,
   // The most work that a round or a pause does beyond rescanning its dirty pages.
   trace_limit: Size = 8192,
@@ -39,7 +48,12 @@ pub data Pause {
 
 type State = idle | marking | catching_up(CatchUp, Round) | sweeping(Sweeper)
 
-pub type Collector { policy: Policy, marker: Marker, state: State = :idle }
+pub type Collector {
+  policy: Policy,
+  marker: Marker,
+  state: State = :idle,
+  dirty_after_step: Size = 0,
+}
 
 pub fn Collector.new(policy: Policy, heap_words: Size) -> Collector {
   Collector { policy, marker: Marker.new(heap_words) }
@@ -61,7 +75,22 @@ pub fn Collector.start(edit self, edit space: Space) {
   @state = :marking
 }
 
+// Returns a budget for the next step that gains on the program, however fast it's writing.
+pub fn Collector.paced_budget(self, space: Space) -> Size {
+  if @state is not :catching_up(_, _) { return @policy.step_work }
+  newly_dirty = space.dirty.count() - @dirty_after_step
+  min(@policy.step_work + pace * newly_dirty * space.page_words(), unlimited)
+}
+
 pub fn Collector.step(edit self, edit space: Space, budget: Size) -> Step {
+  claim result.work <= budget
+
+  step = @advance(edit space, budget)
+  @dirty_after_step = space.dirty.count()
+  step
+}
+
+fn Collector.advance(edit self, edit space: Space, budget: Size) -> Step {
   claim result.work <= budget
 
   if edit @state is :sweeping(sweeper) {
