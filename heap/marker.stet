@@ -44,7 +44,11 @@ pub fn Marker.trace(edit self, space: Space, budget: Size) -> Size {
   var left = budget
   while left > 0 and not @is_done() {
     if @next_link == @links_end {
-      if @queue.get(@head + prefetch_distance) is some(later) { space.words.prefetch(later) }
+      if @queue.get(@head + prefetch_distance) is some(later) {
+        space.words.prefetch(later)
+        space.words.prefetch(Int(later) + 4)  // The first links may be in the next cache line.
+      }
+
       object = @queue[@head]
       @head += 1
       @next_link = Int(object) + header_words
