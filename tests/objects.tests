@@ -1,4 +1,4 @@
-import dirtymark { Layout, NoRoom, PagedHeap }
+import dirtymark { Freed, Layout, NoRoom, Object, PagedHeap }
 import sim
 import tasks
 
@@ -49,4 +49,18 @@ test "an index out of range panics, and can't reach a neighboring word" {
   index = each(-1, 2)
   expect write_to(place, 1) succeeds
   expect tasks.isolated(() => write_to(place, index)) fails tasks.StopReport { .. }
+}
+
+test "an object can be a key in the program's own tables" {
+  var heap = small_heap(), names = Map<Object, Text>()
+  first = heap.allocate(0)
+  names[first] = "first"
+  names[heap.allocate(0)] = "second"
+  expect names.size == 2 and names.get(first) == "first"
+}
+
+test "failures say what went wrong" {
+  expect "{NoRoom { links: 2, data: 3 }}"
+    == "the heap has no room for an object with 2 links and 3 words of data"
+  expect "{Freed { address: 9 }}" == "the object that was at address 9 has been freed"
 }
