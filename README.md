@@ -78,6 +78,7 @@ the step that paused took under 1 ms. Collecting the same heaps all at once took
 - Writing a word while pages are watched leaves its page dirty. Taking a page to rescan clears its
   flag and no other, and every page whose flag is set is waiting to be taken.
 - The work that `step_within` reports, apart from the pause, is within its budget.
+- The work that a pause counts is at most its dirty pages' words and `trace_limit`.
 - The sweep's bit trick picks exactly the words of unmarked objects in a block of 64. Carrying that
   from block to block is only tested.
 
@@ -87,6 +88,7 @@ the step that paused took under 1 ms. Collecting the same heaps all at once took
 - Collections end and free their garbage, and a freed object can't be used again.
 - A new link is found in any slot of an object that straddles pages, and a write in the middle of its
   page's rescan is noticed.
-- The limits on the pause.
+- `step()` leaves the pause at most 8 + 4n/3 pages. That counted work is a fair measure of time is
+  only seen in the benchmark.
 
 Indexes and arithmetic that aren't proved safe are checked at run time.

@@ -131,6 +131,9 @@ fn Collector.pause(
   reason: StopReason,
   take backlogs: List<Size>,
 ) -> Pause {
+  claim result.dirty_pages == (old space).dirty.count()
+  claim result.work <= result.dirty_pages * space.page_words() + @policy.trace_limit
+
   dirty_pages = space.dirty.count()
   var round = Round.new(dirty_pages, @policy.trace_limit)
   work = round.run(edit space, edit @marker, unlimited)

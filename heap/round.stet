@@ -12,6 +12,7 @@ pub type Round {
   // would lengthen the pause, or lengthen a round while the dirty pages piled up.
   trace_left: Size,
 }
+  claim @next_word <= @page_end
 
 pub fn Round.new(dirty_pages: Size, trace_limit: Size) -> Round {
   Round { pages_left: dirty_pages, trace_left: trace_limit }
@@ -29,9 +30,14 @@ fn Round.has_rescanned_all(self) -> Bool { @pages_left == 0 and @next_word == @p
 pub fn Round.run(edit self, edit space: Space, edit marker: Marker, budget: Size) -> Size {
   claim result <= budget
   claim result == budget or @is_done(marker)
+  claim result <= (old self).rescan_left(space.page_words()) + old @trace_left
 
   var left = budget
   while left > 0 and not @has_rescanned_all() {
+    invariant space.page_words() == (old space).page_words()
+    invariant budget - left + @rescan_left(space.page_words())
+      == (old self).rescan_left(space.page_words())
+
     if @next_word == @page_end {
       page = space.dirty.take_oldest() else panic("only a round clears flags")
       @pages_left -= 1
@@ -48,4 +54,8 @@ pub fn Round.run(edit self, edit space: Space, edit marker: Marker, budget: Size
   traced = marker.trace(space, min(left, @trace_left))
   @trace_left -= traced
   budget - left + traced
+}
+
+spec fn Round.rescan_left(self, page_words: Int) -> Int {
+  @pages_left * page_words + @page_end - @next_word
 }

@@ -92,13 +92,17 @@ pub fn Space.free_in_block(edit self, block: Size, dead: u64) {
 // This is all that happens when the program writes. It doesn't matter what the word is for.
 pub fn Space.write(edit self, address: Size, value: u64) {
   claim @words[address] == value
-  claim if @is_watched { @dirty.has(@page_of(address)) }
+  claim if old @is_watched { @dirty.has(@page_of(address)) }
 
   @words[address] = value
   if @is_watched { @dirty.add(u32(@page_of(address))) }
 }
 
-pub fn Space.page_of(self, address: Size) -> Size { address >> @page_shift }
+pub fn Space.page_of(self, address: Size) -> Size {
+  claim result == address / @page_words()
+
+  address >> @page_shift
+}
 
 pub fn Space.page_words(self) -> Size { 1 << @page_shift }
 
