@@ -34,7 +34,6 @@ pub fn Round.run(edit self, edit space: Space, edit marker: Marker, budget: Size
 
   var left = budget
   while left > 0 and not @has_rescanned_all() {
-    invariant space.page_words() == (old space).page_words()
     invariant budget - left + @rescan_left(space.page_words())
       == (old self).rescan_left(space.page_words())
 
