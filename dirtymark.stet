@@ -7,9 +7,8 @@ import ./heap/catch_up
 import ./heap/collector { Collector }
 import ./heap/space { Space, header_words, max_words, no_link, root_table }
 
-pub type StepWork = collector.StepWork
-
 pub type Policy = collector.Policy
+pub type StepWork = collector.StepWork
 pub type Phase = collector.Phase
 pub type Step = collector.Step
 pub type Pause = collector.Pause
