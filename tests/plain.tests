@@ -1,0 +1,230 @@
+// The heap and its collector, written with no thought for speed. The package has to give exactly
+// these answers, down to each address and each step's work. It shares no code with the package.
+import dirtymark { Layout, Pause, Phase, Policy, Step, StopReason }
+
+// The object at address 0 is the table of roots, and a link to it stands for none.
+pub data Cell { serial: Int, links: List<Size>, data: List<u64>, is_marked: Bool = false }
+
+fn Cell.size(self) -> Size { 2 + @links.size + @data.size }
+
+pub data PlainHeap {
+  layout: Layout,
+  policy: Policy,
+  objects: Map<Int, Cell> = Map(),
+  // The object that each word belongs to.
+  owners: List<Size?>,
+  next_fit: Size = 0,
+  last_serial: Int = 0,
+  phase: Phase = :idle,
+  // The dirty pages, oldest first.
+  dirty: Deque<Size> = Deque(),
+  dirty_after_step: Size = 0,
+  // The marked objects that haven't been traced, and the unread links of the one that's being
+  // traced.
+  queue: Deque<Size> = Deque(),
+  unread: Deque<Size> = Deque(),
+  backlogs: List<Size> = [],
+  // What's left of this round.
+  pages_left: Size = 0,
+  words_left: Deque<Size> = Deque(),
+  trace_left: Size = 0,
+  // The words before this one have been swept.
+  swept: Size = 0,
+  // What's left of dead objects that the sweep has begun to free.
+  dead_words: Deque<Size> = Deque(),
+}
+
+pub fn PlainHeap.new(layout: Layout, policy: Policy) -> PlainHeap {
+  owners = List<Size?>.filled(layout.pages * layout.page_words, none)
+  var heap = PlainHeap { layout, policy, owners }
+  _ = heap.allocate(layout.roots, 0)
+  heap
+}
+
+pub fn PlainHeap.cell(self, address: Size) -> edit Cell {
+  @objects.get(address) else panic("there's an object there")
+}
+
+pub fn PlainHeap.has(self, address: Size, serial: Int) -> Bool {
+  cell = @objects.get(address) else return false
+  cell.serial == serial and (cell.is_marked or not @awaits_sweep(address))
+}
+
+fn PlainHeap.awaits_sweep(self, address: Size) -> Bool { @phase == :sweeping and address >= @swept }
+
+fn PlainHeap.is_marking(self) -> Bool { @phase is :marking | :catching_up }
+
+pub fn PlainHeap.used_words(self) -> Size { @owners.count(owner => owner is not none) }
+
+fn PlainHeap.find_gap(self, size: Size, from: Size) -> Size? {
+  var free = 0
+  for at in from..@owners.size {
+    free = if @owners[at] is none { free + 1 } else { 0 }
+    if free == size { return at + 1 - size }
+  }
+
+  none
+}
+
+pub fn PlainHeap.allocate(edit self, links: Size, data: Size) -> Size? {
+  size = 2 + links + data
+  address = @find_gap(size, @next_fit) else try @find_gap(size, 0)
+  @next_fit = address + size
+  @last_serial += 1
+  @objects[address] = Cell {
+    serial: @last_serial,
+    links: List.filled(links, 0),
+    data: List.filled(data, u64(0)),
+    is_marked: @is_marking() or @awaits_sweep(address),
+  }
+
+  for at in address..address + size {
+    @owners[at] = address
+    @touch(at)
+  }
+
+  address
+}
+
+pub fn PlainHeap.set_link(edit self, address: Size, index: Size, target: Size) {
+  @cell(address).links[index] = target
+  @touch(address + 2 + index)
+}
+
+pub fn PlainHeap.set_data(edit self, address: Size, index: Size, value: u64) {
+  @cell(address).data[index] = value
+  @touch(address + 2 + @cell(address).links.size + index)
+}
+
+fn PlainHeap.touch(edit self, word: Size) {
+  page = word / @layout.page_words
+  if @is_marking() and not @dirty.has(page) { @dirty.push_back(page) }
+}
+
+pub fn PlainHeap.start_collection(edit self) {
+  if @phase != :idle { return }
+  @phase = :marking
+  @mark(0)
+}
+
+pub fn PlainHeap.collect(edit self) {
+  while @phase != :idle { _ = @step_within(1 << 56) }
+  @start_collection()
+  while @phase != :idle { _ = @step_within(1 << 56) }
+}
+
+pub fn PlainHeap.step(edit self) -> Step {
+  newly_dirty = if @phase == :catching_up { @dirty.size - @dirty_after_step } else { 0 }
+  @step_within(@policy.step_work + 4 * newly_dirty * @layout.page_words)
+}
+
+pub fn PlainHeap.step_within(edit self, budget: Size) -> Step {
+  step = match @phase {
+    :idle => Step { work: 0 }
+    :marking | :catching_up => @mark_within(budget)
+    :sweeping => Step { work: @sweep(budget) }
+  }
+
+  @dirty_after_step = @dirty.size
+  step
+}
+
+fn PlainHeap.mark_within(edit self, budget: Size) -> Step {
+  var work = 0
+  if @phase == :marking {
+    work = @trace(budget)
+    if not @has_traced_all() { return Step { work } }
+    @phase = :catching_up
+    @backlogs = []
+    @trace_left = 0
+  }
+
+  loop {
+    work += @run_round(budget - work)
+    has_rescanned = @pages_left == 0 and @words_left.is_empty()
+    if not has_rescanned or (@trace_left > 0 and not @has_traced_all()) { return Step { work } }
+
+    @pages_left = @dirty.size
+    @trace_left = @policy.trace_limit
+    if @stop_reason() is some(reason) { return Step { work, pause: @pause(reason) } }
+    @backlogs.push(@dirty.size)
+  }
+}
+
+fn PlainHeap.stop_reason(self) -> StopReason? {
+  if @dirty.size <= @policy.target_dirty_pages { return :target_met }
+  if @backlogs.last() is some(before) and @dirty.size >= before { return :stopped_falling }
+  if @backlogs.size == @policy.max_rounds { :round_limit } else { none }
+}
+
+fn PlainHeap.pause(edit self, reason: StopReason) -> Pause {
+  dirty_pages = @dirty.size
+  work = @run_round(1 << 56)
+  has_finished = @has_traced_all()
+  @phase = if has_finished { :sweeping } else { :marking }
+  @swept = 0
+  Pause { reason, backlogs: @backlogs, dirty_pages, work, has_finished }
+}
+
+fn PlainHeap.run_round(edit self, budget: Size) -> Size {
+  var work = 0
+  while work < budget and (@pages_left > 0 or not @words_left.is_empty()) {
+    if @words_left.is_empty() {
+      page = @dirty.pop_front() else panic("the round counted it")
+      @pages_left -= 1
+      for word in 0..@layout.page_words { @words_left.push_back(page * @layout.page_words + word) }
+    }
+
+    @read(@words_left.pop_front() else panic("a page has words"))
+    work += 1
+  }
+
+  traced = @trace(min(budget - work, @trace_left))
+  @trace_left -= traced
+  work + traced
+}
+
+fn PlainHeap.has_traced_all(self) -> Bool { @queue.is_empty() and @unread.is_empty() }
+
+fn PlainHeap.trace(edit self, budget: Size) -> Size {
+  for work in 0..budget {
+    if @unread.pop_front() is some(word) {
+      @read(word)
+    } else {
+      object = @queue.pop_front() else return work
+      for index in 0..@cell(object).links.size { @unread.push_back(object + 2 + index) }
+    }
+  }
+
+  budget
+}
+
+// If a word is a marked object's link, this marks its target.
+fn PlainHeap.read(edit self, word: Size) {
+  owner = @owners[word] else return
+  if @cell(owner).is_marked and @cell(owner).links.get(word - owner - 2) is some(target) {
+    @mark(target)
+  }
+}
+
+fn PlainHeap.mark(edit self, object: Size) {
+  if not replace(edit @cell(object).is_marked, true) { @queue.push_back(object) }
+}
+
+// Each 64 words count as one piece of work.
+fn PlainHeap.sweep(edit self, budget: Size) -> Size {
+  work = min(budget, (@owners.size - @swept).ceil_div(64))
+  end = min(@swept + 64 * work, @owners.size)
+  for at in @swept..end {
+    if @owners[at] == at and not replace(edit @cell(at).is_marked, false) {
+      for word in at..at + @cell(at).size() { @dead_words.push_back(word) }
+      @objects.swap_remove(at)
+    }
+
+    if @dead_words.pop_front() is some(word) { @owners[word] = none }
+  }
+
+  @swept = end
+  if end == @owners.size { @phase = :idle }
+  work
+}

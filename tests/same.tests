@@ -1,0 +1,192 @@
+// Runs the same calls on the package and on the plain heap, and compares every answer.
+import dirtymark { Freed, Layout, Object, PagedHeap, Policy }
+import random
+import ./plain { PlainHeap }
+
+const roots = 4
+
+// An object, with the serial number that the plain heap gave it.
+data Handle { object: Object, serial: Int }
+
+// The handles include some that have been freed.
+type Pair { fast: PagedHeap, plain: PlainHeap, handles: List<Handle> = [] }
+
+// Numbers other than sizes pick among whatever there is at the time.
+type Call =
+  | allocate(u8, u8)
+  | allocate_large(u16, Bool)
+  | set_root(u8, u16)
+  | set_link(u16, u16, u16)
+  | insert(u16, u16)
+  | set_data(u16, u16, u64)
+  | start
+  | step
+  | step_within(u16)
+  | collect
+
+fn Pair.new(pages: Size, page_words: Size, policy: Policy) -> Pair {
+  layout = Layout { pages, page_words, roots }
+  Pair { fast: PagedHeap.new(layout, policy), plain: PlainHeap.new(layout, policy) }
+}
+
+fn Pair.has(self, handle: Handle) -> Bool {
+  has = @plain.has(handle.object.address, handle.serial)
+  expect @fast.has(handle.object) == has
+  if not has { expect @fast.link_count(handle.object) fails Freed { .. } }
+  has
+}
+
+// Returns an object that can be used, counting back from the newest.
+fn Pair.pick(self, choice: u16) -> Object? {
+  if @handles.is_empty() { return none }
+  handle = @handles[@handles.size - 1 - Int(choice) % @handles.size]
+  if @has(handle) { handle.object } else { none }
+}
+
+fn address_of(object: Object?) -> Size { Int(object?.address else 0) }
+
+fn Pair.call(edit self, call: Call) {
+  match call {
+    :allocate(links, data) => @allocate(Int(links) % 5, Int(data) % 12)
+    :allocate_large(size, has_links) => {
+      links = if has_links { Int(size) % 700 } else { 0 }
+      @allocate(links, Int(size) % 700 - links)
+    }
+    :set_root(slot, target) => @set_root(Int(slot) % roots, @pick(target))
+    :set_link(owner, slot, target) => if @pick_link(owner, slot) is some((object, index)) {
+      @set_link(object, index, @pick(target))
+    }
+    :insert(owner, slot) => @insert_newest(owner, slot)
+    :set_data(owner, slot, value) => if @pick(owner) is some(object) {
+      count = @fast.data_count(object)
+      if count > 0 {
+        @fast.set_data(object, Int(slot) % count, value)
+        @plain.set_data(object.address, Int(slot) % count, value)
+      }
+    }
+    :start => {
+      @fast.start_collection()
+      @plain.start_collection()
+    }
+    :step => expect @fast.step() == @plain.step()
+    :step_within(budget) => expect @fast.step_within(budget) == @plain.step_within(budget)
+    :collect => {
+      @fast.collect()
+      @plain.collect()
+    }
+  }
+
+  expect @fast.phase() == @plain.phase and @fast.dirty_pages() == @plain.dirty.size
+  expect @fast.object_count() == @plain.objects.size - 1
+}
+
+fn Pair.allocate(edit self, links: Size, data: Size) {
+  address = @plain.allocate(links, data)
+  object = @fast.allocate(links, data) catch _ {
+    expect address is none
+    return
+  }
+
+  expect address == Int(object.address)
+  @handles.push(Handle { object, serial: @plain.last_serial })
+}
+
+fn Pair.pick_link(self, owner: u16, slot: u16) -> (Object, Size)? {
+  object = try @pick(owner)
+  count = @fast.link_count(object)
+  if count == 0 { none } else { (object, Int(slot) % count) }
+}
+
+fn Pair.set_root(edit self, index: Size, target: Object?) {
+  @fast.set_root(index, target)
+  @plain.set_link(0, index, address_of(target))
+}
+
+fn Pair.set_link(edit self, object: Object, index: Size, target: Object?) {
+  @fast.set_link(object, index, target)
+  @plain.set_link(object.address, index, address_of(target))
+}
+
+// Puts the newest object in front of what a link or a root held, so that live structures grow.
+fn Pair.insert_newest(edit self, owner: u16, slot: u16) {
+  (newest, last) = @pick_link(0, slot) else return
+  if @pick_link(owner, slot) is some((object, index)) {
+    @set_link(newest, last, @fast.link(object, index))
+    @set_link(object, index, newest)
+  } else {
+    @set_link(newest, last, @fast.root(Int(slot) % roots))
+    @set_root(Int(slot) % roots, newest)
+  }
+}
+
+fn Pair.compare_objects(edit self) {
+  expect @fast.used_words() == @plain.used_words()
+  for index, link in @plain.cell(0).links { expect address_of(@fast.root(index)) == link }
+
+  live = Map.of(@handles.filter(h => @has(h)), h => (Int(h.object.address), h.object))
+  for address, object in live {
+    cell = @plain.cell(address)
+    expect @fast.link_count(object) == cell.links.size
+    expect @fast.data_count(object) == cell.data.size
+    for index, link in cell.links { expect @fast.link(object, index) == live.get(link) }
+    for index, word in cell.data { expect @fast.data(object, index) == word }
+  }
+
+  // Most freed handles are dropped, so that most calls find a live one.
+  @handles = @handles.filter(handle => @has(handle) or handle.serial % 16 == 0)
+}
+
+type PageShift = Int where 0 <= it <= 9
+type Few = Int where 0 <= it <= 4
+
+test "short programs get the plain heap's answers" (
+  shift: PageShift,
+  spare_pages: Few,
+  limit: Few,
+  calls: List<Call>,
+) {
+  policy = Policy { step_work: 5, target_dirty_pages: spare_pages, trace_limit: limit }
+  var pair = Pair.new((200 >> shift) + 1 + spare_pages, 1 << shift, policy)
+  for call in calls {
+    pair.call(call)
+    pair.compare_objects()
+  }
+}
+
+fn random_call(edit rng: random.Rng, step_share: Int, budget: Int) -> Call {
+  (a, b, c) = (u16.wrap(rng.next()), u16.wrap(rng.next()), u16.wrap(rng.next()))
+  match rng.below(1000 + step_share) {
+    0..=399 => :allocate(u8.wrap(a), u8.wrap(b))
+    400..=403 => :allocate_large(a >> rng.below(11), b % 2 == 0)
+    404..=405 => :set_root(u8.wrap(a), b)
+    406..=499 => :set_link(a, b, c)
+    500..=849 => :insert(a, b)
+    850..=979 => :set_data(a, b, rng.next() >> rng.below(64))
+    980..=998 => :start
+    999 => if a % 4 == 0 { :collect } else { :step_within(0) }
+    else => if a % 2 == 0 { :step } else { :step_within(u16(rng.below(budget))) }
+  }
+}
+
+// These fill heaps of up to 20,000 words several times over.
+test "long programs get the plain heap's answers" {
+  set_time_limit(120s)
+  var rng = random.new(each(0..40))
+  page_words = 1 << rng.below(10)
+  words = 300 + (rng.below(20_000) >> rng.below(4))
+  budget = 4 << rng.below(9)
+  var pair = Pair.new(words.ceil_div(page_words), page_words, Policy {
+    step_work: budget,
+    target_dirty_pages: rng.below(4),
+    max_rounds: rng.below(6),
+    trace_limit: rng.below(6).pow(4),
+  })
+
+  step_share = 20 << rng.below(5)
+  for n in 0..2000 + words {
+    pair.call(random_call(edit rng, step_share, budget))
+    if n % 500 == 0 { pair.compare_objects() }
+  }
+
+  pair.compare_objects()
+}
