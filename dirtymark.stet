@@ -45,7 +45,7 @@ pub type PagedHeap { pub readonly layout: Layout, space: Space, collector: Colle
 
 pub fn PagedHeap.new(layout: Layout, policy: Policy = Policy {}) -> PagedHeap {
   space = Space.new(layout.pages, layout.page_words, layout.roots)
-  PagedHeap { layout, collector: Collector.new(policy, space.words.size), space }
+  PagedHeap { layout, collector: Collector.new(policy, space.size), space }
 }
 
 // Begins a collection, unless one is under way. Only steps move it forward.
@@ -82,7 +82,7 @@ pub fn PagedHeap.dirty_pages(self) -> Size { @space.dirty.count() }
 // This never collects, so link the object from a root at any time before the next step.
 pub fn PagedHeap.allocate(edit self, links: Size, data: Size = 0) -> Object fails NoRoom {
   address = @space.allocate(links, data) else fail NoRoom { links, data }
-  @collector.adopt(address)
+  @collector.adopt(edit @space, address)
   @object_at(address)
 }
 
@@ -90,7 +90,7 @@ pub fn PagedHeap.allocate(edit self, links: Size, data: Size = 0) -> Object fail
 pub fn PagedHeap.has(self, object: Object) -> Bool {
   @space.has_object_at(object.address)
     and @space.serial(object.address) == object.serial
-    and not @collector.is_condemned(object.address)
+    and not @collector.is_condemned(@space, object.address)
 }
 
 pub fn PagedHeap.root(self, index: Int) -> Object? { @target(@link_address(root_table, index)) }

@@ -5,9 +5,14 @@ pub const block_words = 64
 
 pub data Bitmap { blocks: List<u64> }
 
-pub fn Bitmap.new(size: Size) -> Bitmap {
-  Bitmap { blocks: List.filled(size.ceil_div(block_words), u64(0)) }
+// It starts with no bits, and can grow to `capacity` without being moved.
+pub fn Bitmap.new(capacity: Size) -> Bitmap {
+  var blocks = List<u64>()
+  blocks.reserve_exact(capacity.ceil_div(block_words))
+  Bitmap { blocks }
 }
+
+pub fn Bitmap.grow_to(edit self, size: Size) { @blocks.grow_to(size.ceil_div(block_words), 0) }
 
 pub fn Bitmap.has(self, at: Size) -> Bool { (@blocks[at >> 6] & bit(at)) != 0 }
 
@@ -38,26 +43,38 @@ pub fn Bitmap.last_in_block(self, at: Size) -> Size? {
   if bits == 0 { none } else { at - bits.leading_zeros() }
 }
 
-// Returns where the first run of `length` clear bits in from..to begins.
+// Returns where the first run of `length` clear bits in from..to begins. The bits that haven't been
+// added yet count as clear.
 pub fn Bitmap.find_gap(self, length: Size, from: Size, to: Size) -> Size? {
-  var start = from
-  loop {
-    start = try @find(false, start, to)
-    if length > to - start { return none }
-    start = @find(true, start, start + length) else return start
+  // The bits from `start` up to this block are clear.
+  var start = from, wanted = ~u64(0) <<% (from & 63)
+  for block in (from >> 6)..@blocks.size {
+    first = block * block_words
+    taken = @blocks[block] & wanted
+    if first + taken.trailing_zeros() - start >= length { break }
+    if taken != 0 {
+      runs = if length < block_words { run_starts<6>(~taken & wanted, length) } else { 0 }
+      if runs != 0 {
+        start = first + runs.trailing_zeros()
+        break
+      }
+
+      start = first + taken.bit_width()
+    }
+
+    wanted = ~u64(0)
   }
+
+  if length <= to - start { start } else { none }
 }
 
-// Returns the first position in from..to whose bit is as wanted.
-inline fn Bitmap.find(self, wanted: Bool, from: Size, to: Size) -> Size? {
-  if from >= to { return none }
-  for block in (from >> 6)..=((to - 1) >> 6) {
-    bits = if wanted { @blocks[block] } else { ~@blocks[block] }
-    found = bits & mask_in(block, from, to)
-    if found != 0 { return block * block_words + found.trailing_zeros() }
-  }
+// Returns the bits at which `length` set bits in a row begin. Each pass halves what's left to test.
+inline fn run_starts<passes>(bits: u64, length: Size) -> u64 {
+  require 1 <= length <= 1 << passes
 
-  none
+  var runs = bits
+  for pass in 0..passes { runs &= runs >> ((length - 1 + (1 << pass)) >> (pass + 1)) }
+  runs
 }
 
 fn bit(at: Size) -> u64 { u64(1) << (at & 63) }

@@ -71,7 +71,7 @@ pub fn Collector.phase(self) -> Phase {
 pub fn Collector.start(edit self, edit space: Space) {
   if @state is not :idle { return }
   space.is_watched = true
-  @marker.start()
+  @marker.start(edit space)
   @state = :marking
 }
 
@@ -94,14 +94,14 @@ fn Collector.advance(edit self, edit space: Space, budget: Size) -> Step {
   claim result.work <= budget
 
   if edit @state is :sweeping(sweeper) {
-    work = sweeper.sweep(edit space, edit @marker.marks, budget)
-    if sweeper.is_done(@marker.marks) { @state = :idle }
+    work = sweeper.sweep(edit space, budget)
+    if sweeper.is_done(space) { @state = :idle }
     return Step { work }
   }
 
   var work: Size = 0
   if @state is :marking {
-    work = @marker.trace(space, budget)
+    work = @marker.trace(edit space, budget)
     if not @marker.is_done() { return Step { work } }
 
     // An empty round leads straight to the first decision.
@@ -152,17 +152,17 @@ pub fn Collector.finish(edit self, edit space: Space) {
 
 // An object that's made during a collection survives it. So a pause never has to trace new objects,
 // and allocating can't keep marking from ending.
-pub fn Collector.adopt(edit self, object: Size) {
+pub fn Collector.adopt(self, edit space: Space, object: Size) {
   needs_mark = match @state {
     :idle => false
     :marking | :catching_up(_, _) => true
     :sweeping(sweeper) => not sweeper.has_passed(object)
   }
 
-  if needs_mark { @marker.marks.add(object) }
+  if needs_mark { space.marks.add(object) }
 }
 
 // Whether an object is only waiting for the sweep. It's too late to link to it.
-pub fn Collector.is_condemned(self, object: Size) -> Bool {
-  @state is :sweeping(sweeper) and not sweeper.has_passed(object) and not @marker.marks.has(object)
+pub fn Collector.is_condemned(self, space: Space, object: Size) -> Bool {
+  @state is :sweeping(sweeper) and not sweeper.has_passed(object) and not space.marks.has(object)
 }

@@ -6,8 +6,6 @@ import ./space { Space, header_words, root_table }
 const prefetch_distance = 16
 
 pub type Marker {
-  // Has the first word of each marked object.
-  pub marks: Bitmap,
   // queue[head..] are the marked objects whose links haven't been read yet.
   queue: List<u32>,
   head: Size = 0,
@@ -21,14 +19,14 @@ pub fn Marker.new(heap_words: Size) -> Marker {
   // for the queue to be moved.
   var queue = List<u32>()
   queue.reserve(heap_words / header_words)
-  Marker { marks: Bitmap.new(heap_words), queue }
+  Marker { queue }
 }
 
 // The last sweep has already cleared the marks.
-pub fn Marker.start(edit self) {
+pub fn Marker.start(edit self, edit space: Space) {
   @queue.clear()
   @head = 0
-  @marks.add(root_table)
+  space.marks.add(root_table)
   @queue.push(root_table)
 }
 
@@ -37,9 +35,9 @@ pub fn Marker.is_done(self) -> Bool { @head == @queue.size and @next_link == @li
 
 // Follows links until it's done or has spent the budget, and returns what it spent: one for each
 // object, and one for each link.
-pub fn Marker.trace(edit self, space: Space, budget: Size) -> Size {
-  claim result <= budget
-  claim result == budget or @is_done()
+pub fn Marker.trace(edit self, edit space: Space, budget: Size) -> Size {
+  tested claim result <= budget
+  tested claim result == budget or @is_done()
 
   var left = budget
   while left > 0 and not @is_done() {
@@ -57,7 +55,7 @@ pub fn Marker.trace(edit self, space: Space, budget: Size) -> Size {
     }
 
     count = min(left, @links_end - @next_link)
-    @mark_targets(space.words[@next_link..@next_link + count])
+    @mark_targets(edit space.marks, space.words[@next_link..@next_link + count])
     @next_link += count
     left -= count
   }
@@ -67,25 +65,35 @@ pub fn Marker.trace(edit self, space: Space, budget: Size) -> Size {
 
 // Reads again the links in from..to that belong to marked objects, and marks their targets. Only
 // that part of a straddling object is read, since the rest has its own page's flag.
-pub fn Marker.rescan(edit self, space: Space, from: Size, to: Size) {
-  if space.object_across(from) is some(object) { @rescan_object(space, object, from, to) }
-  space.starts.each_in(from, to, object => @rescan_object(space, object, from, to))
+pub fn Marker.rescan(edit self, edit space: Space, from: Size, to: Size) {
+  across = space.object_across(from)
+  words = space.words[..]
+  edit marks = space.marks
+  if across is some(object) { @rescan_object(edit marks, words, object, from, to) }
+  space.starts.each_in(from, to, object => @rescan_object(edit marks, words, object, from, to))
 }
 
-inline fn Marker.rescan_object(edit self, space: Space, object: Size, from: Size, to: Size) {
-  if not @marks.has(object) { return }
+inline fn Marker.rescan_object(
+  edit self,
+  edit marks: Bitmap,
+  words: [u64],
+  object: Size,
+  from: Size,
+  to: Size,
+) {
+  if not marks.has(object) { return }
   links = object + header_words
   first = max(links, from)
-  end = min(links + space.link_count(object), to)
-  if first < end { @mark_targets(space.words[first..end]) }
+  end = min(links + Int(u32.wrap(words[object])), to)
+  if first < end { @mark_targets(edit marks, words[first..end]) }
 }
 
 // An empty link needs no test of its own. It's the root table's address, which is always marked.
-inline fn Marker.mark_targets(edit self, links: [u64]) {
+inline fn Marker.mark_targets(edit self, edit marks: Bitmap, links: [u64]) {
   for link in links {
     target = u32(link)
-    if not @marks.has(target) {
-      @marks.add(target)
+    if not marks.has(target) {
+      marks.add(target)
       @queue.push(target)
     }
   }

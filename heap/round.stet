@@ -45,12 +45,12 @@ pub fn Round.run(edit self, edit space: Space, edit marker: Marker, budget: Size
     }
 
     count = min(left, @page_end - @next_word)
-    marker.rescan(space, @next_word, @next_word + count)
+    marker.rescan(edit space, @next_word, @next_word + count)
     @next_word += count
     left -= count
   }
 
-  traced = marker.trace(space, min(left, @trace_left))
+  traced = marker.trace(edit space, min(left, @trace_left))
   @trace_left -= traced
   budget - left + traced
 }

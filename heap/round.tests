@@ -11,8 +11,8 @@ fn traced_scene(page_words: Size, padding: Size, links: Size) -> Scene {
   loose = space.allocate(3, 0) else panic("it fits")
   space.write(header_words, u64(table))
   space.is_watched = true
-  marker.start()
-  _ = marker.trace(space, 1000)
+  marker.start(edit space)
+  _ = marker.trace(edit space, 1000)
   Scene { space, marker, table, loose }
 }
 
@@ -35,7 +35,7 @@ test "a new link is found in any slot of an object that straddles pages" {
     var scene = copy before
     scene.link_loose(index)
     expect scene.run_round(budget) == page_words + 4
-    expect scene.marker.marks.has(scene.loose) and scene.space.dirty.count() == 0
+    expect scene.space.marks.has(scene.loose) and scene.space.dirty.count() == 0
   }
 }
 
@@ -49,11 +49,11 @@ test "a write to a page in the middle of its rescan is noticed" {
   // The rescan has already passed this slot.
   scene.link_loose(0)
   _ = round.run(edit scene.space, edit scene.marker, 32)
-  expect round.is_done(scene.marker) and not scene.marker.marks.has(scene.loose)
+  expect round.is_done(scene.marker) and not scene.space.marks.has(scene.loose)
   expect scene.space.dirty.has(0)
 
   _ = scene.run_round(1000)
-  expect scene.marker.marks.has(scene.loose)
+  expect scene.space.marks.has(scene.loose)
 }
 
 test "data and unmarked objects on a dirty page mark nothing" {
@@ -61,7 +61,7 @@ test "data and unmarked objects on a dirty page mark nothing" {
   scene.link_loose(2)  // This is the table's word of data.
   scene.space.write(scene.loose + header_words, u64(scene.loose))
   _ = scene.run_round(1000)
-  expect not scene.marker.marks.has(scene.loose)
+  expect not scene.space.marks.has(scene.loose)
 }
 
 test "a round stops tracing at its limit" {

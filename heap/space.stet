@@ -19,7 +19,13 @@ pub const no_link = 0
 // Addresses are kept in 32 bits.
 pub const max_words = 1 << 32
 
+// The memory grows by about this many words at a time.
+const growth_words = 4096
+
 pub type Space {
+  pub readonly size: Size,
+  // The words that allocation has reached so far. The rest are free. This list and the bitmaps are
+  // reserved and then grown, since that gets them huge pages, and `List.filled` with 0 doesn't.
   pub readonly words: List<u64>,
   page_shift: Int,
   pub dirty: DirtyPages,
@@ -29,6 +35,8 @@ pub type Space {
   pub readonly used: Bitmap,
   // The first word of every object.
   pub readonly starts: Bitmap,
+  // The first word of every marked object.
+  pub marks: Bitmap,
   // For each block that begins inside an object, that object's address. Other entries are stale.
   crossings: List<u32>,
   // The search for free words goes on from where the last one ended.
@@ -42,12 +50,16 @@ pub fn Space.new(pages: Size, page_words: Size, roots: Size) -> Space {
   require page_words.is_power_of_two()
 
   size = pages * page_words
+  var words = List<u64>()
+  words.reserve_exact(size)
   var space = Space {
-    words: List.filled(size, u64(0)),
+    size,
+    words,
     page_shift: page_words.trailing_zeros(),
     dirty: DirtyPages.new(pages),
     used: Bitmap.new(size),
     starts: Bitmap.new(size),
+    marks: Bitmap.new(size),
     crossings: List.filled(size.ceil_div(block_words), u32(0)),
   }
 
@@ -58,9 +70,10 @@ pub fn Space.new(pages: Size, page_words: Size, roots: Size) -> Space {
 // Returns the address of a new object, or none if no run of free words is long enough.
 pub fn Space.allocate(edit self, links: Size, data: Size) -> Size? {
   size = Size.of(header_words + links + data) else return none
-  address =
-    @used.find_gap(size, @next_fit, @words.size) else try @used.find_gap(size, 0, @words.size)
+  address = @used.find_gap(size, @next_fit, @size) else try @used.find_gap(size, 0, @size)
   end = address + size
+  @words[address..min(end, @words.size)].fill(0)
+  if end > @words.size { @grow_to(min(end.round_up(growth_words), @size)) }
 
   @used.add_range(address, end)
   @starts.add(address)
@@ -72,12 +85,18 @@ pub fn Space.allocate(edit self, links: Size, data: Size) -> Size? {
 
   @words[address] = u64(links) | (u64(data) << 32)
   @words[address + 1] = @last_serial
-  @words[address + header_words..end].fill(0)
   if @is_watched {
     for page in @page_of(address)..=@page_of(end - 1) { @dirty.add(u32(page)) }
   }
 
   address
+}
+
+fn Space.grow_to(edit self, size: Size) {
+  @words.grow_to(size, 0)
+  @used.grow_to(size)
+  @starts.grow_to(size)
+  @marks.grow_to(size)
 }
 
 // Frees the given words of a block. An object is gone once its first word is.
@@ -91,8 +110,8 @@ pub fn Space.free_in_block(edit self, block: Size, dead: u64) {
 
 // This is all that happens when the program writes. It doesn't matter what the word is for.
 pub fn Space.write(edit self, address: Size, value: u64) {
-  claim @words[address] == value
-  claim if old @is_watched { @dirty.has(@page_of(address)) }
+  tested claim @words[address] == value
+  tested claim if old @is_watched { @dirty.has(@page_of(address)) }
 
   @words[address] = value
   if @is_watched { @dirty.add(u32(@page_of(address))) }

@@ -1,5 +1,5 @@
 // Frees unmarked objects 64 words at a time. It works on bitmaps alone, and never reads an object.
-import ./bitmap { Bitmap, block_words }
+import ./bitmap { block_words }
 import ./space { Space }
 
 pub type Sweeper {
@@ -10,17 +10,20 @@ pub type Sweeper {
 
 pub fn Sweeper.new() -> Sweeper { Sweeper {} }
 
-pub fn Sweeper.is_done(self, marks: Bitmap) -> Bool { @next_block == marks.blocks.size }
+pub fn Sweeper.is_done(self, space: Space) -> Bool {
+  @next_block == space.size.ceil_div(block_words)
+}
 
 pub fn Sweeper.has_passed(self, address: Size) -> Bool { address < @next_block * block_words }
 
 // Sweeps at most `budget` blocks, clears their marks, and returns how many it swept.
-pub fn Sweeper.sweep(edit self, edit space: Space, edit marks: Bitmap, budget: Size) -> Size {
-  claim result <= budget
+pub fn Sweeper.sweep(edit self, edit space: Space, budget: Size) -> Size {
+  tested claim result <= budget
 
-  count = min(budget, marks.blocks.size - @next_block)
-  for block in @next_block..@next_block + count {
-    marked = replace(edit marks.blocks[block], 0)
+  // The blocks that allocation hasn't reached count as work, though there's nothing to do in them.
+  count = min(budget, space.size.ceil_div(block_words) - @next_block)
+  for block in @next_block..min(@next_block + count, space.used.blocks.size) {
+    marked = replace(edit space.marks.blocks[block], 0)
     dead =
       dead_words(space.used.blocks[block], space.starts.blocks[block], marked, @is_in_dead_object)
     space.free_in_block(block, dead)

@@ -1,27 +1,23 @@
 // Three blocks, whose first two words are the root table.
 fn empty_space() -> Space { Space.new(pages: 3, page_words: 64, roots: 0) }
 
-fn marks_of(objects: [Size]) -> Bitmap {
-  var marks = Bitmap.new(192)
-  for object in objects { marks.add(object) }
-  marks
-}
-
 test "a dead object is freed across blocks, and its neighbors are kept" {
-  var space = empty_space(), marks = marks_of([0, 140]), sweeper = Sweeper.new()
+  var space = empty_space(), sweeper = Sweeper.new()
   expect space.allocate(136, 0) == 2 and space.allocate(1, 0) == 140
-  while not sweeper.is_done(marks) { expect sweeper.sweep(edit space, edit marks, 1) == 1 }
+  for object in [0, 140] { space.marks.add(object) }
+  while not sweeper.is_done(space) { expect sweeper.sweep(edit space, 1) == 1 }
   expect space.used_words == 5 and space.object_count == 2
   expect not space.has_object_at(2) and space.has_object_at(140)
-  expect marks.blocks == [0, 0, 0]
+  expect space.marks.blocks == [0, 0, 0]
   expect space.allocate(136, 0) == 2
 }
 
 test "a new object across the sweep's edge doesn't share the fate of the one that ended there" {
-  var space = empty_space(), marks = marks_of([0]), sweeper = Sweeper.new()
+  var space = empty_space(), sweeper = Sweeper.new()
   expect space.allocate(60, 0) == 2
-  _ = sweeper.sweep(edit space, edit marks, 1)
+  space.marks.add(0)
+  _ = sweeper.sweep(edit space, 1)
   expect space.allocate(188, 0) == 2
-  _ = sweeper.sweep(edit space, edit marks, 2)
+  _ = sweeper.sweep(edit space, 2)
   expect space.used_words == 192
 }
