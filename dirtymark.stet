@@ -80,17 +80,16 @@ pub fn PagedHeap.dirty_pages(self) -> Size { @space.dirty.count() }
 
 // Makes an object whose links are none and whose data is 0. It takes two more words for its header.
 // This never collects, so link the object from a root at any time before the next step.
-pub fn PagedHeap.allocate(edit self, links: Size, data: Size = 0) -> Object fails NoRoom {
+pub inline fn PagedHeap.allocate(edit self, links: Size, data: Size = 0) -> Object fails NoRoom {
   address = @space.allocate(links, data) else fail NoRoom { links, data }
-  @collector.adopt(edit @space, address)
-  @object_at(address)
+  Object { address: u32(address), serial: @space.last_serial }
 }
 
 // Whether an object can still be used. If not, any call that's given it fails with Freed.
 pub fn PagedHeap.has(self, object: Object) -> Bool {
   @space.has_object_at(object.address)
     and @space.serial(object.address) == object.serial
-    and not @collector.is_condemned(@space, object.address)
+    and not @space.is_condemned(object.address)
 }
 
 pub fn PagedHeap.root(self, index: Int) -> Object? { @target(@link_address(root_table, index)) }
@@ -124,10 +123,10 @@ pub fn PagedHeap.data_count(self, object: Object) -> Size fails Freed {
 }
 
 // How many objects take up memory, whether or not they're reachable.
-pub fn PagedHeap.object_count(self) -> Int { @space.object_count - 1 }
+pub fn PagedHeap.object_count(self) -> Int { @space.object_count() - 1 }
 
 // This includes the headers and the table of roots.
-pub fn PagedHeap.used_words(self) -> Size { @space.used_words }
+pub fn PagedHeap.used_words(self) -> Size { @space.used_words() }
 
 fn PagedHeap.object_at(self, address: Size) -> Object {
   Object { address: u32(address), serial: @space.serial(address) }

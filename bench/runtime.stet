@@ -57,6 +57,7 @@ fn Runtime.make_node(edit self, links: Size) -> Object {
   node
 }
 
+// allow(deep-input): the depth is at most `tree_depth`
 fn Runtime.make_tree(edit self, depth: Int) -> Object {
   decreases depth
 

@@ -1,6 +1,8 @@
 // One bit for each word of the heap. The blocks are public so that a sweep can work on 64 words at
 // a time.
 
+import hint
+
 pub const block_words = 64
 
 pub data Bitmap { blocks: List<u64> }
@@ -18,10 +20,31 @@ pub fn Bitmap.has(self, at: Size) -> Bool { (@blocks[at >> 6] & bit(at)) != 0 }
 
 pub fn Bitmap.add(edit self, at: Size) { @blocks[at >> 6] |= bit(at) }
 
-pub fn Bitmap.add_range(edit self, from: Size, to: Size) {
+pub inline fn Bitmap.add_range(edit self, from: Size, to: Size) {
   require from < to
 
+  if to - from >= block_words or (from >> 6) + 1 >= @blocks.size {
+    @add_long_range(from, to)
+    return
+  }
+
+  // This doesn't branch on whether the range crosses into a second block.
+  bits = (u64(1) << (to - from)) - 1
+  @blocks[from >> 6] |= bits <<% (from & 63)
+  @blocks[(from >> 6) + 1] |= bits >> 1 >> (63 - (from & 63))
+}
+
+fn Bitmap.add_long_range(edit self, from: Size, to: Size) {
+  require from < to
+
+  hint.no_inline()
   for block in (from >> 6)..=((to - 1) >> 6) { @blocks[block] |= mask_in(block, from, to) }
+}
+
+// Returns the 64 bits that begin at `from`. The block after `from`'s has to exist.
+pub inline fn Bitmap.window(self, from: Size) -> u64 {
+  high = @blocks[(from >> 6) + 1] <<% 1 <<% (63 - (from & 63))
+  high | (@blocks[from >> 6] >> (from & 63))
 }
 
 // Visits each position in from..to whose bit is set.
@@ -37,10 +60,16 @@ pub inline fn Bitmap.each_in(self, from: Size, to: Size, visit: fn(Size)) {
   }
 }
 
-// Returns the last position up to `at` whose bit is set, looking only in its own block.
-pub fn Bitmap.last_in_block(self, at: Size) -> Size? {
-  bits = @blocks[at >> 6] <<% (63 - (at & 63))
-  if bits == 0 { none } else { at - bits.leading_zeros() }
+// Returns the last position in from..to whose bit is set.
+pub fn Bitmap.find_last(self, from: Size, to: Size) -> Size? {
+  require from < to
+
+  for block in reverse (from >> 6)..((to - 1) >> 6) + 1 {
+    bits = @blocks[block] & mask_in(block, from, to)
+    if bits != 0 { return block * block_words + bits.bit_width() - 1 }
+  }
+
+  none
 }
 
 // Returns where the first run of `length` clear bits in from..to begins. The bits that haven't been
@@ -69,7 +98,7 @@ pub fn Bitmap.find_gap(self, length: Size, from: Size, to: Size) -> Size? {
 }
 
 // Returns the bits at which `length` set bits in a row begin. Each pass halves what's left to test.
-inline fn run_starts<passes>(bits: u64, length: Size) -> u64 {
+pub inline fn run_starts<passes>(bits: u64, length: Size) -> u64 {
   require 1 <= length <= 1 << passes
 
   var runs = bits

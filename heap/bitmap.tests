@@ -19,6 +19,15 @@ test "ranges and gaps agree with a list of Bools" (
 
   expect List.filled_by(size, at => bitmap.has(at)) == plain
   expect bitmap.find_gap(length, from, to) == plain_gap(plain, length, from, to)
+  if from < to {
+    last = plain[from..to].find_last_where(is_set => is_set)
+    expect bitmap.find_last(from, to) == last.map(at => from + at)
+  }
+
+  if from + 64 <= size {
+    window = bitmap.window(from)
+    expect List.filled_by(64, at => ((window >> at) & 1) == 1) == plain[from..from + 64]
+  }
 }
 
 fn plain_gap(bits: [Bool], length: Int, from: Int, to: Int) -> Size? {

@@ -95,7 +95,7 @@ fn Collector.advance(edit self, edit space: Space, budget: Size) -> Step {
 
   if edit @state is :sweeping(sweeper) {
     work = sweeper.sweep(edit space, budget)
-    if sweeper.is_done(space) { @state = :idle }
+    if space.is_swept() { @state = :idle }
     return Step { work }
   }
 
@@ -142,27 +142,10 @@ fn Collector.pause(
   // older than the collection, and there are only so many.
   has_finished = @marker.is_done()
   space.is_watched = not has_finished
-  @state = if has_finished { :sweeping(Sweeper.new()) } else { :marking }
+  @state = if has_finished { :sweeping(Sweeper.start(edit space)) } else { :marking }
   Pause { reason, backlogs, dirty_pages, work, has_finished }
 }
 
 pub fn Collector.finish(edit self, edit space: Space) {
   while @state is not :idle { _ = @step(edit space, unlimited) }
-}
-
-// An object that's made during a collection survives it. So a pause never has to trace new objects,
-// and allocating can't keep marking from ending.
-pub fn Collector.adopt(self, edit space: Space, object: Size) {
-  needs_mark = match @state {
-    :idle => false
-    :marking | :catching_up(_, _) => true
-    :sweeping(sweeper) => not sweeper.has_passed(object)
-  }
-
-  if needs_mark { space.marks.add(object) }
-}
-
-// Whether an object is only waiting for the sweep. It's too late to link to it.
-pub fn Collector.is_condemned(self, space: Space, object: Size) -> Bool {
-  @state is :sweeping(sweeper) and not sweeper.has_passed(object) and not space.marks.has(object)
 }

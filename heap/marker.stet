@@ -66,6 +66,7 @@ pub fn Marker.trace(edit self, edit space: Space, budget: Size) -> Size {
 // Reads again the links in from..to that belong to marked objects, and marks their targets. Only
 // that part of a straddling object is read, since the rest has its own page's flag.
 pub fn Marker.rescan(edit self, edit space: Space, from: Size, to: Size) {
+  space.record_run()
   across = space.object_across(from)
   words = space.words[..]
   edit marks = space.marks

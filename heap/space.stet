@@ -9,7 +9,8 @@
 //
 // The object at address 0 is the table of roots. It's in paged memory like any other, so a pause
 // only has to look at the roots that have changed.
-import ./bitmap { Bitmap, block_words }
+import hint
+import ./bitmap { Bitmap, block_words, run_starts }
 import ./dirty_pages { DirtyPages }
 
 pub const header_words = 2
@@ -22,6 +23,19 @@ pub const max_words = 1 << 32
 // The memory grows by about this many words at a time.
 const growth_words = 4096
 
+// An object of up to `small_words` can start a run of up to `short_run_words`. Both fit in one
+// window of a bitmap.
+const small_words = 16
+const short_run_words = block_words - 1
+
+// How far ahead of the newest object the memory is fetched.
+const prefetch_words = 256
+
+// `crossings` has an entry for each stretch of this many words, whatever the size of a page.
+const stretch_words = 1024
+
+type Address = Int where 0 <= it <= max_words
+
 pub type Space {
   pub readonly size: Size,
   // The words that allocation has reached so far. The rest are free. This list and the bitmaps are
@@ -31,19 +45,26 @@ pub type Space {
   pub dirty: DirtyPages,
   // Writes only set flags while this is true, as a runtime only protects pages while it marks.
   pub is_watched: Bool = false,
-  // Every word of every object.
+  // Every word of every object, once `record_run` has been called.
   pub readonly used: Bitmap,
   // The first word of every object.
   pub readonly starts: Bitmap,
   // The first word of every marked object.
   pub marks: Bitmap,
-  // For each block that begins inside an object, that object's address. Other entries are stale.
+  // The sweep has yet to pass the words from here on. Unless one is under way, there are none.
+  pub unswept: Size,
+  // For each stretch that begins inside an object, that object's address, unless it came from a
+  // short run. Other entries are stale.
   crossings: List<u32>,
-  // The search for free words goes on from where the last one ended.
-  next_fit: Size = 0,
-  last_serial: u64 = 0,
-  pub readonly used_words: Size = 0,
-  pub readonly object_count: Size = 0,
+  // New objects are cut in order from a run of free words. Those in run_start..next_fit aren't in
+  // `used` yet, and next_fit..run_end is all zeros. The next search for a gap begins at `next_fit`.
+  run_start: Address = 0,
+  next_fit: Address = 0,
+  run_end: Address = 0,
+  pub readonly last_serial: u64 = 0,
+  // How many words `used` has.
+  recorded_words: Int = 0,
+  freed_objects: Size = 0,
 } where 0 <= page_shift <= 32
 
 pub fn Space.new(pages: Size, page_words: Size, roots: Size) -> Space {
@@ -60,7 +81,8 @@ pub fn Space.new(pages: Size, page_words: Size, roots: Size) -> Space {
     used: Bitmap.new(size),
     starts: Bitmap.new(size),
     marks: Bitmap.new(size),
-    crossings: List.filled(size.ceil_div(block_words), u32(0)),
+    unswept: size,
+    crossings: List.filled(size.ceil_div(stretch_words), u32(0)),
   }
 
   _ = space.allocate(roots, 0) else panic("the roots fit in the heap")
@@ -68,29 +90,97 @@ pub fn Space.new(pages: Size, page_words: Size, roots: Size) -> Space {
 }
 
 // Returns the address of a new object, or none if no run of free words is long enough.
-pub fn Space.allocate(edit self, links: Size, data: Size) -> Size? {
-  size = Size.of(header_words + links + data) else return none
-  address = @used.find_gap(size, @next_fit, @size) else try @used.find_gap(size, 0, @size)
-  end = address + size
-  @words[address..min(end, @words.size)].fill(0)
-  if end > @words.size { @grow_to(min(end.round_up(growth_words), @size)) }
-
-  @used.add_range(address, end)
-  @starts.add(address)
-  @crossings[address / block_words + 1..end.ceil_div(block_words)].fill(u32(address))
-  @next_fit = end
-  @used_words += size
-  @object_count += 1
+//
+// An object that's made during a collection survives it. So a pause never has to trace new objects,
+// and allocating can't keep marking from ending.
+pub inline fn Space.allocate(edit self, links: Size, data: Size) -> Size? {
+  size = header_words + links + data
+  if @next_fit + size > @run_end and not @open_run(size) { return none }
+  address = @next_fit
+  @next_fit = address + size
   @last_serial += 1
-
-  @words[address] = u64(links) | (u64(data) << 32)
   @words[address + 1] = @last_serial
-  if @is_watched {
-    for page in @page_of(address)..=@page_of(end - 1) { @dirty.add(u32(page)) }
-  }
-
+  @words[address] = u64(links) | (u64(data) << 32)
+  @starts.add(address)
+  for line in 0..2 { @words.prefetch(address + prefetch_words + 8 * line) }
+  if @is_watched or address >= @unswept { @adopt(address) }
   address
 }
+
+// Starts a run at the next gap that has room for `size` words, or returns false. Sizes and gaps are
+// too varied to predict, so for a small object this hardly branches on either.
+fn Space.open_run(edit self, size: Int) -> Bool {
+  hint.no_inline()
+  @record_run()
+  if size <= small_words {
+    var from = @next_fit
+    while from + 3 * block_words <= @words.size {
+      gaps = run_starts<4>(~@used.window(from), size)
+      if gaps != 0 {
+        start = from + gaps.trailing_zeros()
+        end = start + (@used.window(start) | (1 << short_run_words)).trailing_zeros()
+        clear_short_run(edit @words[start..end])
+        (@run_start, @next_fit, @run_end) = (start, start, end)
+        return true
+      }
+
+      from += block_words - small_words
+    }
+  }
+
+  @open_exact_run(size)
+}
+
+// Starts a run that's just long enough for one object, of any size and anywhere in the heap.
+fn Space.open_exact_run(edit self, size: Int) -> Bool {
+  hint.no_inline()
+  if size > @size { return false }
+  gap = @used.find_gap(size, @next_fit, @size) else @used.find_gap(size, 0, @size)
+  start = gap else return false
+  end = start + size
+  @words[start..min(end, @words.size)].fill(0)
+  if end + 4 * block_words > @words.size { @grow_to(min(end + growth_words, @size)) }
+  @crossings[start / stretch_words + 1..end.ceil_div(stretch_words)].fill(u32(start))
+  (@run_start, @next_fit, @run_end) = (start, start, end)
+  true
+}
+
+// This is `fill(0)` without a loop to mispredict. The stores that would go past the end are made to
+// the last four words again.
+inline fn clear_short_run(edit run: [u64]) {
+  require run.size <= short_run_words
+
+  if run.size < 4 {
+    run.fill(0)
+    return
+  }
+
+  for quad in 0..block_words / 4 {
+    at = min(4 * quad, run.size - 4)
+    run[at..at + 4].fill(0)
+  }
+}
+
+// Brings `used` up to date, so call it before reading that.
+pub inline fn Space.record_run(edit self) {
+  if @run_start == @next_fit { return }
+  @used.add_range(@run_start, @next_fit)
+  @recorded_words += @next_fit - @run_start
+  @run_start = @next_fit
+}
+
+// Marks the newest object, and dirties its pages.
+fn Space.adopt(edit self, object: Size) {
+  hint.no_inline()
+  @marks.add(object)
+  if @is_watched {
+    for page in @page_of(object)..=@page_of(@next_fit - 1) { @dirty.add(u32(page)) }
+  }
+}
+
+pub fn Space.used_words(self) -> Size { @recorded_words + @next_fit - @run_start }
+
+pub fn Space.object_count(self) -> Size { Int(@last_serial) - @freed_objects }
 
 fn Space.grow_to(edit self, size: Size) {
   @words.grow_to(size, 0)
@@ -102,8 +192,8 @@ fn Space.grow_to(edit self, size: Size) {
 // Frees the given words of a block. An object is gone once its first word is.
 pub fn Space.free_in_block(edit self, block: Size, dead: u64) {
   if dead == 0 { return }
-  @used_words -= dead.count_ones()
-  @object_count -= (dead & @starts.blocks[block]).count_ones()
+  @recorded_words -= dead.count_ones()
+  @freed_objects += (dead & @starts.blocks[block]).count_ones()
   @used.blocks[block] &= ~dead
   @starts.blocks[block] &= ~dead
 }
@@ -129,6 +219,13 @@ pub fn Space.has_object_at(self, address: Size) -> Bool {
   address < @words.size and @starts.has(address)
 }
 
+pub fn Space.is_swept(self) -> Bool { @unswept == @size }
+
+// Whether an object is only waiting for the sweep. It's too late to link to it.
+pub fn Space.is_condemned(self, object: Size) -> Bool {
+  object >= @unswept and not @marks.has(object)
+}
+
 // Whether a word belongs to an object, and isn't its first.
 pub fn Space.is_inside_object(self, address: Size) -> Bool {
   address < @words.size and @used.has(address) and not @starts.has(address)
@@ -137,7 +234,9 @@ pub fn Space.is_inside_object(self, address: Size) -> Bool {
 // Returns the object that begins before a word and includes it, however many pages back that is.
 pub fn Space.object_across(self, address: Size) -> Size? {
   if not @is_inside_object(address) { return none }
-  @starts.last_in_block(address) else Int(@crossings[address / block_words])
+  stretch = address / stretch_words
+  @starts.find_last(max(stretch * stretch_words - short_run_words, 0), address)
+    else Int(@crossings[stretch])
 }
 
 pub fn Space.link_count(self, object: Size) -> Size { Int(u32.wrap(@words[object])) }

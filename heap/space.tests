@@ -4,7 +4,7 @@ test "objects are packed across page edges, up to the last word" {
   expect space.allocate(11, 0) is none
   expect space.allocate(0, 10) == 12
   expect space.allocate(0, 0) is none
-  expect space.used_words == 24 and space.object_count == 3
+  expect space.used_words() == 24 and space.object_count() == 3
   expect space.link_count(3) == 4 and space.data_count(3) == 3
 }
 
@@ -23,4 +23,21 @@ test "a new object dirties every page that it's on" {
   space.is_watched = true
   expect space.allocate(8, 0) == 15
   expect List.filled_by(4, page => space.dirty.has(page)) == [false, true, true, true]
+}
+
+test "a short run of any length is cleared" {
+  var run = List.filled(each(0..=short_run_words), u64(7))
+  clear_short_run(edit run)
+  expect run.all(word => word == 0)
+}
+
+test "each word of an object leads back to it, however it lies across a stretch's edge" {
+  before_edge = each(1, 2, 15, 50, 70)
+  size = each(2, 16, 49, 17, 2500)
+  var space = Space.new(pages: 16, page_words: 512, roots: stretch_words - before_edge - 4)
+  _ = space.allocate(0, 0)
+  object = space.allocate(size - header_words, 0) else panic("it fits")
+  space.record_run()
+  expect space.object_across(object) is none and space.object_across(object + size) is none
+  for word in object + 1..object + size { expect space.object_across(word) == object }
 }

@@ -8,17 +8,16 @@ pub type Sweeper {
   is_in_dead_object: Bool = false,
 }
 
-pub fn Sweeper.new() -> Sweeper { Sweeper {} }
-
-pub fn Sweeper.is_done(self, space: Space) -> Bool {
-  @next_block == space.size.ceil_div(block_words)
+pub fn Sweeper.start(edit space: Space) -> Sweeper {
+  space.unswept = 0
+  Sweeper {}
 }
-
-pub fn Sweeper.has_passed(self, address: Size) -> Bool { address < @next_block * block_words }
 
 // Sweeps at most `budget` blocks, clears their marks, and returns how many it swept.
 pub fn Sweeper.sweep(edit self, edit space: Space, budget: Size) -> Size {
   tested claim result <= budget
+
+  space.record_run()
 
   // The blocks that allocation hasn't reached count as work, though there's nothing to do in them.
   count = min(budget, space.size.ceil_div(block_words) - @next_block)
@@ -34,6 +33,7 @@ pub fn Sweeper.sweep(edit self, edit space: Space, budget: Size) -> Size {
   }
 
   @next_block += count
+  space.unswept = min(@next_block * block_words, space.size)
   count
 }
 
