@@ -47,17 +47,9 @@ pub inline fn Bitmap.window(self, from: Size) -> u64 {
   high | (@blocks[from >> 6] >> (from & 63))
 }
 
-// Visits each position in from..to whose bit is set.
-pub inline fn Bitmap.each_in(self, from: Size, to: Size, visit: fn(Size)) {
-  require from < to
-
-  for block in (from >> 6)..=((to - 1) >> 6) {
-    var bits = @blocks[block] & mask_in(block, from, to)
-    while bits != 0 {
-      visit(block * block_words + bits.trailing_zeros())
-      bits &= bits - 1
-    }
-  }
+// Returns the part of a block that lies in from..to, which has to overlap it.
+pub inline fn Bitmap.in_block(self, block: Size, from: Size, to: Size) -> u64 {
+  @blocks[block] & mask_in(block, from, to)
 }
 
 // Returns the last position in from..to whose bit is set.
@@ -65,7 +57,7 @@ pub fn Bitmap.find_last(self, from: Size, to: Size) -> Size? {
   require from < to
 
   for block in reverse (from >> 6)..((to - 1) >> 6) + 1 {
-    bits = @blocks[block] & mask_in(block, from, to)
+    bits = @in_block(block, from, to)
     if bits != 0 { return block * block_words + bits.bit_width() - 1 }
   }
 

@@ -1,37 +1,44 @@
-// Marks what's reachable, a limited number of words at a time.
-import ./bitmap { Bitmap }
+// Marks what's reachable, breadth first, a limited number of words at a time.
+import ./batch { Batch, Level, prefetch_distance, prefetch_object }
+import ./bitmap { block_words }
 import ./space { Space, header_words, root_table }
 
-// How far ahead in the queue a header is fetched, so that cache misses overlap.
-const prefetch_distance = 16
+const line_words = 8
 
 pub type Marker {
-  // queue[head..] are the marked objects whose links haven't been read yet.
-  queue: List<u32>,
+  // The queue of marked objects whose links haven't been read is level[head..] and then all of
+  // `next_level`. Reusing two lists keeps only the two widest levels in memory.
+  level: Level,
   head: Size = 0,
+  next_level: Level,
   // The links that are left of the object being traced. A large one takes many steps.
   next_link: Size = 0,
   links_end: Size = 0,
+  // It's empty between calls.
+  batch: Batch = Batch.new(),
 }
 
 pub fn Marker.new(heap_words: Size) -> Marker {
-  // An object is queued at most once in a collection. With room for them all, a pause never waits
-  // for the queue to be moved.
-  var queue = List<u32>()
-  queue.reserve(heap_words / header_words)
-  Marker { queue }
+  // With room for every object, a pause never waits for a level to be moved. The zeros take no
+  // memory until they're written, and then in small pages, so no step waits for a huge one either.
+  room = heap_words / header_words + 1
+  Marker {
+    level: Level { objects: List.filled(room, u32(0)) },
+    next_level: Level { objects: List.filled(room, u32(0)) },
+  }
 }
 
 // The last sweep has already cleared the marks.
 pub fn Marker.start(edit self, edit space: Space) {
-  @queue.clear()
-  @head = 0
   space.marks.add(root_table)
-  @queue.push(root_table)
+  @next_level.objects[0] = root_table
+  @next_level.size = 1
 }
 
 // Whether every marked object's links have been read at least once.
-pub fn Marker.is_done(self) -> Bool { @head == @queue.size and @next_link == @links_end }
+pub fn Marker.is_done(self) -> Bool {
+  @head == @level.size and @next_level.size == 0 and @next_link == @links_end
+}
 
 // Follows links until it's done or has spent the budget, and returns what it spent: one for each
 // object, and one for each link.
@@ -42,24 +49,46 @@ pub fn Marker.trace(edit self, edit space: Space, budget: Size) -> Size {
   var left = budget
   while left > 0 and not @is_done() {
     if @next_link == @links_end {
-      if @queue.get(@head + prefetch_distance) is some(later) {
-        space.words.prefetch(later)
-        space.words.prefetch(Int(later) + 4)  // The first links may be in the next cache line.
-      }
-
-      object = @queue[@head]
-      @head += 1
-      @next_link = Int(object) + header_words
-      @links_end = @next_link + space.link_count(object)
-      left -= 1
+      left -= @trace_level(edit space, left)
+    } else {
+      count = min(left, @links_end - @next_link)
+      @batch.add(space.words, @next_link, count, edit space.marks, edit @next_level)
+      @next_link += count
+      left -= count
     }
 
-    count = min(left, @links_end - @next_link)
-    @mark_targets(edit space.marks, space.words[@next_link..@next_link + count])
-    @next_link += count
+    @batch.flush(space.words, edit space.marks, edit @next_level)
+  }
+
+  budget - left
+}
+
+// Traces objects until their level ends, or it has begun one that the budget doesn't cover.
+inline fn Marker.trace_level(edit self, edit space: Space, budget: Size) -> Size {
+  if @head == @level.size {
+    swap(edit @level, edit @next_level)
+    @head = 0
+    @next_level.size = 0
+  }
+
+  var head = @head, left = budget
+  objects = @level.objects[..@level.size]
+  while head < objects.size and left > 0 {
+    if objects.get(head + prefetch_distance) is some(later) { prefetch_object(space.words, later) }
+    first = Int(objects[head]) + header_words
+    count = space.link_count(objects[head])
+    head += 1
+    left -= 1
+    if count > left {
+      (@next_link, @links_end) = (first, first + count)
+      break
+    }
+
+    @batch.add(space.words, first, count, edit space.marks, edit @next_level)
     left -= count
   }
 
+  @head = head
   budget - left
 }
 
@@ -67,35 +96,29 @@ pub fn Marker.trace(edit self, edit space: Space, budget: Size) -> Size {
 // that part of a straddling object is read, since the rest has its own page's flag.
 pub fn Marker.rescan(edit self, edit space: Space, from: Size, to: Size) {
   space.record_run()
-  across = space.object_across(from)
-  words = space.words[..]
-  edit marks = space.marks
-  if across is some(object) { @rescan_object(edit marks, words, object, from, to) }
-  space.starts.each_in(from, to, object => @rescan_object(edit marks, words, object, from, to))
-}
-
-inline fn Marker.rescan_object(
-  edit self,
-  edit marks: Bitmap,
-  words: [u64],
-  object: Size,
-  from: Size,
-  to: Size,
-) {
-  if not marks.has(object) { return }
-  links = object + header_words
-  first = max(links, from)
-  end = min(links + Int(u32.wrap(words[object])), to)
-  if first < end { @mark_targets(edit marks, words[first..end]) }
-}
-
-// An empty link needs no test of its own. It's the root table's address, which is always marked.
-inline fn Marker.mark_targets(edit self, edit marks: Bitmap, links: [u64]) {
-  for link in links {
-    target = u32(link)
-    if not marks.has(target) {
-      marks.add(target)
-      @queue.push(target)
+  for line in from..min(to, from + 64 * line_words) by line_words { space.words.prefetch(line) }
+  if space.object_across(from) is some(object) { @rescan_object(edit space, object, from, to) }
+  for block in from / block_words..min(to, space.words.size).ceil_div(block_words) {
+    var starts = space.starts.in_block(block, from, to)
+    while starts != 0 {
+      @rescan_object(edit space, block * block_words + starts.trailing_zeros(), from, to)
+      starts &= starts - 1
     }
   }
+
+  @batch.flush(space.words, edit space.marks, edit @next_level)
+}
+
+inline fn Marker.rescan_object(edit self, edit space: Space, object: Size, from: Size, to: Size) {
+  if not space.marks.has(object) {
+    // One of the links before it may be about to mark it.
+    if @batch.is_empty() { return }
+    @batch.flush(space.words, edit space.marks, edit @next_level)
+    if not space.marks.has(object) { return }
+  }
+
+  links = object + header_words
+  first = max(links, from)
+  end = min(links + space.link_count(object), to)
+  @batch.add(space.words, first, max(end - first, 0), edit space.marks, edit @next_level)
 }

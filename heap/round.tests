@@ -70,3 +70,14 @@ test "a round stops tracing at its limit" {
   expect scene.run_round(budget: 3, trace_limit: 2) == 8 + 2
   expect not scene.marker.is_done()
 }
+
+test "a rescan reads an object that an earlier link on the same page has just marked" {
+  var scene = traced_scene(page_words: 64, padding: 0, links: 2)
+  last = scene.space.allocate(0, 0) else panic("it fits")
+  scene.space.marks.clear_block(0)
+  for object in [0, scene.table] { scene.space.marks.add(object) }
+  scene.link_loose(0)
+  scene.space.write(scene.loose + header_words, u64(last))
+  _ = scene.run_round(1000, trace_limit: 0)
+  expect scene.space.marks.has(last)
+}

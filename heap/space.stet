@@ -2,8 +2,8 @@
 //
 // An object is a run of 64-bit words that may begin anywhere and cross any number of pages:
 //
-//   1 word    how many links it has (the low half), and how many words of data (the high half)
 //   1 word    a serial number that no other object has had
+//   1 word    how many links it has (the low half), and how many words of data (the high half)
 //   links     each is the address of an object, or 0 for none
 //   data      which the collector never reads
 //
@@ -12,6 +12,7 @@
 import hint
 import ./bitmap { Bitmap, block_words, run_starts }
 import ./dirty_pages { DirtyPages }
+import ./marks { Marks }
 
 pub const header_words = 2
 pub const root_table = 0
@@ -49,8 +50,7 @@ pub type Space {
   pub readonly used: Bitmap,
   // The first word of every object.
   pub readonly starts: Bitmap,
-  // The first word of every marked object.
-  pub marks: Bitmap,
+  pub marks: Marks,
   // The sweep has yet to pass the words from here on. Unless one is under way, there are none.
   pub unswept: Size,
   // For each stretch that begins inside an object, that object's address, unless it came from a
@@ -80,7 +80,7 @@ pub fn Space.new(pages: Size, page_words: Size, roots: Size) -> Space {
     dirty: DirtyPages.new(pages),
     used: Bitmap.new(size),
     starts: Bitmap.new(size),
-    marks: Bitmap.new(size),
+    marks: Marks.new(size),
     unswept: size,
     crossings: List.filled(size.ceil_div(stretch_words), u32(0)),
   }
@@ -99,8 +99,8 @@ pub inline fn Space.allocate(edit self, links: Size, data: Size) -> Size? {
   address = @next_fit
   @next_fit = address + size
   @last_serial += 1
-  @words[address + 1] = @last_serial
-  @words[address] = u64(links) | (u64(data) << 32)
+  @words[address + 1] = u64(links) | (u64(data) << 32)
+  @words[address] = @last_serial
   @starts.add(address)
   for line in 0..2 { @words.prefetch(address + prefetch_words + 8 * line) }
   if @is_watched or address >= @unswept { @adopt(address) }
@@ -191,7 +191,6 @@ fn Space.grow_to(edit self, size: Size) {
 
 // Frees the given words of a block. An object is gone once its first word is.
 pub fn Space.free_in_block(edit self, block: Size, dead: u64) {
-  if dead == 0 { return }
   @recorded_words -= dead.count_ones()
   @freed_objects += (dead & @starts.blocks[block]).count_ones()
   @used.blocks[block] &= ~dead
@@ -239,8 +238,8 @@ pub fn Space.object_across(self, address: Size) -> Size? {
     else Int(@crossings[stretch])
 }
 
-pub fn Space.link_count(self, object: Size) -> Size { Int(u32.wrap(@words[object])) }
+pub fn Space.link_count(self, object: Size) -> Size { Int(u32.wrap(@words[object + 1])) }
 
-pub fn Space.data_count(self, object: Size) -> Size { Int(@words[object] >> 32) }
+pub fn Space.data_count(self, object: Size) -> Size { Int(@words[object + 1] >> 32) }
 
-pub fn Space.serial(self, object: Size) -> u64 { @words[object + 1] }
+pub fn Space.serial(self, object: Size) -> u64 { @words[object] }

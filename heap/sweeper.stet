@@ -22,7 +22,8 @@ pub fn Sweeper.sweep(edit self, edit space: Space, budget: Size) -> Size {
   // The blocks that allocation hasn't reached count as work, though there's nothing to do in them.
   count = min(budget, space.size.ceil_div(block_words) - @next_block)
   for block in @next_block..min(@next_block + count, space.used.blocks.size) {
-    marked = replace(edit space.marks.blocks[block], 0)
+    marked = space.marks.in_block(block)
+    space.marks.clear_block(block)
     dead =
       dead_words(space.used.blocks[block], space.starts.blocks[block], marked, @is_in_dead_object)
     space.free_in_block(block, dead)

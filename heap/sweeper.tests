@@ -9,7 +9,7 @@ test "a dead object is freed across blocks, and its neighbors are kept" {
   while not space.is_swept() { expect sweeper.sweep(edit space, 1) == 1 }
   expect space.used_words() == 5 and space.object_count() == 2
   expect not space.has_object_at(2) and space.has_object_at(140)
-  expect space.marks.blocks == [0, 0, 0]
+  expect List.filled_by(3, block => space.marks.in_block(block)) == [0, 0, 0]
   expect space.allocate(136, 0) == 2
 }
 

@@ -1,0 +1,38 @@
+// Which objects are marked. An object has at least two words, so one bit for each pair of words is
+// enough, and the cache holds twice as many of them.
+import ./bitmap { Bitmap }
+
+pub type Marks { pairs: Bitmap }
+
+// It starts with no words, and can grow to `capacity` without being moved.
+pub fn Marks.new(capacity: Size) -> Marks { Marks { pairs: Bitmap.new(capacity.ceil_div(2)) } }
+
+pub fn Marks.grow_to(edit self, words: Size) { @pairs.grow_to(words.ceil_div(2)) }
+
+pub fn Marks.has(self, object: Size) -> Bool { @pairs.has(object >> 1) }
+
+pub fn Marks.add(edit self, object: Size) { @pairs.add(object >> 1) }
+
+pub fn Marks.prefetch(self, object: Size) { @pairs.blocks.prefetch(object >> 7) }
+
+// Returns a bit for each word of a block of 64. An object's first word has its mark, and the other
+// words' bits mean nothing.
+pub fn Marks.in_block(self, block: Size) -> u64 {
+  doubled(u32.wrap(@pairs.blocks[block >> 1] >> (32 * (block & 1))))
+}
+
+pub fn Marks.clear_block(edit self, block: Size) {
+  @pairs.blocks[block >> 1] &= ~(u64(0xffff_ffff) << (32 * (block & 1)))
+}
+
+fn doubled(bits: u32) -> u64 {
+  tested claim every at in 0..64 { ((result >> at) & 1) == ((u64(bits) >> (at >> 1)) & 1) }
+
+  var wide = u64(bits)
+  wide = (wide | (wide <<% 16)) & 0x0000_ffff_0000_ffff
+  wide = (wide | (wide <<% 8)) & 0x00ff_00ff_00ff_00ff
+  wide = (wide | (wide <<% 4)) & 0x0f0f_0f0f_0f0f_0f0f
+  wide = (wide | (wide <<% 2)) & 0x3333_3333_3333_3333
+  wide = (wide | (wide <<% 1)) & 0x5555_5555_5555_5555
+  wide | (wide <<% 1)
+}
