@@ -80,17 +80,13 @@ pub fn PagedHeap.dirty_pages(self) -> Size { @space.dirty.count() }
 
 // Makes an object whose links are none and whose data is 0. It takes two more words for its header.
 // This never collects, so link the object from a root at any time before the next step.
-pub inline fn PagedHeap.allocate(edit self, links: Size, data: Size = 0) -> Object fails NoRoom {
+pub fn PagedHeap.allocate(edit self, links: Size, data: Size = 0) -> Object fails NoRoom {
   address = @space.allocate(links, data) else fail NoRoom { links, data }
-  Object { address: u32(address), serial: @space.last_serial }
+  Object { address: u32(address), serial: @space.serials.last }
 }
 
 // Whether an object can still be used. If not, any call that's given it fails with Freed.
-pub fn PagedHeap.has(self, object: Object) -> Bool {
-  @space.has_object_at(object.address)
-    and @space.serial(object.address) == object.serial
-    and not @space.is_condemned(object.address)
-}
+pub fn PagedHeap.has(self, object: Object) -> Bool { @space.has(object.address, object.serial) }
 
 pub fn PagedHeap.root(self, index: Int) -> Object? { @target(@link_address(root_table, index)) }
 
@@ -111,7 +107,7 @@ pub fn PagedHeap.data(self, object: Object, index: Int) -> u64 fails Freed {
 }
 
 pub fn PagedHeap.set_data(edit self, object: Object, index: Int, value: u64) fails Freed {
-  @space.write(@data_address(@address_of(object), index), value)
+  @space.write_data(@data_address(@address_of(object), index), value)
 }
 
 pub fn PagedHeap.link_count(self, object: Object) -> Size fails Freed {
@@ -128,32 +124,28 @@ pub fn PagedHeap.object_count(self) -> Int { @space.object_count() - 1 }
 // This includes the headers and the table of roots.
 pub fn PagedHeap.used_words(self) -> Size { @space.used_words() }
 
-fn PagedHeap.object_at(self, address: Size) -> Object {
-  Object { address: u32(address), serial: @space.serial(address) }
-}
-
-fn PagedHeap.address_of(self, object: Object) -> Size fails Freed {
+inline fn PagedHeap.address_of(self, object: Object) -> u32 fails Freed {
   if not @has(object) { fail Freed { address: object.address } }
   object.address
 }
 
-fn PagedHeap.link_address(self, object: Size, index: Int) -> Size {
+inline fn PagedHeap.link_address(self, object: u32, index: Int) -> Size {
   require 0 <= index < @space.link_count(object)
 
-  object + header_words + index
+  Int(object) + header_words + index
 }
 
-fn PagedHeap.data_address(self, object: Size, index: Int) -> Size {
+inline fn PagedHeap.data_address(self, object: u32, index: Int) -> Size {
   require 0 <= index < @space.data_count(object)
 
-  object + header_words + @space.link_count(object) + index
+  Int(object) + header_words + @space.link_count(object) + index
 }
 
-fn PagedHeap.link_word(self, target: Object?) -> u64 fails Freed {
+inline fn PagedHeap.link_word(self, target: Object?) -> u64 fails Freed {
   if target is some(object) { u64(@address_of(object)) } else { no_link }
 }
 
-fn PagedHeap.target(self, link_address: Size) -> Object? {
-  word = @space.words[link_address]
-  if word == no_link { none } else { @object_at(Int(word)) }
+inline fn PagedHeap.target(self, link_address: Size) -> Object? {
+  address = u32(@space.words[link_address])
+  if address == no_link { none } else { Object { address, serial: @space.serial(address) } }
 }

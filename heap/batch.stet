@@ -109,8 +109,8 @@ inline fn mark_targets(
   level.size = size
 }
 
-// Fetches an object's count of links and the first few, which may be in the next cache line.
+// Fetches an object's header and its first few links, which may be in the next cache line.
 pub inline fn prefetch_object(words: [u64], object: u32) {
-  words.prefetch(Int(object) + header_words - 1)
+  words.prefetch(object)
   words.prefetch(Int(object) + header_words + copy_links - 1)
 }

@@ -77,6 +77,7 @@ inline fn Marker.trace_level(edit self, edit space: Space, budget: Size) -> Size
     if objects.get(head + prefetch_distance) is some(later) { prefetch_object(space.words, later) }
     first = Int(objects[head]) + header_words
     count = space.link_count(objects[head])
+    space.renew(objects[head])  // Each marked object that isn't new comes here once.
     head += 1
     left -= 1
     if count > left {

@@ -2,7 +2,7 @@
 //
 // An object is a run of 64-bit words that may begin anywhere and cross any number of pages:
 //
-//   1 word    a serial number that no other object has had
+//   1 word    a stamp, which gives a serial number that no other object has had
 //   1 word    how many links it has (the low half), and how many words of data (the high half)
 //   links     each is the address of an object, or 0 for none
 //   data      which the collector never reads
@@ -13,6 +13,7 @@ import hint
 import ./bitmap { Bitmap, block_words, run_starts }
 import ./dirty_pages { DirtyPages }
 import ./marks { Marks }
+import ./serials { Serials, renewed }
 
 pub const header_words = 2
 pub const root_table = 0
@@ -61,7 +62,7 @@ pub type Space {
   run_start: Address = 0,
   next_fit: Address = 0,
   run_end: Address = 0,
-  pub readonly last_serial: u64 = 0,
+  pub readonly serials: Serials,
   // How many words `used` has.
   recorded_words: Int = 0,
   freed_objects: Size = 0,
@@ -82,6 +83,7 @@ pub fn Space.new(pages: Size, page_words: Size, roots: Size) -> Space {
     starts: Bitmap.new(size),
     marks: Marks.new(size),
     unswept: size,
+    serials: Serials.new(size),
     crossings: List.filled(size.ceil_div(stretch_words), u32(0)),
   }
 
@@ -98,9 +100,9 @@ pub inline fn Space.allocate(edit self, links: Size, data: Size) -> Size? {
   if @next_fit + size > @run_end and not @open_run(size) { return none }
   address = @next_fit
   @next_fit = address + size
-  @last_serial += 1
+  stamp = @serials.issue()
   @words[address + 1] = u64(links) | (u64(data) << 32)
-  @words[address] = @last_serial
+  @words[address] = stamp
   @starts.add(address)
   for line in 0..2 { @words.prefetch(address + prefetch_words + 8 * line) }
   if @is_watched or address >= @unswept { @adopt(address) }
@@ -169,18 +171,19 @@ pub inline fn Space.record_run(edit self) {
   @run_start = @next_fit
 }
 
-// Marks the newest object, and dirties its pages.
+// Keeps the newest object through this collection, and dirties its pages.
 fn Space.adopt(edit self, object: Size) {
   hint.no_inline()
   @marks.add(object)
   if @is_watched {
+    @renew(object)
     for page in @page_of(object)..=@page_of(@next_fit - 1) { @dirty.add(u32(page)) }
   }
 }
 
 pub fn Space.used_words(self) -> Size { @recorded_words + @next_fit - @run_start }
 
-pub fn Space.object_count(self) -> Size { Int(@last_serial) - @freed_objects }
+pub fn Space.object_count(self) -> Size { @serials.issued() - @freed_objects }
 
 fn Space.grow_to(edit self, size: Size) {
   @words.grow_to(size, 0)
@@ -198,12 +201,22 @@ pub fn Space.free_in_block(edit self, block: Size, dead: u64) {
 }
 
 // This is all that happens when the program writes. It doesn't matter what the word is for.
-pub fn Space.write(edit self, address: Size, value: u64) {
+pub inline fn Space.write(edit self, address: Size, value: u64) {
   tested claim @words[address] == value
   tested claim if old @is_watched { @dirty.has(@page_of(address)) }
 
   @words[address] = value
-  if @is_watched { @dirty.add(u32(@page_of(address))) }
+  if @is_watched { @dirty_page_of(address) }
+}
+
+pub inline fn Space.write_data(edit self, address: Size, value: u64) {
+  @serials.note_data(value)
+  @write(address, value)
+}
+
+fn Space.dirty_page_of(edit self, address: Size) {
+  hint.no_inline()
+  @dirty.add(u32(@page_of(address)))
 }
 
 pub fn Space.page_of(self, address: Size) -> Size {
@@ -214,16 +227,30 @@ pub fn Space.page_of(self, address: Size) -> Size {
 
 pub fn Space.page_words(self) -> Size { 1 << @page_shift }
 
+// Whether the object with this serial number is at this address. One that's only waiting for the
+// sweep isn't, since it's too late to link to it.
+pub inline fn Space.has(self, address: u32, serial: u64) -> Bool {
+  address < @words.size
+    and @serial(address) == serial
+    and (not @serials.has_lookalikes or @has_object_at(address))
+}
+
 pub fn Space.has_object_at(self, address: Size) -> Bool {
-  address < @words.size and @starts.has(address)
+  hint.no_inline()
+  @starts.has(address)
+}
+
+// Keeps an object through the end of this collection. It isn't the program's write, so it sets no
+// flag.
+pub inline fn Space.renew(edit self, object: Size) { @words[object] = renewed(@words[object]) }
+
+// Gives up every object that hasn't been renewed.
+pub fn Space.start_sweep(edit self) {
+  @serials.age_all()
+  @unswept = 0
 }
 
 pub fn Space.is_swept(self) -> Bool { @unswept == @size }
-
-// Whether an object is only waiting for the sweep. It's too late to link to it.
-pub fn Space.is_condemned(self, object: Size) -> Bool {
-  object >= @unswept and not @marks.has(object)
-}
 
 // Whether a word belongs to an object, and isn't its first.
 pub fn Space.is_inside_object(self, address: Size) -> Bool {
@@ -242,4 +269,4 @@ pub fn Space.link_count(self, object: Size) -> Size { Int(u32.wrap(@words[object
 
 pub fn Space.data_count(self, object: Size) -> Size { Int(@words[object + 1] >> 32) }
 
-pub fn Space.serial(self, object: Size) -> u64 { @words[object] }
+pub fn Space.serial(self, object: Size) -> u64 { @serials.read(@words[object]) }

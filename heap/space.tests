@@ -41,3 +41,19 @@ test "each word of an object leads back to it, however it lies across a stretch'
   expect space.object_across(object) is none and space.object_across(object + size) is none
   for word in object + 1..object + size { expect space.object_across(word) == object }
 }
+
+test "data where a freed object began can't bring it back" {
+  var space = Space.new(pages: 1, page_words: 64, roots: 0)
+  _ = space.allocate(0, 0)
+  gone = space.allocate(0, 58) else panic("it fits")
+  (serial, stamp) = (space.serial(gone), space.words[gone])
+  space.record_run()
+  space.serials.age_all()
+  space.free_in_block(0, ~u64(3))
+  heir = space.allocate(0, 60) else panic("it fits")
+  expect heir + header_words == gone
+
+  // One of these is the stamp that the marker would have given it.
+  space.write_data(gone, stamp - u64(each(0..4)))
+  expect not space.has(u32(gone), serial) and space.has(u32(heir), space.serials.last)
+}

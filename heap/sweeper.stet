@@ -9,7 +9,7 @@ pub type Sweeper {
 }
 
 pub fn Sweeper.start(edit space: Space) -> Sweeper {
-  space.unswept = 0
+  space.start_sweep()
   Sweeper {}
 }
 

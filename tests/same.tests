@@ -5,6 +5,9 @@ import ./plain { PlainHeap }
 
 const roots = 4
 
+// Once a program has written this, the package tells freed objects from live ones another way.
+const like_a_stamp: u64 = 0x8f5b_21c7_0000_0002
+
 // An object, with the serial number that the plain heap gave it.
 data Handle { object: Object, serial: Int }
 
@@ -161,7 +164,8 @@ fn random_call(edit rng: random.Rng, step_share: Int, budget: Int) -> Call {
     404..=405 => :set_root(u8.wrap(a), b)
     406..=499 => :set_link(a, b, c)
     500..=849 => :insert(a, b)
-    850..=979 => :set_data(a, b, rng.next() >> rng.below(64))
+    850..=978 => :set_data(a, b, rng.next() >> rng.below(64))
+    979 => :set_data(a, b, if c % 8 == 0 { like_a_stamp } else { 0 })
     980..=998 => :start
     999 => if a % 4 == 0 { :collect } else { :step_within(0) }
     else => if a % 2 == 0 { :step } else { :step_within(u16(rng.below(budget))) }
