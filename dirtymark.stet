@@ -5,7 +5,8 @@ pub module
 
 import ./heap/catch_up
 import ./heap/collector { Collector }
-import ./heap/space { Space, header_words, max_words, no_link, root_table }
+import ./heap/link { no_link }
+import ./heap/space { Space, header_words, max_words, root_table }
 
 pub type Policy = collector.Policy
 pub type StepWork = collector.StepWork
@@ -142,10 +143,10 @@ inline fn PagedHeap.data_address(self, object: u32, index: Int) -> Size {
 }
 
 inline fn PagedHeap.link_word(self, target: Object?) -> u64 fails Freed {
-  if target is some(object) { u64(@address_of(object)) } else { no_link }
+  if target is some(object) { @space.link_to(@address_of(object)) } else { no_link }
 }
 
 inline fn PagedHeap.target(self, link_address: Size) -> Object? {
-  address = u32(@space.words[link_address])
+  address = @space.follow(link_address)
   if address == no_link { none } else { Object { address, serial: @space.serial(address) } }
 }

@@ -4,8 +4,9 @@
 // predict. So links are gathered first, and then marked by loops that don't branch on what they
 // read, which lets the misses overlap. The targets are still marked and queued in order.
 import hint
+import ./link { guess_of, no_link, prefetch_object, target_of }
 import ./marks { Marks }
-import ./space { header_words, no_link }
+import ./space { header_words }
 
 // A batch is marked once it has this many links.
 const capacity = 256
@@ -87,7 +88,7 @@ inline fn mark_targets(
 
   var count = 0
   for link in links {
-    target = u32(link)
+    target = target_of(link)
     targets[count] = target
     count += Int(target != no_link)
   }
@@ -96,8 +97,11 @@ inline fn mark_targets(
 
   // Nothing else fetches the start of a level, which is all of it when a list is being traced.
   var size = level.size
-  for target in targets[..(prefetch_distance - size).clamp(0, count)] {
-    prefetch_object(words, target)
+  if size < prefetch_distance {
+    for link in links.first_items(2 * prefetch_distance) {
+      prefetch_links(words, target_of(link))
+      prefetch_links(words, guess_of(link))
+    }
   }
 
   for target in targets[..count] {
@@ -109,8 +113,7 @@ inline fn mark_targets(
   level.size = size
 }
 
-// Fetches an object's header and its first few links, which may be in the next cache line.
-pub inline fn prefetch_object(words: [u64], object: u32) {
-  words.prefetch(object)
-  words.prefetch(Int(object) + header_words + copy_links - 1)
+// Fetches an object's header and its first few links.
+pub inline fn prefetch_links(words: [u64], object: u32) {
+  prefetch_object(words, object, last: header_words + copy_links - 1)
 }

@@ -1,20 +1,26 @@
 import random
+import ./link { link_word }
 
 const words = 2000
+
+// Half are empty, and the guess may be anything.
+fn any_link(edit rng: random.Rng) -> u64 {
+  link_word(u32(2 * rng.below(words / 2) * rng.below(2)), guess: u32.wrap(rng.next()))
+}
 
 test "targets are marked and queued in the order of their links, however they're gathered" (
   seed: u8,
 ) {
   var rng = random.new(seed), marks = Marks.new(words), batch = Batch.new()
   var level = Level { objects: List.filled(words / 2 + 1, u32(0)) }, expected = List<u32>()
-  memory = List.filled_by(words, _ => u64(2 * rng.below(words / 2) * rng.below(2)))
+  memory = List.filled_by(words, _ => any_link(edit rng))
   marks.grow_to(words)
   for _ in 0..rng.below(200) {
     count = if rng.below(50) == 0 { rng.below(3 * capacity) } else { rng.below(few_links + 2) }
     first = if rng.below(50) == 0 { words - count } else { rng.below(words - count) }
     batch.add(memory, first, count, edit marks, edit level)
     for link in memory[first..first + count] {
-      if link != no_link { expected.push_unique(u32(link)) }
+      if target_of(link) != no_link { expected.push_unique(target_of(link)) }
     }
   }
 

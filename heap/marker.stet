@@ -1,5 +1,5 @@
 // Marks what's reachable, breadth first, a limited number of words at a time.
-import ./batch { Batch, Level, prefetch_distance, prefetch_object }
+import ./batch { Batch, Level, prefetch_distance, prefetch_links }
 import ./bitmap { block_words }
 import ./space { Space, header_words, root_table }
 
@@ -74,7 +74,7 @@ inline fn Marker.trace_level(edit self, edit space: Space, budget: Size) -> Size
   var head = @head, left = budget
   objects = @level.objects[..@level.size]
   while head < objects.size and left > 0 {
-    if objects.get(head + prefetch_distance) is some(later) { prefetch_object(space.words, later) }
+    if objects.get(head + prefetch_distance) is some(later) { prefetch_links(space.words, later) }
     first = Int(objects[head]) + header_words
     count = space.link_count(objects[head])
     space.renew(objects[head])  // Each marked object that isn't new comes here once.

@@ -4,7 +4,7 @@
 //
 //   1 word    a stamp, which gives a serial number that no other object has had
 //   1 word    how many links it has (the low half), and how many words of data (the high half)
-//   links     each is the address of an object, or 0 for none
+//   links     each has the address of an object, or 0 for none (see link.stet)
 //   data      which the collector never reads
 //
 // The object at address 0 is the table of roots. It's in paged memory like any other, so a pause
@@ -12,12 +12,12 @@
 import hint
 import ./bitmap { Bitmap, block_words, run_starts }
 import ./dirty_pages { DirtyPages }
+import ./link { guess_of, link_word, prefetch_object, target_of }
 import ./marks { Marks }
 import ./serials { Serials, renewed }
 
 pub const header_words = 2
 pub const root_table = 0
-pub const no_link = 0
 
 // Addresses are kept in 32 bits.
 pub const max_words = 1 << 32
@@ -217,6 +217,22 @@ pub inline fn Space.write_data(edit self, address: Size, value: u64) {
 fn Space.dirty_page_of(edit self, address: Size) {
   hint.no_inline()
   @dirty.add(u32(@page_of(address)))
+}
+
+// Returns the word for a link to an object.
+pub inline fn Space.link_to(self, object: u32) -> u64 {
+  // For an object with no links, this reads their count, which is 0.
+  next = @words[Int(object) + header_words - 1 + min(@link_count(object), 1)]
+  link_word(object, guess: target_of(next))
+}
+
+// Returns the target of the link at an address, and fetches what the program is likely to read
+// next.
+pub inline fn Space.follow(self, address: Size) -> u32 {
+  link = @words[address]
+  @words.prefetch(Int(target_of(link)) + 6)
+  prefetch_object(@words, guess_of(link), last: 3)
+  target_of(link)
 }
 
 pub fn Space.page_of(self, address: Size) -> Size {
