@@ -4,8 +4,9 @@
 // predict. So links are gathered first, and then marked by loops that don't branch on what they
 // read, which lets the misses overlap. The targets are still marked and queued in order.
 import hint
-import ./link { guess_of, no_link, prefetch_object, target_of }
+import ./link { guess_of, no_link, target_of }
 import ./marks { Marks }
+import ./prefetch { prefetch_object }
 import ./space { header_words }
 
 // A batch is marked once it has this many links.

@@ -15,9 +15,3 @@ pub fn link_word(target: u32, guess: u32) -> u64 {
 pub fn target_of(link: u64) -> u32 { u32.wrap(link) }
 
 pub fn guess_of(link: u64) -> u32 { u32(link >> 32) }
-
-// Fetches the start of an object, up to its word `last`, which may be in the next cache line.
-pub inline fn prefetch_object(words: [u64], object: u32, last: Size) {
-  words.prefetch(object)
-  words.prefetch(Int(object) + last)
-}

@@ -1,9 +1,11 @@
 // Marks what's reachable, breadth first, a limited number of words at a time.
 import ./batch { Batch, Level, prefetch_distance, prefetch_links }
 import ./bitmap { block_words }
+import ./prefetch { prefetch_lines }
 import ./space { Space, header_words, root_table }
 
-const line_words = 8
+// This much of a page is fetched before its rescan. The processor follows a longer one by itself.
+const rescan_prefetch_words = 512
 
 pub type Marker {
   // The queue of marked objects whose links haven't been read is level[head..] and then all of
@@ -97,7 +99,7 @@ inline fn Marker.trace_level(edit self, edit space: Space, budget: Size) -> Size
 // that part of a straddling object is read, since the rest has its own page's flag.
 pub fn Marker.rescan(edit self, edit space: Space, from: Size, to: Size) {
   space.record_run()
-  for line in from..min(to, from + 64 * line_words) by line_words { space.words.prefetch(line) }
+  prefetch_lines(space.words, from, min(to - from, rescan_prefetch_words))
   if space.object_across(from) is some(object) { @rescan_object(edit space, object, from, to) }
   for block in from / block_words..min(to, space.words.size).ceil_div(block_words) {
     var starts = space.starts.in_block(block, from, to)

@@ -12,8 +12,9 @@
 import hint
 import ./bitmap { Bitmap, block_words, run_starts }
 import ./dirty_pages { DirtyPages }
-import ./link { guess_of, link_word, prefetch_object, target_of }
+import ./link { guess_of, link_word, target_of }
 import ./marks { Marks }
+import ./prefetch { prefetch_lines, prefetch_object }
 import ./serials { Serials, renewed }
 
 pub const header_words = 2
@@ -27,10 +28,10 @@ const growth_words = 4096
 
 // An object of up to `small_words` can start a run of up to `short_run_words`. Both fit in one
 // window of a bitmap.
-const small_words = 16
+const small_words = 32
 const short_run_words = block_words - 1
 
-// How far ahead of the newest object the memory is fetched.
+// How far ahead of the search for a gap the memory is fetched.
 const prefetch_words = 256
 
 // `crossings` has an entry for each stretch of this many words, whatever the size of a page.
@@ -104,7 +105,6 @@ pub inline fn Space.allocate(edit self, links: Size, data: Size) -> Size? {
   @words[address + 1] = u64(links) | (u64(data) << 32)
   @words[address] = stamp
   @starts.add(address)
-  for line in 0..2 { @words.prefetch(address + prefetch_words + 8 * line) }
   if @is_watched or address >= @unswept { @adopt(address) }
   address
 }
@@ -117,7 +117,8 @@ fn Space.open_run(edit self, size: Int) -> Bool {
   if size <= small_words {
     var from = @next_fit
     while from + 3 * block_words <= @words.size {
-      gaps = run_starts<4>(~@used.window(from), size)
+      prefetch_lines(@words, from + prefetch_words, block_words)
+      gaps = run_starts<5>(~@used.window(from), size)
       if gaps != 0 {
         start = from + gaps.trailing_zeros()
         end = start + (@used.window(start) | (1 << short_run_words)).trailing_zeros()
@@ -126,7 +127,7 @@ fn Space.open_run(edit self, size: Int) -> Bool {
         return true
       }
 
-      from += block_words - small_words
+      from += block_words - size + 1
     }
   }
 

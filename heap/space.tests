@@ -33,7 +33,7 @@ test "a short run of any length is cleared" {
 
 test "each word of an object leads back to it, however it lies across a stretch's edge" {
   before_edge = each(1, 2, 15, 50, 70)
-  size = each(2, 16, 49, 17, 2500)
+  size = each(2, 16, 17, 32, 33, 49, 2500)
   var space = Space.new(pages: 16, page_words: 512, roots: stretch_words - before_edge - 4)
   _ = space.allocate(0, 0)
   object = space.allocate(size - header_words, 0) else panic("it fits")
