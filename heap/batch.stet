@@ -13,7 +13,7 @@ import ./space { header_words }
 const capacity = 256
 
 // Up to `few_links` are gathered `copy_links` at a time, and the extra ones are then overwritten.
-const few_links = 32
+pub const few_links = 32
 const copy_links = 4
 
 // How far ahead in a level an object is fetched.
@@ -74,6 +74,7 @@ pub fn Batch.flush(edit self, words: [u64], edit marks: Marks, edit level: Level
   claim @size == 0
 
   hint.no_inline()
+  if @size == 0 { return }
   mark_targets(words, @links[..@size], edit @targets, edit marks, edit level)
   @size = 0
 }

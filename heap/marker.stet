@@ -1,6 +1,7 @@
 // Marks what's reachable, breadth first, a limited number of words at a time.
-import ./batch { Batch, Level, prefetch_distance, prefetch_links }
+import ./batch { Batch, Level, few_links, prefetch_distance, prefetch_links }
 import ./bitmap { block_words }
+import ./link { guess_of, target_of }
 import ./prefetch { prefetch_lines }
 import ./space { Space, header_words, root_table }
 
@@ -43,7 +44,7 @@ pub fn Marker.is_done(self) -> Bool {
 }
 
 // Follows links until it's done or has spent the budget, and returns what it spent: one for each
-// object, and one for each link.
+// object, and one for each link. It renews each object as it leaves the queue, which is just once.
 pub fn Marker.trace(edit self, edit space: Space, budget: Size) -> Size {
   tested claim result <= budget
   tested claim result == budget or @is_done()
@@ -51,6 +52,11 @@ pub fn Marker.trace(edit self, edit space: Space, budget: Size) -> Size {
   var left = budget
   while left > 0 and not @is_done() {
     if @next_link == @links_end {
+      if @head == @level.size { @start_next_level() }
+      if @head + 1 == @level.size and @next_level.size == 0 {
+        left -= @trace_chain(edit space, left)
+      }
+
       left -= @trace_level(edit space, left)
     } else {
       count = min(left, @links_end - @next_link)
@@ -65,21 +71,55 @@ pub fn Marker.trace(edit self, edit space: Space, budget: Size) -> Size {
   budget - left
 }
 
+fn Marker.start_next_level(edit self) {
+  swap(edit @level, edit @next_level)
+  @head = 0
+  @next_level.size = 0
+}
+
+// Traces the only object in the queue, and goes on while each leads to just one more. That's a
+// list, which has no misses to overlap, so a batch would only slow it down.
+inline fn Marker.trace_chain(edit self, edit space: Space, budget: Size) -> Size {
+  var object = @level.objects[@head], left = budget
+  loop {
+    first = Int(object) + header_words
+    count = space.link_count(object)
+    if count >= min(left, few_links) {
+      @level.objects[@head] = object
+      return budget - left
+    }
+
+    space.renew(object)
+    left -= 1 + count
+    var found = 0
+    for link in space.words[first..first + count] {
+      // An empty link needs no test of its own. It's the root table's address, which is marked.
+      if not space.marks.has(target_of(link)) {
+        object = target_of(link)
+        prefetch_links(space.words, guess_of(link))
+        space.marks.add(object)
+        @next_level.objects[found] = object
+        found += 1
+      }
+    }
+
+    if found != 1 {
+      @head += 1
+      @next_level.size = found
+      return budget - left
+    }
+  }
+}
+
 // Traces objects until their level ends, or it has begun one that the budget doesn't cover.
 inline fn Marker.trace_level(edit self, edit space: Space, budget: Size) -> Size {
-  if @head == @level.size {
-    swap(edit @level, edit @next_level)
-    @head = 0
-    @next_level.size = 0
-  }
-
   var head = @head, left = budget
   objects = @level.objects[..@level.size]
   while head < objects.size and left > 0 {
     if objects.get(head + prefetch_distance) is some(later) { prefetch_links(space.words, later) }
     first = Int(objects[head]) + header_words
     count = space.link_count(objects[head])
-    space.renew(objects[head])  // Each marked object that isn't new comes here once.
+    space.renew(objects[head])
     head += 1
     left -= 1
     if count > left {
