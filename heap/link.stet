@@ -7,7 +7,7 @@
 pub const no_link = 0
 
 pub fn link_word(target: u32, guess: u32) -> u64 {
-  tested claim target_of(result) == target and guess_of(result) == guess
+  claim target_of(result) == target and guess_of(result) == guess by bits
 
   u64(target) | (u64(guess) << 32)
 }

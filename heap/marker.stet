@@ -46,8 +46,8 @@ pub fn Marker.is_done(self) -> Bool {
 // Follows links until it's done or has spent the budget, and returns what it spent: one for each
 // object, and one for each link. It renews each object as it leaves the queue, which is just once.
 pub fn Marker.trace(edit self, edit space: Space, budget: Size) -> Size {
-  tested claim result <= budget
-  tested claim result == budget or @is_done()
+  claim result <= budget
+  claim result == budget or @is_done()
 
   var left = budget
   while left > 0 and not @is_done() {

@@ -26,7 +26,7 @@ pub fn Marks.clear_block(edit self, block: Size) {
 }
 
 fn doubled(bits: u32) -> u64 {
-  tested claim every at in 0..64 { ((result >> at) & 1) == ((u64(bits) >> (at >> 1)) & 1) }
+  claim every at in 0..64 { ((result >> at) & 1) == ((u64(bits) >> (at >> 1)) & 1) } by bits
 
   var wide = u64(bits)
   wide = (wide | (wide <<% 16)) & 0x0000_ffff_0000_ffff

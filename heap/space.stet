@@ -34,6 +34,9 @@ const short_run_words = block_words - 1
 // How far ahead of the search for a gap the memory is fetched.
 const prefetch_words = 256
 
+// Where an object's data begins isn't known until its header has arrived, so this word is fetched.
+const typical_data_word = 6
+
 // `crossings` has an entry for each stretch of this many words, whatever the size of a page.
 const stretch_words = 1024
 
@@ -201,10 +204,10 @@ pub fn Space.free_in_block(edit self, block: Size, dead: u64) {
   @starts.blocks[block] &= ~dead
 }
 
-// This is all that happens when the program writes. It doesn't matter what the word is for.
+// The flag is all that the collector learns of a write. It doesn't matter what the word is for.
 pub inline fn Space.write(edit self, address: Size, value: u64) {
-  tested claim @words[address] == value
-  tested claim if old @is_watched { @dirty.has(@page_of(address)) }
+  claim @words[address] == value
+  claim if old @is_watched { @dirty.has(@page_of(address)) }
 
   @words[address] = value
   if @is_watched { @dirty_page_of(address) }
@@ -231,8 +234,8 @@ pub inline fn Space.link_to(self, object: u32) -> u64 {
 // next.
 pub inline fn Space.follow(self, address: Size) -> u32 {
   link = @words[address]
-  @words.prefetch(Int(target_of(link)) + 6)
-  prefetch_object(@words, guess_of(link), last: 3)
+  @words.prefetch(Int(target_of(link)) + typical_data_word)
+  prefetch_object(@words, guess_of(link), last: header_words + 1)
   target_of(link)
 }
 

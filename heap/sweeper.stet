@@ -15,7 +15,7 @@ pub fn Sweeper.start(edit space: Space) -> Sweeper {
 
 // Sweeps at most `budget` blocks, clears their marks, and returns how many it swept.
 pub fn Sweeper.sweep(edit self, edit space: Space, budget: Size) -> Size {
-  tested claim result <= budget
+  claim result <= budget
 
   space.record_run()
 
