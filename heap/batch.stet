@@ -31,8 +31,6 @@ pub type Batch {
 
 pub fn Batch.new() -> Batch { Batch {} }
 
-pub fn Batch.is_empty(self) -> Bool { @size == 0 }
-
 // Takes the links in words[first..first + count]. It may mark their targets now, or leave that to
 // `flush`.
 pub inline fn Batch.add(

@@ -148,20 +148,18 @@ pub fn Marker.rescan(edit self, edit space: Space, from: Size, to: Size) {
       starts &= starts - 1
     }
   }
-
-  @batch.flush(space.words, edit space.marks, edit @next_level)
 }
 
+// Nearly every target is marked already, so this branch is predicted, and needs no batch.
 inline fn Marker.rescan_object(edit self, edit space: Space, object: Size, from: Size, to: Size) {
-  if not space.marks.has(object) {
-    // One of the links before it may be about to mark it.
-    if @batch.is_empty() { return }
-    @batch.flush(space.words, edit space.marks, edit @next_level)
-    if not space.marks.has(object) { return }
-  }
-
+  if not space.marks.has(object) { return }
   links = object + header_words
-  first = max(links, from)
-  end = min(links + space.link_count(object), to)
-  @batch.add(space.words, first, max(end - first, 0), edit space.marks, edit @next_level)
+  for at in max(links, from)..min(links + space.link_count(object), to) {
+    target = target_of(space.words[at])
+    if not space.marks.has(target) {
+      space.marks.add(target)
+      @next_level.objects[@next_level.size] = target
+      @next_level.size += 1
+    }
+  }
 }
