@@ -10,6 +10,10 @@
   `trace_limit` more words, whatever the heap's size. `step` works harder when the program writes
   faster, so that few pages are left. `step_within` doesn't, and a program that outruns its budget
   gets a long pause, since SPEC.md says to pause when the backlog stops shrinking.
+- **Is an object's address part of the contract?** SPEC.md doesn't say, but callers can read it, and
+  it decides which pages get dirty and when `NoRoom` comes. So tuning kept every address. Starting
+  again from address 0 after each sweep would leave the top of the heap untouched, and might save a
+  third of the memory of a program that collects at 60% full.
 
 ## Rules that must always hold
 1. An object that I can reach from a root is never freed or changed, wherever I move links between
@@ -27,4 +31,5 @@
 - If several reasons to end catch-up hold at once, the one reported is the first in rule 3.
 - The first dirty count is taken before any round, so a quiet program gets no rounds at all.
 - Every write dirties its page, even one of data, of an unchanged value or of a new object.
+- A new object goes in the first gap that fits after the last one made, or else the first in the heap.
 - Pages are only watched while a collection is marking. At other times none is dirty.

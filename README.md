@@ -70,7 +70,25 @@ most 8 + 4n/3 pages and `trace_limit` words, whatever the heap's size.
 
 bench/main.stet (`stet build bench/main.stet -o tmp/bench`) has four million live objects in 384 MB,
 and makes 4 or 64 random writes between steps. On one machine, a typical step took under 0.1 ms, and
-the step that paused took under 1 ms. Collecting the same heaps all at once took 70 to 220 ms.
+the step that paused took about 0.3 ms or less. Collecting the same heaps all at once took 80 to 120 ms.
+
+## Speed and memory
+bench/runtime.stet (`stet build bench/runtime.stet -o tmp/runtime`) acts as a language runtime with a
+1 GB heap. It keeps four million objects live, makes fifty million more, and steps after every hundred
+or so calls. These are the middle of three runs on one shared machine:
+
+| | Before tuning | Now |
+|-|-|-|
+| The whole run | 17.8 s | 9.4 s |
+| Of that, in steps | 3.3 s | 1.9 s |
+| The longest step that paused | 0.61 ms | 0.22 ms |
+| Peak memory | 1097 MB | 1074 MB |
+
+Much of what's left is the program's own wait for memory as it follows links.
+
+A heap takes memory as allocation first reaches it, so a program that runs for long enough takes all
+of it, and about 5% more for the collector. Where the system has huge pages, they're used, and the
+`allocate` that first reaches each 2 MB waits about 0.3 ms for it.
 
 ## What's proved
 - Given the dirty counts, catch-up ends exactly when one meets the target, fails to fall or reaches
@@ -85,7 +103,10 @@ the step that paused took under 1 ms. Collecting the same heaps all at once took
 ## What's only tested
 - **No reachable object is freed or changed.** Random programs move links between tiny steps, with
   pages of 1 to 64 words, and are compared with a plain graph after every step.
-- Collections end and free their garbage, and a freed object can't be used again.
+- Every answer, down to each address and each step's work, is that of the plain heap in
+  tests/plain.tests. test/load.sh also checks the whole 1 GB run against its answers before tuning.
+- Collections end and free their garbage, and a freed object can't be used again, even if the program
+  writes a copy of its header where it was.
 - A new link is found in any slot of an object that straddles pages, and a write in the middle of its
   page's rescan is noticed.
 - `step()` leaves the pause at most 8 + 4n/3 pages. That counted work is a fair measure of time is
