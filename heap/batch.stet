@@ -3,7 +3,6 @@
 // Nearly every mark is missing from the cache, and the number of links in an object is hard to
 // predict. So links are gathered first, and then marked by loops that don't branch on what they
 // read, which lets the misses overlap. The targets are still marked and queued in order.
-import hint
 import ./link { guess_of, no_link, target_of }
 import ./marks { Marks }
 import ./prefetch { prefetch_object }
@@ -60,7 +59,6 @@ pub inline fn Batch.add(
 }
 
 fn Batch.add_many(edit self, words: [u64], links: [u64], edit marks: Marks, edit level: Level) {
-  hint.no_inline()
   @flush(words, edit marks, edit level)
   for part in links.chunks(capacity) {
     mark_targets(words, part, edit @targets, edit marks, edit level)
@@ -71,7 +69,6 @@ fn Batch.add_many(edit self, words: [u64], links: [u64], edit marks: Marks, edit
 pub fn Batch.flush(edit self, words: [u64], edit marks: Marks, edit level: Level) {
   claim @size == 0
 
-  hint.no_inline()
   if @size == 0 { return }
   mark_targets(words, @links[..@size], edit @targets, edit marks, edit level)
   @size = 0

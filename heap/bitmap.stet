@@ -1,8 +1,6 @@
 // One bit for each word of the heap. The blocks are public so that a sweep can work on 64 words at
 // a time.
 
-import hint
-
 pub const block_words = 64
 
 pub data Bitmap { blocks: List<u64> }
@@ -37,7 +35,6 @@ pub inline fn Bitmap.add_range(edit self, from: Size, to: Size) {
 fn Bitmap.add_long_range(edit self, from: Size, to: Size) {
   require from < to
 
-  hint.no_inline()
   for block in (from >> 6)..=((to - 1) >> 6) { @blocks[block] |= mask_in(block, from, to) }
 }
 

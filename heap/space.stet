@@ -9,7 +9,6 @@
 //
 // The object at address 0 is the table of roots. It's in paged memory like any other, so a pause
 // only has to look at the roots that have changed.
-import hint
 import ./bitmap { Bitmap, block_words, run_starts }
 import ./dirty_pages { DirtyPages }
 import ./link { guess_of, link_word, target_of }
@@ -115,7 +114,6 @@ pub inline fn Space.allocate(edit self, links: Size, data: Size) -> Size? {
 // Starts a run at the next gap that has room for `size` words, or returns false. Sizes and gaps are
 // too varied to predict, so for a small object this hardly branches on either.
 fn Space.open_run(edit self, size: Int) -> Bool {
-  hint.no_inline()
   @record_run()
   if size <= small_words {
     var from = @next_fit
@@ -139,7 +137,6 @@ fn Space.open_run(edit self, size: Int) -> Bool {
 
 // Starts a run that's just long enough for one object, of any size and anywhere in the heap.
 fn Space.open_exact_run(edit self, size: Int) -> Bool {
-  hint.no_inline()
   if size > @size { return false }
   gap = @used.find_gap(size, @next_fit, @size) else @used.find_gap(size, 0, @size)
   start = gap else return false
@@ -177,7 +174,6 @@ pub inline fn Space.record_run(edit self) {
 
 // Keeps the newest object through this collection, and dirties its pages.
 fn Space.adopt(edit self, object: Size) {
-  hint.no_inline()
   @marks.add(object)
   if @is_watched {
     @renew(object)
@@ -210,17 +206,12 @@ pub inline fn Space.write(edit self, address: Size, value: u64) {
   claim if old @is_watched { @dirty.has(@page_of(address)) }
 
   @words[address] = value
-  if @is_watched { @dirty_page_of(address) }
+  if @is_watched { @dirty.add(u32(@page_of(address))) }
 }
 
 pub inline fn Space.write_data(edit self, address: Size, value: u64) {
   @serials.note_data(value)
   @write(address, value)
-}
-
-fn Space.dirty_page_of(edit self, address: Size) {
-  hint.no_inline()
-  @dirty.add(u32(@page_of(address)))
 }
 
 // Returns the word for a link to an object.
@@ -255,10 +246,7 @@ pub inline fn Space.has(self, address: u32, serial: u64) -> Bool {
     and (not @serials.has_lookalikes or @has_object_at(address))
 }
 
-pub fn Space.has_object_at(self, address: Size) -> Bool {
-  hint.no_inline()
-  @starts.has(address)
-}
+pub fn Space.has_object_at(self, address: Size) -> Bool { @starts.has(address) }
 
 // Keeps an object through the end of this collection. It isn't the program's write, so it sets no
 // flag.
