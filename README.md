@@ -93,12 +93,12 @@ of it, and about 5% more for the collector. Where the system has huge pages, the
 ## What's proved
 - Given the dirty counts, catch-up ends exactly when one meets the target, fails to fall or reaches
   the round limit. That the collector passes in the right counts and policy is only tested.
-- Writing a word while pages are watched leaves its page dirty. Taking a page to rescan clears its
-  flag and no other, and every page whose flag is set is waiting to be taken.
+- Storing a link or a word of data while pages are watched leaves its page dirty. Taking a page to
+  rescan clears its flag and no other, and every page whose flag is set is waiting to be taken.
 - The work that `step_within` reports, apart from the pause, is within its budget.
 - The work that a pause counts is at most its dirty pages' words and `trace_limit`.
-- The sweep's bit trick picks exactly the words of unmarked objects in a block of 64. Carrying that
-  from block to block is only tested.
+- The sweep's bit trick picks exactly the words of unmarked objects in a block of 64. That it's given
+  the right marks, and carrying it from block to block, are only tested.
 
 ## What's only tested
 - **No reachable object is freed or changed.** Random programs move links between tiny steps, with
