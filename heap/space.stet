@@ -196,8 +196,8 @@ fn Space.grow_to(edit self, size: Size) {
 pub fn Space.free_in_block(edit self, block: Size, dead: u64) {
   @recorded_words -= dead.count_ones()
   @freed_objects += (dead & @starts.blocks[block]).count_ones()
-  @used.blocks[block] &= ~dead
-  @starts.blocks[block] &= ~dead
+  @used.remove_in_block(block, dead)
+  @starts.remove_in_block(block, dead)
 }
 
 // The flag is all that the collector learns of a write. It doesn't matter what the word is for.
