@@ -97,6 +97,14 @@ pub inline fn Bitmap.window(self, from: Size) -> u64 {
   high | (@blocks[from >> 6] >> (from & 63))
 }
 
+// Returns how many clear bits there are in a row at `from`, up to 63.
+pub inline fn Bitmap.short_gap(self, from: Size) -> Size {
+  claim result < block_words and (result == block_words - 1 or @is_set(from + result))
+  claim every at in from..from + result { not @is_set(at) }
+
+  (@window(from) | (1 << (block_words - 1))).trailing_zeros()
+}
+
 // Returns the part of a block that lies in from..to, which has to overlap it.
 pub inline fn Bitmap.in_block(self, block: Size, from: Size, to: Size) -> u64 {
   claim every at in block * block_words..(block + 1) * block_words {

@@ -11,10 +11,13 @@
 // only has to look at the roots that have changed.
 import ./bitmap { Bitmap, block_words, run_starts }
 import ./dirty_pages { DirtyPages }
-import ./link { guess_of, link_word, target_of }
+import ./link { guess_of, link_word, no_link, target_of }
 import ./marks { Marks }
+import ./plan { Plan, Shape, is_chosen }
 import ./prefetch { prefetch_lines, prefetch_object }
 import ./serials { Serials, renewed }
+
+part space_rules
 
 pub const header_words = 2
 pub const root_table = 0
@@ -69,10 +72,14 @@ pub type Space {
   // How many words `used` has.
   recorded_words: Int = 0,
   freed_objects: Size = 0,
+  pub readonly plan: ProofOnly<Plan>,
+  // For each address, whether an object there has been renewed in this collection.
+  pub readonly renewed: ProofOnly<List<Bool>>,
 } where 0 <= page_shift <= 32
 
 pub fn Space.new(pages: Size, page_words: Size, roots: Size) -> Space {
   require page_words.is_power_of_two()
+  claim if pages * page_words <= max_words { result.is_sound() }
 
   size = pages * page_words
   var words = List<u64>()
@@ -88,6 +95,8 @@ pub fn Space.new(pages: Size, page_words: Size, roots: Size) -> Space {
     unswept: size,
     serials: Serials.new(size),
     crossings: List.filled(size.ceil_div(stretch_words), u32(0)),
+    plan: proof_only(Plan.empty(size)),
+    renewed: proof_only(range_list(0, size).map(_ => false)),
   }
 
   _ = space.allocate(roots, 0) else panic("the roots fit in the heap")
@@ -99,21 +108,76 @@ pub fn Space.new(pages: Size, page_words: Size, roots: Size) -> Space {
 // An object that's made during a collection survives it. So a pause never has to trace new objects,
 // and allocating can't keep marking from ending.
 pub inline fn Space.allocate(edit self, links: Size, data: Size) -> Size? {
+  claim if (old self).is_sound() { @is_sound() }
+  claim if (old self).is_sound() {
+    if result is some(address) {
+      @has_added(old self, address, links, data)
+    } else {
+      @holds_same(old self) and @has_same_marks(old self) and @renewed == old @renewed
+    }
+  }
+
   size = header_words + links + data
   if @next_fit + size > @run_end and not @open_run(size) { return none }
+  @cut_object(links, data)
+}
+
+// Makes an object at the start of what's left of the run.
+inline fn Space.cut_object(edit self, links: Size, data: Size) -> Size {
+  spec was_sound =
+    (old self).agrees_with_plan() and (old self).has_run_for(header_words + links + data)
+
+  claim if was_sound { @is_sound() and @has_added(old self, result, links, data) }
+
   address = @next_fit
-  @next_fit = address + size
+  @next_fit = address + header_words + links + data
   stamp = @serials.issue()
   @words[address + 1] = u64(links) | (u64(data) << 32)
   @words[address] = stamp
   @starts.add(address)
+  @plan = proof_only(@plan.with_object(address, Shape { links, data, serial: @serials.last }))
   if @is_watched or address >= @unswept { @adopt(address) }
+  proof if (old self).agrees_with_plan() and (old self).has_run_for(header_words + links + data) {
+    before = old self
+    prove @next_fit <= @size and links < 1 << 32 and data < 1 << 32
+    prove @word(address + 1) == links + data * (1 << 32)
+    prove @serials.is_stamp(@word(address), @serials.last, @is_watched)
+    prove every word: Int {
+      word == address or word == address + 1 or @word(word) == before.word(word)
+    }
+
+    prove every word in address..@next_fit {
+      not before.plan.is_taken(word) and not @used.is_set(word) and before.word(word) == 0
+    }
+
+    prove every word in address..@next_fit { not before.starts.is_set(word) }
+    prove @has_added(before, address, links, data)
+    plan.adding_keeps_valid(before.plan, address, Shape { links, data, serial: @serials.last })
+    prove @sizes_agree()
+    prove bitmaps_agree(@plan, @used, @starts, @run_start, @next_fit, @words.size)
+    prove run_is_free(@plan, @used, @words, @next_fit, @run_end)
+    prove garbage_awaits_sweep(@plan, @used, @starts, @unswept)
+    prove headers_agree(@plan, @words)
+    prove crossings_agree(@plan, @crossings)
+    prove links_lead_to_objects(@plan, @words)
+    prove stamps_agree(@plan, @words, @starts, @serials, @renewed)
+    prove @is_watched or marks_suit_sweep(@plan, @marks, @starts, @unswept, @words.size)
+  }
+
   address
 }
 
 // Starts a run at the next gap that has room for `size` words, or returns false. Sizes and gaps are
 // too varied to predict, so for a small object this hardly branches on either.
 fn Space.open_run(edit self, size: Int) -> Bool {
+  spec was_sound = (old self).is_sound() and size >= header_words
+
+  claim if was_sound {
+    if result { @agrees_with_plan() and @has_run_for(size) } else { @is_sound() }
+  }
+
+  claim if was_sound { @holds_same(old self) and @has_same_marks(old self) }
+
   @record_run()
   if size <= small_words {
     var from = @next_fit
@@ -122,9 +186,9 @@ fn Space.open_run(edit self, size: Int) -> Bool {
       gaps = run_starts<5>(~@used.window(from), size)
       if gaps != 0 {
         start = from + gaps.trailing_zeros()
-        end = start + (@used.window(start) | (1 << short_run_words)).trailing_zeros()
-        clear_short_run(edit @words[start..end])
-        (@run_start, @next_fit, @run_end) = (start, start, end)
+        prove has_bit(gaps, start - from)
+        prove every word in start..start + size { not @used.is_set(word) }
+        @open_short_run(start, size)
         return true
       }
 
@@ -135,8 +199,32 @@ fn Space.open_run(edit self, size: Int) -> Bool {
   @open_exact_run(size)
 }
 
+// Starts a run at a gap that has at least `size` words, and takes as much of it as a window shows.
+inline fn Space.open_short_run(edit self, start: Size, size: Int) {
+  spec was_sound = (old self).is_sound()
+    and old @run_start == old @next_fit
+    and size <= short_run_words
+    and every word in start..start + size { not (old @used).is_set(word) }
+
+  claim if was_sound { @agrees_with_plan() and @has_run_for(size) }
+  claim if was_sound { @holds_same(old self) }
+
+  end = start + @used.short_gap(start)
+  clear_short_run(edit @words[start..end])
+  (@run_start, @next_fit, @run_end) = (start, start, end)
+}
+
 // Starts a run that's just long enough for one object, of any size and anywhere in the heap.
 fn Space.open_exact_run(edit self, size: Int) -> Bool {
+  spec was_sound =
+    (old self).is_sound() and size >= header_words and old @run_start == old @next_fit
+
+  claim if was_sound {
+    if result { @agrees_with_plan() and @has_run_for(size) } else { @is_sound() }
+  }
+
+  claim if was_sound { @holds_same(old self) and @has_same_marks(old self) }
+
   if size > @size { return false }
   gap = @used.find_gap(size, @next_fit, @size) else @used.find_gap(size, 0, @size)
   start = gap else return false
@@ -152,6 +240,7 @@ fn Space.open_exact_run(edit self, size: Int) -> Bool {
 // the last four words again.
 inline fn clear_short_run(edit run: [u64]) {
   require run.size <= short_run_words
+  claim every word in run { word == 0 }
 
   if run.size < 4 {
     run.fill(0)
@@ -159,6 +248,8 @@ inline fn clear_short_run(edit run: [u64]) {
   }
 
   for quad in 0..block_words / 4 {
+    invariant every at in 0..min(4 * quad, run.size) { run[at] == 0 }
+
     at = min(4 * quad, run.size - 4)
     run[at..at + 4].fill(0)
   }
@@ -166,6 +257,9 @@ inline fn clear_short_run(edit run: [u64]) {
 
 // Brings `used` up to date, so call it before reading that.
 pub inline fn Space.record_run(edit self) {
+  claim @run_start == @next_fit
+  claim if (old self).is_sound() { @is_sound() }
+
   if @run_start == @next_fit { return }
   @used.add_range(@run_start, @next_fit)
   @recorded_words += @next_fit - @run_start
@@ -174,6 +268,16 @@ pub inline fn Space.record_run(edit self) {
 
 // Keeps the newest object through this collection, and dirties its pages.
 fn Space.adopt(edit self, object: Size) {
+  claim every word: Int {
+    @marks.is_set(word) == ((old @marks).is_set(word) or (word >= 0 and word / 2 == object / 2))
+  }
+
+  claim if @is_watched {
+    @has_renewed(old self, object)
+  } else {
+    @words == old @words and @renewed == old @renewed
+  }
+
   @marks.add(object)
   if @is_watched {
     @renew(object)
@@ -186,6 +290,13 @@ pub fn Space.used_words(self) -> Size { @recorded_words + @next_fit - @run_start
 pub fn Space.object_count(self) -> Size { @serials.issued() - @freed_objects }
 
 fn Space.grow_to(edit self, size: Size) {
+  claim @words.size == max(size, old @words.size)
+  claim @used.blocks.size == max(size.ceil_div(block_words), old @used.blocks.size)
+  claim every word: Int { @word(word) == (old self).word(word) }
+  claim every word: Int { @used.is_set(word) == (old @used).is_set(word) }
+  claim every word: Int { @starts.is_set(word) == (old @starts).is_set(word) }
+  claim @has_same_marks(old self)
+
   @words.grow_to(size, 0)
   @used.grow_to(size)
   @starts.grow_to(size)
@@ -250,7 +361,13 @@ pub fn Space.has_object_at(self, address: Size) -> Bool { @starts.has(address) }
 
 // Keeps an object through the end of this collection. It isn't the program's write, so it sets no
 // flag.
-pub inline fn Space.renew(edit self, object: Size) { @words[object] = renewed(@words[object]) }
+pub inline fn Space.renew(edit self, object: Size) {
+  claim @has_renewed(old self, object)
+
+  @words[object] = renewed(@words[object])
+  @renewed =
+    proof_only(if object < @renewed.size { @renewed.with_item_at(object, true) } else { @renewed })
+}
 
 // Gives up every object that hasn't been renewed.
 pub fn Space.start_sweep(edit self) {

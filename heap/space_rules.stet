@@ -1,0 +1,220 @@
+// What it means for a space to agree with its plan. Every call that's given real objects keeps it
+// so.
+part of space
+
+// A word that allocation hasn't reached is 0.
+pub spec fn word_at(words: [u64], address: Int) -> u64 { words.get(address) else 0 }
+
+pub spec fn Space.word(self, address: Int) -> u64 { word_at(@words, address) }
+
+pub spec fn Space.is_renewed(self, object: Int) -> Bool { is_chosen(@renewed, object) }
+
+// A word of a freed object, which the sweep has yet to reach.
+pub spec fn Space.is_garbage(self, word: Int) -> Bool {
+  @used.is_set(word) and not @plan.is_taken(word)
+}
+
+pub spec fn Space.is_sound(self) -> Bool {
+  @agrees_with_plan() and @run_end - @next_fit <= short_run_words
+}
+
+// This also holds while a long run is open, which is only until its one object is made.
+spec fn Space.agrees_with_plan(self) -> Bool {
+  @sizes_agree()
+    and @plan.is_valid()
+    and bitmaps_agree(@plan, @used, @starts, @run_start, @next_fit, @words.size)
+    and run_is_free(@plan, @used, @words, @next_fit, @run_end)
+    and garbage_awaits_sweep(@plan, @used, @starts, @unswept)
+    and headers_agree(@plan, @words)
+    and crossings_agree(@plan, @crossings)
+    and links_lead_to_objects(@plan, @words)
+    and stamps_agree(@plan, @words, @starts, @serials, @renewed)
+    and (@is_watched or marks_suit_sweep(@plan, @marks, @starts, @unswept, @words.size))
+    and every address: Int {
+      if @is_renewed(address) { @is_watched and @plan.is_object(address) }
+    }
+}
+
+spec fn Space.sizes_agree(self) -> Bool {
+  @plan.size() == @size
+    and @renewed.size == @size
+    and @size <= max_words
+    and @serials.suits(@size)
+    and @run_start <= @next_fit <= @run_end <= @words.size <= @size
+    and @words.size <= block_words * @used.blocks.size
+    and (@unswept == @size
+      or (@unswept < @size and @unswept % block_words == 0 and not @is_watched))
+}
+
+spec fn bitmaps_agree(
+  plan: Plan,
+  used: Bitmap,
+  starts: Bitmap,
+  run_start: Int,
+  next_fit: Int,
+  reached: Int,
+) -> Bool {
+  opaque
+  (every word: Int {
+    if plan.is_taken(word) {
+      starts.is_set(word) == plan.is_object(word)
+        and (used.is_set(word) or run_start <= word < next_fit)
+    } else {
+      not (run_start <= word < next_fit) and (used.is_set(word) or not starts.is_set(word))
+    }
+  })
+    and every word: Int {
+      if used.is_set(word) { 0 <= word < reached }
+    }
+}
+
+spec fn run_is_free(plan: Plan, used: Bitmap, words: [u64], from: Int, to: Int) -> Bool {
+  opaque
+  every word in from..to {
+    not plan.is_taken(word) and not used.is_set(word) and word_at(words, word) == 0
+  }
+}
+
+// Garbage lies ahead of the sweep, in whole objects, apart from one that the sweep is inside.
+spec fn garbage_awaits_sweep(plan: Plan, used: Bitmap, starts: Bitmap, unswept: Int) -> Bool {
+  opaque
+  (every word: Int {
+    if used.is_set(word) and not plan.is_taken(word) { word >= unswept }
+  })
+    and every word: Int {
+      every next in word + 1..word + 2 {
+        (if starts.is_set(word) and not plan.is_taken(word) {
+          used.is_set(next) and not plan.is_taken(next)
+        })
+          and if used.is_set(next)
+              and not plan.is_taken(next)
+              and not starts.is_set(next)
+              and next > unswept {
+                used.is_set(word) and not plan.is_taken(word)
+              }
+      }
+    }
+}
+
+spec fn headers_agree(plan: Plan, words: [u64]) -> Bool {
+  opaque
+  every object: Int {
+    if plan.is_object(object) {
+      word_at(words, object + 1) % (1 << 32) == plan.shape(object).links
+        and word_at(words, object + 1) / (1 << 32) == plan.shape(object).data
+    }
+  }
+}
+
+spec fn crossings_agree(plan: Plan, crossings: [u32]) -> Bool {
+  opaque
+  every stretch in 0..crossings.size {
+    if 0 <= plan.owner(stretch * stretch_words) < stretch * stretch_words - short_run_words {
+      crossings[stretch] == plan.owner(stretch * stretch_words)
+    }
+  }
+}
+
+// An empty link leads to the table of roots.
+spec fn links_lead_to_objects(plan: Plan, words: [u64]) -> Bool {
+  opaque
+  every word: Int {
+    if plan.is_link(word) {
+      target_of(word_at(words, word)) == no_link or plan.is_object(target_of(word_at(words, word)))
+    }
+  }
+}
+
+// The word at an address reads as a serial number that was issued there only if that object is
+// still in the plan.
+spec fn stamps_agree(
+  plan: Plan,
+  words: [u64],
+  starts: Bitmap,
+  serials: Serials,
+  renewed: [Bool],
+) -> Bool {
+  opaque
+  every address: Int {
+    word = word_at(words, address)
+    newest = plan.shape(address).serial
+    newest <= serials.last
+      and if plan.is_object(address) {
+        serials.is_stamp(word, newest, is_chosen(renewed, address))
+      } else if starts.is_set(address) {
+        serials.has_expired(word, newest)
+      } else {
+        serials.is_harmless(word, newest)
+      }
+  }
+}
+
+// Ahead of the sweep, the objects in the plan are marked and garbage isn't. Behind it, nothing is.
+spec fn marks_suit_sweep(
+  plan: Plan,
+  marks: Marks,
+  starts: Bitmap,
+  unswept: Int,
+  reached: Int,
+) -> Bool {
+  opaque
+  (every word: Int {
+    if marks.is_set(word) { unswept <= word - word % block_words < reached }
+  })
+    and every word: Int {
+      if starts.is_set(word) and word >= unswept { marks.is_set(word) == plan.is_object(word) }
+    }
+}
+
+// Whether the objects and what they hold are as they were, whatever has become of free words.
+pub spec fn Space.holds_same(self, before: Space) -> Bool {
+  @plan == before.plan and every word: Int {
+    if before.plan.is_taken(word) { @word(word) == before.word(word) }
+  }
+}
+
+pub spec fn Space.has_same_marks(self, before: Space) -> Bool {
+  every word: Int { @marks.is_set(word) == before.marks.is_set(word) }
+}
+
+// A run has just been opened for an object of this size.
+spec fn Space.has_run_for(self, size: Int) -> Bool {
+  @next_fit + size <= @run_end
+    and (@run_end - @next_fit <= short_run_words
+      or (@next_fit + size == @run_end and every stretch in 0..@crossings.size {
+        if @next_fit < stretch * stretch_words < @run_end { @crossings[stretch] == @next_fit }
+      }))
+}
+
+// One object's stamp has been renewed, and no other word has changed.
+pub spec fn Space.has_renewed(self, before: Space, object: Int) -> Bool {
+  @words.size == before.words.size
+    and @renewed.size == before.renewed.size
+    and (every word: Int { @word(word) == before.word(word) - Int(word == object) })
+    and every address: Int {
+      @is_renewed(address)
+        == (before.is_renewed(address) or (address == object and object < @renewed.size))
+    }
+}
+
+// An empty object has been made from free words, and the others are as they were.
+pub spec fn Space.has_added(self, before: Space, object: Int, links: Int, data: Int) -> Bool {
+  end = object + header_words + links + data
+  0 <= object
+    and end <= @size
+    and @plan == before.plan.with_object(object, Shape { links, data, serial: @serials.last })
+    and @serials.last > before.serials.last
+    and (every word in object..end { not before.plan.is_taken(word) })
+    and (every word in object + header_words..end { @word(word) == 0 })
+    and (every word: Int {
+      if before.plan.is_taken(word) { @word(word) == before.word(word) }
+    })
+    and (every address: Int {
+      @is_renewed(address) == (before.is_renewed(address) or (address == object and @is_watched))
+    })
+    and every word: Int {
+      @marks.is_set(word)
+        == (before.marks.is_set(word)
+          or (word >= 0 and word / 2 == object / 2 and (@is_watched or object >= @unswept)))
+    }
+}
