@@ -43,6 +43,14 @@ pub spec fn Plan.is_link(self, word: Int) -> Bool {
   @is_taken(word) and @owner(word) + header_words <= word < @links_end(@owner(word))
 }
 
+pub spec fn Plan.is_data(self, word: Int) -> Bool {
+  @is_taken(word) and word >= @links_end(@owner(word))
+}
+
+pub spec fn Plan.has(self, address: Int, serial: Int) -> Bool {
+  @is_object(address) and @shape(address).serial == serial
+}
+
 // Each object has one run of words to itself.
 pub spec fn Plan.is_valid(self) -> Bool {
   opaque

@@ -315,18 +315,30 @@ pub fn Space.free_in_block(edit self, block: Size, dead: u64) {
 pub inline fn Space.write(edit self, address: Size, value: u64) {
   claim @words[address] == value
   claim if old @is_watched { @dirty.has(@page_of(address)) }
+  claim @has_written(old self, address, value)
+  claim if (old self).is_sound() and (old self).may_store(address, value) { @is_sound() }
 
   @words[address] = value
   if @is_watched { @dirty.add(u32(@page_of(address))) }
+  proof if (old self).is_sound() and (old self).may_store(address, value) {
+    writing_keeps_sound(old self, @words, address, value)
+  }
 }
 
 pub inline fn Space.write_data(edit self, address: Size, value: u64) {
+  claim @has_written(old self, address, value)
+  claim if (old self).is_sound() and @plan.is_data(address) { @is_sound() }
+
   @serials.note_data(value)
+  prove if (old self).is_sound() { @is_sound() }
   @write(address, value)
 }
 
 // Returns the word for a link to an object.
 pub inline fn Space.link_to(self, object: u32) -> u64 {
+  claim target_of(result) == object
+  claim if @is_sound() and @plan.is_object(object) { @is_link_word(result) }
+
   // For an object with no links, this reads their count, which is 0.
   next = @words[Int(object) + header_words - 1 + min(@link_count(object), 1)]
   link_word(object, guess: target_of(next))
@@ -335,6 +347,8 @@ pub inline fn Space.link_to(self, object: u32) -> u64 {
 // Returns the target of the link at an address, and fetches what the program is likely to read
 // next.
 pub inline fn Space.follow(self, address: Size) -> u32 {
+  claim result == @target(address)
+
   link = @words[address]
   @words.prefetch(Int(target_of(link)) + typical_data_word)
   prefetch_object(@words, guess_of(link), last: header_words + 1)
@@ -352,6 +366,15 @@ pub fn Space.page_words(self) -> Size { 1 << @page_shift }
 // Whether the object with this serial number is at this address. One that's only waiting for the
 // sweep isn't, since it's too late to link to it.
 pub inline fn Space.has(self, address: u32, serial: u64) -> Bool {
+  claim if @is_sound() and @has_made(address, serial) { result == @plan.has(address, serial) }
+
+  proof serials.stamp_reads_true(
+    @serials,
+    @word(address),
+    @plan.shape(address).serial,
+    @is_renewed(address),
+  )
+  proof serials.others_read_false(@serials, @word(address), serial, @plan.shape(address).serial)
   address < @words.size
     and @serial(address) == serial
     and (not @serials.has_lookalikes or @has_object_at(address))
@@ -384,14 +407,42 @@ pub fn Space.is_inside_object(self, address: Size) -> Bool {
 
 // Returns the object that begins before a word and includes it, however many pages back that is.
 pub fn Space.object_across(self, address: Size) -> Size? {
+  spec is_asked_well = @is_sound() and @is_watched and @run_start == @next_fit
+
+  claim if is_asked_well {
+    (result is not none) == (0 <= @plan.owner(address) < address)
+  }
+
+  claim if is_asked_well and result is some(object) { object == @plan.owner(address) }
+
   if not @is_inside_object(address) { return none }
   stretch = address / stretch_words
   @starts.find_last(max(stretch * stretch_words - short_run_words, 0), address)
     else Int(@crossings[stretch])
 }
 
-pub fn Space.link_count(self, object: Size) -> Size { Int(u32.wrap(@words[object + 1])) }
+pub fn Space.link_count(self, object: Size) -> Size {
+  claim if @is_sound() and @plan.is_object(object) { result == @plan.shape(object).links }
 
-pub fn Space.data_count(self, object: Size) -> Size { Int(@words[object + 1] >> 32) }
+  Int(u32.wrap(@words[object + 1]))
+}
 
-pub fn Space.serial(self, object: Size) -> u64 { @serials.read(@words[object]) }
+pub fn Space.data_count(self, object: Size) -> Size {
+  claim if @is_sound() and @plan.is_object(object) { result == @plan.shape(object).data }
+
+  Int(@words[object + 1] >> 32)
+}
+
+pub fn Space.serial(self, object: Size) -> u64 {
+  claim if @is_sound() and @plan.is_object(object) {
+    result == @plan.shape(object).serial and @has_made(object, result)
+  }
+
+  proof serials.stamp_reads_true(
+    @serials,
+    @word(object),
+    @plan.shape(object).serial,
+    @is_renewed(object),
+  )
+  @serials.read(@words[object])
+}
