@@ -105,6 +105,14 @@ pub inline fn Bitmap.short_gap(self, from: Size) -> Size {
   (@window(from) | (1 << (block_words - 1))).trailing_zeros()
 }
 
+pub inline fn Bitmap.block(self, block: Size) -> u64 {
+  claim every at in block * block_words..(block + 1) * block_words {
+    has_bit(result, at - block * block_words) == @is_set(at)
+  }
+
+  @blocks[block]
+}
+
 // Returns the part of a block that lies in from..to, which has to overlap it.
 pub inline fn Bitmap.in_block(self, block: Size, from: Size, to: Size) -> u64 {
   claim every at in block * block_words..(block + 1) * block_words {

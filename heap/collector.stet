@@ -141,7 +141,6 @@ fn Collector.pause(
   // Giving up can't go on forever. Each time, the catch-up or the pause has marked an object that's
   // older than the collection, and there are only so many.
   has_finished = @marker.is_done()
-  space.is_watched = not has_finished
   @state = if has_finished { :sweeping(Sweeper.start(edit space)) } else { :marking }
   Pause { reason, backlogs, dirty_pages, work, has_finished }
 }

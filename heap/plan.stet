@@ -2,6 +2,7 @@
 //
 // It exists only in proofs, which show that the headers and bitmaps agree with it. An object leaves
 // the plan when marking ends without it, though the sweep gets to its words later.
+import ./marks { Marks }
 import ./space { header_words }
 
 const nobody = -1
@@ -49,6 +50,14 @@ pub spec fn Plan.is_data(self, word: Int) -> Bool {
 
 pub spec fn Plan.has(self, address: Int, serial: Int) -> Bool {
   @is_object(address) and @shape(address).serial == serial
+}
+
+// There are no marks on free words. A mark is for two words, and the second is always its object's.
+pub spec fn Plan.covers(self, marks: Marks) -> Bool {
+  opaque
+  every word: Int {
+    if marks.is_set(word) { @is_taken(word - word % 2 + 1) }
+  }
 }
 
 // Each object has one run of words to itself.

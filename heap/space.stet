@@ -59,7 +59,7 @@ pub type Space {
   pub readonly starts: Bitmap,
   pub marks: Marks,
   // The sweep has yet to pass the words from here on. Unless one is under way, there are none.
-  pub unswept: Size,
+  pub readonly unswept: Size,
   // For each stretch that begins inside an object, that object's address, unless it came from a
   // short run. Other entries are stale.
   crossings: List<u32>,
@@ -108,7 +108,7 @@ pub fn Space.new(pages: Size, page_words: Size, roots: Size) -> Space {
 // An object that's made during a collection survives it. So a pause never has to trace new objects,
 // and allocating can't keep marking from ending.
 pub inline fn Space.allocate(edit self, links: Size, data: Size) -> Size? {
-  claim if (old self).is_sound() { @is_sound() }
+  claim if (old self).is_sound() { @is_sound() and @has_same_garbage(old self) }
   claim if (old self).is_sound() {
     if result is some(address) {
       @has_added(old self, address, links, data)
@@ -128,6 +128,7 @@ inline fn Space.cut_object(edit self, links: Size, data: Size) -> Size {
     (old self).agrees_with_plan() and (old self).has_run_for(header_words + links + data)
 
   claim if was_sound { @is_sound() and @has_added(old self, result, links, data) }
+  claim if was_sound { @has_same_garbage(old self) }
 
   address = @next_fit
   @next_fit = address + header_words + links + data
@@ -176,7 +177,9 @@ fn Space.open_run(edit self, size: Int) -> Bool {
     if result { @agrees_with_plan() and @has_run_for(size) } else { @is_sound() }
   }
 
-  claim if was_sound { @holds_same(old self) and @has_same_marks(old self) }
+  claim if was_sound {
+    @holds_same(old self) and @has_same_marks(old self) and @has_same_garbage(old self)
+  }
 
   @record_run()
   if size <= small_words {
@@ -223,7 +226,9 @@ fn Space.open_exact_run(edit self, size: Int) -> Bool {
     if result { @agrees_with_plan() and @has_run_for(size) } else { @is_sound() }
   }
 
-  claim if was_sound { @holds_same(old self) and @has_same_marks(old self) }
+  claim if was_sound {
+    @holds_same(old self) and @has_same_marks(old self) and @has_same_garbage(old self)
+  }
 
   if size > @size { return false }
   gap = @used.find_gap(size, @next_fit, @size) else @used.find_gap(size, 0, @size)
@@ -257,8 +262,9 @@ inline fn clear_short_run(edit run: [u64]) {
 
 // Brings `used` up to date, so call it before reading that.
 pub inline fn Space.record_run(edit self) {
-  claim @run_start == @next_fit
+  claim @is_recorded()
   claim if (old self).is_sound() { @is_sound() }
+  claim if (old self).is_sound() { @has_same_garbage(old self) }
 
   if @run_start == @next_fit { return }
   @used.add_range(@run_start, @next_fit)
@@ -304,7 +310,7 @@ fn Space.grow_to(edit self, size: Size) {
 }
 
 // Frees the given words of a block. An object is gone once its first word is.
-pub fn Space.free_in_block(edit self, block: Size, dead: u64) {
+inline fn Space.free_in_block(edit self, block: Size, dead: u64) {
   @recorded_words -= dead.count_ones()
   @freed_objects += (dead & @starts.blocks[block]).count_ones()
   @used.remove_in_block(block, dead)
@@ -392,22 +398,104 @@ pub inline fn Space.renew(edit self, object: Size) {
     proof_only(if object < @renewed.size { @renewed.with_item_at(object, true) } else { @renewed })
 }
 
-// Gives up every object that hasn't been renewed.
+// Stops watching pages, and gives up every object that hasn't been renewed.
 pub fn Space.start_sweep(edit self) {
+  spec was_ready = (old self).is_ready_to_sweep()
+
+  claim @unswept == 0 and not @is_watched and @plan == (old @plan).with_only(old @renewed)
+  claim if was_ready { @is_sound() and not @is_inside_garbage(0) }
+
+  @record_run()
+  spec before = self
+  @is_watched = false
   @serials.age_all()
   @unswept = 0
+  @plan = proof_only(@plan.with_only(@renewed))
+  @renewed = proof_only(range_list(0, @size).map(_ => false))
+  proof if (old self).is_ready_to_sweep() {
+    prove before.is_ready_to_sweep()
+    plan.removing_keeps_valid(before.plan, before.renewed)
+    prove every address: Int { not @is_renewed(address) }
+    prove every address: Int { @plan.is_object(address) == before.is_renewed(address) }
+    prove every word: Int { @used.is_set(word) == before.plan.is_taken(word) }
+    prove every word: Int { @starts.is_set(word) == before.plan.is_object(word) }
+    prove @sizes_agree()
+    prove bitmaps_agree(@plan, @used, @starts, @run_start, @next_fit, @words.size)
+    prove run_is_free(@plan, @used, @words, @next_fit, @run_end)
+    prove garbage_awaits_sweep(@plan, @used, @starts, @unswept)
+    prove headers_agree(@plan, @words)
+    prove crossings_agree(@plan, @crossings)
+    prove links_lead_to_objects(@plan, @words)
+    prove stamps_agree(@plan, @words, @starts, @serials, @renewed)
+    prove marks_suit_sweep(@plan, @marks, @starts, @unswept, @words.size)
+  }
+}
+
+// Moves the sweep past its next block, whose garbage is `dead`.
+pub inline fn Space.sweep_block(edit self, block: Size, dead: u64) {
+  spec first = block * block_words
+  spec was_ready = (old self).is_ready_for_block(block) and (old self).is_garbage_of(block, dead)
+
+  claim @unswept == min(first + block_words, @size)
+  claim @used.blocks.size == old @used.blocks.size
+  claim if was_ready { @is_sound() }
+  claim every word: Int {
+    word < first + block_words
+      or (@used.is_set(word) == (old @used).is_set(word)
+        and @starts.is_set(word) == (old @starts).is_set(word))
+  }
+
+  @marks.clear_block(block)
+  @free_in_block(block, dead)
+  @unswept = min((block + 1) * block_words, @size)
+  proof if (old self).is_ready_for_block(block) and (old self).is_garbage_of(block, dead) {
+    before = old self
+    prove every word: Int {
+      @used.is_set(word)
+        == (before.used.is_set(word) and (@plan.is_taken(word) or word >= @unswept))
+    }
+
+    prove every word: Int {
+      @starts.is_set(word)
+        == (before.starts.is_set(word) and (@plan.is_taken(word) or word >= @unswept))
+    }
+
+    prove @sizes_agree()
+    prove bitmaps_agree(@plan, @used, @starts, @run_start, @next_fit, @words.size)
+    prove run_is_free(@plan, @used, @words, @next_fit, @run_end)
+    prove garbage_awaits_sweep(@plan, @used, @starts, @unswept)
+    prove stamps_agree(@plan, @words, @starts, @serials, @renewed)
+    prove marks_suit_sweep(@plan, @marks, @starts, @unswept, @words.size)
+  }
+}
+
+// Moves the sweep on to a block, over any that allocation hasn't reached.
+pub fn Space.skip_to_block(edit self, block: Size) {
+  spec end = min(block * block_words, old @size)
+  spec skips_nothing = old @unswept == end or (old @words.size <= old @unswept <= end)
+
+  claim @unswept == end
+  claim if (old self).is_sound() and skips_nothing {
+    @is_sound() and @is_inside_garbage(@unswept) == (old self).is_inside_garbage(old @unswept)
+  }
+
+  @unswept = min(block * block_words, @size)
 }
 
 pub fn Space.is_swept(self) -> Bool { @unswept == @size }
 
 // Whether a word belongs to an object, and isn't its first.
 pub fn Space.is_inside_object(self, address: Size) -> Bool {
+  claim if @is_sound() {
+    result == (@used.is_set(address) and not @starts.is_set(address))
+  }
+
   address < @words.size and @used.has(address) and not @starts.has(address)
 }
 
 // Returns the object that begins before a word and includes it, however many pages back that is.
 pub fn Space.object_across(self, address: Size) -> Size? {
-  spec is_asked_well = @is_sound() and @is_watched and @run_start == @next_fit
+  spec is_asked_well = @is_sound() and @is_watched and @is_recorded()
 
   claim if is_asked_well {
     (result is not none) == (0 <= @plan.owner(address) < address)

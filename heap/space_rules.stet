@@ -21,6 +21,17 @@ pub spec fn Space.is_garbage(self, word: Int) -> Bool {
   @used.is_set(word) and not @plan.is_taken(word)
 }
 
+pub spec fn Space.is_inside_garbage(self, word: Int) -> Bool {
+  @is_garbage(word) and not @starts.is_set(word)
+}
+
+pub spec fn Space.has_same_garbage(self, before: Space) -> Bool {
+  every word: Int { @is_inside_garbage(word) == before.is_inside_garbage(word) }
+}
+
+// Whether `used` is up to date.
+pub spec fn Space.is_recorded(self) -> Bool { @run_start == @next_fit }
+
 pub spec fn Space.is_sound(self) -> Bool {
   @agrees_with_plan() and @run_end - @next_fit <= short_run_words
 }
@@ -256,4 +267,37 @@ proof fn writing_keeps_sound(before: Space, words: [u64], address: Int, value: u
   prove not before.plan.is_object(address)
     and not before.starts.is_set(address)
     and not before.plan.is_object(address - 1)
+}
+
+// Marking has ended: the marked objects have been renewed, and they link only to each other.
+pub spec fn Space.is_ready_to_sweep(self) -> Bool {
+  @is_sound()
+    and @is_watched
+    and @plan.covers(@marks)
+    and (every object: Int {
+      if @plan.is_object(object) { @marks.is_set(object) == @is_renewed(object) }
+    })
+    and every word: Int {
+      if @plan.is_link(word) and @is_renewed(@plan.owner(word)) { @is_renewed(@target(word)) }
+    }
+}
+
+pub spec fn Space.is_ready_for_block(self, block: Int) -> Bool {
+  @is_sound() and @is_recorded() and @unswept == block * block_words < @size
+}
+
+pub spec fn Space.is_garbage_of(self, block: Int, bits: u64) -> Bool {
+  every word in block * block_words..(block + 1) * block_words {
+    has_bit(bits, word - block * block_words) == @is_garbage(word)
+  }
+}
+
+// How the bitmaps show whether a word ahead of the sweep is garbage.
+pub proof fn garbage_shows(space: Space, word: Int) {
+  require space.is_sound(), space.is_recorded(), word >= space.unswept
+  claim if space.starts.is_set(word) {
+    space.is_garbage(word) == not space.marks.is_set(word)
+  } else if word > space.unswept {
+    space.is_garbage(word) == (space.used.is_set(word) and space.is_garbage(word - 1))
+  }
 }

@@ -1,6 +1,6 @@
 // Frees unmarked objects 64 words at a time. It works on bitmaps alone, and never reads an object.
 import ./bitmap { block_words }
-import ./space { Space }
+import ./space { Space, garbage_shows }
 
 pub type Sweeper {
   next_block: Size = 0,
@@ -8,34 +8,80 @@ pub type Sweeper {
   is_in_dead_object: Bool = false,
 }
 
+// The sweeper is where the space has it, and knows whether that's inside garbage.
+pub spec fn Sweeper.is_sound(self, space: Space) -> Bool {
+  space.is_sound()
+    and not space.is_watched
+    and space.unswept == min(@next_block * block_words, space.size)
+    and @is_in_dead_object == space.is_inside_garbage(space.unswept)
+}
+
 pub fn Sweeper.start(edit space: Space) -> Sweeper {
+  claim if (old space).is_ready_to_sweep() { result.is_sound(space) }
+
   space.start_sweep()
   Sweeper {}
 }
 
 // Sweeps at most `budget` blocks, clears their marks, and returns how many it swept.
 pub fn Sweeper.sweep(edit self, edit space: Space, budget: Size) -> Size {
+  spec was_sound = (old self).is_sound(old space)
+
   claim result <= budget
+  claim if was_sound { @is_sound(space) }
 
   space.record_run()
 
   // The blocks that allocation hasn't reached count as work, though there's nothing to do in them.
   count = min(budget, space.size.ceil_div(block_words) - @next_block)
-  for block in @next_block..min(@next_block + count, space.used.blocks.size) {
-    marked = space.marks.in_block(block)
-    space.marks.clear_block(block)
-    dead =
-      dead_words(space.used.blocks[block], space.starts.blocks[block], marked, @is_in_dead_object)
-    space.free_in_block(block, dead)
+  blocks = space.used.blocks.size
+  for block in @next_block..min(@next_block + count, blocks) {
+    invariant space.is_recorded() and space.used.blocks.size == blocks
+    invariant if (old self).is_sound(old space) {
+      space.is_sound()
+        and space.unswept == min(block * block_words, space.size)
+        and @is_in_dead_object == space.is_inside_garbage(space.unswept)
+    }
 
-    // This is settled now, and not when the next block is swept. If the dead object ends at the
-    // edge, the program may put a new one across that edge in between.
-    @is_in_dead_object = is_set(dead, 63) and space.is_inside_object((block + 1) * block_words)
+    @is_in_dead_object = sweep_block(edit space, block, @is_in_dead_object)
   }
 
   @next_block += count
-  space.unswept = min(@next_block * block_words, space.size)
+  space.skip_to_block(@next_block)
   count
+}
+
+// Returns whether the block after it begins in the middle of a dead object.
+inline fn sweep_block(edit space: Space, block: Size, is_in_dead_object: Bool) -> Bool {
+  spec was_ready = (old space).is_ready_for_block(block)
+    and is_in_dead_object == (old space).is_inside_garbage(block * block_words)
+
+  claim space.unswept == min((block + 1) * block_words, space.size)
+  claim space.used.blocks.size == old space.used.blocks.size
+  claim if was_ready {
+    space.is_sound() and result == space.is_inside_garbage(space.unswept)
+  }
+
+  marked = space.marks.in_block(block)
+  dead = dead_words(space.used.block(block), space.starts.block(block), marked, is_in_dead_object)
+  proof if space.is_ready_for_block(block)
+      and is_in_dead_object == space.is_inside_garbage(block * block_words) {
+    first = block * block_words
+    prove every word in first..first + block_words {
+      has_bit(dead, word - first) == space.is_garbage(word)
+    } by {
+      garbage_shows(space, word)
+    }
+
+    garbage_shows(space, first + block_words)
+    prove space.is_garbage_of(block, dead)
+  }
+
+  space.sweep_block(block, dead)
+
+  // This is settled now, and not when the next block is swept. If the dead object ends at the edge,
+  // the program may put a new one across that edge in between.
+  dead >> 63 == 1 and space.is_inside_object((block + 1) * block_words)
 }
 
 // Returns the words of a block that belong to unmarked objects. Adding 1 just after a dead object's
@@ -44,11 +90,11 @@ fn dead_words(used: u64, starts: u64, marked: u64, is_in_dead_object: Bool) -> u
   // An object's first word is dead if it's unmarked, and its others share the fate of the one
   // before.
   claim every at in 0..64 {
-    is_set(result, at)
-      == if is_set(starts, at) {
-        not is_set(marked, at)
+    has_bit(result, at)
+      == if has_bit(starts, at) {
+        not has_bit(marked, at)
       } else {
-        is_set(used, at) and if at == 0 { is_in_dead_object } else { is_set(result, at - 1) }
+        has_bit(used, at) and if at == 0 { is_in_dead_object } else { has_bit(result, at - 1) }
       }
   } by bits
 
@@ -57,5 +103,3 @@ fn dead_words(used: u64, starts: u64, marked: u64, is_in_dead_object: Bool) -> u
   carries = (dead_starts <<% 1) | u64(Int(is_in_dead_object))
   dead_starts | (bodies & ~(bodies +% carries))
 }
-
-fn is_set(bits: u64, at: Int) -> Bool { ((bits >> at) & 1) == 1 }
