@@ -5,8 +5,9 @@
 // read, which lets the misses overlap. The targets are still marked and queued in order.
 import ./link { guess_of, no_link, target_of }
 import ./marks { Marks }
+import ./plan { Plan, marking_one }
 import ./prefetch { prefetch_object }
-import ./space { header_words }
+import ./space { header_words, word_at }
 
 // A batch is marked once it has this many links.
 const capacity = 256
@@ -22,32 +23,135 @@ pub const prefetch_distance = 16
 // list always has room for one more.
 pub data Level { objects: List<u32>, size: Size = 0 }
 
+pub spec fn Level.times(self, object: Int) -> Int { times_in(@objects, 0, @size, object) }
+
+// How many times an object is in objects[from..to].
+pub spec fn times_in(objects: [u32], from: Int, to: Int, object: Int) -> Int {
+  opaque
+
+  claim result >= 0
+  claim if from >= to { result == 0 }
+
+  if 0 <= from < to <= objects.size { objects[from..to].count(each => each == object) } else { 0 }
+}
+
+// Storing just past the end changes no count, and then taking that in adds one.
+pub proof fn storing_next(objects: [u32], size: Int, next: u32) {
+  require 0 <= size < objects.size
+  claim every object: Int {
+    times_in(objects.with_item_at(size, next), 0, size, object)
+      == times_in(objects, 0, size, object)
+  }
+
+  claim every object: Int {
+    times_in(objects.with_item_at(size, next), 0, size + 1, object)
+      == times_in(objects, 0, size, object) + Int(object == next)
+  }
+}
+
+// Marks have only been added, and only to objects. Each of those has been queued once.
+pub spec fn queues_new_marks(
+  plan: Plan,
+  marks_before: Marks,
+  level_before: Level,
+  marks: Marks,
+  level: Level,
+) -> Bool {
+  plan.covers(marks)
+    and level.size <= level.objects.size
+    and (every word: Int {
+      if marks_before.is_set(word) { marks.is_set(word) }
+    })
+    and every object: Int {
+      level.times(object) - level_before.times(object)
+        == Int(plan.is_object(object) and marks.is_set(object) and not marks_before.is_set(object))
+    }
+}
+
+pub spec fn can_mark(plan: Plan, marks: Marks, level: Level) -> Bool {
+  plan.is_valid()
+    and plan.is_object(no_link)
+    and plan.covers(marks)
+    and marks.is_set(no_link)
+    and level.size <= level.objects.size
+}
+
+spec fn lead_to_objects(links: [u64], plan: Plan) -> Bool {
+  every link in links { plan.is_object(target_of(link)) }
+}
+
 pub type Batch {
   links: [u64; capacity + few_links] = [0; capacity + few_links],
   size: Int = 0,
   targets: [u32; capacity + few_links] = [0; capacity + few_links],
 } where 0 <= size < capacity + few_links
 
-pub fn Batch.new() -> Batch { Batch {} }
+pub spec fn Batch.is_empty(self) -> Bool { @size == 0 }
+
+pub spec fn Batch.leads_to_objects(self, plan: Plan) -> Bool {
+  every i in 0..@size { plan.is_object(target_of(@links[i])) }
+}
+
+// Whether an object is marked already, or will be by the next flush.
+pub spec fn Batch.will_mark(self, marks: Marks, object: Int) -> Bool {
+  marks.is_set(object) or @has_link_to(object)
+}
+
+spec fn Batch.has_link_to(self, object: Int) -> Bool {
+  opaque
+  any i in 0..@size { target_of(@links[i]) == object }
+}
+
+pub fn Batch.new() -> Batch {
+  claim result.is_empty()
+
+  Batch {}
+}
 
 // Takes the links in words[first..first + count]. It may mark their targets now, or leave that to
 // `flush`.
 pub inline fn Batch.add(
   edit self,
   words: [u64],
+  plan: ProofOnly<Plan>,
   first: Size,
   count: Size,
   edit marks: Marks,
   edit level: Level,
 ) {
+  spec was_ready = can_mark(plan, old marks, old level)
+    and (old self).leads_to_objects(plan)
+    and every at in first..first + count { plan.is_object(target_of(word_at(words, at))) }
+
+  claim if was_ready {
+    queues_new_marks(plan, old marks, old level, marks, level) and @leads_to_objects(plan)
+  }
+
+  claim if was_ready {
+    every object: Int {
+      if (old self).will_mark(old marks, object) { @will_mark(marks, object) }
+    }
+  }
+
+  claim if was_ready {
+    every at in first..first + count { @will_mark(marks, target_of(word_at(words, at))) }
+  }
+
   if count > few_links or first + few_links > words.size {
-    @add_many(words, words[first..first + count], edit marks, edit level)
+    @add_many(words, plan, words[first..first + count], edit marks, edit level)
     return
   }
 
-  if @size >= capacity { @flush(words, edit marks, edit level) }
+  if @size >= capacity { @flush(words, plan, edit marks, edit level) }
+  spec before = self
   var at = 0
   loop {
+    invariant @size == before.size and 0 <= at
+    invariant every i in 0..@size { @links[i] == before.links[i] }
+    invariant every i in @size..@size + at {
+      i < @links.size and @links[i] == word_at(words, first + i - @size)
+    }
+
     @links[@size + at..@size + at + copy_links].copy_from(
       words[first + at..first + at + copy_links]
     )
@@ -56,35 +160,111 @@ pub inline fn Batch.add(
   }
 
   @size += count
+  prove every object: Int {
+    if before.has_link_to(object) { @has_link_to(object) }
+  }
+
+  prove every word in first..first + count { @has_link_to(target_of(word_at(words, word))) } by {
+    prove @links[before.size + word - first] == word_at(words, word)
+  }
 }
 
-fn Batch.add_many(edit self, words: [u64], links: [u64], edit marks: Marks, edit level: Level) {
-  @flush(words, edit marks, edit level)
-  for part in links.chunks(capacity) {
-    mark_targets(words, part, edit @targets, edit marks, edit level)
+fn Batch.add_many(
+  edit self,
+  words: [u64],
+  plan: ProofOnly<Plan>,
+  links: [u64],
+  edit marks: Marks,
+  edit level: Level,
+) {
+  spec was_ready = can_mark(plan, old marks, old level)
+    and (old self).leads_to_objects(plan)
+    and lead_to_objects(links, plan)
+
+  claim @is_empty()
+  claim if was_ready { queues_new_marks(plan, old marks, old level, marks, level) }
+  claim if was_ready {
+    every object: Int {
+      if (old self).will_mark(old marks, object) { marks.is_set(object) }
+    }
+  }
+
+  claim if was_ready {
+    every link in links { marks.is_set(target_of(link)) }
+  }
+
+  @flush(words, plan, edit marks, edit level)
+  spec flushed = marks
+  var done: Size = 0
+  while done < links.size {
+    invariant done <= links.size
+    invariant if can_mark(plan, old marks, old level)
+        and (old self).leads_to_objects(plan)
+        and lead_to_objects(links, plan) {
+      queues_new_marks(plan, old marks, old level, marks, level)
+        and (every word: Int {
+          if flushed.is_set(word) { marks.is_set(word) }
+        })
+        and every i in 0..done { marks.is_set(target_of(links[i])) }
+    }
+
+    end = min(done + capacity, links.size)
+    mark_targets(words, plan, links[done..end], edit @targets, edit marks, edit level)
+    done = end
   }
 }
 
 // Marks the links' targets, and adds to the level those that weren't marked before.
-pub fn Batch.flush(edit self, words: [u64], edit marks: Marks, edit level: Level) {
-  claim @size == 0
+pub fn Batch.flush(
+  edit self,
+  words: [u64],
+  plan: ProofOnly<Plan>,
+  edit marks: Marks,
+  edit level: Level,
+) {
+  spec was_ready = can_mark(plan, old marks, old level) and (old self).leads_to_objects(plan)
+
+  claim @is_empty()
+  claim if was_ready { queues_new_marks(plan, old marks, old level, marks, level) }
+  claim if was_ready {
+    every object: Int {
+      if (old self).will_mark(old marks, object) { marks.is_set(object) }
+    }
+  }
 
   if @size == 0 { return }
-  mark_targets(words, @links[..@size], edit @targets, edit marks, edit level)
+  mark_targets(words, plan, @links[..@size], edit @targets, edit marks, edit level)
   @size = 0
 }
 
 inline fn mark_targets(
   words: [u64],
+  plan: ProofOnly<Plan>,
   links: [u64],
   edit targets: [u32],
   edit marks: Marks,
   edit level: Level,
 ) {
-  require links.size <= targets.size
+  spec was_ready = can_mark(plan, old marks, old level) and lead_to_objects(links, plan)
 
+  require links.size <= targets.size
+  claim if was_ready { queues_new_marks(plan, old marks, old level, marks, level) }
+  claim if was_ready {
+    every link in links { marks.is_set(target_of(link)) }
+  }
+
+  spec is_ready = can_mark(plan, marks, level) and lead_to_objects(links, plan)
   var count = 0
-  for link in links {
+  for done, link in links {
+    invariant 0 <= count <= done
+    invariant if is_ready {
+      every i in 0..count { plan.is_object(targets[i]) }
+    }
+
+    invariant every i in 0..done {
+      target_of(links[i]) == no_link or any j in 0..count { targets[j] == target_of(links[i]) }
+    }
+
     target = target_of(link)
     targets[count] = target
     count += Int(target != no_link)
@@ -101,7 +281,14 @@ inline fn mark_targets(
     }
   }
 
-  for target in targets[..count] {
+  for done, target in targets[..count] {
+    invariant if is_ready {
+      queues_new_marks(plan, old marks, old level, marks, Level { objects: level.objects, size })
+        and every i in 0..done { marks.is_set(targets[i]) }
+    }
+
+    proof if size < level.objects.size { storing_next(level.objects, size, target) }
+    proof if is_ready { marking_one(plan, target) }
     level.objects[size] = target
     size += Int(not marks.has(target))
     marks.add(target)

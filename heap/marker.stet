@@ -60,12 +60,12 @@ pub fn Marker.trace(edit self, edit space: Space, budget: Size) -> Size {
       left -= @trace_level(edit space, left)
     } else {
       count = min(left, @links_end - @next_link)
-      @batch.add(space.words, @next_link, count, edit space.marks, edit @next_level)
+      @batch.add(space.words, space.plan, @next_link, count, edit space.marks, edit @next_level)
       @next_link += count
       left -= count
     }
 
-    @batch.flush(space.words, edit space.marks, edit @next_level)
+    @batch.flush(space.words, space.plan, edit space.marks, edit @next_level)
   }
 
   budget - left
@@ -127,7 +127,7 @@ inline fn Marker.trace_level(edit self, edit space: Space, budget: Size) -> Size
       break
     }
 
-    @batch.add(space.words, first, count, edit space.marks, edit @next_level)
+    @batch.add(space.words, space.plan, first, count, edit space.marks, edit @next_level)
     left -= count
   }
 

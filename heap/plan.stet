@@ -141,3 +141,12 @@ pub proof fn removing_keeps_valid(plan: Plan, chosen: [Bool]) {
   require plan.is_valid()
   claim plan.with_only(chosen).is_valid()
 }
+
+// No other object shares an object's mark.
+pub proof fn marking_one(plan: Plan, object: Int) {
+  require plan.is_valid(), plan.is_object(object)
+  claim plan.is_taken(object - object % 2 + 1)
+  claim every other: Int {
+    if plan.is_object(other) and other / 2 == object / 2 { other == object }
+  }
+}
