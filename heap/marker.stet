@@ -1,9 +1,15 @@
 // Marks what's reachable, breadth first, a limited number of words at a time.
-import ./batch { Batch, Level, few_links, prefetch_distance, prefetch_links }
+import ./batch {
+  Batch, Level, few_links, prefetch_distance, prefetch_links, can_mark, queues_new_marks,
+  storing_next, times_in,
+}
 import ./bitmap { block_words }
 import ./link { guess_of, target_of }
+import ./plan { marking_one }
 import ./prefetch { prefetch_lines }
 import ./space { Space, header_words, root_table }
+
+part marker_rules
 
 // This much of a page is fetched before its rescan. The processor follows a longer one by itself.
 const rescan_prefetch_words = 512
@@ -22,6 +28,8 @@ pub type Marker {
 }
 
 pub fn Marker.new(heap_words: Size) -> Marker {
+  claim result.is_at_rest()
+
   // With room for every object, a pause never waits for a level to be moved. The zeros take no
   // memory until they're written, and then in small pages, so no step waits for a huge one either.
   room = heap_words / header_words + 1
@@ -33,9 +41,18 @@ pub fn Marker.new(heap_words: Size) -> Marker {
 
 // The last sweep has already cleared the marks.
 pub fn Marker.start(edit self, edit space: Space) {
+  claim not @is_done()
+  claim if (old self).is_at_rest() and (old space).is_unmarked() and space.is_watched {
+    @is_sound(space)
+  }
+
   space.marks.add(root_table)
   @next_level.objects[0] = root_table
   @next_level.size = 1
+  proof if (old self).is_at_rest() and (old space).is_unmarked() and space.is_watched {
+    marking_one(space.plan, root_table)
+    storing_next(old @next_level.objects, 0, root_table)
+  }
 }
 
 // Whether every marked object's links have been read at least once.
@@ -48,9 +65,16 @@ pub fn Marker.is_done(self) -> Bool {
 pub fn Marker.trace(edit self, edit space: Space, budget: Size) -> Size {
   claim result <= budget
   claim result == budget or @is_done()
+  claim if (old self).is_sound(old space) {
+    @is_sound(space) and @has_kept_up(space, old self, old space)
+  }
 
   var left = budget
   while left > 0 and not @is_done() {
+    invariant if (old self).is_sound(old space) {
+      @is_sound(space) and @has_kept_up(space, old self, old space)
+    }
+
     if @next_link == @links_end {
       if @head == @level.size { @start_next_level() }
       if @head + 1 == @level.size and @next_level.size == 0 {
@@ -60,18 +84,39 @@ pub fn Marker.trace(edit self, edit space: Space, budget: Size) -> Size {
       left -= @trace_level(edit space, left)
     } else {
       count = min(left, @links_end - @next_link)
-      @batch.add(space.words, space.plan, @next_link, count, edit space.marks, edit @next_level)
-      @next_link += count
+      @read_links(edit space, count)
       left -= count
     }
 
-    @batch.flush(space.words, space.plan, edit space.marks, edit @next_level)
+    @flush(edit space)
   }
 
   budget - left
 }
 
+// Goes on with an object that's partly traced.
+inline fn Marker.read_links(edit self, edit space: Space, count: Size) {
+  spec was_ready = (old self).is_tracing(old space) and old @next_link + count <= old @links_end
+
+  claim if was_ready {
+    @is_tracing(space) and @has_kept_up(space, old self, old space)
+  }
+
+  @batch.add(space.words, space.plan, @next_link, count, edit space.marks, edit @next_level)
+  @next_link += count
+}
+
+inline fn Marker.flush(edit self, edit space: Space) {
+  claim if (old self).is_tracing(old space) {
+    @is_sound(space) and @has_kept_up(space, old self, old space)
+  }
+
+  @batch.flush(space.words, space.plan, edit space.marks, edit @next_level)
+}
+
 fn Marker.start_next_level(edit self) {
+  claim @head == 0 and @next_level.size == 0 and @level == old @next_level
+
   swap(edit @level, edit @next_level)
   @head = 0
   @next_level.size = 0
@@ -80,23 +125,69 @@ fn Marker.start_next_level(edit self) {
 // Traces the only object in the queue, and goes on while each leads to just one more. That's a
 // list, which has no misses to overlap, so a batch would only slow it down.
 inline fn Marker.trace_chain(edit self, edit space: Space, budget: Size) -> Size {
+  spec was_ready = (old self).is_sound(old space) and (old self).has_lone_object()
+
+  claim result <= budget and @next_link == old @next_link and @links_end == old @links_end
+  claim if was_ready {
+    @is_sound(space) and @has_kept_up(space, old self, old space)
+  }
+
+  spec is_ready = @is_sound(space) and @has_lone_object()
   var object = @level.objects[@head], left = budget
+  proof if is_ready { taking_first(@level.objects, @head, @level.size) }
   loop {
+    invariant @level == old @level
+      and @head == old @head
+      and @next_level.size == old @next_level.size
+    invariant if is_ready {
+      space.is_sound()
+        and can_mark(space.plan, space.marks, @next_level)
+        and (every other: Int { Int(other == object) == times_due(space, other) })
+        and @has_kept_up(space, old self, old space)
+    }
+
     first = Int(object) + header_words
     count = space.link_count(object)
     if count >= min(left, few_links) {
       @level.objects[@head] = object
+      proof if is_ready { taking_first(@level.objects, @head, @level.size) }
       return budget - left
     }
 
+    spec (traced, unrenewed) = (object, space)
+    prove if is_ready { times_due(space, object) == 1 }
     space.renew(object)
     left -= 1 + count
+    spec (marks, level) = (space.marks, @next_level)
+    prove if is_ready {
+      every at in first..first + count {
+        space.plan.owner(at) == traced and space.plan.is_object(space.target(at))
+      }
+    }
+
     var found = 0
-    for link in space.words[first..first + count] {
+    for done, link in space.words[first..first + count] {
+      invariant 0 <= found and @next_level.size == level.size
+      invariant found == 0
+        or (found <= @next_level.objects.size and @next_level.objects[found - 1] == object)
+      invariant if is_ready {
+        queues_new_marks(space.plan, marks, level, space.marks, Level {
+          objects: @next_level.objects,
+          size: found,
+        }) and every at in first..first + done { space.marks.is_set(space.target(at)) }
+      }
+
+      prove link == space.word(first + done)
+
       // An empty link needs no test of its own. It's the root table's address, which is marked.
       if not space.marks.has(target_of(link)) {
         object = target_of(link)
         prefetch_links(space.words, guess_of(link))
+        proof if is_ready { marking_one(space.plan, object) }
+        proof if found < @next_level.objects.size {
+          storing_next(@next_level.objects, found, object)
+        }
+
         space.marks.add(object)
         @next_level.objects[found] = object
         found += 1
@@ -108,20 +199,46 @@ inline fn Marker.trace_chain(edit self, edit space: Space, budget: Size) -> Size
       @next_level.size = found
       return budget - left
     }
+
+    proof taking_first(@next_level.objects, 0, 1)
   }
 }
 
 // Traces objects until their level ends, or it has begun one that the budget doesn't cover.
 inline fn Marker.trace_level(edit self, edit space: Space, budget: Size) -> Size {
+  spec was_ready = (old self).is_tracing(old space) and old @next_link == old @links_end
+
+  claim result <= budget
+  claim if was_ready {
+    @is_tracing(space) and @has_kept_up(space, old self, old space)
+  }
+
+  spec is_ready = @is_tracing(space) and @next_link == @links_end
   var head = @head, left = budget
   objects = @level.objects[..@level.size]
   while head < objects.size and left > 0 {
+    invariant @next_link == old @next_link and @links_end == old @links_end
+    invariant if is_ready {
+      @is_tracing_from(head, space) and @has_kept_up(space, old self, old space)
+    }
+
+    spec object = objects[head]
+    proof taking_first(@level.objects, head, @level.size)
+    prove if is_ready { times_due(space, object) == 1 and space.may_renew(object) }
     if objects.get(head + prefetch_distance) is some(later) { prefetch_links(space.words, later) }
     first = Int(objects[head]) + header_words
     count = space.link_count(objects[head])
     space.renew(objects[head])
     head += 1
     left -= 1
+    prove if is_ready {
+      every at in first..first + count {
+        space.plan.owner(at) == object
+          and space.plan.is_link(at)
+          and space.plan.is_object(space.target(at))
+      }
+    }
+
     if count > left {
       (@next_link, @links_end) = (first, first + count)
       break
@@ -138,25 +255,127 @@ inline fn Marker.trace_level(edit self, edit space: Space, budget: Size) -> Size
 // Reads again the links in from..to that belong to marked objects, and marks their targets. Only
 // that part of a straddling object is read, since the rest has its own page's flag.
 pub fn Marker.rescan(edit self, edit space: Space, from: Size, to: Size) {
+  spec was_ready = (old self).is_sound(old space) and from < to
+
+  claim if was_ready {
+    @is_sound(space) and @has_kept_up(space, old self, old space)
+  }
+
+  claim if was_ready {
+    every link in from..to { not @has_missed(space, link) }
+  }
+
+  spec is_ready = @is_sound(space) and from < to
   space.record_run()
   prefetch_lines(space.words, from, min(to - from, rescan_prefetch_words))
   if space.object_across(from) is some(object) { @rescan_object(edit space, object, from, to) }
-  for block in from / block_words..min(to, space.words.size).ceil_div(block_words) {
-    var starts = space.starts.in_block(block, from, to)
-    while starts != 0 {
-      @rescan_object(edit space, block * block_words + starts.trailing_zeros(), from, to)
-      starts &= starts - 1
+  prove if is_ready { @is_sound(space) }
+  prove if is_ready { @has_kept_up(space, old self, old space) }
+  prove if is_ready {
+    every link in from..to {
+      if 0 <= space.plan.owner(link) < from { space.plan.owner(link) == space.plan.owner(from) }
     }
+  }
+
+  prove if is_ready { @has_rescanned(space, from, to, from) }
+  for block in from / block_words..min(to, space.words.size).ceil_div(block_words) {
+    invariant if is_ready { @is_sound(space) }
+    invariant if is_ready { @has_kept_up(space, old self, old space) }
+    invariant if is_ready {
+      @has_rescanned(space, from, to, max(from, block * block_words))
+    }
+
+    @rescan_block(edit space, block, from, to)
+  }
+}
+
+// Rescans the objects that begin in one block, and in from..to.
+inline fn Marker.rescan_block(edit self, edit space: Space, block: Size, from: Size, to: Size) {
+  spec was_ready = (old self).is_sound(old space)
+
+  claim if was_ready {
+    @is_sound(space) and @has_kept_up(space, old self, old space)
+  }
+
+  claim if was_ready {
+    every link in from..to {
+      if max(from, block * block_words) <= space.plan.owner(link) < (block + 1) * block_words {
+        not @has_missed(space, link)
+      }
+    }
+  }
+
+  spec is_ready = @is_sound(space)
+  first = block * block_words
+  var starts = space.starts.in_block(block, from, to)
+  prove if is_ready {
+    every word: Int { space.starts.is_set(word) == space.plan.is_object(word) }
+  }
+
+  prove if is_ready {
+    every link in from..to {
+      space.plan.owner(link) <= link
+        and (space.plan.owner(link) < 0 or space.plan.is_object(space.plan.owner(link)))
+    }
+  }
+
+  while starts != 0 {
+    invariant if is_ready {
+      @is_sound(space) and @has_kept_up(space, old self, old space)
+    }
+
+    invariant if is_ready {
+      every k in 0..64 {
+        if has_bit(starts, k) { space.plan.is_object(first + k) }
+      }
+    }
+
+    invariant if is_ready {
+      every link in from..to {
+        if max(from, first) <= space.plan.owner(link) < first + block_words
+            and @has_missed(space, link) {
+          has_bit(starts, space.plan.owner(link) - first)
+        }
+      }
+    }
+
+    proof clearing_lowest(starts)
+    @rescan_object(edit space, first + starts.trailing_zeros(), from, to)
+    starts &= starts - 1
   }
 }
 
 // Nearly every target is marked already, so this branch is predicted, and needs no batch.
 inline fn Marker.rescan_object(edit self, edit space: Space, object: Size, from: Size, to: Size) {
+  spec was_ready = (old self).is_sound(old space) and (old space.plan).is_object(object)
+
+  claim if was_ready {
+    @is_sound(space) and @has_kept_up(space, old self, old space)
+  }
+
+  claim if was_ready {
+    every link in from..to {
+      if space.plan.owner(link) == object { not @has_missed(space, link) }
+    }
+  }
+
+  spec is_ready = @is_sound(space) and space.plan.is_object(object)
   if not space.marks.has(object) { return }
   links = object + header_words
   for at in max(links, from)..min(links + space.link_count(object), to) {
+    invariant if is_ready {
+      queues_new_marks(space.plan, old space.marks, old @next_level, space.marks, @next_level)
+        and every link in max(links, from)..at { space.marks.is_set(space.target(link)) }
+    }
+
     target = target_of(space.words[at])
+    prove if is_ready { space.plan.is_link(at) and space.plan.is_object(target) }
     if not space.marks.has(target) {
+      proof if is_ready { marking_one(space.plan, target) }
+      proof if @next_level.size < @next_level.objects.size {
+        storing_next(@next_level.objects, @next_level.size, target)
+      }
+
       space.marks.add(target)
       @next_level.objects[@next_level.size] = target
       @next_level.size += 1

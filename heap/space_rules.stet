@@ -204,6 +204,15 @@ spec fn Space.has_run_for(self, size: Int) -> Bool {
       }))
 }
 
+pub spec fn Space.may_renew(self, object: Int) -> Bool {
+  @is_sound() and @is_watched and @plan.is_object(object) and not @is_renewed(object)
+}
+
+// Only stamps have changed.
+pub spec fn Space.has_same_contents(self, before: Space) -> Bool {
+  every word: Int { @plan.is_object(word) or @word(word) == before.word(word) }
+}
+
 // One object's stamp has been renewed, and no other word has changed.
 pub spec fn Space.has_renewed(self, before: Space, object: Int) -> Bool {
   @words.size == before.words.size
@@ -267,6 +276,13 @@ proof fn writing_keeps_sound(before: Space, words: [u64], address: Int, value: u
   prove not before.plan.is_object(address)
     and not before.starts.is_set(address)
     and not before.plan.is_object(address - 1)
+}
+
+// As it is between collections, with its table of roots.
+pub spec fn Space.is_unmarked(self) -> Bool {
+  @is_sound()
+    and @plan.is_object(root_table)
+    and every word: Int { not @marks.is_set(word) and not @is_renewed(word) }
 }
 
 // Marking has ended: the marked objects have been renewed, and they link only to each other.
