@@ -43,6 +43,18 @@ Freed is Shown {
 }
 
 pub type PagedHeap { pub readonly layout: Layout, space: Space, collector: Collector }
+  claim @collector.is_in_order(@space) and @space.page_words() == @layout.page_words
+  // Pages are only watched while a collection is marking. At other times none is dirty.
+  claim @collector.is_marking() or @space.dirty.count() == 0
+
+// If a collection is marking, the page that has this word is dirty.
+spec fn PagedHeap.will_notice(self, word: Int) -> Bool {
+  if @phase() is :marking | :catching_up {
+    @space.dirty.has(word / @layout.page_words)
+  } else {
+    true
+  }
+}
 
 pub fn PagedHeap.new(layout: Layout, policy: Policy = Policy {}) -> PagedHeap {
   space = Space.new(layout.pages, layout.page_words, layout.roots)
@@ -82,6 +94,12 @@ pub fn PagedHeap.dirty_pages(self) -> Size { @space.dirty.count() }
 // Makes an object whose links are none and whose data is 0. It takes two more words for its header.
 // This never collects, so link the object from a root at any time before the next step.
 pub fn PagedHeap.allocate(edit self, links: Size, data: Size = 0) -> Object fails NoRoom {
+  claim if succeeds {
+    every word in Int(result.address)..result.address + header_words + links + data {
+      @will_notice(word)
+    }
+  }
+
   address = @space.allocate(links, data) else fail NoRoom { links, data }
   Object { address: u32(address), serial: @space.serials.last }
 }
@@ -92,6 +110,8 @@ pub fn PagedHeap.has(self, object: Object) -> Bool { @space.has(object.address, 
 pub fn PagedHeap.root(self, index: Int) -> Object? { @target(@link_address(root_table, index)) }
 
 pub fn PagedHeap.set_root(edit self, index: Int, target: Object?) fails Freed {
+  claim if succeeds { @will_notice(root_table + header_words + index) }
+
   @space.write(@link_address(root_table, index), @link_word(target))
 }
 
@@ -100,6 +120,8 @@ pub fn PagedHeap.link(self, object: Object, index: Int) -> Object? fails Freed {
 }
 
 pub fn PagedHeap.set_link(edit self, object: Object, index: Int, target: Object?) fails Freed {
+  claim if succeeds { @will_notice(object.address + header_words + index) }
+
   @space.write(@link_address(@address_of(object), index), @link_word(target))
 }
 
@@ -108,6 +130,10 @@ pub fn PagedHeap.data(self, object: Object, index: Int) -> u64 fails Freed {
 }
 
 pub fn PagedHeap.set_data(edit self, object: Object, index: Int, value: u64) fails Freed {
+  claim if succeeds {
+    @will_notice(object.address + header_words + (old self).link_count(object) + index)
+  }
+
   @space.write_data(@data_address(@address_of(object), index), value)
 }
 

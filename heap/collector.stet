@@ -6,8 +6,10 @@
 import ./catch_up { CatchUp, StopReason }
 import ./marker { Marker }
 import ./round { Round }
-import ./space { Space }
+import ./space { Space, max_words }
 import ./sweeper { Sweeper }
+
+part collector_rules
 
 // This is more than any heap has work for.
 const unlimited = 1 << 56
@@ -49,13 +51,15 @@ pub data Pause {
 type State = idle | marking | catching_up(CatchUp, Round) | sweeping(Sweeper)
 
 pub type Collector {
-  policy: Policy,
+  pub readonly policy: Policy,
   marker: Marker,
   state: State = :idle,
   dirty_after_step: Size = 0,
 }
 
 pub fn Collector.new(policy: Policy, heap_words: Size) -> Collector {
+  claim result.policy == policy and result.phase() == :idle
+
   Collector { policy, marker: Marker.new(heap_words) }
 }
 
@@ -69,6 +73,9 @@ pub fn Collector.phase(self) -> Phase {
 }
 
 pub fn Collector.start(edit self, edit space: Space) {
+  proved require @is_in_order(space)
+  claim @is_in_order(space)
+
   if @state is not :idle { return }
   space.is_watched = true
   @marker.start(edit space)
@@ -83,6 +90,8 @@ pub fn Collector.paced_budget(self, space: Space) -> Size {
 }
 
 pub fn Collector.step(edit self, edit space: Space, budget: Size) -> Step {
+  proved require @is_in_order(space)
+  claim @is_in_order(space)
   claim result.work <= budget
 
   step = @advance(edit space, budget)
@@ -91,6 +100,8 @@ pub fn Collector.step(edit self, edit space: Space, budget: Size) -> Step {
 }
 
 fn Collector.advance(edit self, edit space: Space, budget: Size) -> Step {
+  proved require @is_in_order(space)
+  claim @is_in_order(space)
   claim result.work <= budget
 
   if edit @state is :sweeping(sweeper) {
@@ -110,6 +121,8 @@ fn Collector.advance(edit self, edit space: Space, budget: Size) -> Step {
   }
 
   while edit @state is :catching_up(catch_up, round) {
+    invariant @is_in_order(space)
+
     work += round.run(edit space, edit @marker, budget - work)
     if not round.is_done(@marker) { break }
 
@@ -131,6 +144,8 @@ fn Collector.pause(
   reason: StopReason,
   take backlogs: List<Size>,
 ) -> Pause {
+  proved require space.is_watched and has_flag_for_each_page(space)
+  claim @is_in_order(space)
   claim result.dirty_pages == (old space).dirty.count()
   claim result.work <= result.dirty_pages * space.page_words() + @policy.trace_limit
 
@@ -146,5 +161,12 @@ fn Collector.pause(
 }
 
 pub fn Collector.finish(edit self, edit space: Space) {
-  while @state is not :idle { _ = @step(edit space, unlimited) }
+  proved require @is_in_order(space)
+  claim @is_in_order(space) and @phase() == :idle
+
+  while @state is not :idle {
+    invariant @is_in_order(space)
+
+    _ = @step(edit space, unlimited)
+  }
 }

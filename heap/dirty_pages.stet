@@ -16,18 +16,28 @@ pub type DirtyPages { flags: List<Bool>, queue: Deque<u32> }
   }
 
 pub fn DirtyPages.new(pages: Size) -> DirtyPages {
-  claim result.count() == 0
+  claim result.count() == 0 and result.pages() == pages
 
   DirtyPages { flags: List.filled(pages, false), queue: Deque() }
 }
 
-pub fn DirtyPages.count(self) -> Size { @queue.size }
+pub spec fn DirtyPages.pages(self) -> Int { @flags.size }
+
+pub fn DirtyPages.count(self) -> Size {
+  claim result <= @pages()
+  claim (result == 0) == every page: Int { not @has(page) }
+
+  proof pigeonhole_in_range(@queue.items(), page => page, 0, @flags.size)
+  prove @queue.size == 0 or @has(@queue[0])
+  @queue.size
+}
 
 pub fn DirtyPages.has(self, page: Int) -> Bool { 0 <= page < @flags.size and @flags[page] }
 
 pub fn DirtyPages.add(edit self, page: u32) {
   claim every other: Int { @has(other) == (other == page or (old self).has(other)) }
   claim @count() == (old self).count() + Int(not (old self).has(page))
+  claim @pages() == (old self).pages()
 
   if @flags[page] { return }
   @flags[page] = true
@@ -37,6 +47,7 @@ pub fn DirtyPages.add(edit self, page: u32) {
 // Returns the page that has been dirty for longest. This is the only way to get a page to rescan,
 // so its flag is always clear before the rescan begins.
 pub fn DirtyPages.take_oldest(edit self) -> u32? {
+  claim @pages() == (old self).pages()
   claim if result is some(page) {
     (old self).has(page)
       and @count() == (old self).count() - 1

@@ -4,7 +4,7 @@ import ./marker { Marker }
 import ./space { Space }
 
 pub type Round {
-  pages_left: Size,
+  pub readonly pages_left: Size,
   // What's left of the page being rescanned.
   next_word: Size = 0,
   page_end: Size = 0,
@@ -23,7 +23,7 @@ pub fn Round.is_done(self, marker: Marker) -> Bool {
   @has_rescanned_all() and (marker.is_done() or @trace_left == 0)
 }
 
-fn Round.has_rescanned_all(self) -> Bool { @pages_left == 0 and @next_word == @page_end }
+pub fn Round.has_rescanned_all(self) -> Bool { @pages_left == 0 and @next_word == @page_end }
 
 // Works until it's done or has spent the budget, and returns what it spent. A rescan costs one for
 // each word of the page, whatever is there.
@@ -31,11 +31,18 @@ pub fn Round.run(edit self, edit space: Space, edit marker: Marker, budget: Size
   claim result <= budget
   claim result == budget or @is_done(marker)
   claim result <= (old self).rescan_left(space.page_words()) + old @trace_left
+  claim if (old self).rescan_left(space.page_words()) <= budget { @has_rescanned_all() }
+
+  // It clears the flags of its own pages, and no others.
+  claim space.dirty.count() - @pages_left == (old space).dirty.count() - old @pages_left
+  claim space.dirty.pages() == (old space).dirty.pages()
 
   var left = budget
   while left > 0 and not @has_rescanned_all() {
     invariant budget - left + @rescan_left(space.page_words())
       == (old self).rescan_left(space.page_words())
+    invariant space.dirty.count() - @pages_left == (old space).dirty.count() - old @pages_left
+    invariant space.dirty.pages() == (old space).dirty.pages()
 
     if @next_word == @page_end {
       page = space.dirty.take_oldest() else panic("only a round clears flags")
@@ -55,6 +62,6 @@ pub fn Round.run(edit self, edit space: Space, edit marker: Marker, budget: Size
   budget - left + traced
 }
 
-spec fn Round.rescan_left(self, page_words: Int) -> Int {
+pub spec fn Round.rescan_left(self, page_words: Int) -> Int {
   @pages_left * page_words + @page_end - @next_word
 }

@@ -80,6 +80,8 @@ pub type Space {
 pub fn Space.new(pages: Size, page_words: Size, roots: Size) -> Space {
   require page_words.is_power_of_two()
   claim if pages * page_words <= max_words { result.is_sound() }
+  claim result.size == pages * page_words and result.page_words() == page_words
+  claim result.dirty.pages() == pages and result.dirty.count() == 0 and not result.is_watched
 
   size = pages * page_words
   var words = List<u64>()
@@ -109,6 +111,11 @@ pub fn Space.new(pages: Size, page_words: Size, roots: Size) -> Space {
 // and allocating can't keep marking from ending.
 pub inline fn Space.allocate(edit self, links: Size, data: Size) -> Size? {
   claim if (old self).is_sound() { @is_sound() and @has_same_garbage(old self) }
+  claim @has_only_dirtied(old self)
+  claim if result is some(address) and @is_watched {
+    every word in address..address + header_words + links + data { @is_dirty(word) }
+  }
+
   claim if (old self).is_sound() {
     if result is some(address) {
       @has_added(old self, address, links, data)
@@ -129,6 +136,10 @@ inline fn Space.cut_object(edit self, links: Size, data: Size) -> Size {
 
   claim if was_sound { @is_sound() and @has_added(old self, result, links, data) }
   claim if was_sound { @has_same_garbage(old self) }
+  claim @has_only_dirtied(old self)
+  claim if @is_watched {
+    every word in result..result + header_words + links + data { @is_dirty(word) }
+  }
 
   address = @next_fit
   @next_fit = address + header_words + links + data
@@ -274,6 +285,11 @@ pub inline fn Space.record_run(edit self) {
 
 // Keeps the newest object through this collection, and dirties its pages.
 fn Space.adopt(edit self, object: Size) {
+  claim @has_only_dirtied(old self)
+  claim if @is_watched {
+    every word in object..@next_fit { @is_dirty(word) }
+  }
+
   claim every word: Int {
     @marks.is_set(word) == ((old @marks).is_set(word) or (word >= 0 and word / 2 == object / 2))
   }
@@ -287,7 +303,12 @@ fn Space.adopt(edit self, object: Size) {
   @marks.add(object)
   if @is_watched {
     @renew(object)
-    for page in @page_of(object)..=@page_of(@next_fit - 1) { @dirty.add(u32(page)) }
+    first = @page_of(object)
+    for page in first..@page_of(@next_fit - 1) + 1 {
+      invariant @has_only_dirtied(old self) and every done in first..page { @dirty.has(done) }
+
+      @dirty.add(u32(page))
+    }
   }
 }
 
@@ -320,7 +341,7 @@ inline fn Space.free_in_block(edit self, block: Size, dead: u64) {
 // The flag is all that the collector learns of a write. It doesn't matter what the word is for.
 pub inline fn Space.write(edit self, address: Size, value: u64) {
   claim @words[address] == value
-  claim if old @is_watched { @dirty.has(@page_of(address)) }
+  claim @has_only_dirtied(old self) and if old @is_watched { @is_dirty(address) }
   claim @has_written(old self, address, value)
   claim if (old self).is_sound() and (old self).may_store(address, value) { @is_sound() }
 
@@ -332,6 +353,7 @@ pub inline fn Space.write(edit self, address: Size, value: u64) {
 }
 
 pub inline fn Space.write_data(edit self, address: Size, value: u64) {
+  claim @has_only_dirtied(old self) and if old @is_watched { @is_dirty(address) }
   claim @has_written(old self, address, value)
   claim if (old self).is_sound() and @plan.is_data(address) { @is_sound() }
 

@@ -9,6 +9,18 @@ pub spec fn Space.word(self, address: Int) -> u64 { word_at(@words, address) }
 
 pub spec fn Space.target(self, link: Int) -> Int { target_of(@word(link)) }
 
+pub spec fn Space.is_dirty(self, word: Int) -> Bool { @dirty.has(word / @page_words()) }
+
+// No flag has been cleared, and none has been set unless pages are watched.
+pub spec fn Space.has_only_dirtied(self, before: Space) -> Bool {
+  @dirty.pages() == before.dirty.pages()
+    and @dirty.count() >= before.dirty.count()
+    and (@is_watched or @dirty.count() == before.dirty.count())
+    and every page: Int {
+      if before.dirty.has(page) { @dirty.has(page) }
+    }
+}
+
 // This is true of every object that the space has made, whether or not it has since been freed.
 pub spec fn Space.has_made(self, address: Int, serial: Int) -> Bool {
   @serials.has_issued(serial) and serial <= @plan.shape(address).serial
