@@ -4,9 +4,9 @@
 // is either still to be read by the marker, or on a page that's dirty or being rescanned. A write
 // keeps that true by setting the flag. Sweeping only begins when a pause has left none of those.
 import ./catch_up { CatchUp, StopReason }
-import ./marker { Marker }
+import ./marker { Marker, marking_is_complete }
 import ./round { Round }
-import ./space { Space, max_words }
+import ./space { Space, max_words, root_table }
 import ./sweeper { Sweeper }
 
 part collector_rules
@@ -59,6 +59,7 @@ pub type Collector {
 
 pub fn Collector.new(policy: Policy, heap_words: Size) -> Collector {
   claim result.policy == policy and result.phase() == :idle
+  claim result.marker.is_at_rest()
 
   Collector { policy, marker: Marker.new(heap_words) }
 }
@@ -75,9 +76,11 @@ pub fn Collector.phase(self) -> Phase {
 pub fn Collector.start(edit self, edit space: Space) {
   proved require @is_in_order(space)
   claim @is_in_order(space)
+  claim if (old self).is_sound(old space) { @is_sound(space) and space.has_only_freed(old space) }
 
   if @state is not :idle { return }
   space.is_watched = true
+  prove if (old self).is_sound(old space) { space.is_unmarked() }
   @marker.start(edit space)
   @state = :marking
 }
@@ -93,6 +96,7 @@ pub fn Collector.step(edit self, edit space: Space, budget: Size) -> Step {
   proved require @is_in_order(space)
   claim @is_in_order(space)
   claim result.work <= budget
+  claim if (old self).is_sound(old space) { @is_sound(space) and space.has_only_freed(old space) }
 
   step = @advance(edit space, budget)
   @dirty_after_step = space.dirty.count()
@@ -103,6 +107,7 @@ fn Collector.advance(edit self, edit space: Space, budget: Size) -> Step {
   proved require @is_in_order(space)
   claim @is_in_order(space)
   claim result.work <= budget
+  claim if (old self).is_sound(old space) { @is_sound(space) and space.has_only_freed(old space) }
 
   if edit @state is :sweeping(sweeper) {
     work = sweeper.sweep(edit space, budget)
@@ -122,6 +127,9 @@ fn Collector.advance(edit self, edit space: Space, budget: Size) -> Step {
 
   while edit @state is :catching_up(catch_up, round) {
     invariant @is_in_order(space)
+    invariant if (old self).is_sound(old space) {
+      @is_sound(space) and space.has_only_freed(old space)
+    }
 
     work += round.run(edit space, edit @marker, budget - work)
     if not round.is_done(@marker) { break }
@@ -148,6 +156,9 @@ fn Collector.pause(
   claim @is_in_order(space)
   claim result.dirty_pages == (old space).dirty.count()
   claim result.work <= result.dirty_pages * space.page_words() + @policy.trace_limit
+  claim if misses_are_dirty(old @marker, old space) {
+    @is_sound(space) and space.has_only_freed(old space)
+  }
 
   dirty_pages = space.dirty.count()
   var round = Round.new(dirty_pages, @policy.trace_limit)
@@ -156,6 +167,11 @@ fn Collector.pause(
   // Giving up can't go on forever. Each time, the catch-up or the pause has marked an object that's
   // older than the collection, and there are only so many.
   has_finished = @marker.is_done()
+  proof if misses_are_dirty(old @marker, old space) and has_finished {
+    prove space.dirty.count() == 0
+    marking_is_complete(@marker, space)
+  }
+
   @state = if has_finished { :sweeping(Sweeper.start(edit space)) } else { :marking }
   Pause { reason, backlogs, dirty_pages, work, has_finished }
 }
@@ -163,9 +179,13 @@ fn Collector.pause(
 pub fn Collector.finish(edit self, edit space: Space) {
   proved require @is_in_order(space)
   claim @is_in_order(space) and @phase() == :idle
+  claim if (old self).is_sound(old space) { @is_sound(space) and space.has_only_freed(old space) }
 
   while @state is not :idle {
     invariant @is_in_order(space)
+    invariant if (old self).is_sound(old space) {
+      @is_sound(space) and space.has_only_freed(old space)
+    }
 
     _ = @step(edit space, unlimited)
   }

@@ -13,3 +13,19 @@ pub spec fn Collector.is_in_order(self, space: Space) -> Bool {
 spec fn has_flag_for_each_page(space: Space) -> Bool {
   space.dirty.pages() * space.page_words() == space.size <= max_words
 }
+
+// This holds as long as the program only passes in objects that came from this heap.
+pub spec fn Collector.is_sound(self, space: Space) -> Bool {
+  space.plan.is_object(root_table) and match @state {
+    :idle => space.is_sound() and space.is_swept() and @marker.is_at_rest()
+    :marking => misses_are_dirty(@marker, space)
+    :catching_up(_, round) => round.is_sound(space, @marker)
+    :sweeping(sweeper) => sweeper.is_sound(space) and @marker.is_at_rest()
+  }
+}
+
+spec fn misses_are_dirty(marker: Marker, space: Space) -> Bool {
+  marker.is_sound(space) and every link: Int {
+    if marker.has_missed(space, link) { space.is_dirty(link) }
+  }
+}

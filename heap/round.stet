@@ -14,6 +14,13 @@ pub type Round {
 }
   claim @next_word <= @page_end
 
+// Each link that the marker has missed is still to be rescanned.
+pub spec fn Round.is_sound(self, space: Space, marker: Marker) -> Bool {
+  marker.is_sound(space) and every link: Int {
+    if marker.has_missed(space, link) { space.is_dirty(link) or @next_word <= link < @page_end }
+  }
+}
+
 pub fn Round.new(dirty_pages: Size, trace_limit: Size) -> Round {
   Round { pages_left: dirty_pages, trace_left: trace_limit }
 }
@@ -36,6 +43,9 @@ pub fn Round.run(edit self, edit space: Space, edit marker: Marker, budget: Size
   // It clears the flags of its own pages, and no others.
   claim space.dirty.count() - @pages_left == (old space).dirty.count() - old @pages_left
   claim space.dirty.pages() == (old space).dirty.pages()
+  claim if (old self).is_sound(old space, old marker) {
+    @is_sound(space, marker) and space.has_same_contents(old space)
+  }
 
   var left = budget
   while left > 0 and not @has_rescanned_all() {
@@ -43,12 +53,20 @@ pub fn Round.run(edit self, edit space: Space, edit marker: Marker, budget: Size
       == (old self).rescan_left(space.page_words())
     invariant space.dirty.count() - @pages_left == (old space).dirty.count() - old @pages_left
     invariant space.dirty.pages() == (old space).dirty.pages()
+    invariant if (old self).is_sound(old space, old marker) {
+      @is_sound(space, marker) and space.has_same_contents(old space)
+    }
 
     if @next_word == @page_end {
       page = space.dirty.take_oldest() else panic("only a round clears flags")
       @pages_left -= 1
       @next_word = Int(page) * space.page_words()
       @page_end = @next_word + space.page_words()
+      prove every word: Int {
+        if word >= 0 and word / space.page_words() == page { @next_word <= word < @page_end }
+      }
+
+      prove if (old self).is_sound(old space, old marker) { @is_sound(space, marker) }
     }
 
     count = min(left, @page_end - @next_word)
