@@ -8,6 +8,8 @@ import ./heap/collector { Collector }
 import ./heap/link { no_link }
 import ./heap/space { Space, header_words, max_words, root_table }
 
+part promises
+
 pub type Policy = collector.Policy
 pub type StepWork = collector.StepWork
 pub type Phase = collector.Phase
@@ -46,41 +48,49 @@ pub type PagedHeap { pub readonly layout: Layout, space: Space, collector: Colle
   claim @collector.is_in_order(@space) and @space.page_words() == @layout.page_words
   // Pages are only watched while a collection is marking. At other times none is dirty.
   claim @collector.is_marking() or @space.dirty.count() == 0
-
-// If a collection is marking, the page that has this word is dirty.
-spec fn PagedHeap.will_notice(self, word: Int) -> Bool {
-  if @phase() is :marking | :catching_up {
-    @space.dirty.has(word / @layout.page_words)
-  } else {
-    true
+  // The three that are left out claim the same, of objects that came from this heap.
+  claim every pub method except [set_root, set_link, set_data] {
+    if (old self).is_sound() { @follows(old self) }
   }
-}
 
 pub fn PagedHeap.new(layout: Layout, policy: Policy = Policy {}) -> PagedHeap {
+  claim result.is_sound()
+
   space = Space.new(layout.pages, layout.page_words, layout.roots)
   PagedHeap { layout, collector: Collector.new(policy, space.size), space }
 }
 
 // Begins a collection, unless one is under way. Only steps move it forward.
-pub fn PagedHeap.start_collection(edit self) { @collector.start(edit @space) }
+pub fn PagedHeap.start_collection(edit self) {
+  claim if (old self).is_sound() { @has_only_freed(old self) }
+
+  @collector.start(edit @space)
+}
 
 // Does a little of the collector's work, and then the pause if it's due. Any object that isn't
 // reachable from a root may be freed.
 //
 // During catch-up, the step grows with the number of pages dirtied since the last one. That keeps
 // the backlog falling until it's about what the program dirties between two steps.
-pub fn PagedHeap.step(edit self) -> ignorable Step { @step_within(@collector.paced_budget(@space)) }
+pub fn PagedHeap.step(edit self) -> ignorable Step {
+  claim if (old self).is_sound() { @has_only_freed(old self) }
+
+  @step_within(@collector.paced_budget(@space))
+}
 
 // This is `step` with a fixed budget. If the program dirties pages faster than that can rescan
 // them, catch-up stalls, and the pause has the whole backlog to rescan.
 pub fn PagedHeap.step_within(edit self, budget: Size) -> ignorable Step {
   claim result.work <= budget
+  claim if (old self).is_sound() { @has_only_freed(old self) }
 
   @collector.step(edit @space, budget)
 }
 
 // Frees everything that's unreachable, without letting the program run, so it isn't brief.
 pub fn PagedHeap.collect(edit self) {
+  claim if (old self).is_sound() { @has_only_freed(old self) }
+
   // A collection that's under way may already have marked what's now garbage.
   @collector.finish(edit @space)
   @collector.start(edit @space)
@@ -94,6 +104,16 @@ pub fn PagedHeap.dirty_pages(self) -> Size { @space.dirty.count() }
 // Makes an object whose links are none and whose data is 0. It takes two more words for its header.
 // This never collects, so link the object from a root at any time before the next step.
 pub fn PagedHeap.allocate(edit self, links: Size, data: Size = 0) -> Object fails NoRoom {
+  claim if (old self).is_sound() {
+    if succeeds {
+      @has_made(result)
+        and @holds(result)
+        and @space.has_added(old @space, result.address, links, data)
+    } else {
+      @space.holds_same(old @space)
+    }
+  }
+
   claim if succeeds {
     every word in Int(result.address)..result.address + header_words + links + data {
       @will_notice(word)
@@ -101,47 +121,111 @@ pub fn PagedHeap.allocate(edit self, links: Size, data: Size = 0) -> Object fail
   }
 
   address = @space.allocate(links, data) else fail NoRoom { links, data }
+  proof if (old self).is_sound() {
+    collector.adding_keeps_sound(@collector, old @space, @space, address, links, data)
+  }
+
   Object { address: u32(address), serial: @space.serials.last }
 }
 
 // Whether an object can still be used. If not, any call that's given it fails with Freed.
-pub fn PagedHeap.has(self, object: Object) -> Bool { @space.has(object.address, object.serial) }
+pub fn PagedHeap.has(self, object: Object) -> Bool {
+  claim if @is_sound() and @has_made(object) { result == @holds(object) }
 
-pub fn PagedHeap.root(self, index: Int) -> Object? { @target(@link_address(root_table, index)) }
+  @space.has(object.address, object.serial)
+}
+
+pub fn PagedHeap.root(self, index: Int) -> Object? {
+  claim if @is_sound() { @leads_to(link_word_of(root_table, index), result) }
+
+  @target(@link_address(root_table, index))
+}
 
 pub fn PagedHeap.set_root(edit self, index: Int, target: Object?) fails Freed {
-  claim if succeeds { @will_notice(root_table + header_words + index) }
+  spec word = link_word_of(root_table, index)
+
+  claim if (old self).is_sound() and (old self).has_made_any(target) {
+    @follows(old self)
+      and succeeds == (old self).holds_any(target)
+      and if succeeds {
+        @leads_to(word, target) and @has_only_changed(old self, word)
+      } else {
+        identical(self, old self)
+      }
+  }
+
+  claim if succeeds { @will_notice(word) }
 
   @space.write(@link_address(root_table, index), @link_word(target))
 }
 
 pub fn PagedHeap.link(self, object: Object, index: Int) -> Object? fails Freed {
+  claim if @is_sound() and @has_made(object) {
+    succeeds == @holds(object)
+      and if succeeds { @leads_to(link_word_of(object.address, index), result) }
+  }
+
   @target(@link_address(@address_of(object), index))
 }
 
 pub fn PagedHeap.set_link(edit self, object: Object, index: Int, target: Object?) fails Freed {
-  claim if succeeds { @will_notice(object.address + header_words + index) }
+  spec word = link_word_of(object.address, index)
+
+  claim if (old self).is_sound()
+      and (old self).has_made(object)
+      and (old self).has_made_any(target) {
+    @follows(old self)
+      and succeeds == ((old self).holds(object) and (old self).holds_any(target))
+      and if succeeds {
+        @leads_to(word, target) and @has_only_changed(old self, word)
+      } else {
+        identical(self, old self)
+      }
+  }
+
+  claim if succeeds { @will_notice(word) }
 
   @space.write(@link_address(@address_of(object), index), @link_word(target))
 }
 
 pub fn PagedHeap.data(self, object: Object, index: Int) -> u64 fails Freed {
+  claim if @is_sound() and @has_made(object) {
+    succeeds == @holds(object)
+      and if succeeds { result == @space.word(@data_word_of(object, index)) }
+  }
+
   @space.words[@data_address(@address_of(object), index)]
 }
 
 pub fn PagedHeap.set_data(edit self, object: Object, index: Int, value: u64) fails Freed {
-  claim if succeeds {
-    @will_notice(object.address + header_words + (old self).link_count(object) + index)
+  spec word = (old self).data_word_of(object, index)
+
+  claim if (old self).is_sound() and (old self).has_made(object) {
+    @follows(old self)
+      and succeeds == (old self).holds(object)
+      and if succeeds {
+        @space.word(word) == value and @has_only_changed(old self, word) and @will_notice(word)
+      } else {
+        identical(self, old self)
+      }
   }
 
   @space.write_data(@data_address(@address_of(object), index), value)
 }
 
 pub fn PagedHeap.link_count(self, object: Object) -> Size fails Freed {
+  claim if @is_sound() and @has_made(object) {
+    succeeds == @holds(object) and if succeeds { result == @space.plan.shape(object.address).links }
+  }
+
   @space.link_count(@address_of(object))
 }
 
 pub fn PagedHeap.data_count(self, object: Object) -> Size fails Freed {
+  claim if @is_sound() and @has_made(object) {
+    succeeds == @holds(object) and if succeeds { result == @space.plan.shape(object.address).data }
+  }
+
   @space.data_count(@address_of(object))
 }
 

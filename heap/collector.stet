@@ -4,7 +4,7 @@
 // is either still to be read by the marker, or on a page that's dirty or being rescanned. A write
 // keeps that true by setting the flag. Sweeping only begins when a pause has left none of those.
 import ./catch_up { CatchUp, StopReason }
-import ./marker { Marker, marking_is_complete }
+import ./marker { Marker, adding_misses_nothing, marking_is_complete }
 import ./round { Round }
 import ./space { Space, max_words, root_table }
 import ./sweeper { Sweeper }

@@ -29,3 +29,24 @@ spec fn misses_are_dirty(marker: Marker, space: Space) -> Bool {
     if marker.has_missed(space, link) { space.is_dirty(link) }
   }
 }
+
+pub proof fn adding_keeps_sound(
+  collector: Collector,
+  before: Space,
+  space: Space,
+  object: Int,
+  links: Int,
+  data: Int,
+) {
+  require collector.is_sound(before), space.is_sound(), links >= 0, data >= 0
+  require space.has_added(before, object, links, data),
+    space.has_only_dirtied(before),
+    space.has_same_garbage(before)
+  require space.is_watched == before.is_watched, space.unswept == before.unswept
+  require space.size == before.size, space.page_words() == before.page_words()
+  claim collector.is_sound(space)
+
+  if collector.is_marking() {
+    adding_misses_nothing(collector.marker, before, space, object, links, data)
+  }
+}

@@ -92,3 +92,32 @@ pub proof fn marking_is_complete(marker: Marker, space: Space) {
     prove times_due(space, space.target(link)) == 0
   }
 }
+
+// A new object is marked and renewed already, and has no links, so the marker needn't hear of it.
+pub proof fn adding_misses_nothing(
+  marker: Marker,
+  before: Space,
+  space: Space,
+  object: Int,
+  links: Int,
+  data: Int,
+) {
+  require marker.is_sound(before), space.is_sound(), space.is_watched, links >= 0, data >= 0
+  require space.has_added(before, object, links, data)
+  claim marker.is_sound(space)
+  claim every link: Int {
+    if marker.has_missed(space, link) { marker.has_missed(before, link) }
+  }
+
+  prove space.plan.is_object(object) and not before.plan.is_object(object)
+
+  marking_one(space.plan, object)
+  prove every word: Int {
+    if before.plan.is_taken(word) {
+      space.plan.owner(word) == before.plan.owner(word) and before.plan.owner(word) != object
+    }
+  }
+
+  prove every other: Int { times_due(space, other) == times_due(before, other) }
+  prove space.plan.covers(space.marks)
+}

@@ -79,7 +79,10 @@ pub type Space {
 
 pub fn Space.new(pages: Size, page_words: Size, roots: Size) -> Space {
   require page_words.is_power_of_two()
-  claim if pages * page_words <= max_words { result.is_sound() }
+  claim if pages * page_words <= max_words {
+    result.is_sound() and result.plan.is_object(root_table) and result.is_swept()
+  }
+
   claim result.size == pages * page_words and result.page_words() == page_words
   claim result.dirty.pages() == pages and result.dirty.count() == 0 and not result.is_watched
 
@@ -101,7 +104,7 @@ pub fn Space.new(pages: Size, page_words: Size, roots: Size) -> Space {
     renewed: proof_only(range_list(0, size).map(_ => false)),
   }
 
-  _ = space.allocate(roots, 0) else panic("the roots fit in the heap")
+  if space.allocate(roots, 0) != root_table { panic("the roots fit at the start of the heap") }
   space
 }
 
