@@ -104,6 +104,14 @@ pub fn PagedHeap.dirty_pages(self) -> Size { @space.dirty.count() }
 // Makes an object whose links are none and whose data is 0. It takes two more words for its header.
 // This never collects, so link the object from a root at any time before the next step.
 pub fn PagedHeap.allocate(edit self, links: Size, data: Size = 0) -> Object fails NoRoom {
+  claim if (old self).is_sound() { @has_kept(old self, none) } by {
+    prove every owner: Int {
+      if (old @space).plan.is_object(owner) {
+        @space.plan.shape(owner) == (old @space).plan.shape(owner)
+      }
+    }
+  }
+
   claim if (old self).is_sound() {
     if succeeds {
       @has_made(result)
@@ -136,19 +144,19 @@ pub fn PagedHeap.has(self, object: Object) -> Bool {
 }
 
 pub fn PagedHeap.root(self, index: Int) -> Object? {
-  claim if @is_sound() { @leads_to(link_word_of(root_table, index), result) }
+  claim if @is_sound() { @links(root_table, index, result) }
 
   @target(@link_address(root_table, index))
 }
 
 pub fn PagedHeap.set_root(edit self, index: Int, target: Object?) fails Freed {
-  spec word = link_word_of(root_table, index)
+  spec word = link_place(root_table, index)
 
   claim if (old self).is_sound() and (old self).has_made_any(target) {
     @follows(old self)
       and succeeds == (old self).holds_any(target)
       and if succeeds {
-        @leads_to(word, target) and @has_only_changed(old self, word)
+        @links(root_table, index, target) and @has_only_changed(old self, word)
       } else {
         identical(self, old self)
       }
@@ -161,15 +169,14 @@ pub fn PagedHeap.set_root(edit self, index: Int, target: Object?) fails Freed {
 
 pub fn PagedHeap.link(self, object: Object, index: Int) -> Object? fails Freed {
   claim if @is_sound() and @has_made(object) {
-    succeeds == @holds(object)
-      and if succeeds { @leads_to(link_word_of(object.address, index), result) }
+    succeeds == @holds(object) and if succeeds { @links(object.address, index, result) }
   }
 
   @target(@link_address(@address_of(object), index))
 }
 
 pub fn PagedHeap.set_link(edit self, object: Object, index: Int, target: Object?) fails Freed {
-  spec word = link_word_of(object.address, index)
+  spec word = link_place(object.address, index)
 
   claim if (old self).is_sound()
       and (old self).has_made(object)
@@ -177,7 +184,7 @@ pub fn PagedHeap.set_link(edit self, object: Object, index: Int, target: Object?
     @follows(old self)
       and succeeds == ((old self).holds(object) and (old self).holds_any(target))
       and if succeeds {
-        @leads_to(word, target) and @has_only_changed(old self, word)
+        @links(object.address, index, target) and @has_only_changed(old self, word)
       } else {
         identical(self, old self)
       }
@@ -190,21 +197,22 @@ pub fn PagedHeap.set_link(edit self, object: Object, index: Int, target: Object?
 
 pub fn PagedHeap.data(self, object: Object, index: Int) -> u64 fails Freed {
   claim if @is_sound() and @has_made(object) {
-    succeeds == @holds(object)
-      and if succeeds { result == @space.word(@data_word_of(object, index)) }
+    succeeds == @holds(object) and if succeeds { @has_data(object.address, index, result) }
   }
 
   @space.words[@data_address(@address_of(object), index)]
 }
 
 pub fn PagedHeap.set_data(edit self, object: Object, index: Int, value: u64) fails Freed {
-  spec word = (old self).data_word_of(object, index)
+  spec word = (old self).data_place(object.address, index)
 
   claim if (old self).is_sound() and (old self).has_made(object) {
     @follows(old self)
       and succeeds == (old self).holds(object)
       and if succeeds {
-        @space.word(word) == value and @has_only_changed(old self, word) and @will_notice(word)
+        @has_data(object.address, index, value)
+          and @has_only_changed(old self, word)
+          and @will_notice(word)
       } else {
         identical(self, old self)
       }

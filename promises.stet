@@ -22,11 +22,16 @@ pub spec fn PagedHeap.holds_any(self, target: Object?) -> Bool {
   if target is some(object) { @holds(object) } else { true }
 }
 
-// The link in this word leads to this target, which hasn't been freed.
-spec fn PagedHeap.leads_to(self, link: Int, target: Object?) -> Bool {
-  @space.target(link) == (target?.address else no_link)
+// One of an object's links, or of the roots, leads to this target, which hasn't been freed.
+pub spec fn PagedHeap.links(self, owner: Int, index: Int, target: Object?) -> Bool {
+  0 <= index < @space.plan.shape(owner).links
+    and @space.target(link_place(owner, index)) == (target?.address else no_link)
     and @has_made_any(target)
     and @holds_any(target)
+}
+
+pub spec fn PagedHeap.has_data(self, owner: Int, index: Int, value: u64) -> Bool {
+  0 <= index < @space.plan.shape(owner).data and @space.word(@data_place(owner, index)) == value
 }
 
 // The heap is still sound, and no freed object has come back.
@@ -49,13 +54,64 @@ spec fn PagedHeap.has_only_changed(self, before: PagedHeap, address: Int) -> Boo
     and @space.has_written(before.space, address, @space.word(address))
 }
 
-spec fn link_word_of(object: Int, index: Int) -> Int { object + header_words + index }
+// The roots, and the objects that are in both heaps, are the same apart from one word.
+pub spec fn PagedHeap.has_kept(self, before: PagedHeap, but: Int?) -> Bool {
+  opaque
+  every owner: Int {
+    if before.space.plan.is_object(owner) and @space.plan.is_object(owner) {
+      @space.plan.shape(owner) == before.space.plan.shape(owner)
+        and every word in owner + header_words..before.space.plan.end(owner) {
+          but == word or @space.word(word) == before.space.word(word)
+        }
+    }
+  }
+}
 
-spec fn PagedHeap.data_word_of(self, object: Object, index: Int) -> Int {
-  @space.plan.links_end(object.address) + index
+pub spec fn link_place(owner: Int, index: Int) -> Int { owner + header_words + index }
+
+pub spec fn PagedHeap.data_place(self, owner: Int, index: Int) -> Int {
+  @space.plan.links_end(owner) + index
 }
 
 // If a collection is marking, the page that has this word is dirty.
 spec fn PagedHeap.will_notice(self, word: Int) -> Bool {
   @phase() is :idle | :sweeping or @space.dirty.has(word / @layout.page_words)
+}
+
+// The collector can't free an object's target without freeing the object.
+pub proof fn keeps_target(
+  before: PagedHeap,
+  heap: PagedHeap,
+  owner: Int,
+  index: Int,
+  target: Object?,
+) {
+  claim if before.is_sound()
+      and heap.is_sound()
+      and heap.has_only_freed(before)
+      and heap.space.plan.is_object(owner)
+      and before.links(owner, index, target) {
+    heap.holds_any(target)
+  } by {
+    prove heap.space.plan.owner(link_place(owner, index)) == owner
+    prove heap.space.plan.is_link(link_place(owner, index))
+  }
+}
+
+// No two objects share a word.
+pub proof fn places_differ(heap: PagedHeap) {
+  require heap.is_sound()
+  claim every a: Int {
+    every b: Int {
+      if heap.space.plan.is_object(a) and heap.space.plan.is_object(b) and a < b {
+        heap.space.plan.end(a) <= b
+      }
+    }
+  }
+
+  claim every a: Int {
+    if heap.space.plan.is_object(a) {
+      heap.space.plan.shape(a).links >= 0 and heap.space.plan.shape(a).data >= 0
+    }
+  }
 }

@@ -1,0 +1,202 @@
+// The rules that span several calls, proved for every program. Each is a function that makes only
+// public calls and returns whether the rule held. Users can't import this file.
+import ./dirtymark { Layout, Object, PagedHeap, Policy, keeps_target, link_place, places_differ }
+import ./heap/space { root_table }
+
+// An object is named by its place among those that the heap has returned so far.
+pub type Call =
+  | allocate(Size, Size)
+  | root(Int)
+  | link(Size, Int)
+  | set_root(Int, Size?)
+  | set_link(Size, Int, Size?)
+  | set_data(Size, Int, u64)
+  | start_collection
+  | step
+  | step_within(Size)
+  | collect
+
+// A heap after any calls at all, and every object that it has returned, freed or not.
+pub type Program { pub readonly heap: PagedHeap, pub readonly objects: List<Object> = [] }
+  claim @heap.is_sound() and every object in @objects { @heap.has_made(object) }
+
+pub fn Program.new(layout: Layout, policy: Policy) -> Program {
+  Program { heap: PagedHeap.new(layout, policy) }
+}
+
+// Returns false if the call failed.
+pub fn Program.call(edit self, call: Call) -> ignorable Bool {
+  claim @heap.follows(old @heap)
+  claim @heap.has_kept(old @heap, if result { (old self).place_set_by(call) } else { none })
+  claim if result { @has_stored(call, old self) }
+  claim every object: Object {
+    if (old @heap).holds(object) and not @heap.holds(object) { @heap.has_only_freed(old @heap) }
+  }
+
+  {
+    match call {
+      :allocate(links, data) => @objects.push(@heap.allocate(links, data))
+      :root(index) => if @heap.root(index) is some(found) { @objects.push(found) }
+      :link(owner, index) => if @heap.link(@objects[owner], index) is some(found) {
+        @objects.push(found)
+      }
+      :set_root(index, target) => @heap.set_root(index, @named(target))
+      :set_link(owner, index, target) => @heap.set_link(@objects[owner], index, @named(target))
+      :set_data(owner, index, value) => @heap.set_data(@objects[owner], index, value)
+      :start_collection => @heap.start_collection()
+      :step => _ = @heap.step()
+      :step_within(budget) => _ = @heap.step_within(budget)
+      :collect => @heap.collect()
+    }
+  } catch _ {
+    return false
+  }
+
+  true
+}
+
+fn Program.named(self, name: Size?) -> Object? { @objects[try name] }
+
+spec fn Program.address(self, name: Int) -> Int { @objects.get(name)?.address else -1 }
+
+spec fn Program.place_set_by(self, call: Call) -> Int? {
+  match call {
+    :set_root(index, _) => link_place(root_table, index)
+    :set_link(owner, index, _) => link_place(@address(owner), index)
+    :set_data(owner, index, _) => @heap.data_place(@address(owner), index)
+    else => none
+  }
+}
+
+spec fn Program.has_stored(self, call: Call, before: Program) -> Bool {
+  match call {
+    :set_root(index, target) => @heap.links(root_table, index, before.object(target))
+    :set_link(owner, index, target) => owner < before.objects.size
+      and before.heap.holds(before.objects[owner])
+      and @heap.holds(before.objects[owner])
+      and @heap.links(before.address(owner), index, before.object(target))
+    :set_data(owner, index, value) => owner < before.objects.size
+      and before.heap.holds(before.objects[owner])
+      and @heap.holds(before.objects[owner])
+      and @heap.has_data(before.address(owner), index, value)
+    else => true
+  }
+}
+
+spec fn Program.object(self, name: Size?) -> Object? {
+  if name is some(at) { @objects.get(at) } else { none }
+}
+
+// Whatever the program has done so far, its next call frees nothing on any path from a root.
+pub fn keeps_what_is_reachable(edit program: Program, call: Call, root: Int, path: [Int]) -> Bool {
+  claim succeeds and result
+
+  before = copy program.heap
+  program.call(call)
+  var reached = before.root(root)
+  proof keeps_target(before, program.heap, root_table, root, reached)
+  for index in path {
+    invariant before.has_made_any(reached) and before.holds_any(reached)
+    invariant program.heap.holds_any(reached)
+
+    object = reached else break
+    reached = before.link(object, index)
+    proof keeps_target(before, program.heap, object.address, index, reached)
+  }
+
+  if reached is some(object) { program.heap.has(object) } else { true }
+}
+
+// A root changes only when it's set.
+pub fn keeps_roots(edit program: Program, call: Call, index: Int) -> Bool {
+  claim result
+
+  before = copy program
+  has_succeeded = program.call(call)
+  proof places_differ(before.heap)
+  program.heap.root(index)
+    == if has_succeeded and call is :set_root(set, target) and set == index {
+      before.named(target)
+    } else {
+      before.heap.root(index)
+    }
+}
+
+// As long as an object hasn't been freed, a link changes only when it's set.
+pub fn keeps_links(edit program: Program, call: Call, name: Size, index: Int) -> Bool {
+  claim succeeds and result
+
+  before = copy program
+  object = before.objects[name]
+  has_succeeded = program.call(call)
+  if not program.heap.has(object) { return true }
+  proof places_differ(before.heap)
+  is_set = has_succeeded
+    and call is :set_link(owner, set, _)
+    and before.objects[owner] == object
+    and set == index
+  expected = if is_set and call is :set_link(_, _, target) {
+    before.named(target)
+  } else {
+    before.heap.link(object, index)
+  }
+
+  program.heap.link_count(object) == before.heap.link_count(object)
+    and program.heap.link(object, index) == expected
+}
+
+// The same goes for its data.
+pub fn keeps_data(edit program: Program, call: Call, name: Size, index: Int) -> Bool {
+  claim succeeds and result
+
+  before = copy program
+  object = before.objects[name]
+  has_succeeded = program.call(call)
+  if not program.heap.has(object) { return true }
+  proof places_differ(before.heap)
+  is_set = has_succeeded
+    and call is :set_data(owner, set, _)
+    and before.objects[owner] == object
+    and set == index
+  expected = if is_set and call is :set_data(_, _, value) {
+    value
+  } else {
+    before.heap.data(object, index)
+  }
+
+  program.heap.data_count(object) == before.heap.data_count(object)
+    and program.heap.data(object, index) == expected
+}
+
+// A freed object never comes back, whatever is later made or written where it was.
+pub fn stays_freed(edit program: Program, name: Size, calls: [Call]) -> Bool {
+  claim result
+
+  object = program.objects[name]
+  if program.heap.has(object) { return true }
+  for call in calls {
+    invariant program.heap.has_made(object) and not program.heap.holds(object)
+
+    program.call(call)
+  }
+
+  not program.heap.has(object)
+}
+
+// A call that's given a freed object fails.
+pub fn refuses_freed(
+  edit program: Program,
+  name: Size,
+  other: Size,
+  index: Int,
+  value: u64,
+) -> Bool {
+  claim result
+
+  if program.heap.has(program.objects[name]) { return true }
+  not program.call(:link(name, index))
+    and not program.call(:set_data(name, index, value))
+    and not program.call(:set_link(name, index, other))
+    and not program.call(:set_link(other, index, name))
+    and not program.call(:set_root(index, name))
+}
