@@ -48,13 +48,14 @@ pub type PagedHeap { pub readonly layout: Layout, space: Space, collector: Colle
   claim @collector.is_in_order(@space) and @space.page_words() == @layout.page_words
   // Pages are only watched while a collection is marking. At other times none is dirty.
   claim @collector.is_marking() or @space.dirty.count() == 0
+  claim every pub method { @policy() == (old self).policy() and @layout == old @layout }
   // The three that are left out claim the same, of objects that came from this heap.
   claim every pub method except [set_root, set_link, set_data] {
     if (old self).is_sound() { @follows(old self) }
   }
 
 pub fn PagedHeap.new(layout: Layout, policy: Policy = Policy {}) -> PagedHeap {
-  claim result.is_sound()
+  claim result.is_sound() and result.policy() == policy
 
   space = Space.new(layout.pages, layout.page_words, layout.roots)
   PagedHeap { layout, collector: Collector.new(policy, space.size), space }
@@ -73,6 +74,7 @@ pub fn PagedHeap.start_collection(edit self) {
 // During catch-up, the step grows with the number of pages dirtied since the last one. That keeps
 // the backlog falling until it's about what the program dirties between two steps.
 pub fn PagedHeap.step(edit self) -> ignorable Step {
+  claim @ends_catch_up_by_rule(old self, result) and @has_paused_briefly(result)
   claim if (old self).is_sound() { @has_only_freed(old self) }
 
   @step_within(@collector.paced_budget(@space))
@@ -82,6 +84,7 @@ pub fn PagedHeap.step(edit self) -> ignorable Step {
 // them, catch-up stalls, and the pause has the whole backlog to rescan.
 pub fn PagedHeap.step_within(edit self, budget: Size) -> ignorable Step {
   claim result.work <= budget
+  claim @ends_catch_up_by_rule(old self, result) and @has_paused_briefly(result)
   claim if (old self).is_sound() { @has_only_freed(old self) }
 
   @collector.step(edit @space, budget)

@@ -78,6 +78,21 @@ spec fn PagedHeap.will_notice(self, word: Int) -> Bool {
   @phase() is :idle | :sweeping or @space.dirty.has(word / @layout.page_words)
 }
 
+pub spec fn PagedHeap.policy(self) -> Policy { @collector.policy }
+
+spec fn PagedHeap.ends_catch_up_by_rule(self, before: PagedHeap, step: Step) -> Bool {
+  @collector.follows_stop_rule(before.collector, step)
+    and @collector.counts_truly(@space, before.collector, before.space, step)
+}
+
+spec fn PagedHeap.has_paused_briefly(self, step: Step) -> Bool {
+  if step.pause is some(pause) {
+    pause.work <= pause.dirty_pages * @layout.page_words + @policy().trace_limit
+  } else {
+    true
+  }
+}
+
 // The collector can't free an object's target without freeing the object.
 pub proof fn keeps_target(
   before: PagedHeap,

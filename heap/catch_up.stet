@@ -3,7 +3,11 @@
 pub type StopReason = target_met | stopped_falling | round_limit
 
 // One series of rounds. `backlogs` has the number of dirty pages that each round began with.
-pub type CatchUp { target: Size, max_rounds: Size, pub readonly backlogs: List<Size> = [] }
+pub type CatchUp {
+  pub readonly target: Size,
+  pub readonly max_rounds: Size,
+  pub readonly backlogs: List<Size> = [],
+}
   // Catch-up can't go on forever, or chase a program that's keeping ahead of it.
   claim @backlogs.size <= @max_rounds
   claim every i in 1..@backlogs.size { @backlogs[i] < @backlogs[i - 1] }

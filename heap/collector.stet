@@ -96,6 +96,12 @@ pub fn Collector.step(edit self, edit space: Space, budget: Size) -> Step {
   proved require @is_in_order(space)
   claim @is_in_order(space)
   claim result.work <= budget
+  claim if result.pause is some(pause) {
+    pause.work <= pause.dirty_pages * space.page_words() + @policy.trace_limit
+  }
+
+  claim @follows_stop_rule(old self, result)
+  claim @counts_truly(space, old self, old space, result)
   claim if (old self).is_sound(old space) { @is_sound(space) and space.has_only_freed(old space) }
 
   step = @advance(edit space, budget)
@@ -107,6 +113,12 @@ fn Collector.advance(edit self, edit space: Space, budget: Size) -> Step {
   proved require @is_in_order(space)
   claim @is_in_order(space)
   claim result.work <= budget
+  claim if result.pause is some(pause) {
+    pause.work <= pause.dirty_pages * space.page_words() + @policy.trace_limit
+  }
+
+  claim @follows_stop_rule(old self, result)
+  claim @counts_truly(space, old self, old space, result)
   claim if (old self).is_sound(old space) { @is_sound(space) and space.has_only_freed(old space) }
 
   if edit @state is :sweeping(sweeper) {
@@ -126,7 +138,20 @@ fn Collector.advance(edit self, edit space: Space, budget: Size) -> Step {
   }
 
   while edit @state is :catching_up(catch_up, round) {
-    invariant @is_in_order(space)
+    invariant @is_set_up(space)
+      and (old self).is_marking() == @is_marking()
+      and @state is not :marking
+    invariant @state is :idle or @state is :catching_up(_, _)
+    invariant if @state is :catching_up(_, first) and @backlogs().size == 0 {
+      first.is_done(@marker) and @marker.is_done()
+    }
+
+    invariant @has_counted(
+      space,
+      @backlogs(),
+      (old self).backlogs(),
+      (old self).next_backlog(old space),
+    )
     invariant if (old self).is_sound(old space) {
       @is_sound(space) and space.has_only_freed(old space)
     }
@@ -155,6 +180,8 @@ fn Collector.pause(
   proved require space.is_watched and has_flag_for_each_page(space)
   claim @is_in_order(space)
   claim result.dirty_pages == (old space).dirty.count()
+  claim result.reason == reason and result.backlogs == backlogs and space.dirty.count() == 0
+  claim @phase() == if result.has_finished { :sweeping } else { :marking }
   claim result.work <= result.dirty_pages * space.page_words() + @policy.trace_limit
   claim if misses_are_dirty(old @marker, old space) {
     @is_sound(space) and space.has_only_freed(old space)

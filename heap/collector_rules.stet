@@ -5,13 +5,97 @@ pub spec fn Collector.is_marking(self) -> Bool { @state is :marking | :catching_
 
 // This holds whatever objects the program passes in, even another heap's.
 pub spec fn Collector.is_in_order(self, space: Space) -> Bool {
+  @is_set_up(space) and @has_work_in_phase(space)
+}
+
+spec fn Collector.is_set_up(self, space: Space) -> Bool {
   has_flag_for_each_page(space)
     and space.is_watched == @is_marking()
     and (space.is_watched or space.dirty.count() == 0)
+    and @pages_left() <= space.dirty.count()
+    and (@state is not :catching_up(_, _)
+      or (@state is :catching_up(catch_up, _)
+        and catch_up.target == @policy.target_dirty_pages
+        and catch_up.max_rounds == @policy.max_rounds))
+}
+
+// A step never stops at the end of a phase or a round. It goes on to the next, or to the pause.
+spec fn Collector.has_work_in_phase(self, space: Space) -> Bool {
+  match @state {
+    :idle => true
+    :marking => not @marker.is_done()
+    :catching_up(catch_up, round) => not round.is_done(@marker) and catch_up.backlogs.size > 0
+    :sweeping(_) => not space.is_swept()
+  }
 }
 
 spec fn has_flag_for_each_page(space: Space) -> Bool {
-  space.dirty.pages() * space.page_words() == space.size <= max_words
+  space.dirty.pages() * space.page_words() == space.size and 0 < space.size <= max_words
+}
+
+// The dirty count that each round of this catch-up began with.
+pub spec fn Collector.backlogs(self) -> [Size] {
+  if @state is :catching_up(catch_up, _) { catch_up.backlogs } else { [] }
+}
+
+// How many of the dirty pages this round has yet to take.
+spec fn Collector.pages_left(self) -> Int {
+  if @state is :catching_up(_, round) { round.pages_left } else { 0 }
+}
+
+// The other dirty pages, which are the backlog that this round will leave.
+spec fn Collector.next_backlog(self, space: Space) -> Int { space.dirty.count() - @pages_left() }
+
+// The stop rule as SPEC.md gives it, for the dirty count after some number of rounds.
+spec fn Policy.verdict(self, counts: [Size], rounds: Int) -> StopReason? {
+  require 0 <= rounds < counts.size
+
+  if counts[rounds] <= @target_dirty_pages { return :target_met }
+  if rounds > 0 and counts[rounds] >= counts[rounds - 1] { return :stopped_falling }
+  if rounds >= @max_rounds { :round_limit } else { none }
+}
+
+// A step pauses exactly when the rule says so of a dirty count, and gives the rule's reason.
+pub spec fn Collector.follows_stop_rule(self, before: Collector, step: Step) -> Bool {
+  counts = @counts_after(step)
+  @policy == before.policy
+    and (not before.is_marking() or @is_marking() or step.pause is not none)
+    and every rounds in 0..counts.size {
+      @policy.verdict(counts, rounds)
+        == if rounds == counts.size - 1 { step.pause?.reason } else { none }
+    }
+}
+
+// The counts that the rule is given are real. Earlier ones are kept, and a new one is of the pages
+// that are dirty when a round ends. The next round takes them all, so if that ends too, none is
+// left.
+pub spec fn Collector.counts_truly(
+  self,
+  space: Space,
+  before: Collector,
+  space_before: Space,
+  step: Step,
+) -> Bool {
+  @has_counted(space, @counts_after(step), before.backlogs(), before.next_backlog(space_before))
+}
+
+spec fn Collector.has_counted(
+  self,
+  space: Space,
+  counts: [Size],
+  earlier: [Size],
+  backlog: Int,
+) -> Bool {
+  earlier.size <= counts.size
+    and (every rounds in 0..earlier.size { counts[rounds] == earlier[rounds] })
+    and (every rounds in earlier.size..counts.size {
+      counts[rounds] == if rounds == earlier.size { backlog } else { 0 }
+    })
+    and @next_backlog(space) == if counts.size == earlier.size { backlog } else { 0 }
+}
+
+spec fn Collector.counts_after(self, step: Step) -> [Size] {
+  if step.pause is some(pause) { pause.backlogs + [pause.dirty_pages] } else { @backlogs() }
 }
 
 // This holds as long as the program only passes in objects that came from this heap.

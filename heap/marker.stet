@@ -65,6 +65,7 @@ pub fn Marker.is_done(self) -> Bool {
 pub fn Marker.trace(edit self, edit space: Space, budget: Size) -> Size {
   claim result <= budget
   claim result == budget or @is_done()
+  claim if (old self).is_done() { result == 0 and @is_done() }
   claim if (old self).is_sound(old space) {
     @is_sound(space) and @has_kept_up(space, old self, old space)
   }

@@ -39,6 +39,9 @@ pub fn Round.run(edit self, edit space: Space, edit marker: Marker, budget: Size
   claim result == budget or @is_done(marker)
   claim result <= (old self).rescan_left(space.page_words()) + old @trace_left
   claim if (old self).rescan_left(space.page_words()) <= budget { @has_rescanned_all() }
+  claim if (old self).has_rescanned_all() and (old marker).is_done() {
+    result == 0 and @is_done(marker)
+  }
 
   // It clears the flags of its own pages, and no others.
   claim space.dirty.count() - @pages_left == (old space).dirty.count() - old @pages_left
