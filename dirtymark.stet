@@ -49,6 +49,9 @@ pub type PagedHeap { pub readonly layout: Layout, space: Space, collector: Colle
   // Pages are only watched while a collection is marking. At other times none is dirty.
   claim @collector.is_marking() or @space.dirty.count() == 0
   claim every pub method { @policy() == (old self).policy() and @layout == old @layout }
+  claim every pub method except [start_collection, step, step_within, collect] {
+    @has_not_stepped(old self)
+  }
   // The three that are left out claim the same, of objects that came from this heap.
   claim every pub method except [set_root, set_link, set_data] {
     if (old self).is_sound() { @follows(old self) }
@@ -74,6 +77,8 @@ pub fn PagedHeap.start_collection(edit self) {
 // During catch-up, the step grows with the number of pages dirtied since the last one. That keeps
 // the backlog falling until it's about what the program dirties between two steps.
 pub fn PagedHeap.step(edit self) -> ignorable Step {
+  claim terminates
+  claim if (old self).is_sound() { @has_advanced(old self, 1) }
   claim @ends_catch_up_by_rule(old self, result) and @has_paused_briefly(result)
   claim if (old self).is_sound() { @has_only_freed(old self) }
 
@@ -84,6 +89,8 @@ pub fn PagedHeap.step(edit self) -> ignorable Step {
 // them, catch-up stalls, and the pause has the whole backlog to rescan.
 pub fn PagedHeap.step_within(edit self, budget: Size) -> ignorable Step {
   claim result.work <= budget
+  claim terminates
+  claim if (old self).is_sound() { @has_advanced(old self, budget) }
   claim @ends_catch_up_by_rule(old self, result) and @has_paused_briefly(result)
   claim if (old self).is_sound() { @has_only_freed(old self) }
 

@@ -85,6 +85,18 @@ spec fn PagedHeap.ends_catch_up_by_rule(self, before: PagedHeap, step: Step) -> 
     and @collector.counts_truly(@space, before.collector, before.space, step)
 }
 
+// How far a collection is from its end.
+pub spec fn PagedHeap.distance(self) -> (Int, Int, Int, Int) { @collector.distance(@space) }
+
+// The program's own calls don't move a collection on, and can't set it back.
+pub spec fn PagedHeap.has_not_stepped(self, before: PagedHeap) -> Bool {
+  identical(@collector, before.collector) and @distance() <= before.distance()
+}
+
+spec fn PagedHeap.has_advanced(self, before: PagedHeap, budget: Int) -> Bool {
+  @collector.has_advanced(@space, before.collector, before.space, budget)
+}
+
 spec fn PagedHeap.has_paused_briefly(self, step: Step) -> Bool {
   if step.pause is some(pause) {
     pause.work <= pause.dirty_pages * @layout.page_words + @policy().trace_limit
@@ -111,6 +123,14 @@ pub proof fn keeps_target(
     prove heap.space.plan.owner(link_place(owner, index)) == owner
     prove heap.space.plan.is_link(link_place(owner, index))
   }
+}
+
+pub proof fn freeing_keeps_the_rest(before: PagedHeap, heap: PagedHeap) {
+  require heap.is_sound(), heap.has_only_freed(before)
+  claim heap.has_kept(before, none)
+
+  // This is all that's needed of a sound heap.
+  prove heap.space.plan.is_valid()
 }
 
 // No two objects share a word.

@@ -1,20 +1,21 @@
 // The rules that span several calls, proved for every program. Each is a function that makes only
 // public calls and returns whether the rule held. Users can't import this file.
-import ./dirtymark { Layout, Object, PagedHeap, Policy, keeps_target, link_place, places_differ }
+import ./dirtymark {
+  Layout, Object, PagedHeap, Policy, StepWork, freeing_keeps_the_rest, keeps_target, link_place,
+  places_differ,
+}
 import ./heap/space { root_table }
 
 // An object is named by its place among those that the heap has returned so far.
-pub type Call =
+pub type Action =
   | allocate(Size, Size)
   | root(Int)
   | link(Size, Int)
   | set_root(Int, Size?)
   | set_link(Size, Int, Size?)
   | set_data(Size, Int, u64)
-  | start_collection
-  | step
-  | step_within(Size)
-  | collect
+
+pub type Call = act(Action) | start_collection | step | step_within(Size) | collect
 
 // A heap after any calls at all, and every object that it has returned, freed or not.
 pub type Program { pub readonly heap: PagedHeap, pub readonly objects: List<Object> = [] }
@@ -27,26 +28,36 @@ pub fn Program.new(layout: Layout, policy: Policy) -> Program {
 // Returns false if the call failed.
 pub fn Program.call(edit self, call: Call) -> ignorable Bool {
   claim @heap.follows(old @heap)
-  claim @heap.has_kept(old @heap, if result { (old self).place_set_by(call) } else { none })
-  claim if result { @has_stored(call, old self) }
-  claim every object: Object {
-    if (old @heap).holds(object) and not @heap.holds(object) { @heap.has_only_freed(old @heap) }
+  claim if call is :act(action) {
+    @has_acted(old self, action, result)
+  } else {
+    @heap.has_only_freed(old @heap) and @heap.has_kept(old @heap, none)
   }
 
+  match call {
+    :act(action) => return @act(action)
+    :start_collection => @heap.start_collection()
+    :step => _ = @heap.step()
+    :step_within(budget) => _ = @heap.step_within(budget)
+    :collect => @heap.collect()
+  }
+
+  proof freeing_keeps_the_rest(old @heap, @heap)
+  true
+}
+
+fn Program.act(edit self, action: Action) -> ignorable Bool {
+  claim @heap.follows(old @heap) and @heap.has_not_stepped(old @heap)
+  claim @has_acted(old self, action, result)
+
   {
-    match call {
+    match action {
       :allocate(links, data) => @objects.push(@heap.allocate(links, data))
-      :root(index) => if @heap.root(index) is some(found) { @objects.push(found) }
-      :link(owner, index) => if @heap.link(@objects[owner], index) is some(found) {
-        @objects.push(found)
-      }
+      :root(index) => @note(@heap.root(index))
+      :link(owner, index) => @note(@heap.link(@objects[owner], index))
       :set_root(index, target) => @heap.set_root(index, @named(target))
       :set_link(owner, index, target) => @heap.set_link(@objects[owner], index, @named(target))
       :set_data(owner, index, value) => @heap.set_data(@objects[owner], index, value)
-      :start_collection => @heap.start_collection()
-      :step => _ = @heap.step()
-      :step_within(budget) => _ = @heap.step_within(budget)
-      :collect => @heap.collect()
     }
   } catch _ {
     return false
@@ -55,12 +66,25 @@ pub fn Program.call(edit self, call: Call) -> ignorable Bool {
   true
 }
 
+fn Program.note(edit self, found: Object?) {
+  proved require @heap.has_made_any(found)
+
+  if found is some(object) { @objects.push(object) }
+}
+
 fn Program.named(self, name: Size?) -> Object? { @objects[try name] }
 
-spec fn Program.address(self, name: Int) -> Int { @objects.get(name)?.address else -1 }
+// An action frees nothing, and changes only the word that it sets.
+spec fn Program.has_acted(self, before: Program, action: Action, has_succeeded: Bool) -> Bool {
+  (every object: Object {
+    if before.heap.holds(object) { @heap.holds(object) }
+  })
+    and @heap.has_kept(before.heap, if has_succeeded { before.place_set_by(action) } else { none })
+    and (not has_succeeded or @has_stored(before, action))
+}
 
-spec fn Program.place_set_by(self, call: Call) -> Int? {
-  match call {
+spec fn Program.place_set_by(self, action: Action) -> Int? {
+  match action {
     :set_root(index, _) => link_place(root_table, index)
     :set_link(owner, index, _) => link_place(@address(owner), index)
     :set_data(owner, index, _) => @heap.data_place(@address(owner), index)
@@ -68,23 +92,25 @@ spec fn Program.place_set_by(self, call: Call) -> Int? {
   }
 }
 
-spec fn Program.has_stored(self, call: Call, before: Program) -> Bool {
-  match call {
+spec fn Program.has_stored(self, before: Program, action: Action) -> Bool {
+  match action {
     :set_root(index, target) => @heap.links(root_table, index, before.object(target))
-    :set_link(owner, index, target) => owner < before.objects.size
-      and before.heap.holds(before.objects[owner])
-      and @heap.holds(before.objects[owner])
-      and @heap.links(before.address(owner), index, before.object(target))
-    :set_data(owner, index, value) => owner < before.objects.size
-      and before.heap.holds(before.objects[owner])
-      and @heap.holds(before.objects[owner])
-      and @heap.has_data(before.address(owner), index, value)
+    :set_link(owner, index, target) =>
+      before.holds(owner) and @heap.links(before.address(owner), index, before.object(target))
+    :set_data(owner, index, value) =>
+      before.holds(owner) and @heap.has_data(before.address(owner), index, value)
     else => true
   }
 }
 
 spec fn Program.object(self, name: Size?) -> Object? {
   if name is some(at) { @objects.get(at) } else { none }
+}
+
+spec fn Program.address(self, name: Int) -> Int { @objects.get(name)?.address else -1 }
+
+spec fn Program.holds(self, name: Int) -> Bool {
+  @objects.get(name) is some(object) and @heap.holds(object)
 }
 
 // Whatever the program has done so far, its next call frees nothing on any path from a root.
@@ -115,7 +141,7 @@ pub fn keeps_roots(edit program: Program, call: Call, index: Int) -> Bool {
   has_succeeded = program.call(call)
   proof places_differ(before.heap)
   program.heap.root(index)
-    == if has_succeeded and call is :set_root(set, target) and set == index {
+    == if has_succeeded and call is :act(:set_root(set, target)) and set == index {
       before.named(target)
     } else {
       before.heap.root(index)
@@ -132,10 +158,10 @@ pub fn keeps_links(edit program: Program, call: Call, name: Size, index: Int) ->
   if not program.heap.has(object) { return true }
   proof places_differ(before.heap)
   is_set = has_succeeded
-    and call is :set_link(owner, set, _)
+    and call is :act(:set_link(owner, set, _))
     and before.objects[owner] == object
     and set == index
-  expected = if is_set and call is :set_link(_, _, target) {
+  expected = if is_set and call is :act(:set_link(_, _, target)) {
     before.named(target)
   } else {
     before.heap.link(object, index)
@@ -155,10 +181,10 @@ pub fn keeps_data(edit program: Program, call: Call, name: Size, index: Int) -> 
   if not program.heap.has(object) { return true }
   proof places_differ(before.heap)
   is_set = has_succeeded
-    and call is :set_data(owner, set, _)
+    and call is :act(:set_data(owner, set, _))
     and before.objects[owner] == object
     and set == index
-  expected = if is_set and call is :set_data(_, _, value) {
+  expected = if is_set and call is :act(:set_data(_, _, value)) {
     value
   } else {
     before.heap.data(object, index)
@@ -194,9 +220,38 @@ pub fn refuses_freed(
   claim result
 
   if program.heap.has(program.objects[name]) { return true }
-  not program.call(:link(name, index))
-    and not program.call(:set_data(name, index, value))
-    and not program.call(:set_link(name, index, other))
-    and not program.call(:set_link(other, index, name))
-    and not program.call(:set_root(index, name))
+  not program.act(:link(name, index))
+    and not program.act(:set_data(name, index, value))
+    and not program.act(:set_link(name, index, other))
+    and not program.act(:set_link(other, index, name))
+    and not program.act(:set_root(index, name))
+}
+
+// However small the steps, and whatever the program does between them, a collection ends. The turns
+// are repeated for as long as that takes.
+pub fn collection_ends(edit program: Program, turns: [List<Action>], budget: StepWork) {
+  require not turns.is_empty()
+  claim terminates
+  claim program.heap.phase() == :idle
+
+  var turn = 0
+  while program.heap.phase() != :idle {
+    spec distance = program.heap.distance()
+
+    decreases (distance.0, distance.1, distance.2, distance.3)
+
+    program.heap.step_within(budget)
+    program.take_turn(turns[turn % turns.size])
+    turn += 1
+  }
+}
+
+fn Program.take_turn(edit self, actions: [Action]) {
+  claim @heap.has_not_stepped(old @heap)
+
+  for action in actions {
+    invariant @heap.has_not_stepped(old @heap)
+
+    @act(action)
+  }
 }

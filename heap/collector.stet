@@ -102,6 +102,8 @@ pub fn Collector.step(edit self, edit space: Space, budget: Size) -> Step {
 
   claim @follows_stop_rule(old self, result)
   claim @counts_truly(space, old self, old space, result)
+  claim @has_spent(space, old self, budget)
+  claim if (old self).is_sound(old space) { @has_advanced(space, old self, old space, budget) }
   claim if (old self).is_sound(old space) { @is_sound(space) and space.has_only_freed(old space) }
 
   step = @advance(edit space, budget)
@@ -111,7 +113,7 @@ pub fn Collector.step(edit self, edit space: Space, budget: Size) -> Step {
 
 fn Collector.advance(edit self, edit space: Space, budget: Size) -> Step {
   proved require @is_in_order(space)
-  claim @is_in_order(space)
+  claim @is_set_up(space) and @has_work_in_phase(space)
   claim result.work <= budget
   claim if result.pause is some(pause) {
     pause.work <= pause.dirty_pages * space.page_words() + @policy.trace_limit
@@ -119,6 +121,8 @@ fn Collector.advance(edit self, edit space: Space, budget: Size) -> Step {
 
   claim @follows_stop_rule(old self, result)
   claim @counts_truly(space, old self, old space, result)
+  claim @has_spent(space, old self, budget)
+  claim if (old self).is_sound(old space) { @has_advanced(space, old self, old space, budget) }
   claim if (old self).is_sound(old space) { @is_sound(space) and space.has_only_freed(old space) }
 
   if edit @state is :sweeping(sweeper) {
@@ -138,6 +142,13 @@ fn Collector.advance(edit self, edit space: Space, budget: Size) -> Step {
   }
 
   while edit @state is :catching_up(catch_up, round) {
+    decreases @policy.max_rounds - @backlogs().size
+    invariant @has_spent(space, old self, 0)
+      and (work == 0 or @backlogs().size > (old self).backlogs().size or old @state is :marking)
+    invariant if (old self).is_sound(old space) {
+      @marker.work_left(space) <= (old @marker).work_left(old space) - Int(old @state is :marking)
+    }
+
     invariant @is_set_up(space)
       and (old self).is_marking() == @is_marking()
       and @state is not :marking
@@ -178,10 +189,14 @@ fn Collector.pause(
   take backlogs: List<Size>,
 ) -> Pause {
   proved require space.is_watched and has_flag_for_each_page(space)
-  claim @is_in_order(space)
+  claim @is_set_up(space) and @has_work_in_phase(space)
   claim result.dirty_pages == (old space).dirty.count()
   claim result.reason == reason and result.backlogs == backlogs and space.dirty.count() == 0
   claim @phase() == if result.has_finished { :sweeping } else { :marking }
+  claim if misses_are_dirty(old @marker, old space) and not result.has_finished {
+    @marker.work_left(space) <= (old @marker).work_left(old space)
+  }
+
   claim result.work <= result.dirty_pages * space.page_words() + @policy.trace_limit
   claim if misses_are_dirty(old @marker, old space) {
     @is_sound(space) and space.has_only_freed(old space)

@@ -5,7 +5,7 @@ pub spec fn Collector.is_marking(self) -> Bool { @state is :marking | :catching_
 
 // This holds whatever objects the program passes in, even another heap's.
 pub spec fn Collector.is_in_order(self, space: Space) -> Bool {
-  @is_set_up(space) and @has_work_in_phase(space)
+  @is_set_up(space) and @has_work_in_phase(space) and @dirty_after_step <= space.dirty.count()
 }
 
 spec fn Collector.is_set_up(self, space: Space) -> Bool {
@@ -96,6 +96,53 @@ spec fn Collector.has_counted(
 
 spec fn Collector.counts_after(self, step: Step) -> [Size] {
   if step.pause is some(pause) { pause.backlogs + [pause.dirty_pages] } else { @backlogs() }
+}
+
+// The most work that this round has left.
+spec fn Collector.round_left(self, space: Space) -> Int {
+  if @state is :catching_up(_, round) { round.work_left(space.page_words()) } else { 0 }
+}
+
+// A round that goes on has used the step's whole budget, and a new one has only its backlog to do.
+spec fn Collector.has_spent(self, space: Space, before: Collector, budget: Int) -> Bool {
+  rounds = @backlogs().size
+  rounds == 0
+    or if rounds == before.backlogs().size {
+      @round_left(space) == before.round_left(space) - budget
+    } else {
+      @round_left(space) <= @backlogs()[rounds - 1] * space.page_words() + @policy.trace_limit
+    }
+}
+
+// How far a collection is from its end, to be compared from the left. No part is negative, so this
+// can't fall forever. A pause that gives up goes back to marking, which has to trace something.
+pub spec fn Collector.distance(self, space: Space) -> (Int, Int, Int, Int) {
+  match @state {
+    :idle => (0, 0, 0, 0)
+    :sweeping(_) => (1, space.size - space.unswept, 0, 0)
+    :marking => (2, @marker.work_left(space), 0, 0)
+    :catching_up(catch_up, _) => (
+      2,
+      @marker.work_left(space),
+      1 + catch_up.max_rounds - catch_up.backlogs.size,
+      @round_left(space),
+    )
+  }
+}
+
+// A step with any budget at all brings a collection closer to its end.
+pub spec fn Collector.has_advanced(
+  self,
+  space: Space,
+  before: Collector,
+  space_before: Space,
+  budget: Int,
+) -> Bool {
+  if budget > 0 and before.state is not :idle {
+    @distance(space) < before.distance(space_before)
+  } else {
+    @distance(space) <= before.distance(space_before)
+  }
 }
 
 // This holds as long as the program only passes in objects that came from this heap.

@@ -7,7 +7,7 @@ import ./bitmap { block_words }
 import ./link { guess_of, target_of }
 import ./plan { marking_one }
 import ./prefetch { prefetch_lines }
-import ./space { Space, header_words, root_table }
+import ./space { Space, header_words, max_words, root_table }
 
 part marker_rules
 
@@ -26,6 +26,7 @@ pub type Marker {
   // It's empty between calls.
   batch: Batch = Batch.new(),
 }
+  claim @head <= @level.size and @next_link <= @links_end
 
 pub fn Marker.new(heap_words: Size) -> Marker {
   claim result.is_at_rest()
@@ -66,12 +67,23 @@ pub fn Marker.trace(edit self, edit space: Space, budget: Size) -> Size {
   claim result <= budget
   claim result == budget or @is_done()
   claim if (old self).is_done() { result == 0 and @is_done() }
+  claim if result == 0 { @is_done() == (old self).is_done() }
+  claim if (old self).is_sound(old space) {
+    @work_left(space) + result <= (old self).work_left(old space)
+  }
+
   claim if (old self).is_sound(old space) {
     @is_sound(space) and @has_kept_up(space, old self, old space)
   }
 
   var left = budget
   while left > 0 and not @is_done() {
+    decreases left
+    invariant left < budget or @is_done() == (old self).is_done()
+    invariant if (old self).is_sound(old space) {
+      @work_left(space) + budget - left <= (old self).work_left(old space)
+    }
+
     invariant if (old self).is_sound(old space) {
       @is_sound(space) and @has_kept_up(space, old self, old space)
     }
@@ -97,9 +109,9 @@ pub fn Marker.trace(edit self, edit space: Space, budget: Size) -> Size {
 
 // Goes on with an object that's partly traced.
 inline fn Marker.read_links(edit self, edit space: Space, count: Size) {
-  spec was_ready = (old self).is_tracing(old space) and old @next_link + count <= old @links_end
-
-  claim if was_ready {
+  proved require @next_link + count <= @links_end
+  claim @next_link == old @next_link + count
+  claim if (old self).is_tracing(old space) {
     @is_tracing(space) and @has_kept_up(space, old self, old space)
   }
 
@@ -126,17 +138,28 @@ fn Marker.start_next_level(edit self) {
 // Traces the only object in the queue, and goes on while each leads to just one more. That's a
 // list, which has no misses to overlap, so a batch would only slow it down.
 inline fn Marker.trace_chain(edit self, edit space: Space, budget: Size) -> Size {
-  spec was_ready = (old self).is_sound(old space) and (old self).has_lone_object()
+  spec was_ready = (old self).is_sound(old space)
 
+  proved require @has_lone_object()
   claim result <= budget and @next_link == old @next_link and @links_end == old @links_end
+  claim result > 0 or @head == old @head
+  claim if was_ready {
+    @work_left(space) + result <= (old self).work_left(old space)
+  }
+
   claim if was_ready {
     @is_sound(space) and @has_kept_up(space, old self, old space)
   }
 
-  spec is_ready = @is_sound(space) and @has_lone_object()
+  spec is_ready = @is_sound(space)
   var object = @level.objects[@head], left = budget
   proof if is_ready { taking_first(@level.objects, @head, @level.size) }
   loop {
+    decreases left
+    invariant if is_ready {
+      @work_left(space) + budget - left <= (old self).work_left(old space)
+    }
+
     invariant @level == old @level
       and @head == old @head
       and @next_level.size == old @next_level.size
@@ -209,7 +232,11 @@ inline fn Marker.trace_chain(edit self, edit space: Space, budget: Size) -> Size
 inline fn Marker.trace_level(edit self, edit space: Space, budget: Size) -> Size {
   spec was_ready = (old self).is_tracing(old space) and old @next_link == old @links_end
 
-  claim result <= budget
+  claim result <= budget and (result > 0 or budget == 0 or old @head == @level.size)
+  claim if was_ready {
+    @work_left(space) + result <= (old self).work_left(old space)
+  }
+
   claim if was_ready {
     @is_tracing(space) and @has_kept_up(space, old self, old space)
   }
@@ -218,6 +245,11 @@ inline fn Marker.trace_level(edit self, edit space: Space, budget: Size) -> Size
   var head = @head, left = budget
   objects = @level.objects[..@level.size]
   while head < objects.size and left > 0 {
+    invariant head <= objects.size and (left < budget or head == @head)
+    invariant if is_ready {
+      @work_left(space) + budget - left <= (old self).work_left(old space)
+    }
+
     invariant @next_link == old @next_link and @links_end == old @links_end
     invariant if is_ready {
       @is_tracing_from(head, space) and @has_kept_up(space, old self, old space)
@@ -321,6 +353,7 @@ inline fn Marker.rescan_block(edit self, edit space: Space, block: Size, from: S
   }
 
   while starts != 0 {
+    decreases starts
     invariant if is_ready {
       @is_sound(space) and @has_kept_up(space, old self, old space)
     }

@@ -50,6 +50,11 @@ pub spec fn Marker.has_kept_up(self, space: Space, before: Marker, space_before:
   }
 }
 
+// A limit on the work of tracing. It allows each object that's left as many links as any can have.
+pub spec fn Marker.work_left(self, space: Space) -> Int {
+  space.renewals_left() * (max_words + 1) + @links_end - @next_link
+}
+
 // No link in from..to is missed, if its object begins before `next`.
 spec fn Marker.has_rescanned(self, space: Space, from: Int, to: Int, next: Int) -> Bool {
   every link in from..to {

@@ -37,7 +37,12 @@ pub fn Round.has_rescanned_all(self) -> Bool { @pages_left == 0 and @next_word =
 pub fn Round.run(edit self, edit space: Space, edit marker: Marker, budget: Size) -> Size {
   claim result <= budget
   claim result == budget or @is_done(marker)
-  claim result <= (old self).rescan_left(space.page_words()) + old @trace_left
+  claim result == (old self).work_left(space.page_words()) - @work_left(space.page_words())
+  claim @work_left(space.page_words()) >= 0
+  claim if (old self).is_sound(old space, old marker) {
+    marker.work_left(space) <= (old marker).work_left(old space)
+  }
+
   claim if (old self).rescan_left(space.page_words()) <= budget { @has_rescanned_all() }
   claim if (old self).has_rescanned_all() and (old marker).is_done() {
     result == 0 and @is_done(marker)
@@ -52,6 +57,8 @@ pub fn Round.run(edit self, edit space: Space, edit marker: Marker, budget: Size
 
   var left = budget
   while left > 0 and not @has_rescanned_all() {
+    decreases left
+    invariant marker.work_left(space) == (old marker).work_left(old space)
     invariant budget - left + @rescan_left(space.page_words())
       == (old self).rescan_left(space.page_words())
     invariant space.dirty.count() - @pages_left == (old space).dirty.count() - old @pages_left
@@ -86,3 +93,5 @@ pub fn Round.run(edit self, edit space: Space, edit marker: Marker, budget: Size
 pub spec fn Round.rescan_left(self, page_words: Int) -> Int {
   @pages_left * page_words + @page_end - @next_word
 }
+
+pub spec fn Round.work_left(self, page_words: Int) -> Int { @rescan_left(page_words) + @trace_left }

@@ -114,7 +114,7 @@ pub fn Space.new(pages: Size, page_words: Size, roots: Size) -> Space {
 // and allocating can't keep marking from ending.
 pub inline fn Space.allocate(edit self, links: Size, data: Size) -> Size? {
   claim if (old self).is_sound() { @is_sound() and @has_same_garbage(old self) }
-  claim @has_only_dirtied(old self)
+  claim @has_only_dirtied(old self) and @renewals_left() <= (old self).renewals_left()
   claim if result is some(address) and @is_watched {
     every word in address..address + header_words + links + data { @is_dirty(word) }
   }
@@ -139,7 +139,7 @@ inline fn Space.cut_object(edit self, links: Size, data: Size) -> Size {
 
   claim if was_sound { @is_sound() and @has_added(old self, result, links, data) }
   claim if was_sound { @has_same_garbage(old self) }
-  claim @has_only_dirtied(old self)
+  claim @has_only_dirtied(old self) and @renewals_left() <= (old self).renewals_left()
   claim if @is_watched {
     every word in result..result + header_words + links + data { @is_dirty(word) }
   }
@@ -288,7 +288,7 @@ pub inline fn Space.record_run(edit self) {
 
 // Keeps the newest object through this collection, and dirties its pages.
 fn Space.adopt(edit self, object: Size) {
-  claim @has_only_dirtied(old self)
+  claim @has_only_dirtied(old self) and @renewals_left() <= (old self).renewals_left()
   claim if @is_watched {
     every word in object..@next_fit { @is_dirty(word) }
   }
@@ -418,6 +418,7 @@ pub fn Space.has_object_at(self, address: Size) -> Bool { @starts.has(address) }
 pub inline fn Space.renew(edit self, object: Size) {
   claim @has_renewed(old self, object)
   claim if (old self).may_renew(object) { @is_sound() }
+  claim @renewals_left() <= (old self).renewals_left() - Int((old self).may_renew(object))
 
   @words[object] = renewed(@words[object])
   @renewed =

@@ -29,6 +29,9 @@ pub fn Sweeper.sweep(edit self, edit space: Space, budget: Size) -> Size {
 
   claim result <= budget
   claim if was_sound { @is_sound(space) }
+  claim if was_sound {
+    space.unswept == min(old space.unswept + budget * block_words, space.size)
+  }
 
   space.record_run()
 
