@@ -79,6 +79,7 @@ pub fn PagedHeap.start_collection(edit self) {
 pub fn PagedHeap.step(edit self) -> ignorable Step {
   claim terminates
   claim if (old self).is_sound() { @has_advanced(old self, 1) }
+  claim every most: Size { @keeps_pace(old self, result, most) }
   claim @ends_catch_up_by_rule(old self, result) and @has_paused_briefly(result)
   claim if (old self).is_sound() { @has_only_freed(old self) }
 
@@ -91,6 +92,10 @@ pub fn PagedHeap.step_within(edit self, budget: Size) -> ignorable Step {
   claim result.work <= budget
   claim terminates
   claim if (old self).is_sound() { @has_advanced(old self, budget) }
+  claim if budget == (old @collector).paced_work(old @space) {
+    every most: Size { @keeps_pace(old self, result, most) }
+  }
+
   claim @ends_catch_up_by_rule(old self, result) and @has_paused_briefly(result)
   claim if (old self).is_sound() { @has_only_freed(old self) }
 

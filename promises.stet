@@ -90,11 +90,25 @@ pub spec fn PagedHeap.distance(self) -> (Int, Int, Int, Int) { @collector.distan
 
 // The program's own calls don't move a collection on, and can't set it back.
 pub spec fn PagedHeap.has_not_stepped(self, before: PagedHeap) -> Bool {
-  identical(@collector, before.collector) and @distance() <= before.distance()
+  identical(@collector, before.collector)
+    and @layout == before.layout
+    and @distance() <= before.distance()
 }
 
 spec fn PagedHeap.has_advanced(self, before: PagedHeap, budget: Int) -> Bool {
   @collector.has_advanced(@space, before.collector, before.space, budget)
+}
+
+// This catch-up, if there is one, has kept ahead of a program that dirties at most `most` pages
+// between steps.
+pub spec fn PagedHeap.is_on_pace(self, most: Size) -> Bool {
+  @collector.is_on_pace(@layout.page_words, most)
+}
+
+pub spec fn PagedHeap.newly_dirty(self) -> Int { @collector.newly_dirty(@space) }
+
+spec fn PagedHeap.keeps_pace(self, before: PagedHeap, step: Step, most: Size) -> Bool {
+  @collector.keeps_pace(@space, before.collector, before.space, step, most)
 }
 
 spec fn PagedHeap.has_paused_briefly(self, step: Step) -> Bool {

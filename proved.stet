@@ -255,3 +255,36 @@ fn Program.take_turn(edit self, actions: [Action]) {
     @act(action)
   }
 }
+
+// If a program dirties at most `most` pages between paced steps, no pause of a collection has more
+// than 8 + 4 * most / 3 of them, whatever the heap's size.
+pub fn pauses_are_brief(edit program: Program, turns: [List<Action>], most: Size) -> Bool {
+  require program.heap.phase() == :idle
+  claim if has_defaults(old program.heap) { result }
+
+  program.heap.start_collection()
+  for turn in turns {
+    invariant if has_defaults(old program.heap) {
+      has_defaults(program.heap) and program.heap.is_on_pace(most)
+    }
+
+    invariant program.heap.newly_dirty() == 0
+
+    dirty_pages = program.heap.dirty_pages()
+    program.take_turn(turn)
+    if program.heap.dirty_pages() - dirty_pages > most { return true }
+    step = program.heap.step()
+    prove if has_defaults(old program.heap) {
+      program.heap.is_on_pace(most) and (step.pause?.dirty_pages else 0) <= 8 + 4 * most / 3
+    }
+
+    if step.pause is some(pause) and pause.dirty_pages > 8 + 4 * most / 3 { return false }
+  }
+
+  true
+}
+
+// The default policy, and pages of at least the default size.
+spec fn has_defaults(heap: PagedHeap) -> Bool {
+  heap.policy() == Policy {} and heap.layout.page_words >= 512
+}

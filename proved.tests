@@ -46,3 +46,14 @@ test "a collection ends while the program keeps allocating and moving links" {
   collection_ends(edit program, turns, budget: 1)
   expect program.heap.has(program.objects[0])
 }
+
+test "paced steps end a busy collection with a brief pause" {
+  var program = Program.new(Layout { pages: 256, roots: 1 }, Policy {})
+  program.act(:allocate(100_000, 0))
+  program.act(:set_root(0, 0))
+  turns = List.filled_by(
+    100,
+    turn => List.filled_by(6, write => Action.set_link(0, (6 * turn + write) * 997 % 100_000, 0)),
+  )
+  expect pauses_are_brief(edit program, turns, most: 6) and program.heap.phase() == :idle
+}

@@ -9,7 +9,7 @@ import ./round { Round }
 import ./space { Space, max_words, root_table }
 import ./sweeper { Sweeper }
 
-part collector_rules
+part collector_rules, pacing_rules
 
 // This is more than any heap has work for.
 const unlimited = 1 << 56
@@ -87,6 +87,8 @@ pub fn Collector.start(edit self, edit space: Space) {
 
 // Returns a budget for the next step that gains on the program, however fast it's writing.
 pub fn Collector.paced_budget(self, space: Space) -> Size {
+  claim result == @paced_work(space)
+
   if @state is not :catching_up(_, _) { return @policy.step_work }
   newly_dirty = space.dirty.count() - @dirty_after_step
   min(@policy.step_work + pace * newly_dirty * space.page_words(), unlimited)
@@ -102,12 +104,23 @@ pub fn Collector.step(edit self, edit space: Space, budget: Size) -> Step {
 
   claim @follows_stop_rule(old self, result)
   claim @counts_truly(space, old self, old space, result)
-  claim @has_spent(space, old self, budget)
+  claim if budget == (old self).paced_work(old space) {
+    every most: Size { @keeps_pace(space, old self, old space, result, most) }
+  }
+
   claim if (old self).is_sound(old space) { @has_advanced(space, old self, old space, budget) }
   claim if (old self).is_sound(old space) { @is_sound(space) and space.has_only_freed(old space) }
 
   step = @advance(edit space, budget)
   @dirty_after_step = space.dirty.count()
+  prove every most: Size {
+    if budget == (old self).paced_work(old space) {
+      @keeps_pace(space, old self, old space, step, most)
+    }
+  } by {
+    pacing_holds(self, space, old self, old space, step, most)
+  }
+
   step
 }
 

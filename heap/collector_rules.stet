@@ -5,7 +5,7 @@ pub spec fn Collector.is_marking(self) -> Bool { @state is :marking | :catching_
 
 // This holds whatever objects the program passes in, even another heap's.
 pub spec fn Collector.is_in_order(self, space: Space) -> Bool {
-  @is_set_up(space) and @has_work_in_phase(space) and @dirty_after_step <= space.dirty.count()
+  @is_set_up(space) and @has_work_in_phase(space) and @newly_dirty(space) >= 0
 }
 
 spec fn Collector.is_set_up(self, space: Space) -> Bool {
