@@ -1,4 +1,4 @@
-import dirtymark { Layout, PagedHeap, Policy }
+import dirtymark { Layout, PagedHeap, Pause, Policy }
 import random
 import ./helpers { chain, run_collection }
 
@@ -60,4 +60,26 @@ test "a step does nothing until a collection is started" {
   step = heap.step()
   expect step.work == 0 and step.pause is none
   expect heap.phase() == :idle and heap.dirty_pages() == 0 and heap.object_count() == 4
+}
+
+// A round that traces up to its limit then lasts for two steps, however few its pages. That's why
+// the bound of 8 + 4n/3 pages is only promised for pages of at least the default size.
+test "with tiny pages and the default policy, a pause can have two turns' pages" {
+  var heap = PagedHeap.new(Layout { pages: 1 << 16, page_words: 1, roots: 2 })
+  buffer = heap.allocate(links: 0, data: 1000)
+  list = chain(edit heap, 10_000).0
+  heap.set_root(0, buffer)
+  heap.set_root(1, chain(edit heap, 100).0)
+  heap.start_collection()
+  heap.step_within(3)  // This reads just the roots.
+  heap.set_root(1, list)
+
+  var pause: Pause? = none, written = 0
+  while pause is none {
+    for word in written..written + 100 { heap.set_data(buffer, word, 1) }
+    written += 100
+    pause = heap.step().pause
+  }
+
+  expect pause?.dirty_pages == 200
 }
