@@ -249,11 +249,7 @@ pub fn collection_ends(edit program: Program, turns: [List<Action>], budget: Ste
 fn Program.take_turn(edit self, actions: [Action]) {
   claim @heap.has_not_stepped(old @heap)
 
-  for action in actions {
-    invariant @heap.has_not_stepped(old @heap)
-
-    @act(action)
-  }
+  for action in actions { @act(action) }
 }
 
 // If a program dirties at most `most` pages between paced steps, no pause of a collection has more

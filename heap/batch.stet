@@ -146,8 +146,6 @@ pub inline fn Batch.add(
   spec before = self
   var at = 0
   loop {
-    invariant @size == before.size and 0 <= at
-    invariant every i in 0..@size { @links[i] == before.links[i] }
     invariant every i in @size..@size + at {
       i < @links.size and @links[i] == word_at(words, first + i - @size)
     }
@@ -197,7 +195,6 @@ fn Batch.add_many(
   spec flushed = marks
   var done: Size = 0
   while done < links.size {
-    invariant done <= links.size
     invariant if can_mark(plan, old marks, old level)
         and (old self).leads_to_objects(plan)
         and lead_to_objects(links, plan) {
@@ -256,7 +253,6 @@ inline fn mark_targets(
   spec is_ready = can_mark(plan, marks, level) and lead_to_objects(links, plan)
   var count = 0
   for done, link in links {
-    invariant 0 <= count <= done
     invariant if is_ready {
       every i in 0..count { plan.is_object(targets[i]) }
     }

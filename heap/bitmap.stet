@@ -62,7 +62,6 @@ fn Bitmap.add_long_range(edit self, from: Size, to: Size) {
   claim every at: Int { @is_set(at) == (from <= at < to or (old self).is_set(at)) }
 
   for block in (from >> 6)..((to - 1) >> 6) + 1 {
-    invariant @blocks.size == old @blocks.size
     invariant every at: Int {
       @is_set(at) == (from <= at < min(to, block * block_words) or (old self).is_set(at))
     }
@@ -131,8 +130,6 @@ pub fn Bitmap.find_last(self, from: Size, to: Size) -> Size? {
   }
 
   for block in reverse (from >> 6)..((to - 1) >> 6) + 1 {
-    invariant every at in max(from, block * block_words)..to { not @is_set(at) }
-
     bits = @in_block(block, from, to)
     if bits != 0 { return block * block_words + bits.bit_width() - 1 }
   }

@@ -80,7 +80,6 @@ pub fn Collector.start(edit self, edit space: Space) {
 
   if @state is not :idle { return }
   space.is_watched = true
-  prove if (old self).is_sound(old space) { space.is_unmarked() }
   @marker.start(edit space)
   @state = :marking
 }
@@ -227,7 +226,15 @@ fn Collector.pause(
     marking_is_complete(@marker, space)
   }
 
+  spec traced = space
   @state = if has_finished { :sweeping(Sweeper.start(edit space)) } else { :marking }
+  proof if misses_are_dirty(old @marker, old space) {
+    // Tracing changed only stamps, and the sweep's start only takes objects out of the plan.
+    prove traced.has_only_freed(old space)
+    prove space.has_only_freed(traced)
+    prove space.has_only_freed(old space)
+  }
+
   Pause { reason, backlogs, dirty_pages, work, has_finished }
 }
 
@@ -236,12 +243,5 @@ pub fn Collector.finish(edit self, edit space: Space) {
   claim @is_in_order(space) and @phase() == :idle
   claim if (old self).is_sound(old space) { @is_sound(space) and space.has_only_freed(old space) }
 
-  while @state is not :idle {
-    invariant @is_in_order(space)
-    invariant if (old self).is_sound(old space) {
-      @is_sound(space) and space.has_only_freed(old space)
-    }
-
-    _ = @step(edit space, unlimited)
-  }
+  while @state is not :idle { _ = @step(edit space, unlimited) }
 }

@@ -28,7 +28,6 @@ pub fn DirtyPages.count(self) -> Size {
   claim (result == 0) == every page: Int { not @has(page) }
 
   proof pigeonhole_in_range(@queue.items(), page => page, 0, @flags.size)
-  prove @queue.size == 0 or @has(@queue[0])
   @queue.size
 }
 

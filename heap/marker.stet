@@ -51,7 +51,6 @@ pub fn Marker.start(edit self, edit space: Space) {
   @next_level.objects[0] = root_table
   @next_level.size = 1
   proof if (old self).is_at_rest() and (old space).is_unmarked() and space.is_watched {
-    marking_one(space.plan, root_table)
     storing_next(old @next_level.objects, 0, root_table)
   }
 }
@@ -80,9 +79,6 @@ pub fn Marker.trace(edit self, edit space: Space, budget: Size) -> Size {
   while left > 0 and not @is_done() {
     decreases left
     invariant left < budget or @is_done() == (old self).is_done()
-    invariant if (old self).is_sound(old space) {
-      @work_left(space) + budget - left <= (old self).work_left(old space)
-    }
 
     invariant if (old self).is_sound(old space) {
       @is_sound(space) and @has_kept_up(space, old self, old space)
@@ -153,16 +149,9 @@ inline fn Marker.trace_chain(edit self, edit space: Space, budget: Size) -> Size
 
   spec is_ready = @is_sound(space)
   var object = @level.objects[@head], left = budget
-  proof if is_ready { taking_first(@level.objects, @head, @level.size) }
   loop {
     decreases left
-    invariant if is_ready {
-      @work_left(space) + budget - left <= (old self).work_left(old space)
-    }
 
-    invariant @level == old @level
-      and @head == old @head
-      and @next_level.size == old @next_level.size
     invariant if is_ready {
       space.is_sound()
         and can_mark(space.plan, space.marks, @next_level)
@@ -250,7 +239,6 @@ inline fn Marker.trace_level(edit self, edit space: Space, budget: Size) -> Size
       @work_left(space) + budget - left <= (old self).work_left(old space)
     }
 
-    invariant @next_link == old @next_link and @links_end == old @links_end
     invariant if is_ready {
       @is_tracing_from(head, space) and @has_kept_up(space, old self, old space)
     }
@@ -304,12 +292,8 @@ pub fn Marker.rescan(edit self, edit space: Space, from: Size, to: Size) {
   if space.object_across(from) is some(object) { @rescan_object(edit space, object, from, to) }
   prove if is_ready { @is_sound(space) }
   prove if is_ready { @has_kept_up(space, old self, old space) }
-  prove if is_ready {
-    every link in from..to {
-      if 0 <= space.plan.owner(link) < from { space.plan.owner(link) == space.plan.owner(from) }
-    }
-  }
 
+  // The only object that begins before `from` and has links here is the one across that edge.
   prove if is_ready { @has_rescanned(space, from, to, from) }
   for block in from / block_words..min(to, space.words.size).ceil_div(block_words) {
     invariant if is_ready { @is_sound(space) }
@@ -343,13 +327,6 @@ inline fn Marker.rescan_block(edit self, edit space: Space, block: Size, from: S
   var starts = space.starts.in_block(block, from, to)
   prove if is_ready {
     every word: Int { space.starts.is_set(word) == space.plan.is_object(word) }
-  }
-
-  prove if is_ready {
-    every link in from..to {
-      space.plan.owner(link) <= link
-        and (space.plan.owner(link) < 0 or space.plan.is_object(space.plan.owner(link)))
-    }
   }
 
   while starts != 0 {

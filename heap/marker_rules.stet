@@ -86,15 +86,10 @@ pub proof fn marking_is_complete(marker: Marker, space: Space) {
   require every link: Int { not marker.has_missed(space, link) }
   claim space.is_ready_to_sweep() and space.is_renewed(root_table) and marker.is_at_rest()
 
-  prove every object: Int { times_due(space, object) == 0 }
   prove every link: Int {
     if space.plan.is_link(link) and space.is_renewed(space.plan.owner(link)) {
       space.is_renewed(space.target(link))
     }
-  } by {
-    prove not marker.has_missed(space, link)
-    prove space.plan.is_object(space.target(link))
-    prove times_due(space, space.target(link)) == 0
   }
 }
 

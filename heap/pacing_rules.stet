@@ -88,7 +88,6 @@ proof fn pacing_holds(
   if rounds > 0 {
     backlog = before.backlogs()[rounds - 1]
     dirtied = before.dirty_after_step - before.pages_left()
-    prove before.round_left(space_before) >= 0
     prove dirtied == 0 or 4 * dirtied * page_words <= (backlog + 8) * page_words
     prove 4 * dirtied <= backlog + 8
     prove 4 * excess(next, most) <= excess(backlog, most)
@@ -96,7 +95,7 @@ proof fn pacing_holds(
   }
 
   prove excess(next, most) <= excess_limit(rounds)
-  prove collector.is_on_pace(page_words, most) by { cases counts.size == rounds }
+  prove collector.is_on_pace(page_words, most)
   if step.pause is some(pause) {
     prove pause.dirty_pages == counts[counts.size - 1]
     prove before.policy.verdict(counts, counts.size - 1) is not none

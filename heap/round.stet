@@ -58,11 +58,9 @@ pub fn Round.run(edit self, edit space: Space, edit marker: Marker, budget: Size
   var left = budget
   while left > 0 and not @has_rescanned_all() {
     decreases left
-    invariant marker.work_left(space) == (old marker).work_left(old space)
     invariant budget - left + @rescan_left(space.page_words())
       == (old self).rescan_left(space.page_words())
     invariant space.dirty.count() - @pages_left == (old space).dirty.count() - old @pages_left
-    invariant space.dirty.pages() == (old space).dirty.pages()
     invariant if (old self).is_sound(old space, old marker) {
       @is_sound(space, marker) and space.has_same_contents(old space)
     }
@@ -75,8 +73,6 @@ pub fn Round.run(edit self, edit space: Space, edit marker: Marker, budget: Size
       prove every word: Int {
         if word >= 0 and word / space.page_words() == page { @next_word <= word < @page_end }
       }
-
-      prove if (old self).is_sound(old space, old marker) { @is_sound(space, marker) }
     }
 
     count = min(left, @page_end - @next_word)

@@ -156,7 +156,6 @@ inline fn Space.cut_object(edit self, links: Size, data: Size) -> Size {
     before = old self
     prove @next_fit <= @size and links < 1 << 32 and data < 1 << 32
     prove @word(address + 1) == links + data * (1 << 32)
-    prove @serials.is_stamp(@word(address), @serials.last, @is_watched)
     prove every word: Int {
       word == address or word == address + 1 or @word(word) == before.word(word)
     }
@@ -165,15 +164,12 @@ inline fn Space.cut_object(edit self, links: Size, data: Size) -> Size {
       not before.plan.is_taken(word) and not @used.is_set(word) and before.word(word) == 0
     }
 
-    prove every word in address..@next_fit { not before.starts.is_set(word) }
     prove @has_added(before, address, links, data)
     plan.adding_keeps_valid(before.plan, address, Shape { links, data, serial: @serials.last })
     prove @sizes_agree()
     prove bitmaps_agree(@plan, @used, @starts, @run_start, @next_fit, @words.size)
-    prove run_is_free(@plan, @used, @words, @next_fit, @run_end)
     prove garbage_awaits_sweep(@plan, @used, @starts, @unswept)
     prove headers_agree(@plan, @words)
-    prove crossings_agree(@plan, @crossings)
     prove links_lead_to_objects(@plan, @words)
     prove stamps_agree(@plan, @words, @starts, @serials, @renewed)
     prove @is_watched or marks_suit_sweep(@plan, @marks, @starts, @unswept, @words.size)
@@ -267,8 +263,6 @@ inline fn clear_short_run(edit run: [u64]) {
   }
 
   for quad in 0..block_words / 4 {
-    invariant every at in 0..min(4 * quad, run.size) { run[at] == 0 }
-
     at = min(4 * quad, run.size - 4)
     run[at..at + 4].fill(0)
   }
@@ -350,9 +344,6 @@ pub inline fn Space.write(edit self, address: Size, value: u64) {
 
   @words[address] = value
   if @is_watched { @dirty.add(u32(@page_of(address))) }
-  proof if (old self).is_sound() and (old self).may_store(address, value) {
-    writing_keeps_sound(old self, @words, address, value)
-  }
 }
 
 pub inline fn Space.write_data(edit self, address: Size, value: u64) {
@@ -424,7 +415,6 @@ pub inline fn Space.renew(edit self, object: Size) {
   @renewed =
     proof_only(if object < @renewed.size { @renewed.with_item_at(object, true) } else { @renewed })
   proof if (old self).may_renew(object) {
-    prove @has_renewed(old self, object)
     prove run_is_free(@plan, @used, @words, @next_fit, @run_end)
     prove headers_agree(@plan, @words)
     prove links_lead_to_objects(@plan, @words)
@@ -447,13 +437,10 @@ pub fn Space.start_sweep(edit self) {
   @plan = proof_only(@plan.with_only(@renewed))
   @renewed = proof_only(range_list(0, @size).map(_ => false))
   proof if (old self).is_ready_to_sweep() {
-    prove before.is_ready_to_sweep()
     plan.removing_keeps_valid(before.plan, before.renewed)
-    prove every address: Int { not @is_renewed(address) }
     prove every address: Int { @plan.is_object(address) == before.is_renewed(address) }
     prove every word: Int { @used.is_set(word) == before.plan.is_taken(word) }
     prove every word: Int { @starts.is_set(word) == before.plan.is_object(word) }
-    prove @sizes_agree()
     prove bitmaps_agree(@plan, @used, @starts, @run_start, @next_fit, @words.size)
     prove run_is_free(@plan, @used, @words, @next_fit, @run_end)
     prove garbage_awaits_sweep(@plan, @used, @starts, @unswept)
@@ -461,7 +448,6 @@ pub fn Space.start_sweep(edit self) {
     prove crossings_agree(@plan, @crossings)
     prove links_lead_to_objects(@plan, @words)
     prove stamps_agree(@plan, @words, @starts, @serials, @renewed)
-    prove marks_suit_sweep(@plan, @marks, @starts, @unswept, @words.size)
   }
 }
 
@@ -496,7 +482,6 @@ pub inline fn Space.sweep_block(edit self, block: Size, dead: u64) {
 
     prove @sizes_agree()
     prove bitmaps_agree(@plan, @used, @starts, @run_start, @next_fit, @words.size)
-    prove run_is_free(@plan, @used, @words, @next_fit, @run_end)
     prove garbage_awaits_sweep(@plan, @used, @starts, @unswept)
     prove stamps_agree(@plan, @words, @starts, @serials, @renewed)
     prove marks_suit_sweep(@plan, @marks, @starts, @unswept, @words.size)
@@ -560,11 +545,5 @@ pub fn Space.serial(self, object: Size) -> u64 {
     result == @plan.shape(object).serial and @has_made(object, result)
   }
 
-  proof serials.stamp_reads_true(
-    @serials,
-    @word(object),
-    @plan.shape(object).serial,
-    @is_renewed(object),
-  )
   @serials.read(@words[object])
 }

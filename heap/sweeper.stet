@@ -37,9 +37,7 @@ pub fn Sweeper.sweep(edit self, edit space: Space, budget: Size) -> Size {
 
   // The blocks that allocation hasn't reached count as work, though there's nothing to do in them.
   count = min(budget, space.size.ceil_div(block_words) - @next_block)
-  blocks = space.used.blocks.size
-  for block in @next_block..min(@next_block + count, blocks) {
-    invariant space.is_recorded() and space.used.blocks.size == blocks
+  for block in @next_block..min(@next_block + count, space.used.blocks.size) {
     invariant if (old self).is_sound(old space) {
       space.is_sound()
         and space.unswept == min(block * block_words, space.size)
@@ -77,7 +75,6 @@ inline fn sweep_block(edit space: Space, block: Size, is_in_dead_object: Bool) -
     }
 
     garbage_shows(space, first + block_words)
-    prove space.is_garbage_of(block, dead)
   }
 
   space.sweep_block(block, dead)
