@@ -48,11 +48,13 @@ pub type PagedHeap { pub readonly layout: Layout, space: Space, collector: Colle
   claim @collector.is_in_order(@space) and @space.page_words() == @layout.page_words
   // Pages are only watched while a collection is marking. At other times none is dirty.
   claim @collector.is_marking() or @space.dirty.count() == 0
+  // The settings never change, and only the collector's own calls move a collection on.
   claim every pub method { @policy() == (old self).policy() and @layout == old @layout }
   claim every pub method except [start_collection, step, step_within, collect] {
     @has_not_stepped(old self)
   }
-  // The three that are left out claim the same, of objects that came from this heap.
+  // The heap stays sound, and no freed object comes back. The three calls that are left out claim
+  // the same, if the objects that they're given came from this heap.
   claim every pub method except [set_root, set_link, set_data] {
     if (old self).is_sound() { @follows(old self) }
   }
@@ -66,6 +68,7 @@ pub fn PagedHeap.new(layout: Layout, policy: Policy = Policy {}) -> PagedHeap {
 
 // Begins a collection, unless one is under way. Only steps move it forward.
 pub fn PagedHeap.start_collection(edit self) {
+  claim @phase() != :idle and ((old self).phase() == :idle or identical(self, old self))
   claim if (old self).is_sound() { @has_only_freed(old self) }
 
   @collector.start(edit @space)
@@ -78,10 +81,9 @@ pub fn PagedHeap.start_collection(edit self) {
 // the backlog falling until it's about what the program dirties between two steps.
 pub fn PagedHeap.step(edit self) -> ignorable Step {
   claim terminates
-  claim if (old self).is_sound() { @has_advanced(old self, 1) }
-  claim every most: Size { @keeps_pace(old self, result, most) }
+  claim if (old self).is_sound() { @has_only_freed(old self) and @has_advanced(old self, 1) }
   claim @ends_catch_up_by_rule(old self, result) and @has_paused_briefly(result)
-  claim if (old self).is_sound() { @has_only_freed(old self) }
+  claim every most: Size { @keeps_pace(old self, result, most) }
 
   @step_within(@collector.paced_budget(@space))
 }
@@ -91,19 +93,21 @@ pub fn PagedHeap.step(edit self) -> ignorable Step {
 pub fn PagedHeap.step_within(edit self, budget: Size) -> ignorable Step {
   claim result.work <= budget
   claim terminates
-  claim if (old self).is_sound() { @has_advanced(old self, budget) }
-  claim if budget == (old @collector).paced_work(old @space) {
-    every most: Size { @keeps_pace(old self, result, most) }
+  claim if (old self).is_sound() {
+    @has_only_freed(old self) and @has_advanced(old self, budget)
   }
 
   claim @ends_catch_up_by_rule(old self, result) and @has_paused_briefly(result)
-  claim if (old self).is_sound() { @has_only_freed(old self) }
+  claim if budget == (old @collector).paced_work(old @space) {
+    every most: Size { @keeps_pace(old self, result, most) }
+  }
 
   @collector.step(edit @space, budget)
 }
 
 // Frees everything that's unreachable, without letting the program run, so it isn't brief.
 pub fn PagedHeap.collect(edit self) {
+  claim @phase() == :idle
   claim if (old self).is_sound() { @has_only_freed(old self) }
 
   // A collection that's under way may already have marked what's now garbage.

@@ -67,6 +67,7 @@ pub spec fn PagedHeap.has_kept(self, before: PagedHeap, but: Int?) -> Bool {
   }
 }
 
+// The addresses of an object's links and data.
 pub spec fn link_place(owner: Int, index: Int) -> Int { owner + header_words + index }
 
 pub spec fn PagedHeap.data_place(self, owner: Int, index: Int) -> Int {
@@ -80,6 +81,7 @@ spec fn PagedHeap.will_notice(self, word: Int) -> Bool {
 
 pub spec fn PagedHeap.policy(self) -> Policy { @collector.policy }
 
+// The step paused exactly if the stop rule said to, given the heap's policy and real dirty counts.
 spec fn PagedHeap.ends_catch_up_by_rule(self, before: PagedHeap, step: Step) -> Bool {
   @collector.follows_stop_rule(before.collector, step)
     and @collector.counts_truly(@space, before.collector, before.space, step)
@@ -95,6 +97,7 @@ pub spec fn PagedHeap.has_not_stepped(self, before: PagedHeap) -> Bool {
     and @distance() <= before.distance()
 }
 
+// The step left a collection closer to its end, unless it had no budget.
 spec fn PagedHeap.has_advanced(self, before: PagedHeap, budget: Int) -> Bool {
   @collector.has_advanced(@space, before.collector, before.space, budget)
 }
@@ -107,6 +110,8 @@ pub spec fn PagedHeap.is_on_pace(self, most: Size) -> Bool {
 
 pub spec fn PagedHeap.newly_dirty(self) -> Int { @collector.newly_dirty(@space) }
 
+// If the heap was on pace, and at most `most` pages were newly dirty, then it's still on pace, and
+// any pause had at most 8 + 4 * most / 3 pages. The policy has to suit the size of a page.
 spec fn PagedHeap.keeps_pace(self, before: PagedHeap, step: Step, most: Size) -> Bool {
   @collector.keeps_pace(@space, before.collector, before.space, step, most)
 }

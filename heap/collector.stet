@@ -3,6 +3,7 @@
 // Why nothing reachable is freed: while marking, each link from a marked object to an unmarked one
 // is either still to be read by the marker, or on a page that's dirty or being rescanned. A write
 // keeps that true by setting the flag. Sweeping only begins when a pause has left none of those.
+// collector_rules.stet has that as `is_sound`, which each step is proved to keep.
 import ./catch_up { CatchUp, StopReason }
 import ./marker { Marker, adding_misses_nothing, marking_is_complete }
 import ./round { Round }

@@ -87,6 +87,7 @@ pub spec fn Plan.empty(size: Size) -> Plan {
   Plan { owners: range_list(0, size).map(_ => nobody), shapes: SpecMap<Int, Shape>() }
 }
 
+// The words that it takes have to be free, or the plan won't be valid.
 pub spec fn Plan.with_object(self, address: Int, shape: Shape) -> Plan {
   opaque
   spec end = address + header_words + shape.links + shape.data

@@ -79,6 +79,7 @@ spec fn Space.sizes_agree(self) -> Bool {
       or (@unswept < @size and @unswept % block_words == 0 and not @is_watched))
 }
 
+// The bitmaps show each object of the plan, though `used` may lack the run's. They may show more.
 spec fn bitmaps_agree(
   plan: Plan,
   used: Bitmap,
@@ -139,6 +140,7 @@ spec fn headers_agree(plan: Plan, words: [u64]) -> Bool {
   }
 }
 
+// An object that begins too far before a stretch for `object_across` to find has an entry there.
 spec fn crossings_agree(plan: Plan, crossings: [u32]) -> Bool {
   opaque
   every stretch in 0..crossings.size {
@@ -148,7 +150,7 @@ spec fn crossings_agree(plan: Plan, crossings: [u32]) -> Bool {
   }
 }
 
-// An empty link leads to the table of roots.
+// No object links to a freed one, so whatever can be reached from a root is in the plan.
 spec fn links_lead_to_objects(plan: Plan, words: [u64]) -> Bool {
   opaque
   every word: Int {
@@ -271,6 +273,7 @@ pub spec fn Space.is_link_word(self, value: u64) -> Bool {
   (target_of(value) == no_link or @plan.is_object(target_of(value))) and guess_of(value) < @size
 }
 
+// What the program may write, and where.
 pub spec fn Space.may_store(self, address: Int, value: u64) -> Bool {
   (@plan.is_link(address) and @is_link_word(value))
     or (@plan.is_data(address) and @serials.is_harmless(value, @serials.last))
