@@ -75,9 +75,10 @@ pub fn Collector.phase(self) -> Phase {
 }
 
 pub fn Collector.start(edit self, edit space: Space) {
-  proved require @is_in_order(space)
-  claim @is_in_order(space)
-  claim if (old self).is_sound(old space) { @is_sound(space) and space.has_only_freed(old space) }
+  claim if (old self).is_in_order(old space) { @is_in_order(space) }
+  claim if (old self).is_in_order(old space) and (old self).is_sound(old space) {
+    @is_sound(space) and space.has_only_freed(old space)
+  }
 
   if @state is not :idle { return }
   space.is_watched = true
@@ -95,26 +96,33 @@ pub fn Collector.paced_budget(self, space: Space) -> Size {
 }
 
 pub fn Collector.step(edit self, edit space: Space, budget: Size) -> Step {
-  proved require @is_in_order(space)
-  claim @is_in_order(space)
+  spec was_in_order = (old self).is_in_order(old space)
+
   claim result.work <= budget
   claim if result.pause is some(pause) {
     pause.work <= pause.dirty_pages * space.page_words() + @policy.trace_limit
   }
 
-  claim @follows_stop_rule(old self, result)
-  claim @counts_truly(space, old self, old space, result)
-  claim if budget == (old self).paced_work(old space) {
+  claim if was_in_order { @is_in_order(space) }
+  claim if was_in_order { @follows_stop_rule(old self, result) }
+  claim if was_in_order { @counts_truly(space, old self, old space, result) }
+  claim if was_in_order and budget == (old self).paced_work(old space) {
     every most: Size { @keeps_pace(space, old self, old space, result, most) }
   }
 
-  claim if (old self).is_sound(old space) { @has_advanced(space, old self, old space, budget) }
-  claim if (old self).is_sound(old space) { @is_sound(space) and space.has_only_freed(old space) }
+  claim if was_in_order and (old self).is_sound(old space) {
+    @has_advanced(space, old self, old space, budget)
+  }
 
+  claim if was_in_order and (old self).is_sound(old space) {
+    @is_sound(space) and space.has_only_freed(old space)
+  }
+
+  spec is_in_order = @is_in_order(space)
   step = @advance(edit space, budget)
   @dirty_after_step = space.dirty.count()
   prove every most: Size {
-    if budget == (old self).paced_work(old space) {
+    if is_in_order and budget == (old self).paced_work(old space) {
       @keeps_pace(space, old self, old space, step, most)
     }
   } by {
@@ -125,19 +133,27 @@ pub fn Collector.step(edit self, edit space: Space, budget: Size) -> Step {
 }
 
 fn Collector.advance(edit self, edit space: Space, budget: Size) -> Step {
-  proved require @is_in_order(space)
-  claim @is_set_up(space) and @has_work_in_phase(space)
+  spec was_in_order = (old self).is_in_order(old space)
+
   claim result.work <= budget
   claim if result.pause is some(pause) {
     pause.work <= pause.dirty_pages * space.page_words() + @policy.trace_limit
   }
 
-  claim @follows_stop_rule(old self, result)
-  claim @counts_truly(space, old self, old space, result)
-  claim @has_spent(space, old self, budget)
-  claim if (old self).is_sound(old space) { @has_advanced(space, old self, old space, budget) }
-  claim if (old self).is_sound(old space) { @is_sound(space) and space.has_only_freed(old space) }
+  claim if was_in_order { @is_set_up(space) and @has_work_in_phase(space) }
+  claim if was_in_order { @follows_stop_rule(old self, result) }
+  claim if was_in_order { @counts_truly(space, old self, old space, result) }
+  claim if was_in_order { @has_spent(space, old self, budget) }
+  claim if was_in_order and (old self).is_sound(old space) {
+    @has_advanced(space, old self, old space, budget)
+  }
 
+  claim if was_in_order and (old self).is_sound(old space) {
+    @is_sound(space) and space.has_only_freed(old space)
+  }
+
+  spec is_in_order = @is_in_order(space)
+  spec is_sound = is_in_order and @is_sound(space)
   if edit @state is :sweeping(sweeper) {
     work = sweeper.sweep(edit space, budget)
     if space.is_swept() { @state = :idle }
@@ -155,29 +171,24 @@ fn Collector.advance(edit self, edit space: Space, budget: Size) -> Step {
   }
 
   while edit @state is :catching_up(catch_up, round) {
-    decreases @policy.max_rounds - @backlogs().size
-    invariant @has_spent(space, old self, 0)
-      and (work == 0 or @backlogs().size > (old self).backlogs().size or old @state is :marking)
-    invariant if (old self).is_sound(old space) {
-      @marker.work_left(space) <= (old @marker).work_left(old space) - Int(old @state is :marking)
+    decreases @rounds_left()
+    invariant (old self).is_marking() == @is_marking() and @state is :idle | :catching_up(_, _)
+    invariant if is_in_order { @is_set_up(space) and @has_spent(space, old self, 0) }
+    invariant if is_in_order {
+      work == 0 or @backlogs().size > (old self).backlogs().size or old @state is :marking
     }
 
-    invariant @is_set_up(space)
-      and (old self).is_marking() == @is_marking()
-      and @state is not :marking
-    invariant @state is :idle or @state is :catching_up(_, _)
-    invariant if @state is :catching_up(_, first) and @backlogs().size == 0 {
+    invariant if is_in_order and @state is :catching_up(_, first) and @backlogs().size == 0 {
       first.is_done(@marker) and @marker.is_done()
     }
 
-    invariant @has_counted(
-      space,
-      @backlogs(),
-      (old self).backlogs(),
-      (old self).next_backlog(old space),
-    )
-    invariant if (old self).is_sound(old space) {
-      @is_sound(space) and space.has_only_freed(old space)
+    invariant if is_in_order {
+      @has_counted(space, @backlogs(), (old self).backlogs(), (old self).next_backlog(old space))
+    }
+
+    invariant if is_sound { @is_sound(space) and space.has_only_freed(old space) }
+    invariant if is_sound {
+      @marker.work_left(space) <= (old @marker).work_left(old space) - Int(old @state is :marking)
     }
 
     work += round.run(edit space, edit @marker, budget - work)
@@ -201,20 +212,24 @@ fn Collector.pause(
   reason: StopReason,
   take backlogs: List<Size>,
 ) -> Pause {
-  proved require space.is_watched and has_flag_for_each_page(space)
-  claim @is_set_up(space) and @has_work_in_phase(space)
+  spec was_set_up = (old self).is_set_up(old space) and old space.is_watched
+  spec was_sound = was_set_up and misses_are_dirty(old @marker, old space)
+
+  claim if was_set_up {
+    @is_set_up(space) and @has_work_in_phase(space) and space.dirty.count() == 0
+  }
+
   claim result.dirty_pages == (old space).dirty.count()
-  claim result.reason == reason and result.backlogs == backlogs and space.dirty.count() == 0
+  claim result.reason == reason and result.backlogs == backlogs
   claim @phase() == if result.has_finished { :sweeping } else { :marking }
-  claim if misses_are_dirty(old @marker, old space) and not result.has_finished {
+  claim if was_sound and not result.has_finished {
     @marker.work_left(space) <= (old @marker).work_left(old space)
   }
 
   claim result.work <= result.dirty_pages * space.page_words() + @policy.trace_limit
-  claim if misses_are_dirty(old @marker, old space) {
-    @is_sound(space) and space.has_only_freed(old space)
-  }
+  claim if was_sound { @is_sound(space) and space.has_only_freed(old space) }
 
+  spec is_sound = @is_set_up(space) and misses_are_dirty(@marker, space)
   dirty_pages = space.dirty.count()
   var round = Round.new(dirty_pages, @policy.trace_limit)
   work = round.run(edit space, edit @marker, unlimited)
@@ -222,14 +237,14 @@ fn Collector.pause(
   // Giving up can't go on forever. Each time, the catch-up or the pause has marked an object that's
   // older than the collection, and there are only so many.
   has_finished = @marker.is_done()
-  proof if misses_are_dirty(old @marker, old space) and has_finished {
+  proof if is_sound and has_finished {
     prove space.dirty.count() == 0
     marking_is_complete(@marker, space)
   }
 
   spec traced = space
   @state = if has_finished { :sweeping(Sweeper.start(edit space)) } else { :marking }
-  proof if misses_are_dirty(old @marker, old space) {
+  proof if is_sound {
     // Tracing changed only stamps, and the sweep's start only takes objects out of the plan.
     prove traced.has_only_freed(old space)
     prove space.has_only_freed(traced)
@@ -240,9 +255,11 @@ fn Collector.pause(
 }
 
 pub fn Collector.finish(edit self, edit space: Space) {
-  proved require @is_in_order(space)
-  claim @is_in_order(space) and @phase() == :idle
-  claim if (old self).is_sound(old space) { @is_sound(space) and space.has_only_freed(old space) }
+  claim @phase() == :idle
+  claim if (old self).is_in_order(old space) { @is_in_order(space) }
+  claim if (old self).is_in_order(old space) and (old self).is_sound(old space) {
+    @is_sound(space) and space.has_only_freed(old space)
+  }
 
   while @state is not :idle { _ = @step(edit space, unlimited) }
 }

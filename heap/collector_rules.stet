@@ -3,7 +3,8 @@ part of collector
 
 pub spec fn Collector.is_marking(self) -> Bool { @state is :marking | :catching_up(_, _) }
 
-// This holds whatever objects the program passes in, even another heap's.
+// This holds whatever objects the program passes in, even another heap's. The collector's claims
+// take it as a condition, since every importer would have to prove a `proved require` again.
 pub spec fn Collector.is_in_order(self, space: Space) -> Bool {
   @is_set_up(space) and @has_work_in_phase(space) and @newly_dirty(space) >= 0
 }
@@ -36,6 +37,10 @@ spec fn has_flag_for_each_page(space: Space) -> Bool {
 // The dirty count that each round of this catch-up began with.
 pub spec fn Collector.backlogs(self) -> [Size] {
   if @state is :catching_up(catch_up, _) { catch_up.backlogs } else { [] }
+}
+
+spec fn Collector.rounds_left(self) -> Int {
+  if @state is :catching_up(catch_up, _) { catch_up.max_rounds - catch_up.backlogs.size } else { 0 }
 }
 
 // How many of the dirty pages this round has yet to take.
@@ -165,7 +170,7 @@ pub proof fn adding_keeps_sound(
   collector: Collector,
   before: Space,
   space: Space,
-  object: Int,
+  object: Size,
   links: Int,
   data: Int,
 ) {

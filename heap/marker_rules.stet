@@ -98,7 +98,7 @@ pub proof fn adding_misses_nothing(
   marker: Marker,
   before: Space,
   space: Space,
-  object: Int,
+  object: Size,
   links: Int,
   data: Int,
 ) {
@@ -111,7 +111,7 @@ pub proof fn adding_misses_nothing(
 
   prove space.plan.is_object(object) and not before.plan.is_object(object)
 
-  marking_one(space.plan, object)
+  marking_one(space.plan, u32(object))
   prove every word: Int {
     if before.plan.is_taken(word) {
       space.plan.owner(word) == before.plan.owner(word) and before.plan.owner(word) != object

@@ -88,14 +88,13 @@ pub spec fn Plan.empty(size: Size) -> Plan {
 }
 
 // The words that it takes have to be free, or the plan won't be valid.
-pub spec fn Plan.with_object(self, address: Int, shape: Shape) -> Plan {
+pub spec fn Plan.with_object(self, address: Size, shape: Shape) -> Plan {
   opaque
   spec end = address + header_words + shape.links + shape.data
 
   claim result.size() == @size()
   claim every word: Int {
-    result.owner(word)
-      == if max(address, 0) <= word < min(end, @size()) { address } else { @owner(word) }
+    result.owner(word) == if address <= word < min(end, @size()) { address } else { @owner(word) }
   }
 
   claim every at: Int {
@@ -129,10 +128,10 @@ pub spec fn Plan.with_only(self, chosen: [Bool]) -> Plan {
 
 pub spec fn is_chosen(chosen: [Bool], address: Int) -> Bool { chosen.get(address) else false }
 
-pub proof fn adding_keeps_valid(plan: Plan, address: Int, shape: Shape) {
+pub proof fn adding_keeps_valid(plan: Plan, address: Size, shape: Shape) {
   spec end = address + header_words + shape.links + shape.data
 
-  require plan.is_valid(), shape.links >= 0, shape.data >= 0, 0 <= address, end <= plan.size()
+  require plan.is_valid(), shape.links >= 0, shape.data >= 0, end <= plan.size()
   require every word in address..end { not plan.is_taken(word) }
 
   claim plan.with_object(address, shape).is_valid()
@@ -144,7 +143,7 @@ pub proof fn removing_keeps_valid(plan: Plan, chosen: [Bool]) {
 }
 
 // No other object shares an object's mark.
-pub proof fn marking_one(plan: Plan, object: Int) {
+pub proof fn marking_one(plan: Plan, object: u32) {
   require plan.is_valid(), plan.is_object(object)
   claim plan.is_taken(object - object % 2 + 1)
   claim every other: Int {

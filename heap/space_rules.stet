@@ -242,10 +242,9 @@ pub spec fn Space.has_renewed(self, before: Space, object: Int) -> Bool {
 }
 
 // An empty object has been made from free words, and the others are as they were.
-pub spec fn Space.has_added(self, before: Space, object: Int, links: Int, data: Int) -> Bool {
+pub spec fn Space.has_added(self, before: Space, object: Size, links: Int, data: Int) -> Bool {
   end = object + header_words + links + data
-  0 <= object
-    and end <= @size
+  end <= @size
     and @plan == before.plan.with_object(object, Shape { links, data, serial: @serials.last })
     and @serials.last > before.serials.last
     and (every word in object..end { not before.plan.is_taken(word) })
