@@ -9,11 +9,15 @@
 - **How brief is brief?** SPEC.md gives no number. Here a pause reads the dirty pages and at most
   `trace_limit` more words, whatever the heap's size. `step` works harder when the program writes
   faster, so that few pages are left. `step_within` doesn't, and a program that outruns its budget
-  gets a long pause, since SPEC.md says to pause when the backlog stops shrinking.
+  gets a long pause, since SPEC.md says to pause when the backlog stops shrinking. The default policy
+  is in words, and doesn't shrink with the page, so tiny pages can leave a pause more than 8 + 4n/3.
 - **Is an object's address part of the contract?** SPEC.md doesn't say, but callers can read it, and
   it decides which pages get dirty and when `NoRoom` comes. So tuning kept every address. Starting
   again from address 0 after each sweep would leave the top of the heap untouched, and might save a
   third of the memory of a program that collects at 60% full.
+- **Should another heap's object be refused?** SPEC.md doesn't say. Here that's the caller's mistake,
+  and isn't noticed: serial numbers are the same in every heap, so it may pass for a live object. The
+  rules below are for programs that keep each object to its own heap.
 
 ## Rules that must always hold
 1. An object that I can reach from a root is never freed or changed, wherever I move links between

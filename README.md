@@ -65,8 +65,9 @@ Work is counted in words: one for each object or link that's traced, each word o
 and each 64 words that are swept.
 
 ## How brief the pause is
-With `step()` and the defaults, a program that dirties at most n pages between steps is paused for at
-most 8 + 4n/3 pages and `trace_limit` words, whatever the heap's size.
+With `step()`, the default policy and pages of 512 words or more, a program that dirties at most n
+pages between steps is paused for at most 8 + 4n/3 pages and `trace_limit` words, whatever the heap's
+size. Smaller pages can leave more of them for the pause, unless `trace_limit` is scaled down too.
 
 bench/main.stet (`stet build bench/main.stet -o tmp/bench`) has four million live objects in 384 MB,
 and makes 4 or 64 random writes between steps. On one machine, a typical step took under 0.1 ms, and
@@ -91,25 +92,47 @@ of it, and about 5% more for the collector. Where the system has huge pages, the
 `allocate` that first reaches each 2 MB waits about 0.3 ms for it.
 
 ## What's proved
-- Given the dirty counts, catch-up ends exactly when one meets the target, fails to fall or reaches
-  the round limit. That the collector passes in the right counts and policy is only tested.
-- Storing a link or a word of data while pages are watched leaves its page dirty. Taking a page to
-  rescan clears its flag and no other, and every page whose flag is set is waiting to be taken.
-- The work that `step_within` reports, apart from the pause, is within its budget.
-- The work that a pause counts is at most its dirty pages' words and `trace_limit`.
-- The sweep's bit trick picks exactly the words of unmarked objects in a block of 64. That it's given
-  the right marks, and carrying it from block to block, are only tested.
+These hold for any layout, any policy and any order of calls, on the tuned code itself.
+
+- **No call frees an object that can be reached from a root,** wherever the program moves links between
+  steps, and whichever page edges the object straddles.
+- **A root, a link or a word of data changes only when it's set,** for as long as its object hasn't
+  been freed, and it then reads back as what was stored. A new object starts empty.
+- **A freed object never comes back,** whatever is later made or written where it was. A call that's
+  given one fails and changes nothing, and no other object is refused.
+- **Every collection ends.** Each step comes to an end, and if it has any budget, it lowers a measure
+  that can't fall forever, and that the program's reads, writes and allocations can't raise.
+- **Catch-up ends exactly when the dirty count meets the target, fails to fall or reaches the round
+  limit,** and reports the first of those that holds. The counts are the real ones at the end of each
+  round, and the policy is the one that the heap was made with.
+- **While a collection is marking, every write dirties its page,** and `allocate` dirties all of the new
+  object's. Taking a page to rescan clears its flag and no other. At other times no page is dirty.
+- **The work that `step_within` reports is within its budget,** apart from the pause's. A pause reports
+  at most its dirty pages' words and `trace_limit`.
+- **A pause has at most 8 + 4n/3 dirty pages,** on the terms above, if all of that collection's steps
+  are made by `step()`.
+
+Start with proved.stet, which states the rules about whole programs by making the public calls. The
+rest are claims in dirtymark.stet, whose terms are in promises.stet. Beneath them, heap/plan.stet says
+which words each object has, and heap/*_rules.stet say what each part keeps true. None of that is in a
+build.
+
+### Where the proofs stop
+- **They assume that each `Object` came from this heap.** Nothing checks that, and another heap's
+  object may be taken for one of this heap's, and corrupt it.
+- **They say nothing of a call that panics.** An index out of range is meant to. The package's own
+  indexes and arithmetic, such as the room in the marker's queue, are checked at run time where they
+  aren't proved safe. `PagedHeap.new` checks that the roots are at address 0.
+- **They don't say that anything is freed, or that `allocate` ever succeeds.** See below.
+- **They bound the work that's reported,** and not time.
 
 ## What's only tested
-- **No reachable object is freed or changed.** Random programs move links between tiny steps, with
-  pages of 1 to 64 words, and are compared with a plain graph after every step.
-- Every answer, down to each address and each step's work, is that of the plain heap in
-  tests/plain.tests. test/load.sh also checks the whole 1 GB run against its answers before tuning.
-- Collections end and free their garbage, and a freed object can't be used again, even if the program
-  writes a copy of its header where it was.
-- A new link is found in any slot of an object that straddles pages, and a write in the middle of its
-  page's rescan is noticed.
-- `step()` leaves the pause at most 8 + 4n/3 pages. That counted work is a fair measure of time is
-  only seen in the benchmark.
-
-Indexes and arithmetic that aren't proved safe are checked at run time.
+- A collection frees all that was unreachable when it began, unless it's linked again, and keeps what's
+  made during it. `collect()` returns, and leaves only what's reachable. Random programs move links
+  between tiny steps, with pages of 1 to 64 words, and are compared with a plain graph after every step.
+- `allocate` fails only if no gap is long enough, and picks the next one that is. That, `object_count`,
+  `used_words` and each step's reported work are compared with the plain heap in tests/plain.tests.
+  test/load.sh also checks the whole 1 GB run against its answers before tuning.
+- Proper calls don't panic, even in a heap that's full to its last word, and an index out of range does.
+- The example above runs in a new program that adds the package (test/import.sh).
+- That reported work is a fair measure of time is only seen in the benchmarks.
