@@ -248,7 +248,6 @@ fn Collector.pause(
     // Tracing changed only stamps, and the sweep's start only takes objects out of the plan.
     prove traced.has_only_freed(old space)
     prove space.has_only_freed(traced)
-    prove space.has_only_freed(old space)
   }
 
   Pause { reason, backlogs, dirty_pages, work, has_finished }

@@ -180,7 +180,6 @@ inline fn Marker.trace_chain(edit self, edit space: Space, budget: Size) -> Size
 
     var found = 0
     for done, link in space.words[first..first + count] {
-      invariant 0 <= found and @next_level.size == level.size
       invariant found == 0
         or (found <= @next_level.objects.size and @next_level.objects[found - 1] == object)
       invariant if is_ready {

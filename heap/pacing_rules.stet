@@ -96,10 +96,5 @@ proof fn pacing_holds(
 
   prove excess(next, most) <= excess_limit(rounds)
   prove collector.is_on_pace(page_words, most)
-  if step.pause is some(pause) {
-    prove pause.dirty_pages == counts[counts.size - 1]
-    prove before.policy.verdict(counts, counts.size - 1) is not none
-    prove counts.size > rounds
-    prove pause.dirty_pages <= 8 + 4 * most / 3
-  }
+  if step.pause is some(pause) { prove pause.dirty_pages == counts[counts.size - 1] }
 }

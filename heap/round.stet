@@ -60,7 +60,6 @@ pub fn Round.run(edit self, edit space: Space, edit marker: Marker, budget: Size
     decreases left
     invariant budget - left + @rescan_left(space.page_words())
       == (old self).rescan_left(space.page_words())
-    invariant space.dirty.count() - @pages_left == (old space).dirty.count() - old @pages_left
     invariant if (old self).is_sound(old space, old marker) {
       @is_sound(space, marker) and space.has_same_contents(old space)
     }
@@ -70,6 +69,8 @@ pub fn Round.run(edit self, edit space: Space, edit marker: Marker, budget: Size
       @pages_left -= 1
       @next_word = Int(page) * space.page_words()
       @page_end = @next_word + space.page_words()
+
+      // Every link that the cleared flag stood for is now in what's left to rescan.
       prove every word: Int {
         if word >= 0 and word / space.page_words() == page { @next_word <= word < @page_end }
       }

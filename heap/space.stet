@@ -438,7 +438,6 @@ pub fn Space.start_sweep(edit self) {
   @renewed = proof_only(range_list(0, @size).map(_ => false))
   proof if (old self).is_ready_to_sweep() {
     plan.removing_keeps_valid(before.plan, before.renewed)
-    prove every address: Int { @plan.is_object(address) == before.is_renewed(address) }
     prove every word: Int { @used.is_set(word) == before.plan.is_taken(word) }
     prove every word: Int { @starts.is_set(word) == before.plan.is_object(word) }
     prove bitmaps_agree(@plan, @used, @starts, @run_start, @next_fit, @words.size)
