@@ -105,7 +105,7 @@ fn World.allocate(edit self, size: u8, place: u8) {
   links = if size < 240 { Int(size) % 5 } else { Int(size) - 170 }
   data = if place < 250 { Int(place) % 3 } else { 70 }
   object = @heap.allocate(links, data) catch _ {
-    is_garbage_in_the_way = @heap.phase() == :sweeping and @heap.object_count() > @held.size
+    is_garbage_in_the_way = @heap.phase() == :sweeping and @heap.used_words() > @held_words()
     expect @longest_gap() < 2 + links + data or is_garbage_in_the_way
     return
   }
@@ -120,6 +120,8 @@ fn World.allocate(edit self, size: u8, place: u8) {
 }
 
 fn World.size_of(self, node: Size) -> Int { 2 + @nodes[node].links.size + @nodes[node].data.size }
+
+fn World.held_words(self) -> Int { 2 + roots + @held.sum(node => @size_of(node)) }
 
 fn World.longest_gap(self) -> Int {
   var end = 2 + roots, longest = 0
@@ -160,7 +162,7 @@ fn World.step(edit self, budget: Size) {
   if @heap.phase() == :idle {
     expect @garbage.all(node => not @heap.has(@nodes[node].object))
     expect @heap.object_count() == @held.size
-    expect @heap.used_words() == 2 + roots + @held.sum(node => @size_of(node))
+    expect @heap.used_words() == @held_words()
   }
 }
 
@@ -250,4 +252,22 @@ test "long programs agree with a plain graph" {
   }
 
   world.settle()
+}
+
+// The sweep counts an object as gone at its first word, and may stop before its last.
+test "a half-swept object is still in the way, until the sweep has passed all of it" {
+  var world = World.new(page_words: 1, policy: Policy {})
+  for _ in 0..4 { world.act(:allocate(255, 250)) }  // Each takes 157 words, and a fifth won't fit.
+  world.act(:unlink(1, 84))                         // This drops the first.
+  while world.heap.phase() != :sweeping { world.step(1) }
+
+  for _ in 0..3 {
+    world.act(:allocate(255, 250))
+    expect world.nodes.size == 4
+    world.step(1)
+    expect world.heap.object_count() == 3
+  }
+
+  world.act(:allocate(255, 250))
+  expect world.nodes.size == 5
 }
