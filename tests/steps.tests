@@ -1,4 +1,4 @@
-import dirtymark { Freed, Layout, Object, PagedHeap, Pause, Policy }
+import dirtymark { Freed, Layout, NoRoom, Object, PagedHeap, Pause, Policy }
 import ./helpers { chain, run_collection }
 
 const page_words = 16
@@ -99,4 +99,21 @@ test "a program that allocates after every step can't keep a collection from end
   expect heap.object_count() == count
   heap.collect()
   expect heap.object_count() == count
+}
+
+// The time limit is the test. If each refusal searches the whole heap, this takes many minutes.
+test "a program that's out of room can ask again after every step, and isn't held up" {
+  set_time_limit(30s)
+  var heap = PagedHeap.new(Layout { pages: 1 << 15, roots: 1 })
+  heap.set_root(0, heap.allocate(links: 200_000))
+  _ = heap.allocate(links: 0, data: (1 << 24) - heap.used_words() - 2)
+
+  heap.start_collection()
+  while heap.phase() != :sweeping {
+    expect heap.allocate(1) fails NoRoom { .. }
+    heap.step_within(1)
+  }
+
+  heap.step()
+  expect heap.allocate(1) succeeds
 }
