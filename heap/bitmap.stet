@@ -129,7 +129,7 @@ pub fn Bitmap.find_last(self, from: Size, to: Size) -> Size? {
     if @is_set(at) { result is some(last) and at <= last }
   }
 
-  for block in reverse (from >> 6)..((to - 1) >> 6) + 1 {
+  for block in reverse (from >> 6)..min(((to - 1) >> 6) + 1, @blocks.size) {
     bits = @in_block(block, from, to)
     if bits != 0 { return block * block_words + bits.bit_width() - 1 }
   }
@@ -150,6 +150,7 @@ pub fn Bitmap.find_gap(self, length: Size, from: Size, to: Size) -> Size? {
     invariant from <= start and every at in start..block * block_words { not @is_set(at) }
     invariant every k in 0..64 { has_bit(wanted, k) == (block * block_words + k >= from) }
 
+    if length > to - start { break }
     first = block * block_words
     taken = @blocks[block] & wanted
     if first + taken.trailing_zeros() - start >= length { break }

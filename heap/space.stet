@@ -11,6 +11,7 @@
 // only has to look at the roots that have changed.
 import ./bitmap { Bitmap, block_words, run_starts }
 import ./dirty_pages { DirtyPages }
+import ./gaps { Gaps }
 import ./link { guess_of, link_word, no_link, target_of }
 import ./marks { Marks }
 import ./plan { Plan, Shape, is_chosen }
@@ -32,6 +33,9 @@ const growth_words = 4096
 // window of a bitmap.
 const small_words = 32
 const short_run_words = block_words - 1
+
+// A search that goes further than this is left to `gaps`, which remembers where it failed.
+const region_words = 1024
 
 // How far ahead of the search for a gap the memory is fetched.
 const prefetch_words = 256
@@ -58,6 +62,7 @@ pub type Space {
   // The first word of every object.
   pub readonly starts: Bitmap,
   pub marks: Marks,
+  pub gaps: Gaps,
   // The sweep has yet to pass the words from here on. Unless one is under way, there are none.
   pub readonly unswept: Size,
   // For each stretch that begins inside an object, that object's address, unless it came from a
@@ -97,6 +102,7 @@ pub fn Space.new(pages: Size, page_words: Size, roots: Size) -> Space {
     used: Bitmap.new(size),
     starts: Bitmap.new(size),
     marks: Marks.new(size),
+    gaps: Gaps.new(size, region_words),
     unswept: size,
     serials: Serials.new(size),
     crossings: List.filled(size.ceil_div(stretch_words), u32(0)),
@@ -194,12 +200,13 @@ fn Space.open_run(edit self, size: Int) -> Bool {
   @record_run()
   if size <= small_words {
     var from = @next_fit
-    while from + 3 * block_words <= @words.size {
+    end = min(from + region_words, @words.size)
+    while from + 3 * block_words <= end {
       prefetch_lines(@words, from + prefetch_words, block_words)
-      gaps = run_starts<5>(~@used.window(from), size)
-      if gaps != 0 {
-        start = from + gaps.trailing_zeros()
-        prove has_bit(gaps, start - from)
+      fits = run_starts<5>(~@used.window(from), size)
+      if fits != 0 {
+        start = from + fits.trailing_zeros()
+        prove has_bit(fits, start - from)
         prove every word in start..start + size { not @used.is_set(word) }
         @open_short_run(start, size)
         return true
@@ -241,7 +248,7 @@ fn Space.open_exact_run(edit self, size: Int) -> Bool {
   }
 
   if size > @size { return false }
-  gap = @used.find_gap(size, @next_fit, @size) else @used.find_gap(size, 0, @size)
+  gap = @gaps.find(@used, size, @next_fit) else @gaps.find(@used, size, 0)
   start = gap else return false
   end = start + size
   @words[start..min(end, @words.size)].fill(0)

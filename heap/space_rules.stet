@@ -71,6 +71,7 @@ spec fn Space.agrees_with_plan(self) -> Bool {
 spec fn Space.sizes_agree(self) -> Bool {
   @plan.size() == @size
     and @renewed.size == @size
+    and @gaps.heap_words == @size
     and @size <= max_words
     and @serials.suits(@size)
     and @run_start <= @next_fit <= @run_end <= @words.size <= @size

@@ -47,6 +47,7 @@ pub fn Sweeper.sweep(edit self, edit space: Space, budget: Size) -> Size {
     @is_in_dead_object = sweep_block(edit space, block, @is_in_dead_object)
   }
 
+  space.gaps.forget(@next_block * block_words, (@next_block + count) * block_words)
   @next_block += count
   space.skip_to_block(@next_block)
   count

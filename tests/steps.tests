@@ -117,3 +117,22 @@ test "a program that's out of room can ask again after every step, and isn't hel
   heap.step()
   expect heap.allocate(1) succeeds
 }
+
+// The heap remembers where it had no room, so this tries a lone dead object in every block.
+test "a full heap has room as soon as the sweep has passed a dead object, wherever it is" {
+  words = each(8192, 9088)
+  address = 64 * each(1..127) + each(0, 16, 40)
+  budget = each(1, 3)
+  var heap = PagedHeap.new(Layout { pages: words / 64, page_words: 64, roots: 2 })
+  heap.set_root(0, heap.allocate(links: 0, data: address - 6))
+  _ = heap.allocate(links: 0, data: 30)
+  heap.set_root(1, heap.allocate(links: 0, data: words - heap.used_words() - 2))
+
+  heap.start_collection()
+  while heap.used_words() > words - 32 {
+    expect heap.allocate(links: 0, data: 30) fails NoRoom { .. }
+    heap.step_within(budget)
+  }
+
+  expect Int(heap.allocate(links: 0, data: 30).address) == address
+}
