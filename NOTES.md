@@ -5,19 +5,27 @@
   by moving its only link between steps, and the pause is then the first to see it. SPEC.md asks
   both that the pause finishes and that it's brief. Here brief wins: a pause that has traced
   `trace_limit` words gives up, marking goes on in steps, and a new catch-up follows, with its own
-  count of rounds. A very large `trace_limit` gives exactly one pause for each collection.
+  count of rounds. Ordinary code can do this: reversing a list of four million objects in place, 3000
+  a turn, got 456 brief pauses in one collection. A very large `trace_limit` gives exactly one.
 - **How brief is brief?** SPEC.md gives no number. Here a pause reads the dirty pages and at most
   `trace_limit` more words, whatever the heap's size. `step` works harder when the program writes
   faster, so that few pages are left. `step_within` doesn't, and a program that outruns its budget
-  gets a long pause, since SPEC.md says to pause when the backlog stops shrinking. The default policy
-  is in words, and doesn't shrink with the page, so tiny pages can leave a pause more than 8 + 4n/3.
+  gets a long pause (49 ms in a 512 MB heap), since SPEC.md says to pause when the backlog stops
+  shrinking. The default policy is in words, and doesn't shrink with the page, so tiny pages can leave
+  a pause more than 8 + 4n/3.
+- **Should a new object dirty its pages?** Here it does, as on real hardware, though it has no links
+  to find yet. So allocating 100 MB during catch-up made the next `step()` take 71 ms. Leaving them
+  clean would spare that, and would change the dirty counts that callers see.
 - **Is an object's address part of the contract?** SPEC.md doesn't say, but callers can read it, and
   it decides which pages get dirty and when `NoRoom` comes. So tuning kept every address. Starting
   again from address 0 after each sweep would leave the top of the heap untouched, and might save a
   third of the memory of a program that collects at 60% full.
 - **Should another heap's object be refused?** SPEC.md doesn't say. Here that's the caller's mistake,
-  and isn't noticed: serial numbers are the same in every heap, so it may pass for a live object. The
-  rules below are for programs that keep each object to its own heap.
+  and isn't noticed: serial numbers are the same in every heap, so it may pass for a live object. A
+  write through it can change another object, and linking it can make a later collection panic. To
+  refuse it, each heap needs an identity, from the caller or from a port that every importer would
+  have to grant, and a heap could no longer be copied. The rules below are for programs that keep each
+  object to its own heap.
 
 ## Rules that must always hold
 1. An object that I can reach from a root is never freed or changed, wherever I move links between
@@ -27,7 +35,7 @@
 3. Catch-up ends when the dirty count meets the target, fails to fall or reaches the round limit,
    and at no other time.
 4. I'm never held up for long. A step keeps to its budget, and a pause to the dirty pages and
-   `trace_limit`.
+   `trace_limit`. Asking a full heap for room again doesn't search all of it again.
 5. Every collection ends, and frees all that was unreachable when it began, unless I link it again.
 6. An object that has been freed can't be read, written or linked, even once its memory is reused.
 
@@ -36,4 +44,6 @@
 - The first dirty count is taken before any round, so a quiet program gets no rounds at all.
 - Every write dirties its page, even one of data, of an unchanged value or of a new object.
 - A new object goes in the first gap that fits after the last one made, or else the first in the heap.
+- A freed object's words can't be reused until the sweep has passed them. It leaves `object_count` when
+  the sweep passes its first word, and `used_words` counts whatever is left of it.
 - Pages are only watched while a collection is marking. At other times none is dirty.

@@ -50,9 +50,13 @@ demo/main.stet shows the backlog falling (`stet build demo/main.stet -o tmp/demo
 | `start_collection()` | Begins a collection, unless one is under way. |
 | `step()` | Does a little work, and the pause if it's due, and reports both. In catch-up it rescans four more pages for each one that was just dirtied, so it gains on the program. |
 | `step_within(budget)` | The same with a fixed budget. If the program outruns it, catch-up stalls, and the pause has the whole backlog to rescan. |
-| `collect()` | Frees all garbage at once, as you might after `NoRoom`. It isn't brief. |
+| `collect()` | Frees all garbage at once, as you might after `NoRoom`. It isn't brief. To avoid that, start a collection, and ask again after each step. |
 | `has`, `link_count`, `data_count` | Describe an object. |
 | `phase`, `dirty_pages`, `object_count`, `used_words` | Describe the heap. |
+
+**Give a heap only its own objects.** Nothing checks that. Another heap's object may be taken for one
+of this heap's, and overwrite it or corrupt the heap. A copy of a heap is another heap for every object
+that's made after the copy.
 
 | `Policy` field | Default | Meaning |
 |-|-|-|
@@ -68,6 +72,7 @@ and each 64 words that are swept.
 With `step()`, the default policy and pages of 512 words or more, a program that dirties at most n
 pages between steps is paused for at most 8 + 4n/3 pages and `trace_limit` words, whatever the heap's
 size. Smaller pages can leave more of them for the pause, unless `trace_limit` is scaled down too.
+A new object's pages all count toward n, and toward the next step's budget.
 
 bench/main.stet (`stet build bench/main.stet -o tmp/bench`) has four million live objects in 384 MB,
 and makes 4 or 64 random writes between steps. On one machine, a typical step took under 0.1 ms, and
@@ -87,9 +92,16 @@ or so calls. These are the middle of three runs on one shared machine:
 
 Much of what's left is the program's own wait for memory as it follows links.
 
-A heap takes memory as allocation first reaches it, so a program that runs for long enough takes all
-of it, and about 5% more for the collector. Where the system has huge pages, they're used, and the
-`allocate` that first reaches each 2 MB waits about 0.3 ms for it.
+`PagedHeap.new` reserves the whole heap, and the program stops if the system refuses that much. A heap
+takes memory as allocation first reaches it, so a program that runs for long enough takes all of it,
+and about 5% more for the collector. The marker's queue adds 4 bytes for each object in the widest
+levels that it has traced. With one table of 45 million tiny objects, the collector took 21% in all.
+Where the system has huge pages, they're used, and the `allocate` that first reaches each 2 MB waits
+about 0.3 ms for it.
+
+An `allocate` may have to search the whole heap, which takes about 5 ms for 1 GB. Asking again for as
+much or more is quick, since it only searches what has been swept since, and measures a few gaps. One
+of those can be slow if it's huge and still too short: about 1 ms a step for 500 MB, during the sweep.
 
 ## What's proved
 These hold for any layout, any policy and any order of calls, on the tuned code itself.
@@ -118,8 +130,7 @@ which words each object has, and heap/*_rules.stet say what each part keeps true
 build.
 
 ### Where the proofs stop
-- **They assume that each `Object` came from this heap.** Nothing checks that, and another heap's
-  object may be taken for one of this heap's, and corrupt it.
+- **They assume that each `Object` came from this heap.** Nothing checks that.
 - **They say nothing of a call that panics.** An index out of range is meant to. The package's own
   indexes and arithmetic, such as the room in the marker's queue, are checked at run time where they
   aren't proved safe. `PagedHeap.new` checks that the roots are at address 0.
@@ -133,6 +144,8 @@ build.
 - `allocate` fails only if no gap is long enough, and picks the next one that is. That, `object_count`,
   `used_words` and each step's reported work are compared with the plain heap in tests/plain.tests.
   test/load.sh also checks the whole 1 GB run against its answers before tuning.
+- What `allocate` remembers of failed searches never hides a gap, and asking a full heap for room after
+  every step doesn't hold a program up (test/full_heap.stet).
 - Proper calls don't panic, even in a heap that's full to its last word, and an index out of range does.
 - The example above runs in a new program that adds the package (test/import.sh).
 - That reported work is a fair measure of time is only seen in the benchmarks.
