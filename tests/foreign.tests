@@ -1,5 +1,6 @@
 // What a heap does with the objects of a heap that was made separately.
 import dirtymark { Freed, Layout, Object, PagedHeap }
+import ./helpers { is_foreign }
 
 // Returns a new heap, and its first object, which is its root.
 fn heap_with(word: u64) -> (PagedHeap, Object) {
@@ -8,11 +9,6 @@ fn heap_with(word: u64) -> (PagedHeap, Object) {
   heap.set_root(0, object)
   heap.set_data(object, 0, word)
   (heap, object)
-}
-
-fn is_foreign<E: Shown>(call: fn() fails E) -> Bool {
-  call() catch problem { return "{problem}".contains("belongs to another heap") }
-  false
 }
 
 test "another heap's object can't be read or written" {

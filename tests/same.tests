@@ -1,6 +1,7 @@
 // Runs the same calls on the package and on the plain heap, and compares every answer.
 import dirtymark { Freed, Layout, Object, PagedHeap, Policy }
 import random
+import ./helpers { is_foreign }
 import ./plain { PlainHeap }
 
 const roots = 4
@@ -190,6 +191,43 @@ test "long programs get the plain heap's answers" {
   for n in 0..2000 + words {
     pair.call(random_call(edit rng, step_share, budget))
     if n % 500 == 0 { pair.compare_objects() }
+  }
+
+  pair.compare_objects()
+}
+
+// Gives another heap's object to every call that takes one. The plain heap isn't told, so anything
+// that this changed would show in a later answer.
+fn Pair.offer(edit self, foreign: Object, index: Int, choice: u16) {
+  own = @pick(choice)
+  expect not @fast.has(foreign) and @handles.all(handle => handle.object != foreign)
+  expect is_foreign(() => { _ = @fast.link_count(foreign) })
+  expect is_foreign(() => { _ = @fast.data_count(foreign) })
+  expect is_foreign(() => { _ = @fast.link(foreign, index) })
+  expect is_foreign(() => { _ = @fast.data(foreign, index) })
+  expect is_foreign(() => @fast.set_data(foreign, index, like_a_stamp))
+  expect is_foreign(() => @fast.set_link(foreign, index, own))
+  expect is_foreign(() => @fast.set_root(Int(choice) % roots, foreign))
+  if @pick_link(choice, choice) is some((owner, slot)) {
+    expect is_foreign(() => @fast.set_link(owner, slot, foreign))
+  }
+}
+
+// The other heap's program is either a different one, or the very same, whose objects are then at
+// the same addresses and of the same ages.
+test "no object of another heap changes any answer, whatever either heap has done" {
+  seed = each(0..10)
+  other_seed = each(seed, seed + 10)
+  (pages, other_pages) = each((100, 100), (40, 400))
+  policy = Policy { step_work: 16, target_dirty_pages: 1, trace_limit: 16 }
+  var other = Pair.new(other_pages, 8, policy), other_rng = random.new(other_seed)
+  for _ in 0..1000 { other.call(random_call(edit other_rng, 200, 16)) }
+
+  var pair = Pair.new(pages, 8, policy), rng = random.new(seed), offers = random.new(seed + 20)
+  for _ in 0..1000 {
+    pair.call(random_call(edit rng, 200, 16))
+    foreign = other.handles[offers.below(other.handles.size)].object
+    pair.offer(foreign, index: offers.below(8) - 1, choice: u16.wrap(offers.next()))
   }
 
   pair.compare_objects()
