@@ -20,12 +20,6 @@
   it decides which pages get dirty and when `NoRoom` comes. So tuning kept every address. Starting
   again from address 0 after each sweep would leave the top of the heap untouched, and might save a
   third of the memory of a program that collects at 60% full.
-- **Should another heap's object be refused?** SPEC.md doesn't say. Here that's the caller's mistake,
-  and isn't noticed: serial numbers are the same in every heap, so it may pass for a live object. A
-  write through it can change another object, and linking it can make a later collection panic. To
-  refuse it, each heap needs an identity, from the caller or from a port that every importer would
-  have to grant, and a heap could no longer be copied. The rules below are for programs that keep each
-  object to its own heap.
 
 ## Rules that must always hold
 1. An object that I can reach from a root is never freed or changed, wherever I move links between
@@ -38,6 +32,8 @@
    `trace_limit`. Asking a full heap for room again doesn't search all of it again.
 5. Every collection ends, and frees all that was unreachable when it began, unless I link it again.
 6. An object that has been freed can't be read, written or linked, even once its memory is reused.
+7. An object of a separately made heap never reads or changes anything in this heap, and is never
+   linked into it.
 
 ## Other rules
 - If several reasons to end catch-up hold at once, the one reported is the first in rule 3.
@@ -46,4 +42,6 @@
 - A new object goes in the first gap that fits after the last one made, or else the first in the heap.
 - A freed object's words can't be reused until the sweep has passed them. It leaves `object_count` when
   the sweep passes its first word, and `used_words` counts whatever is left of it.
+- `set_link` checks its owner, then its index and then its target, and `set_root` its index and then its
+  target. The first that's wrong decides between `Freed`, `Foreign` and a panic.
 - Pages are only watched while a collection is marking. At other times none is dirty.

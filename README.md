@@ -2,7 +2,13 @@
 A mostly concurrent garbage collector for a simulated paged heap. It has no write barrier, and learns
 of the program's writes only from each page's dirty flag.
 
-Add it to a program with `stet add DIR local/dirtymark`, where DIR is this folder.
+Add it to a program with `stet add DIR local/dirtymark`, where DIR is this folder. It needs random
+numbers, to tell heaps apart, and nothing else. Grant them below its line in your package.stet:
+
+```text
+package local/dirtymark sha384:…
+  may use Random.bytes
+```
 
 ```stet
 import local/dirtymark { Layout, PagedHeap }
@@ -46,7 +52,7 @@ demo/main.stet shows the backlog falling (`stet build demo/main.stet -o tmp/demo
 |-|-|
 | `PagedHeap.new(layout, policy)` | Makes a heap of `pages` pages of `page_words` 64-bit words (512 by default), up to 2^32 words. The policy is optional. |
 | `allocate(links, data)` | Makes an object, or fails with `NoRoom`. It never collects, and objects never move. |
-| `root`, `link`, `data`, and `set_` for each | Read and write by index. An index out of range panics, and a collected object fails with `Freed`. |
+| `root`, `link`, `data`, and `set_` for each | Read and write by index. An index out of range panics, a collected object fails with `Freed`, and another heap's with `Foreign`. |
 | `start_collection()` | Begins a collection, unless one is under way. |
 | `step()` | Does a little work, and the pause if it's due, and reports both. In catch-up it rescans four more pages for each one that was just dirtied, so it gains on the program. |
 | `step_within(budget)` | The same with a fixed budget. If the program outruns it, catch-up stalls, and the pause has the whole backlog to rescan. |
@@ -54,9 +60,14 @@ demo/main.stet shows the backlog falling (`stet build demo/main.stet -o tmp/demo
 | `has`, `link_count`, `data_count` | Describe an object. |
 | `phase`, `dirty_pages`, `object_count`, `used_words` | Describe the heap. |
 
-**Give a heap only its own objects.** Nothing checks that. Another heap's object may be taken for one
-of this heap's, and overwrite it or corrupt the heap. A copy of a heap is another heap for every object
-that's made after the copy.
+**A heap refuses the objects of any heap that was made separately,** live or freed, even once that heap
+is gone. Every call that would fail with `Freed` fails with `Foreign`, and changes nothing. `has` says
+false, and objects of the two heaps are never equal. Each heap draws a random identity for this, so any
+two heaps are confused at odds of one in 2^32. Nothing else that you can see varies from run to run.
+
+**A copy of a heap isn't told apart from the original.** It accepts the objects that were made before
+the copy. Keep those made afterward to the heap that made them, since nothing checks that: in the other,
+one may be taken for a different object, and overwrite it or corrupt the heap.
 
 | `Policy` field | Default | Meaning |
 |-|-|-|

@@ -3,6 +3,7 @@
 
 pub module
 
+import clock { random_id }
 import ./heap/catch_up
 import ./heap/collector { Collector }
 import ./heap/link { no_link }
@@ -23,8 +24,8 @@ pub data Layout { pages: Size, page_words: Size = 512, roots: Size }
     pages <= max_words / page_words, "a heap has at most 2^32 words",
     header_words + roots <= pages * page_words, "the roots have to fit in the heap"
 
-// Refers to an object, but doesn't keep it alive. Use it only with the heap that it came from.
-pub type Object { pub readonly address: u32, serial: u64 }
+// Refers to an object, but doesn't keep it alive. Any heap that was made separately refuses it.
+pub type Object { pub readonly address: u32, heap_id: u32, serial: u64 }
 
 Object is Equal
 
@@ -44,7 +45,21 @@ Freed is Shown {
   fn text(self) -> Text { "the object that was at address {@address} has been freed" }
 }
 
-pub type PagedHeap { pub readonly layout: Layout, space: Space, collector: Collector }
+// The object came from a heap that was made separately. Its address is in that heap.
+pub data Foreign { address: u32 }
+
+Foreign is Shown {
+  fn text(self) -> Text { "the object at address {@address} belongs to another heap" }
+}
+
+pub type PagedHeap {
+  pub readonly layout: Layout,
+  // Drawn at random, and shared only with the heap's copies. Callers must never see it, so that
+  // their runs repeat. It has 32 bits, which fit beside an Object's address.
+  id: u32,
+  space: Space,
+  collector: Collector,
+}
   claim @collector.is_in_order(@space) and @space.page_words() == @layout.page_words
   // Pages are only watched while a collection is marking. At other times none is dirty.
   claim @collector.is_marking() or @space.dirty.count() == 0
@@ -59,11 +74,13 @@ pub type PagedHeap { pub readonly layout: Layout, space: Space, collector: Colle
     if (old self).is_sound() { @follows(old self) }
   }
 
-pub fn PagedHeap.new(layout: Layout, policy: Policy = Policy {}) -> PagedHeap {
+// The heap takes a random number to know its own objects by, so importers grant `Random.bytes`.
+pub fn PagedHeap.new(layout: Layout, policy: Policy = Policy {}) -> PagedHeap uses Random.bytes {
   claim result.is_sound() and result.policy() == policy
 
+  id = u32(random_id(1 << 32))
   space = Space.new(layout.pages, layout.page_words, layout.roots)
-  PagedHeap { layout, collector: Collector.new(policy, space.size), space }
+  PagedHeap { layout, id, collector: Collector.new(policy, space.size), space }
 }
 
 // Begins a collection, unless one is under way. Only steps move it forward.
@@ -152,14 +169,15 @@ pub fn PagedHeap.allocate(edit self, links: Size, data: Size = 0) -> Object fail
     collector.adding_keeps_sound(@collector, old @space, @space, address, links, data)
   }
 
-  Object { address: u32(address), serial: @space.serials.last }
+  Object { address: u32(address), heap_id: @id, serial: @space.serials.last }
 }
 
-// Whether an object can still be used. If not, any call that's given it fails with Freed.
+// Whether an object can still be used. If not, any call that's given it fails with Foreign if
+// it's another heap's, and otherwise with Freed.
 pub fn PagedHeap.has(self, object: Object) -> Bool {
   claim if @is_sound() and @has_made(object) { result == @holds(object) }
 
-  @space.has(object.address, object.serial)
+  object.heap_id == @id and @space.has(object.address, object.serial)
 }
 
 pub fn PagedHeap.root(self, index: Int) -> Object? {
@@ -168,7 +186,7 @@ pub fn PagedHeap.root(self, index: Int) -> Object? {
   @target(@link_address(root_table, index))
 }
 
-pub fn PagedHeap.set_root(edit self, index: Int, target: Object?) fails Freed {
+pub fn PagedHeap.set_root(edit self, index: Int, target: Object?) fails Freed | Foreign {
   spec word = link_place(root_table, index)
 
   claim if (old self).is_sound() and (old self).has_made_any(target) {
@@ -186,7 +204,7 @@ pub fn PagedHeap.set_root(edit self, index: Int, target: Object?) fails Freed {
   @space.write(@link_address(root_table, index), @link_word(target))
 }
 
-pub fn PagedHeap.link(self, object: Object, index: Int) -> Object? fails Freed {
+pub fn PagedHeap.link(self, object: Object, index: Int) -> Object? fails Freed | Foreign {
   claim if @is_sound() and @has_made(object) {
     succeeds == @holds(object) and if succeeds { @links(object.address, index, result) }
   }
@@ -194,7 +212,8 @@ pub fn PagedHeap.link(self, object: Object, index: Int) -> Object? fails Freed {
   @target(@link_address(@address_of(object), index))
 }
 
-pub fn PagedHeap.set_link(edit self, object: Object, index: Int, target: Object?) fails Freed {
+pub fn PagedHeap.set_link(edit self, object: Object, index: Int, target: Object?)
+    fails Freed | Foreign {
   spec word = link_place(object.address, index)
 
   claim if (old self).is_sound()
@@ -214,7 +233,7 @@ pub fn PagedHeap.set_link(edit self, object: Object, index: Int, target: Object?
   @space.write(@link_address(@address_of(object), index), @link_word(target))
 }
 
-pub fn PagedHeap.data(self, object: Object, index: Int) -> u64 fails Freed {
+pub fn PagedHeap.data(self, object: Object, index: Int) -> u64 fails Freed | Foreign {
   claim if @is_sound() and @has_made(object) {
     succeeds == @holds(object) and if succeeds { @has_data(object.address, index, result) }
   }
@@ -222,7 +241,7 @@ pub fn PagedHeap.data(self, object: Object, index: Int) -> u64 fails Freed {
   @space.words[@data_address(@address_of(object), index)]
 }
 
-pub fn PagedHeap.set_data(edit self, object: Object, index: Int, value: u64) fails Freed {
+pub fn PagedHeap.set_data(edit self, object: Object, index: Int, value: u64) fails Freed | Foreign {
   spec word = (old self).data_place(object.address, index)
 
   claim if (old self).is_sound() and (old self).has_made(object) {
@@ -240,7 +259,7 @@ pub fn PagedHeap.set_data(edit self, object: Object, index: Int, value: u64) fai
   @space.write_data(@data_address(@address_of(object), index), value)
 }
 
-pub fn PagedHeap.link_count(self, object: Object) -> Size fails Freed {
+pub fn PagedHeap.link_count(self, object: Object) -> Size fails Freed | Foreign {
   claim if @is_sound() and @has_made(object) {
     succeeds == @holds(object) and if succeeds { result == @space.plan.shape(object.address).links }
   }
@@ -248,7 +267,7 @@ pub fn PagedHeap.link_count(self, object: Object) -> Size fails Freed {
   @space.link_count(@address_of(object))
 }
 
-pub fn PagedHeap.data_count(self, object: Object) -> Size fails Freed {
+pub fn PagedHeap.data_count(self, object: Object) -> Size fails Freed | Foreign {
   claim if @is_sound() and @has_made(object) {
     succeeds == @holds(object) and if succeeds { result == @space.plan.shape(object.address).data }
   }
@@ -262,7 +281,8 @@ pub fn PagedHeap.object_count(self) -> Int { @space.object_count() - 1 }
 // This includes the headers and the table of roots.
 pub fn PagedHeap.used_words(self) -> Size { @space.used_words() }
 
-inline fn PagedHeap.address_of(self, object: Object) -> u32 fails Freed {
+inline fn PagedHeap.address_of(self, object: Object) -> u32 fails Freed | Foreign {
+  if object.heap_id != @id { fail Foreign { address: object.address } }
   if not @has(object) { fail Freed { address: object.address } }
   object.address
 }
@@ -279,11 +299,15 @@ inline fn PagedHeap.data_address(self, object: u32, index: Int) -> Size {
   Int(object) + header_words + @space.link_count(object) + index
 }
 
-inline fn PagedHeap.link_word(self, target: Object?) -> u64 fails Freed {
+inline fn PagedHeap.link_word(self, target: Object?) -> u64 fails Freed | Foreign {
   if target is some(object) { @space.link_to(@address_of(object)) } else { no_link }
 }
 
 inline fn PagedHeap.target(self, link_address: Size) -> Object? {
   address = @space.follow(link_address)
-  if address == no_link { none } else { Object { address, serial: @space.serial(address) } }
+  if address == no_link {
+    none
+  } else {
+    Object { address, heap_id: @id, serial: @space.serial(address) }
+  }
 }

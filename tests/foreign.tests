@@ -1,6 +1,5 @@
 // What a heap does with the objects of a heap that was made separately.
-import dirtymark { Freed, Layout, Object, PagedHeap }
-import ./helpers { is_foreign }
+import dirtymark { Foreign, Freed, Layout, Object, PagedHeap }
 
 // Returns a new heap, and its first object, which is its root.
 fn heap_with(word: u64) -> (PagedHeap, Object) {
@@ -14,12 +13,12 @@ fn heap_with(word: u64) -> (PagedHeap, Object) {
 test "another heap's object can't be read or written" {
   (a, x) = heap_with(5)
   var (b, y) = heap_with(7)
-  expect is_foreign(() => b.set_data(x, 0, 99))
-  expect is_foreign(() => { _ = b.data(x, 0) })
-  expect is_foreign(() => { _ = b.link(x, 0) })
-  expect is_foreign(() => b.set_link(x, 0, y))
-  expect is_foreign(() => { _ = b.link_count(x) })
-  expect is_foreign(() => { _ = b.data_count(x) })
+  expect b.set_data(x, 0, 99) fails Foreign { .. }
+  expect b.data(x, 0) fails Foreign { .. }
+  expect b.link(x, 0) fails Foreign { .. }
+  expect b.set_link(x, 0, y) fails Foreign { .. }
+  expect b.link_count(x) fails Foreign { .. }
+  expect b.data_count(x) fails Foreign { .. }
   expect not b.has(x) and x != y
   expect b.data(y, 0) == 7 and a.data(x, 0) == 5
 }
@@ -28,8 +27,8 @@ test "another heap's object can't be linked, and trying dirties nothing" {
   (_, x) = heap_with(5)
   var (b, y) = heap_with(7)
   b.start_collection()
-  expect is_foreign(() => b.set_root(0, x))
-  expect is_foreign(() => b.set_link(y, 0, x))
+  expect b.set_root(0, x) fails Foreign { .. }
+  expect b.set_link(y, 0, x) fails Foreign { .. }
   expect b.dirty_pages() == 0 and b.root(0) == y and b.link(y, 0) is none
 
   while b.phase() != :idle { b.step() }
@@ -42,14 +41,14 @@ test "an object that its own heap has freed is still another heap's, whatever th
   a.set_root(0, none)
   a.collect()
   expect a.data(x, 0) fails Freed { .. }
-  expect is_foreign(() => { _ = b.data(x, each(0, 50)) })
+  expect b.data(x, each(0, 50)) fails Foreign { .. }
 }
 
 test "a heap refuses the objects of one that was dropped to make way for it" {
   var (heap, x) = heap_with(5)
   heap = heap_with(5).0
   expect not heap.has(x)
-  expect is_foreign(() => { _ = heap.data(x, 0) })
+  expect heap.data(x, 0) fails Foreign { .. }
 }
 
 test "a copy accepts the objects that were made before it, and no other heap's" {
@@ -59,5 +58,5 @@ test "a copy accepts the objects that were made before it, and no other heap's" 
   expect c.has(x) and c.data(x, 0) == 5
   c.set_data(x, 0, 6)
   expect c.data(x, 0) == 6 and a.data(x, 0) == 5
-  expect is_foreign(() => { _ = c.data(y, 0) })
+  expect c.data(y, 0) fails Foreign { .. }
 }

@@ -29,8 +29,3 @@ pub fn run_collection<E>(
 
   pauses
 }
-
-pub fn is_foreign<E: Shown>(call: fn() fails E) -> Bool {
-  call() catch problem { return "{problem}".contains("belongs to another heap") }
-  false
-}

@@ -1,4 +1,4 @@
-import dirtymark { Freed, Layout, NoRoom, Object, PagedHeap }
+import dirtymark { Foreign, Freed, Layout, NoRoom, Object, PagedHeap }
 import sim
 import tasks
 
@@ -63,4 +63,5 @@ test "failures say what went wrong" {
   expect "{NoRoom { links: 2, data: 3 }}"
     == "the heap has no room for an object with 2 links and 3 words of data"
   expect "{Freed { address: 9 }}" == "the object that was at address 9 has been freed"
+  expect "{Foreign { address: 9 }}" == "the object at address 9 belongs to another heap"
 }

@@ -1,7 +1,6 @@
 // Runs the same calls on the package and on the plain heap, and compares every answer.
-import dirtymark { Freed, Layout, Object, PagedHeap, Policy }
+import dirtymark { Foreign, Freed, Layout, Object, PagedHeap, Policy }
 import random
-import ./helpers { is_foreign }
 import ./plain { PlainHeap }
 
 const roots = 4
@@ -201,15 +200,15 @@ test "long programs get the plain heap's answers" {
 fn Pair.offer(edit self, foreign: Object, index: Int, choice: u16) {
   own = @pick(choice)
   expect not @fast.has(foreign) and @handles.all(handle => handle.object != foreign)
-  expect is_foreign(() => { _ = @fast.link_count(foreign) })
-  expect is_foreign(() => { _ = @fast.data_count(foreign) })
-  expect is_foreign(() => { _ = @fast.link(foreign, index) })
-  expect is_foreign(() => { _ = @fast.data(foreign, index) })
-  expect is_foreign(() => @fast.set_data(foreign, index, like_a_stamp))
-  expect is_foreign(() => @fast.set_link(foreign, index, own))
-  expect is_foreign(() => @fast.set_root(Int(choice) % roots, foreign))
+  expect @fast.link_count(foreign) fails Foreign { .. }
+  expect @fast.data_count(foreign) fails Foreign { .. }
+  expect @fast.link(foreign, index) fails Foreign { .. }
+  expect @fast.data(foreign, index) fails Foreign { .. }
+  expect @fast.set_data(foreign, index, like_a_stamp) fails Foreign { .. }
+  expect @fast.set_link(foreign, index, own) fails Foreign { .. }
+  expect @fast.set_root(Int(choice) % roots, foreign) fails Foreign { .. }
   if @pick_link(choice, choice) is some((owner, slot)) {
-    expect is_foreign(() => @fast.set_link(owner, slot, foreign))
+    expect @fast.set_link(owner, slot, foreign) fails Foreign { .. }
   }
 }
 
