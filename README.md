@@ -122,7 +122,10 @@ These hold for any layout, any policy and any order of calls, on the tuned code 
 - **A root, a link or a word of data changes only when it's set,** for as long as its object hasn't
   been freed, and it then reads back as what was stored. A new object starts empty.
 - **A freed object never comes back,** whatever is later made or written where it was. A call that's
-  given one fails and changes nothing, and no other object is refused.
+  given one fails and changes nothing, and none of the heap's other objects is refused.
+- **Another heap's object is refused, if the two heaps drew different identities.** A call that's given
+  one fails and changes nothing, and `has` says false. The failure is `Foreign`, unless the call's owner
+  has been freed. The other rules here hold for a program that makes this mistake too.
 - **Every collection ends.** Each step comes to an end, and if it has any budget, it lowers a measure
   that can't fall forever, and that the program's reads, writes and allocations can't raise.
 - **Catch-up ends exactly when the dirty count meets the target, fails to fall or reaches the round
@@ -141,7 +144,9 @@ which words each object has, and heap/*_rules.stet say what each part keeps true
 build.
 
 ### Where the proofs stop
-- **They assume that each `Object` came from this heap.** Nothing checks that.
+- **They assume that a heap and its copy don't swap objects that were made after the copy,** and that two
+  heaps don't draw the same identity. Each is proved to be one draw from 2^32, and the odds rest on the
+  system's random numbers.
 - **They say nothing of a call that panics.** An index out of range is meant to. The package's own
   indexes and arithmetic, such as the room in the marker's queue, are checked at run time where they
   aren't proved safe. `PagedHeap.new` checks that the roots are at address 0.
@@ -157,6 +162,8 @@ build.
   test/load.sh also checks the whole 1 GB run against its answers before tuning.
 - What `allocate` remembers of failed searches never hides a gap, and asking a full heap for room after
   every step doesn't hold a program up (test/full_heap.stet).
+- Another heap's object doesn't make a call panic, whatever index is given with it as an owner.
 - Proper calls don't panic, even in a heap that's full to its last word, and an index out of range does.
-- The example above runs in a new program that adds the package (test/import.sh).
+- The example above runs in a new program that adds the package, with only the grant that's shown
+  (test/import.sh).
 - That reported work is a fair measure of time is only seen in the benchmarks.

@@ -63,13 +63,15 @@ pub type PagedHeap {
   claim @collector.is_in_order(@space) and @space.page_words() == @layout.page_words
   // Pages are only watched while a collection is marking. At other times none is dirty.
   claim @collector.is_marking() or @space.dirty.count() == 0
-  // The settings never change, and only the collector's own calls move a collection on.
+  // The settings and the identity never change, and only the collector's own calls move a
+  // collection on.
   claim every pub method { @policy() == (old self).policy() and @layout == old @layout }
+  claim every pub method { @id == old @id }
   claim every pub method except [start_collection, step, step_within, collect] {
     @has_not_stepped(old self)
   }
   // The heap stays sound, and no freed object comes back. The three calls that are left out claim
-  // the same, if the objects that they're given came from this heap.
+  // the same, if it can judge the objects that they're given.
   claim every pub method except [set_root, set_link, set_data] {
     if (old self).is_sound() { @follows(old self) }
   }
@@ -77,6 +79,7 @@ pub type PagedHeap {
 // The heap takes a random number to know its own objects by, so importers grant `Random.bytes`.
 pub fn PagedHeap.new(layout: Layout, policy: Policy = Policy {}) -> PagedHeap uses Random.bytes {
   claim result.is_sound() and result.policy() == policy
+  claim last random_id(limit) returned drawn and limit == 1 << 32 and result.id == drawn
 
   id = u32(random_id(1 << 32))
   space = Space.new(layout.pages, layout.page_words, layout.roots)
@@ -150,7 +153,7 @@ pub fn PagedHeap.allocate(edit self, links: Size, data: Size = 0) -> Object fail
 
   claim if (old self).is_sound() {
     if succeeds {
-      @has_made(result)
+      @can_judge(result)
         and @holds(result)
         and @space.has_added(old @space, result.address, links, data)
     } else {
@@ -158,6 +161,7 @@ pub fn PagedHeap.allocate(edit self, links: Size, data: Size = 0) -> Object fail
     }
   }
 
+  claim if succeeds { @owns(result) }
   claim if succeeds {
     every word in Int(result.address)..result.address + header_words + links + data {
       @will_notice(word)
@@ -175,7 +179,8 @@ pub fn PagedHeap.allocate(edit self, links: Size, data: Size = 0) -> Object fail
 // Whether an object can still be used. If not, any call that's given it fails with Foreign if
 // it's another heap's, and otherwise with Freed.
 pub fn PagedHeap.has(self, object: Object) -> Bool {
-  claim if @is_sound() and @has_made(object) { result == @holds(object) }
+  claim if @is_sound() and @can_judge(object) { result == @holds(object) }
+  claim if result { @owns(object) }
 
   object.heap_id == @id and @space.has(object.address, object.serial)
 }
@@ -189,13 +194,13 @@ pub fn PagedHeap.root(self, index: Int) -> Object? {
 pub fn PagedHeap.set_root(edit self, index: Int, target: Object?) fails Freed | Foreign {
   spec word = link_place(root_table, index)
 
-  claim if (old self).is_sound() and (old self).has_made_any(target) {
+  claim (fails Foreign(_)) == not @owns_any(target)
+  claim if fails { identical(self, old self) }
+  claim if (old self).is_sound() and (old self).can_judge_any(target) {
     @follows(old self)
       and succeeds == (old self).holds_any(target)
       and if succeeds {
         @links(root_table, index, target) and @has_only_changed(old self, word)
-      } else {
-        identical(self, old self)
       }
   }
 
@@ -205,7 +210,8 @@ pub fn PagedHeap.set_root(edit self, index: Int, target: Object?) fails Freed | 
 }
 
 pub fn PagedHeap.link(self, object: Object, index: Int) -> Object? fails Freed | Foreign {
-  claim if @is_sound() and @has_made(object) {
+  claim (fails Foreign(_)) == not @owns(object)
+  claim if @is_sound() and @can_judge(object) {
     succeeds == @holds(object) and if succeeds { @links(object.address, index, result) }
   }
 
@@ -216,15 +222,18 @@ pub fn PagedHeap.set_link(edit self, object: Object, index: Int, target: Object?
     fails Freed | Foreign {
   spec word = link_place(object.address, index)
 
+  claim if not @owns(object) { fails Foreign(_) }
+  claim if not @owns_any(target) { fails }
+  claim if fails { identical(self, old self) }
   claim if (old self).is_sound()
-      and (old self).has_made(object)
-      and (old self).has_made_any(target) {
+      and (old self).can_judge(object)
+      and (old self).can_judge_any(target) {
     @follows(old self)
       and succeeds == ((old self).holds(object) and (old self).holds_any(target))
+      and (fails Foreign(_))
+        == (not @owns(object) or ((old self).holds(object) and not @owns_any(target)))
       and if succeeds {
         @links(object.address, index, target) and @has_only_changed(old self, word)
-      } else {
-        identical(self, old self)
       }
   }
 
@@ -234,7 +243,8 @@ pub fn PagedHeap.set_link(edit self, object: Object, index: Int, target: Object?
 }
 
 pub fn PagedHeap.data(self, object: Object, index: Int) -> u64 fails Freed | Foreign {
-  claim if @is_sound() and @has_made(object) {
+  claim (fails Foreign(_)) == not @owns(object)
+  claim if @is_sound() and @can_judge(object) {
     succeeds == @holds(object) and if succeeds { @has_data(object.address, index, result) }
   }
 
@@ -244,15 +254,15 @@ pub fn PagedHeap.data(self, object: Object, index: Int) -> u64 fails Freed | For
 pub fn PagedHeap.set_data(edit self, object: Object, index: Int, value: u64) fails Freed | Foreign {
   spec word = (old self).data_place(object.address, index)
 
-  claim if (old self).is_sound() and (old self).has_made(object) {
+  claim (fails Foreign(_)) == not @owns(object)
+  claim if fails { identical(self, old self) }
+  claim if (old self).is_sound() and (old self).can_judge(object) {
     @follows(old self)
       and succeeds == (old self).holds(object)
       and if succeeds {
         @has_data(object.address, index, value)
           and @has_only_changed(old self, word)
           and @will_notice(word)
-      } else {
-        identical(self, old self)
       }
   }
 
@@ -260,7 +270,8 @@ pub fn PagedHeap.set_data(edit self, object: Object, index: Int, value: u64) fai
 }
 
 pub fn PagedHeap.link_count(self, object: Object) -> Size fails Freed | Foreign {
-  claim if @is_sound() and @has_made(object) {
+  claim (fails Foreign(_)) == not @owns(object)
+  claim if @is_sound() and @can_judge(object) {
     succeeds == @holds(object) and if succeeds { result == @space.plan.shape(object.address).links }
   }
 
@@ -268,7 +279,8 @@ pub fn PagedHeap.link_count(self, object: Object) -> Size fails Freed | Foreign 
 }
 
 pub fn PagedHeap.data_count(self, object: Object) -> Size fails Freed | Foreign {
-  claim if @is_sound() and @has_made(object) {
+  claim (fails Foreign(_)) == not @owns(object)
+  claim if @is_sound() and @can_judge(object) {
     succeeds == @holds(object) and if succeeds { result == @space.plan.shape(object.address).data }
   }
 

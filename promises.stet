@@ -1,21 +1,33 @@
 // The terms that the public calls' claims use. proved.stet puts those claims together.
 part of dirtymark
 
-// A new heap is sound, and stays so while the program only passes in objects that it has made.
+// A new heap is sound, and stays so while the program only passes in objects that it can judge.
 pub spec fn PagedHeap.is_sound(self) -> Bool { @collector.is_sound(@space) }
 
-// This is true of every object that the heap has returned, even once it has been freed.
-pub spec fn PagedHeap.has_made(self, object: Object) -> Bool {
-  object.address != root_table and @space.has_made(object.address, object.serial)
+// The object came from this heap, or from one of its copies.
+pub spec fn PagedHeap.owns(self, object: Object) -> Bool { object.heap_id == @id }
+
+pub spec fn PagedHeap.owns_any(self, target: Object?) -> Bool {
+  if target is some(object) { @owns(object) } else { true }
 }
 
-pub spec fn PagedHeap.has_made_any(self, target: Object?) -> Bool {
-  if target is some(object) { @has_made(object) } else { true }
+// The two were made separately, and drew different identities.
+pub spec fn PagedHeap.is_apart_from(self, other: PagedHeap) -> Bool { @id != other.id }
+
+// This is true of every object that the heap has returned, even once it has been freed, and of
+// every other heap's. It only leaves out those that a copy has made since the two parted.
+pub spec fn PagedHeap.can_judge(self, object: Object) -> Bool {
+  not @owns(object)
+    or (object.address != root_table and @space.has_made(object.address, object.serial))
 }
 
-// The object hasn't been freed.
+pub spec fn PagedHeap.can_judge_any(self, target: Object?) -> Bool {
+  if target is some(object) { @can_judge(object) } else { true }
+}
+
+// The object is this heap's, and hasn't been freed.
 pub spec fn PagedHeap.holds(self, object: Object) -> Bool {
-  @space.plan.has(object.address, object.serial)
+  @owns(object) and @space.plan.has(object.address, object.serial)
 }
 
 pub spec fn PagedHeap.holds_any(self, target: Object?) -> Bool {
@@ -26,7 +38,7 @@ pub spec fn PagedHeap.holds_any(self, target: Object?) -> Bool {
 pub spec fn PagedHeap.links(self, owner: Int, index: Int, target: Object?) -> Bool {
   0 <= index < @space.plan.shape(owner).links
     and @space.target(link_place(owner, index)) == (target?.address else no_link)
-    and @has_made_any(target)
+    and @can_judge_any(target)
     and @holds_any(target)
 }
 
@@ -36,16 +48,16 @@ pub spec fn PagedHeap.has_data(self, owner: Int, index: Int, value: u64) -> Bool
 
 // The heap is still sound, and no freed object has come back.
 pub spec fn PagedHeap.follows(self, before: PagedHeap) -> Bool {
-  @is_sound() and every object: Object {
-    if before.has_made(object) {
-      @has_made(object) and (before.holds(object) or not @holds(object))
+  @is_sound() and @id == before.id and every object: Object {
+    if before.can_judge(object) {
+      @can_judge(object) and (before.holds(object) or not @holds(object))
     }
   }
 }
 
 // Objects may have been freed, but the roots and the objects that are left are as they were.
 pub spec fn PagedHeap.has_only_freed(self, before: PagedHeap) -> Bool {
-  @space.has_only_freed(before.space)
+  @id == before.id and @space.has_only_freed(before.space)
 }
 
 // No object has been made or freed, and no other word has changed.

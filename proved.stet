@@ -6,7 +6,7 @@ import ./dirtymark {
 }
 import ./heap/space { root_table }
 
-// An object is named by its place among those that the heap has returned so far.
+// An object is named by its place among those that the program has so far.
 pub type Action =
   | allocate(Size, Size)
   | root(Int)
@@ -17,9 +17,10 @@ pub type Action =
 
 pub type Call = act(Action) | start_collection | step | step_within(Size) | collect
 
-// A heap after any calls at all, and every object that it has returned, freed or not.
+// A heap after any calls at all, and every object that it has returned, freed or not. Any objects
+// of separately made heaps may be among them, so each law covers a program that mixes those in.
 pub type Program { pub readonly heap: PagedHeap, pub readonly objects: List<Object> = [] }
-  claim @heap.is_sound() and every object in @objects { @heap.has_made(object) }
+  claim @heap.is_sound() and every object in @objects { @heap.can_judge(object) }
 
 pub fn Program.new(layout: Layout, policy: Policy) -> Program {
   Program { heap: PagedHeap.new(layout, policy) }
@@ -67,7 +68,7 @@ fn Program.act(edit self, action: Action) -> ignorable Bool {
 }
 
 fn Program.note(edit self, found: Object?) {
-  proved require @heap.has_made_any(found)
+  proved require @heap.can_judge_any(found)
 
   if found is some(object) { @objects.push(object) }
 }
@@ -122,7 +123,7 @@ pub fn keeps_what_is_reachable(edit program: Program, call: Call, root: Int, pat
   var reached = before.root(root)
   proof keeps_target(before, program.heap, root_table, root, reached)
   for index in path {
-    invariant before.has_made_any(reached) and before.holds_any(reached)
+    invariant before.can_judge_any(reached) and before.holds_any(reached)
     invariant program.heap.holds_any(reached)
 
     object = reached else break
@@ -156,11 +157,17 @@ pub fn keeps_links(edit program: Program, call: Call, name: Size, index: Int) ->
   object = before.objects[name]
   has_succeeded = program.call(call)
   if not program.heap.has(object) { return true }
+  prove before.heap.holds(object) and program.heap.holds(object)
   proof places_differ(before.heap)
   is_set = has_succeeded
     and call is :act(:set_link(owner, set, _))
     and before.objects[owner] == object
     and set == index
+  prove (has_succeeded
+      and call is :act(action)
+      and before.place_set_by(action) == link_place(object.address, index)
+      and 0 <= index < before.heap.link_count(object))
+    == is_set
   expected = if is_set and call is :act(:set_link(_, _, target)) {
     before.named(target)
   } else {
@@ -179,6 +186,7 @@ pub fn keeps_data(edit program: Program, call: Call, name: Size, index: Int) -> 
   object = before.objects[name]
   has_succeeded = program.call(call)
   if not program.heap.has(object) { return true }
+  prove before.heap.holds(object) and program.heap.holds(object)
   proof places_differ(before.heap)
   is_set = has_succeeded
     and call is :act(:set_data(owner, set, _))
@@ -201,7 +209,7 @@ pub fn stays_freed(edit program: Program, name: Size, calls: [Call]) -> Bool {
   object = program.objects[name]
   if program.heap.has(object) { return true }
   for call in calls {
-    invariant program.heap.has_made(object) and not program.heap.holds(object)
+    invariant program.heap.can_judge(object) and not program.heap.holds(object)
 
     program.call(call)
   }
@@ -225,6 +233,45 @@ pub fn refuses_freed(
     and not program.act(:set_link(name, index, other))
     and not program.act(:set_link(other, index, name))
     and not program.act(:set_root(index, name))
+}
+
+// Every call refuses a separately made heap's object, and changes nothing. This holds for any heap,
+// even one that a copy's objects have corrupted.
+pub fn refuses_foreign(
+  edit heap: PagedHeap,
+  edit other: PagedHeap,
+  own: Object,
+  index: Int,
+  value: u64,
+) -> Bool {
+  spec are_apart = (old heap).is_apart_from(old other)
+
+  claim if are_apart { result and identical(heap, old heap) }
+
+  foreign = other.allocate(links: 1, data: 1) catch _ { return true }
+  if heap.has(foreign) or (heap.has(own) and own == foreign) { return false }
+  for call in 0..8 {
+    invariant if are_apart { identical(heap, old heap) }
+
+    {
+      match call {
+        0 => _ = heap.link_count(foreign)
+        1 => _ = heap.data_count(foreign)
+        2 => _ = heap.link(foreign, index)
+        3 => _ = heap.data(foreign, index)
+        4 => heap.set_data(foreign, index, value)
+        5 => heap.set_link(foreign, index, own)
+        6 => heap.set_link(own, index, foreign)
+        else => heap.set_root(index, foreign)
+      }
+    } catch _ {
+      continue
+    }
+
+    return false
+  }
+
+  true
 }
 
 // However small the steps, and whatever the program does between them, a collection ends. The turns

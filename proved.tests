@@ -40,6 +40,12 @@ test "every law can be run with every kind of call" {
   }
 }
 
+test "the law of other heaps' objects can be run" {
+  var heap = running_program().heap, other = running_program().heap
+  own = heap.root(0) else panic("it's set")
+  expect refuses_foreign(edit heap, edit other, own, index: 0, value: 7)
+}
+
 test "a collection ends while the program keeps allocating and moving links" {
   var program = running_program()
   turns: List<List<Action>> = [[:allocate(1, 0), :set_link(0, 0, none)], [:set_link(0, 0, 1)]]

@@ -3,8 +3,8 @@ part of collector
 
 pub spec fn Collector.is_marking(self) -> Bool { @state is :marking | :catching_up(_, _) }
 
-// This holds whatever objects the program passes in, even another heap's. The collector's claims
-// take it as a condition, since every importer would have to prove a `proved require` again.
+// This holds whatever objects the program passes in, even a copy's. The collector's claims take it
+// as a condition, since every importer would have to prove a `proved require` again.
 pub spec fn Collector.is_in_order(self, space: Space) -> Bool {
   @is_set_up(space) and @has_work_in_phase(space) and @newly_dirty(space) >= 0
 }
@@ -150,7 +150,7 @@ pub spec fn Collector.has_advanced(
   }
 }
 
-// This holds as long as the program only passes in objects that came from this heap.
+// This holds as long as the heap isn't given an object that a copy made after the two parted.
 pub spec fn Collector.is_sound(self, space: Space) -> Bool {
   space.plan.is_object(root_table) and match @state {
     :idle => space.is_sound() and space.is_swept() and @marker.is_at_rest()
