@@ -70,6 +70,10 @@ pub type PagedHeap {
   claim every pub method except [start_collection, step, step_within, collect] {
     @has_not_stepped(old self)
   }
+  // Only a write gives the collector a page to rescan. Each claims that it's just its own.
+  claim every pub method except [set_root, set_link, set_data] {
+    @space.dirty.count() <= (old @space).dirty.count()
+  }
   // The heap stays sound, and no freed object comes back. The three calls that are left out claim
   // the same, if it can judge the objects that they're given.
   claim every pub method except [set_root, set_link, set_data] {
@@ -204,7 +208,7 @@ pub fn PagedHeap.set_root(edit self, index: Int, target: Object?) fails Freed | 
       }
   }
 
-  claim if succeeds { @will_notice(word) }
+  claim if succeeds { @will_notice(word) and @has_dirtied_only(old self, word) }
 
   @space.write(@link_address(root_table, index), @link_word(target))
 }
@@ -237,7 +241,7 @@ pub fn PagedHeap.set_link(edit self, object: Object, index: Int, target: Object?
       }
   }
 
-  claim if succeeds { @will_notice(word) }
+  claim if succeeds { @will_notice(word) and @has_dirtied_only(old self, word) }
 
   @space.write(@link_address(@address_of(object), index), @link_word(target))
 }
@@ -263,6 +267,7 @@ pub fn PagedHeap.set_data(edit self, object: Object, index: Int, value: u64) fai
         @has_data(object.address, index, value)
           and @has_only_changed(old self, word)
           and @will_notice(word)
+          and @has_dirtied_only(old self, word)
       }
   }
 

@@ -91,6 +91,13 @@ spec fn PagedHeap.will_notice(self, word: Int) -> Bool {
   @phase() is :idle | :sweeping or @space.dirty.has(word / @layout.page_words)
 }
 
+// The page that has this word may have become dirty. No other flag has changed.
+spec fn PagedHeap.has_dirtied_only(self, before: PagedHeap, word: Int) -> Bool {
+  @space.dirty.count() <= before.space.dirty.count() + 1 and every page: Int {
+    page == word / @layout.page_words or @space.dirty.has(page) == before.space.dirty.has(page)
+  }
+}
+
 pub spec fn PagedHeap.policy(self) -> Policy { @collector.policy }
 
 // The step paused exactly if the stop rule said to, given the heap's policy and real dirty counts.

@@ -99,6 +99,7 @@ pub fn Collector.step(edit self, edit space: Space, budget: Size) -> Step {
   spec was_in_order = (old self).is_in_order(old space)
 
   claim result.work <= budget
+  claim space.dirty.count() <= (old space).dirty.count()
   claim if result.pause is some(pause) {
     pause.work <= pause.dirty_pages * space.page_words() + @policy.trace_limit
   }
@@ -136,6 +137,7 @@ fn Collector.advance(edit self, edit space: Space, budget: Size) -> Step {
   spec was_in_order = (old self).is_in_order(old space)
 
   claim result.work <= budget
+  claim space.dirty.count() <= (old space).dirty.count()
   claim if result.pause is some(pause) {
     pause.work <= pause.dirty_pages * space.page_words() + @policy.trace_limit
   }
@@ -172,6 +174,7 @@ fn Collector.advance(edit self, edit space: Space, budget: Size) -> Step {
 
   while edit @state is :catching_up(catch_up, round) {
     decreases @rounds_left()
+    invariant space.dirty.count() <= (old space).dirty.count()
     invariant (old self).is_marking() == @is_marking() and @state is :idle | :catching_up(_, _)
     invariant if is_in_order { @is_set_up(space) and @has_spent(space, old self, 0) }
     invariant if is_in_order {
@@ -219,7 +222,7 @@ fn Collector.pause(
     @is_set_up(space) and @has_work_in_phase(space) and space.dirty.count() == 0
   }
 
-  claim result.dirty_pages == (old space).dirty.count()
+  claim space.dirty.count() <= result.dirty_pages == (old space).dirty.count()
   claim result.reason == reason and result.backlogs == backlogs
   claim @phase() == if result.has_finished { :sweeping } else { :marking }
   claim if was_sound and not result.has_finished {

@@ -50,6 +50,7 @@ pub fn Round.run(edit self, edit space: Space, edit marker: Marker, budget: Size
 
   // It clears the flags of its own pages, and no others.
   claim space.dirty.count() - @pages_left == (old space).dirty.count() - old @pages_left
+  claim @pages_left <= old @pages_left
   claim space.dirty.pages() == (old space).dirty.pages()
   claim if (old self).is_sound(old space, old marker) {
     @is_sound(space, marker) and space.has_same_contents(old space)
