@@ -13,9 +13,6 @@
   gets a long pause (49 ms in a 512 MB heap), since SPEC.md says to pause when the backlog stops
   shrinking. The default policy is in words, and doesn't shrink with the page, so tiny pages can leave
   a pause more than 8 + 4n/3.
-- **Should a new object dirty its pages?** Here it does, as on real hardware, though it has no links
-  to find yet. So allocating 100 MB during catch-up made the next `step()` take 71 ms. Leaving them
-  clean would spare that, and would change the dirty counts that callers see.
 - **Is an object's address part of the contract?** SPEC.md doesn't say, but callers can read it, and
   it decides which pages get dirty and when `NoRoom` comes. So tuning kept every address. Starting
   again from address 0 after each sweep would leave the top of the heap untouched, and might save a
@@ -23,7 +20,8 @@
 
 ## Rules that must always hold
 1. An object that I can reach from a root is never freed or changed, wherever I move links between
-   steps, and whichever page edges it straddles.
+   steps, and whichever page edges it straddles, even if its only link is in an object made during the
+   collection.
 2. A page that I write during or after its rescan is rescanned again, since its flag is cleared
    first.
 3. Catch-up ends when the dirty count meets the target, fails to fall or reaches the round limit,
@@ -34,11 +32,12 @@
 6. An object that has been freed can't be read, written or linked, even once its memory is reused.
 7. An object of a separately made heap never reads or changes anything in this heap, and is never
    linked into it.
+8. Making an object never adds to the dirty count.
 
 ## Other rules
 - If several reasons to end catch-up hold at once, the one reported is the first in rule 3.
 - The first dirty count is taken before any round, so a quiet program gets no rounds at all.
-- Every write dirties its page, even one of data, of an unchanged value or of a new object.
+- Every write dirties its page, even one of data, of an unchanged value or in a new object.
 - A new object goes in the first gap that fits after the last one made, or else the first in the heap.
 - A freed object's words can't be reused until the sweep has passed them. It leaves `object_count` when
   the sweep passes its first word, and `used_words` counts whatever is left of it.

@@ -51,7 +51,7 @@ demo/main.stet shows the backlog falling (`stet build demo/main.stet -o tmp/demo
 | Call | What it does |
 |-|-|
 | `PagedHeap.new(layout, policy)` | Makes a heap of `pages` pages of `page_words` 64-bit words (512 by default), up to 2^32 words. The policy is optional. |
-| `allocate(links, data)` | Makes an object, or fails with `NoRoom`. It never collects, and objects never move. |
+| `allocate(links, data)` | Makes an object, or fails with `NoRoom`. It never collects or dirties a page, and objects never move. |
 | `root`, `link`, `data`, and `set_` for each | Read and write by index. An index out of range panics, a collected object fails with `Freed`, and another heap's with `Foreign`. |
 | `start_collection()` | Begins a collection, unless one is under way. |
 | `step()` | Does a little work, and the pause if it's due, and reports both. In catch-up it rescans four more pages for each one that was just dirtied, so it gains on the program. |
@@ -83,7 +83,8 @@ and each 64 words that are swept.
 With `step()`, the default policy and pages of 512 words or more, a program that dirties at most n
 pages between steps is paused for at most 8 + 4n/3 pages and `trace_limit` words, whatever the heap's
 size. Smaller pages can leave more of them for the pause, unless `trace_limit` is scaled down too.
-A new object's pages all count toward n, and toward the next step's budget.
+Only the pages that the program writes count toward n, and toward the next step's budget. Making an
+object dirties none, whatever its size.
 
 bench/main.stet (`stet build bench/main.stet -o tmp/bench`) has four million live objects in 384 MB,
 and makes 4 or 64 random writes between steps. On one machine, a typical step took under 0.1 ms, and
@@ -131,8 +132,9 @@ These hold for any layout, any policy and any order of calls, on the tuned code 
 - **Catch-up ends exactly when the dirty count meets the target, fails to fall or reaches the round
   limit,** and reports the first of those that holds. The counts are the real ones at the end of each
   round, and the policy is the one that the heap was made with.
-- **While a collection is marking, every write dirties its page,** and `allocate` dirties all of the new
-  object's. Taking a page to rescan clears its flag and no other. At other times no page is dirty.
+- **While a collection is marking, every write dirties its page,** in a new object too, and no other
+  page. Taking a page to rescan clears its flag and no other. At other times no page is dirty.
+- **`allocate` leaves every flag as it was,** and no call but a write adds to the dirty count.
 - **The work that `step_within` reports is within its budget,** apart from the pause's. A pause reports
   at most its dirty pages' words and `trace_limit`.
 - **A pause has at most 8 + 4n/3 dirty pages,** on the terms above, if all of that collection's steps
@@ -159,7 +161,7 @@ build.
   between tiny steps, with pages of 1 to 64 words, and are compared with a plain graph after every step.
 - `allocate` fails only if no gap is long enough, and picks the next one that is. That, `object_count`,
   `used_words` and each step's reported work are compared with the plain heap in tests/plain.tests.
-  test/load.sh also checks the whole 1 GB run against its answers before tuning.
+  test/load.sh also checks the whole 1 GB run against the answers of the untuned code.
 - What `allocate` remembers of failed searches never hides a gap, and asking a full heap for room after
   every step doesn't hold a program up (test/full_heap.stet).
 - Another heap's object doesn't make a call panic, whatever index is given with it as an owner.

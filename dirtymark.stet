@@ -145,7 +145,8 @@ pub fn PagedHeap.phase(self) -> Phase { @collector.phase() }
 pub fn PagedHeap.dirty_pages(self) -> Size { @space.dirty.count() }
 
 // Makes an object whose links are none and whose data is 0. It takes two more words for its header.
-// This never collects, so link the object from a root at any time before the next step.
+// This dirties no page and never collects, so link the object from a root at any time before the
+// next step.
 pub fn PagedHeap.allocate(edit self, links: Size, data: Size = 0) -> Object fails NoRoom {
   claim if (old self).is_sound() { @has_kept(old self, none) } by {
     prove every owner: Int {
@@ -166,11 +167,7 @@ pub fn PagedHeap.allocate(edit self, links: Size, data: Size = 0) -> Object fail
   }
 
   claim if succeeds { @owns(result) }
-  claim if succeeds {
-    every word in Int(result.address)..result.address + header_words + links + data {
-      @will_notice(word)
-    }
-  }
+  claim identical(@space.dirty, old @space.dirty)
 
   address = @space.allocate(links, data) else fail NoRoom { links, data }
   proof if (old self).is_sound() {

@@ -120,10 +120,7 @@ pub fn Space.new(pages: Size, page_words: Size, roots: Size) -> Space {
 // and allocating can't keep marking from ending.
 pub inline fn Space.allocate(edit self, links: Size, data: Size) -> Size? {
   claim if (old self).is_sound() { @is_sound() and @has_same_garbage(old self) }
-  claim @has_only_dirtied(old self) and @renewals_left() <= (old self).renewals_left()
-  claim if result is some(address) and @is_watched {
-    every word in address..address + header_words + links + data { @is_dirty(word) }
-  }
+  claim @renewals_left() <= (old self).renewals_left()
 
   claim if (old self).is_sound() {
     if result is some(address) {
@@ -145,10 +142,7 @@ inline fn Space.cut_object(edit self, links: Size, data: Size) -> Size {
 
   claim if was_sound { @is_sound() and @has_added(old self, result, links, data) }
   claim if was_sound { @has_same_garbage(old self) }
-  claim @has_only_dirtied(old self) and @renewals_left() <= (old self).renewals_left()
-  claim if @is_watched {
-    every word in result..result + header_words + links + data { @is_dirty(word) }
-  }
+  claim @renewals_left() <= (old self).renewals_left()
 
   address = @next_fit
   @next_fit = address + header_words + links + data
@@ -287,12 +281,10 @@ pub inline fn Space.record_run(edit self) {
   @run_start = @next_fit
 }
 
-// Keeps the newest object through this collection, and dirties its pages.
+// Keeps the newest object through this collection. Its pages stay as they are, since it has no link
+// to find until the program writes one.
 fn Space.adopt(edit self, object: Size) {
-  claim @has_only_dirtied(old self) and @renewals_left() <= (old self).renewals_left()
-  claim if @is_watched {
-    every word in object..@next_fit { @is_dirty(word) }
-  }
+  claim @renewals_left() <= (old self).renewals_left()
 
   claim every word: Int {
     @marks.is_set(word) == ((old @marks).is_set(word) or (word >= 0 and word / 2 == object / 2))
@@ -305,15 +297,7 @@ fn Space.adopt(edit self, object: Size) {
   }
 
   @marks.add(object)
-  if @is_watched {
-    @renew(object)
-    first = @page_of(object)
-    for page in first..@page_of(@next_fit - 1) + 1 {
-      invariant @has_only_dirtied(old self) and every done in first..page { @dirty.has(done) }
-
-      @dirty.add(u32(page))
-    }
-  }
+  if @is_watched { @renew(object) }
 }
 
 pub fn Space.used_words(self) -> Size { @recorded_words + @next_fit - @run_start }

@@ -18,11 +18,12 @@ test "a write dirties only its own page, and only while pages are watched" {
   expect space.dirty.count() == 1 and space.dirty.has(1)
 }
 
-test "a new object dirties every page that it's on" {
+test "a new object leaves each page that it's on as it was, clean or dirty" {
   var space = Space.new(pages: 4, page_words: 8, roots: 13)
   space.is_watched = true
+  space.write(14, 0)
   expect space.allocate(8, 0) == 15
-  expect List.filled_by(4, page => space.dirty.has(page)) == [false, true, true, true]
+  expect List.filled_by(4, page => space.dirty.has(page)) == [false, true, false, false]
 }
 
 test "a short run of any length is cleared" {

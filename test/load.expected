@@ -15,12 +15,12 @@ pause (target_met) after [11225, 1778, 286, 52, 10]: 6 pages
 pause (target_met) after [429, 72, 14]: 0 pages
 pause (target_met) after [9874, 1575, 257, 43, 12]: 5 pages
 pause (target_met) after [2398, 397, 63, 10]: 0 pages
-pause (target_met) after [10620, 1672, 270, 48, 12]: 8 pages
-pause (target_met) after [1707, 277, 47, 11]: 0 pages
+pause (target_met) after [10619, 1672, 270, 48, 12]: 8 pages
+pause (target_met) after [1707, 277, 51]: 7 pages
 pause (target_met) after [11096, 1766, 295, 54, 13]: 6 pages
 pause (target_met) after [1008, 166, 27]: 8 pages
-pause (target_met) after [11758, 1868, 316, 51, 11]: 5 pages
+pause (target_met) after [11756, 1868, 316, 51, 11]: 5 pages
 pause (target_met) after [309, 56, 11]: 0 pages
-pause (stopped_falling) after [10062, 1618, 272, 48, 9]: 10 pages
-pause (target_met) after [2288, 366, 64, 16]: 0 pages
-7624548 objects at the end, digest 812b5a8918402a37
+pause (target_met) after [10060, 1618, 272, 48, 9]: 5 pages
+pause (target_met) after [2287, 366, 68, 10]: 0 pages
+7624548 objects at the end, digest 5a05bc3733ef2c39

@@ -78,11 +78,7 @@ pub fn PlainHeap.allocate(edit self, links: Size, data: Size) -> Size? {
     is_marked: @is_marking() or @awaits_sweep(address),
   }
 
-  for at in address..address + size {
-    @owners[at] = address
-    @touch(at)
-  }
-
+  for at in address..address + size { @owners[at] = address }
   address
 }
 
