@@ -47,8 +47,9 @@ pub spec fn Space.has_same_garbage(self, before: Space) -> Bool {
 // Whether `used` is up to date.
 pub spec fn Space.is_recorded(self) -> Bool { @run_start == @next_fit }
 
+// The run is short, so the step that has to record it is never held up.
 pub spec fn Space.is_sound(self) -> Bool {
-  @agrees_with_plan() and @run_end - @next_fit <= short_run_words
+  @agrees_with_plan() and @run_end - @run_start <= short_run_words
 }
 
 // This also holds while a long run is open, which is only until its one object is made.
@@ -216,8 +217,8 @@ pub spec fn Space.has_same_marks(self, before: Space) -> Bool {
 // A run has just been opened for an object of this size.
 spec fn Space.has_run_for(self, size: Int) -> Bool {
   @next_fit + size <= @run_end
-    and (@run_end - @next_fit <= short_run_words
-      or (@next_fit + size == @run_end and every stretch in 0..@crossings.size {
+    and (@run_end - @run_start <= short_run_words
+      or (@is_recorded() and @next_fit + size == @run_end and every stretch in 0..@crossings.size {
         if @next_fit < stretch * stretch_words < @run_end { @crossings[stretch] == @next_fit }
       }))
 }
