@@ -132,7 +132,11 @@ pub inline fn Space.allocate(edit self, links: Size, data: Size) -> Size? {
 
   size = header_words + links + data
   if @next_fit + size > @run_end and not @open_run(size) { return none }
-  @cut_object(links, data)
+  address = @cut_object(links, data)
+
+  // This takes time by the object's size, so it mustn't be left for a step or a pause.
+  if size > short_run_words { @record_run() }
+  address
 }
 
 // Makes an object at the start of what's left of the run.
@@ -140,7 +144,10 @@ inline fn Space.cut_object(edit self, links: Size, data: Size) -> Size {
   spec was_sound =
     (old self).agrees_with_plan() and (old self).has_run_for(header_words + links + data)
 
-  claim if was_sound { @is_sound() and @has_added(old self, result, links, data) }
+  claim if was_sound {
+    @agrees_with_plan() and @has_added(old self, result, links, data)
+  }
+
   claim if was_sound { @has_same_garbage(old self) }
   claim @renewals_left() <= (old self).renewals_left()
 
@@ -272,8 +279,7 @@ inline fn clear_short_run(edit run: [u64]) {
 // Brings `used` up to date, so call it before reading that.
 pub inline fn Space.record_run(edit self) {
   claim @is_recorded()
-  claim if (old self).is_sound() { @is_sound() }
-  claim if (old self).is_sound() { @has_same_garbage(old self) }
+  claim if (old self).agrees_with_plan() { @agrees_with_plan() and @has_same_garbage(old self) }
 
   if @run_start == @next_fit { return }
   @used.add_range(@run_start, @next_fit)

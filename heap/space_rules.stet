@@ -52,7 +52,7 @@ pub spec fn Space.is_sound(self) -> Bool {
   @agrees_with_plan() and @run_end - @run_start <= short_run_words
 }
 
-// This also holds while a long run is open, which is only until its one object is made.
+// This also holds while a long run is open, which is only until its one object is recorded.
 spec fn Space.agrees_with_plan(self) -> Bool {
   @sizes_agree()
     and @plan.is_valid()
