@@ -1,22 +1,7 @@
 # Notes
 
 ## Open questions
-- **What if the pause can't be both final and brief?** A program can hide a structure of any size
-  by moving its only link between steps, and the pause is then the first to see it. SPEC.md asks
-  both that the pause finishes and that it's brief. Here brief wins: a pause that has traced
-  `trace_limit` words gives up, marking goes on in steps, and a new catch-up follows, with its own
-  count of rounds. Ordinary code can do this: reversing a list of four million objects in place, 3000
-  a turn, got 456 brief pauses in one collection. A very large `trace_limit` gives exactly one.
-- **How brief is brief?** SPEC.md gives no number. Here a pause reads the dirty pages and at most
-  `trace_limit` more words, whatever the heap's size. `step` works harder when the program writes
-  faster, so that few pages are left. `step_within` doesn't, and a program that outruns its budget
-  gets a long pause (49 ms in a 512 MB heap), since SPEC.md says to pause when the backlog stops
-  shrinking. The default policy is in words, and doesn't shrink with the page, so tiny pages can leave
-  a pause more than 8 + 4n/3.
-- **Is an object's address part of the contract?** SPEC.md doesn't say, but callers can read it, and
-  it decides which pages get dirty and when `NoRoom` comes. So tuning kept every address. Starting
-  again from address 0 after each sweep would leave the top of the heap untouched, and might save a
-  third of the memory of a program that collects at 60% full.
+None.
 
 ## Rules that must always hold
 1. An object that I can reach from a root is never freed or changed, wherever I move links between
@@ -38,7 +23,10 @@
 - If several reasons to end catch-up hold at once, the one reported is the first in rule 3.
 - The first dirty count is taken before any round, so a quiet program gets no rounds at all.
 - Every write dirties its page, even one of data, of an unchanged value or in a new object.
-- A new object goes in the first gap that fits after the last one made, or else the first in the heap.
+- A pause that gives up at `trace_limit` is followed by a new catch-up, with its own count of rounds. So
+  one collection can have many brief pauses. A very large `trace_limit` gives exactly one.
+- Today a new object goes in the first gap that fits after the last one made, or else the first in the
+  heap. That isn't promised, and may change.
 - A freed object's words can't be reused until the sweep has passed them. It leaves `object_count` when
   the sweep passes its first word, and `used_words` counts whatever is left of it.
 - `set_link` checks its owner, then its index and then its target, and `set_root` its index and then its

@@ -51,11 +51,11 @@ demo/main.stet shows the backlog falling (`stet build demo/main.stet -o tmp/demo
 | Call | What it does |
 |-|-|
 | `PagedHeap.new(layout, policy)` | Makes a heap of `pages` pages of `page_words` 64-bit words (512 by default), up to 2^32 words. The policy is optional. |
-| `allocate(links, data)` | Makes an object, or fails with `NoRoom`. It never collects or dirties a page, and objects never move. |
+| `allocate(links, data)` | Makes an object, or fails with `NoRoom`. It never collects or dirties a page. Objects never move or overlap, but where one goes isn't promised. |
 | `root`, `link`, `data`, and `set_` for each | Read and write by index. An index out of range panics, a collected object fails with `Freed`, and another heap's with `Foreign`. |
 | `start_collection()` | Begins a collection, unless one is under way. |
 | `step()` | Does a little work, and the pause if it's due, and reports both. In catch-up it rescans four more pages for each one that was just dirtied, so it gains on the program. |
-| `step_within(budget)` | The same with a fixed budget. If the program outruns it, catch-up stalls, and the pause has the whole backlog to rescan. |
+| `step_within(budget)` | The same with a fixed budget. If the program outruns it, catch-up stalls, and the pause has the whole backlog to rescan, so it can be long. |
 | `collect()` | Frees all garbage at once, as you might after `NoRoom`. It isn't brief. To avoid that, start a collection, and ask again after each step. |
 | `has`, `link_count`, `data_count` | Describe an object. |
 | `phase`, `dirty_pages`, `object_count`, `used_words` | Describe the heap. |
@@ -82,7 +82,9 @@ and each 64 words that are swept.
 ## How brief the pause is
 With `step()`, the default policy and pages of 512 words or more, a program that dirties at most n
 pages between steps is paused for at most 8 + 4n/3 pages and `trace_limit` words, whatever the heap's
-size. Smaller pages can leave more of them for the pause, unless `trace_limit` is scaled down too.
+size. Smaller pages can pass that bound, unless `trace_limit` is scaled down too. So can a program that
+outruns `step_within`: one got a pause of 49 ms in a 512 MB heap.
+
 Only the pages that the program writes count toward n, and toward the next step's budget. Making an
 object dirties none, whatever its size.
 
@@ -164,7 +166,9 @@ build.
   test/load.sh also checks the whole 1 GB run against the answers of the untuned code.
 - What `allocate` remembers of failed searches never hides a gap, and asking a full heap for room after
   every step doesn't hold a program up (test/full_heap.stet).
-- Another heap's object doesn't make a call panic, whatever index is given with it as an owner.
+- Another heap's object is refused as an owner before any index is looked at, so that doesn't panic. It
+  never equals one of this heap's freed objects.
+- Making a 100 MB object during catch-up changes no later step's work, and no pause.
 - Proper calls don't panic, even in a heap that's full to its last word, and an index out of range does.
 - The example above runs in a new program that adds the package, with only the grant that's shown
   (test/import.sh).
