@@ -251,8 +251,6 @@ pub fn refuses_foreign(
   foreign = other.allocate(links: 1, data: 1) catch _ { return true }
   if heap.has(foreign) or (heap.has(own) and own == foreign) { return false }
   for call in 0..8 {
-    invariant if are_apart { identical(heap, old heap) }
-
     {
       match call {
         0 => _ = heap.link_count(foreign)

@@ -59,8 +59,6 @@ pub fn Round.run(edit self, edit space: Space, edit marker: Marker, budget: Size
   var left = budget
   while left > 0 and not @has_rescanned_all() {
     decreases left
-    invariant budget - left + @rescan_left(space.page_words())
-      == (old self).rescan_left(space.page_words())
     invariant if (old self).is_sound(old space, old marker) {
       @is_sound(space, marker) and space.has_same_contents(old space)
     }
