@@ -104,7 +104,8 @@ or so calls. These are the middle of three runs on one shared machine:
 | The longest step that paused | 0.61 ms | 0.22 ms |
 | Peak memory | 1097 MB | 1074 MB |
 
-Much of what's left is the program's own wait for memory as it follows links.
+Much of what's left is the program's own wait for memory as it follows links. Checking each object's
+heap came later, and adds no memory and about 4% to the run, which is less than runs vary by.
 
 `PagedHeap.new` reserves the whole heap, and the program stops if the system refuses that much. A heap
 takes memory as allocation first reaches it, so a program that runs for long enough takes all of it,
