@@ -5,19 +5,23 @@ None.
 
 ## Rules that must always hold
 1. An object that I can reach from a root is never freed or changed, wherever I move links between
-   steps, and whichever page edges it straddles, even if its only link is in an object made during the
-   collection.
+   steps or tends, and whichever page edges it straddles, even if its only link is in an object made
+   during the collection.
 2. A page that I write during or after its rescan is rescanned again, since its flag is cleared
    first.
 3. Catch-up ends when the dirty count meets the target, fails to fall or reaches the round limit,
    and at no other time.
-4. I'm never held up for long. A step keeps to its budget, and a pause to the dirty pages and
-   `trace_limit`. Asking a full heap for room again doesn't search all of it again.
+4. I'm never held up for long. A step keeps to its budget, a tend to that plus `extra_limit` whatever
+   I've made, and a pause to the dirty pages and `trace_limit`. Asking a full heap for room again doesn't
+   search all of it again.
 5. Every collection ends, and frees all that was unreachable when it began, unless I link it again.
 6. An object that has been freed can't be read, written or linked, even once its memory is reused.
 7. An object of a separately made heap never reads or changes anything in this heap, and is never
    linked into it.
-8. Making an object never adds to the dirty count.
+8. Making an object never adds to the dirty count, collects or begins a collection. It fails only if no
+   gap is long enough.
+9. A collection that I tend ends before I've made half its room, so long as I make at most a hundredth of
+   that room between tends, no tend is behind and no pause gives up.
 
 ## Other rules
 - If several reasons to end catch-up hold at once, the one reported is the first in rule 3.
@@ -25,8 +29,15 @@ None.
 - Every write dirties its page, even one of data, of an unchanged value or in a new object.
 - A pause that gives up at `trace_limit` is followed by a new catch-up, with its own count of rounds. So
   one collection can have many brief pauses. A very large `trace_limit` gives exactly one.
-- Today a new object goes in the first gap that fits after the last one made, or else the first in the
-  heap. That isn't promised, and may change.
+- A new object goes in the first gap that fits after the last one of its size class, or else the first
+  in the heap. Every class starts again from the bottom when a collection ends.
+- A tend begins a collection exactly when none is under way, and either I've made at least one word and
+  `start_share` of what was free when the last one ended, or a request has failed since it began.
+- A tend's extra is in proportion to the words that I've made during the collection. What's over
+  `extra_limit` is owed to later tends, until the collection ends, and a tend that leaves any is behind.
+- A tend that stops at a pause doesn't owe the extra that it had no time to use, so a pause alone never
+  makes it behind.
+- Steps pay off nothing that tends owe.
 - A freed object's words can't be reused until the sweep has passed them. It leaves `object_count` when
   the sweep passes its first word, and `used_words` counts whatever is left of it.
 - `set_link` checks its owner, then its index and then its target, and `set_root` its index and then its
