@@ -158,7 +158,11 @@ fn Collector.advance(edit self, edit space: Space, budget: Size) -> Step {
   spec is_sound = is_in_order and @is_sound(space)
   if edit @state is :sweeping(sweeper) {
     work = sweeper.sweep(edit space, budget)
-    if space.is_swept() { @state = :idle }
+    if space.is_swept() {
+      space.rewind()
+      @state = :idle
+    }
+
     return Step { work }
   }
 

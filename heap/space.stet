@@ -9,6 +9,10 @@
 //
 // The object at address 0 is the table of roots. It's in paged memory like any other, so a pause
 // only has to look at the roots that have changed.
+//
+// Each size class fills the heap's gaps in order from the bottom, and starts again when a
+// collection ends. So small objects reuse the low gaps, and never follow a large one up into open
+// space.
 import ./bitmap { Bitmap, block_words, run_starts }
 import ./dirty_pages { DirtyPages }
 import ./gaps { Gaps }
@@ -29,10 +33,13 @@ pub const max_words = 1 << 32
 // The memory grows by about this many words at a time.
 const growth_words = 4096
 
-// An object of up to `small_words` can start a run of up to `short_run_words`. Both fit in one
-// window of a bitmap.
+// Objects of up to `small_words` are one size class, and are cut from runs of up to
+// `short_run_words`. Both fit in one window of a bitmap.
 const small_words = 32
 const short_run_words = block_words - 1
+
+// A larger object's class is the power of two that its size rounds up to.
+const size_classes = 64
 
 // A search that goes further than this is left to `gaps`, which remembers where it failed.
 const region_words = 1024
@@ -69,10 +76,12 @@ pub type Space {
   // short run. Other entries are stale.
   crossings: List<u32>,
   // New objects are cut in order from a run of free words. Those in run_start..next_fit aren't in
-  // `used` yet, and next_fit..run_end is all zeros. The next search for a gap begins at `next_fit`.
+  // `used` yet, and next_fit..run_end is all zeros. A small object's search begins at `next_fit`.
   run_start: Address = 0,
   next_fit: Address = 0,
   run_end: Address = 0,
+  // Where the search begins for each class of larger objects.
+  next_large_fit: [Size; size_classes] = [0; size_classes],
   pub readonly serials: Serials,
   // How many words `used` has.
   recorded_words: Int = 0,
@@ -131,12 +140,53 @@ pub inline fn Space.allocate(edit self, links: Size, data: Size) -> Size? {
   }
 
   size = header_words + links + data
+  if size > small_words { return @allocate_large(links, data) }
   if @next_fit + size > @run_end and not @open_run(size) { return none }
-  address = @cut_object(links, data)
+  @cut_object(links, data)
+}
 
-  // This takes time by the object's size, so it mustn't be left for a step or a pause.
-  if size > short_run_words { @record_run() }
+// Gives an object a run of its own, and then goes back to where the small ones had got to.
+fn Space.allocate_large(edit self, links: Size, data: Size) -> Size? {
+  claim if (old self).is_sound() { @is_sound() and @has_same_garbage(old self) }
+  claim @renewals_left() <= (old self).renewals_left()
+
+  claim if (old self).is_sound() {
+    if result is some(address) {
+      @has_added(old self, address, links, data)
+    } else {
+      @holds_same(old self) and @has_same_marks(old self) and @renewed == old @renewed
+    }
+  }
+
+  size = header_words + links + data
+  class = (size - 1).bit_width()
+  next_small_fit = @next_fit
+  @record_run()
+  if not @open_exact_run(size, from: @next_large_fit[class]) { return none }
+  address = @cut_object(links, data)
+  @next_large_fit[class] = address + size
+
+  // Recording it takes time by the object's size, so that mustn't be left for a step or a pause.
+  @close_run(next_small_fit)
   address
+}
+
+// Sends every size class back to the bottom of the heap.
+pub fn Space.rewind(edit self) {
+  claim if (old self).is_sound() { @is_sound() and @has_same_garbage(old self) }
+
+  @close_run(next_fit: 0)
+  @next_large_fit.fill(0)
+}
+
+// Records the run and gives up the rest of it. The next small object's search begins at `next_fit`.
+fn Space.close_run(edit self, next_fit: Address) {
+  claim if (old self).agrees_with_plan() and next_fit <= @words.size {
+    @is_sound() and @has_same_garbage(old self)
+  }
+
+  @record_run()
+  (@run_start, @next_fit, @run_end) = (next_fit, next_fit, next_fit)
 }
 
 // Makes an object at the start of what's left of the run.
@@ -185,11 +235,12 @@ inline fn Space.cut_object(edit self, links: Size, data: Size) -> Size {
   address
 }
 
-// Starts a run at the next gap that has room for `size` words, or returns false. Sizes and gaps are
-// too varied to predict, so for a small object this hardly branches on either.
+// Starts a run at the next gap that has room for a small object, or returns false. Sizes and gaps
+// are too varied to predict, so this hardly branches on either.
 fn Space.open_run(edit self, size: Int) -> Bool {
-  spec was_sound = (old self).is_sound() and size >= header_words
+  spec was_sound = (old self).is_sound()
 
+  require header_words <= size <= small_words
   claim if was_sound {
     if result { @agrees_with_plan() and @has_run_for(size) } else { @is_sound() }
   }
@@ -199,25 +250,23 @@ fn Space.open_run(edit self, size: Int) -> Bool {
   }
 
   @record_run()
-  if size <= small_words {
-    var from = @next_fit
-    end = min(from + region_words, @words.size)
-    while from + 3 * block_words <= end {
-      prefetch_lines(@words, from + prefetch_words, block_words)
-      fits = run_starts<5>(~@used.window(from), size)
-      if fits != 0 {
-        start = from + fits.trailing_zeros()
-        prove has_bit(fits, start - from)
-        prove every word in start..start + size { not @used.is_set(word) }
-        @open_short_run(start, size)
-        return true
-      }
-
-      from += block_words - size + 1
+  var from = @next_fit
+  end = min(from + region_words, @words.size)
+  while from + 3 * block_words <= end {
+    prefetch_lines(@words, from + prefetch_words, block_words)
+    fits = run_starts<5>(~@used.window(from), size)
+    if fits != 0 {
+      start = from + fits.trailing_zeros()
+      prove has_bit(fits, start - from)
+      prove every word in start..start + size { not @used.is_set(word) }
+      @open_short_run(start, size)
+      return true
     }
+
+    from += block_words - size + 1
   }
 
-  @open_exact_run(size)
+  @open_exact_run(size, from: @next_fit)
 }
 
 // Starts a run at a gap that has at least `size` words, and takes as much of it as a window shows.
@@ -235,8 +284,9 @@ inline fn Space.open_short_run(edit self, start: Size, size: Int) {
   (@run_start, @next_fit, @run_end) = (start, start, end)
 }
 
-// Starts a run that's just long enough for one object, of any size and anywhere in the heap.
-fn Space.open_exact_run(edit self, size: Int) -> Bool {
+// Starts a run that's just long enough for one object, in the first gap after `from` that has room,
+// or else the first in the heap.
+fn Space.open_exact_run(edit self, size: Int, from: Size) -> Bool {
   spec was_sound =
     (old self).is_sound() and size >= header_words and old @run_start == old @next_fit
 
@@ -249,7 +299,7 @@ fn Space.open_exact_run(edit self, size: Int) -> Bool {
   }
 
   if size > @size { return false }
-  gap = @gaps.find(@used, size, @next_fit) else @gaps.find(@used, size, 0)
+  gap = @gaps.find(@used, size, from) else @gaps.find(@used, size, 0)
   start = gap else return false
   end = start + size
   @words[start..min(end, @words.size)].fill(0)

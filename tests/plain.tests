@@ -13,7 +13,8 @@ pub data PlainHeap {
   objects: Map<Int, Cell> = Map(),
   // The object that each word belongs to.
   owners: List<Size?>,
-  next_fit: Size = 0,
+  // For each size class, where its last object ended, if it has had one since a collection ended.
+  next_fit: Map<Int, Size> = Map(),
   last_serial: Int = 0,
   phase: Phase = :idle,
   // The dirty pages, oldest first.
@@ -68,8 +69,10 @@ fn PlainHeap.find_gap(self, size: Size, from: Size) -> Size? {
 
 pub fn PlainHeap.allocate(edit self, links: Size, data: Size) -> Size? {
   size = 2 + links + data
-  address = @find_gap(size, @next_fit) else try @find_gap(size, 0)
-  @next_fit = address + size
+  var class = 32
+  while class < size { class *= 2 }
+  address = @find_gap(size, @next_fit.get(class) else 0) else try @find_gap(size, 0)
+  @next_fit[class] = address + size
   @last_serial += 1
   @objects[address] = Cell {
     serial: @last_serial,
@@ -221,6 +224,11 @@ fn PlainHeap.sweep(edit self, budget: Size) -> Size {
   }
 
   @swept = end
-  if end == @owners.size { @phase = :idle }
+  if end == @owners.size { @end_collection() }
   work
+}
+
+fn PlainHeap.end_collection(edit self) {
+  @phase = :idle
+  @next_fit.clear()
 }
