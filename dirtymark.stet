@@ -13,8 +13,10 @@ part promises
 
 pub type Policy = collector.Policy
 pub type StepWork = collector.StepWork
+pub type StartShare = collector.StartShare
 pub type Phase = collector.Phase
 pub type Step = collector.Step
+pub type Tend = collector.Tend
 pub type Pause = collector.Pause
 pub type StopReason = catch_up.StopReason
 
@@ -67,7 +69,7 @@ pub type PagedHeap {
   // collection on.
   claim every pub method { @policy() == (old self).policy() and @layout == old @layout }
   claim every pub method { @id == old @id }
-  claim every pub method except [start_collection, step, step_within, collect] {
+  claim every pub method except [tend, start_collection, step, step_within, collect] {
     @has_not_stepped(old self)
   }
   // Only a write gives the collector a page to rescan. Each claims that it's just its own.
@@ -87,10 +89,15 @@ pub fn PagedHeap.new(layout: Layout, policy: Policy = Policy {}) -> PagedHeap us
 
   id = u32(random_id(1 << 32))
   space = Space.new(layout.pages, layout.page_words, layout.roots)
-  PagedHeap { layout, id, collector: Collector.new(policy, space.size), space }
+  PagedHeap { layout, id, collector: Collector.new(policy, space), space }
 }
 
-// Begins a collection, unless one is under way. Only steps move it forward.
+// Call this between the program's turns, in place of `start_collection` and `step`. It begins a
+// collection once the program has used up the policy's `start_share` of the free words, or has been
+// refused room. Any object that isn't reachable from a root may be freed.
+pub fn PagedHeap.tend(edit self) -> ignorable Tend { @collector.tend(edit @space) }
+
+// Begins a collection, unless one is under way. Only steps and tends move it forward.
 pub fn PagedHeap.start_collection(edit self) {
   claim @phase() != :idle and ((old self).phase() == :idle or identical(self, old self))
   claim if (old self).is_sound() { @has_only_freed(old self) }
@@ -146,7 +153,7 @@ pub fn PagedHeap.dirty_pages(self) -> Size { @space.dirty.count() }
 
 // Makes an object whose links are none and whose data is 0. It takes two more words for its header.
 // This dirties no page and never collects, so link the object from a root at any time before the
-// next step.
+// next step or tend.
 pub fn PagedHeap.allocate(edit self, links: Size, data: Size = 0) -> Object fails NoRoom {
   claim if (old self).is_sound() { @has_kept(old self, none) } by {
     prove every owner: Int {

@@ -10,7 +10,7 @@ import ./round { Round }
 import ./space { Space, max_words, root_table }
 import ./sweeper { Sweeper }
 
-part collector_rules, pacing_rules
+part tending, collector_rules, pacing_rules
 
 // This is more than any heap has work for.
 const unlimited = 1 << 56
@@ -20,6 +20,7 @@ const unlimited = 1 << 56
 const pace = 4
 
 pub type StepWork = Int where 1 <= it <= unlimited
+pub type StartShare = Int where 1 <= it <= 100
 
 // Work is counted in words that the collector looks at.
 pub data Policy {
@@ -32,6 +33,9 @@ pub data Policy {
   max_rounds: Size = 12,
   // The most work that a round or a pause does beyond rescanning its dirty pages.
   trace_limit: Size = 8192,
+  // A tend begins a collection once the program has made this percentage of the words that the last
+  // one left free.
+  start_share: StartShare = 50,
 }
 
 pub type Phase = idle | marking | catching_up | sweeping
@@ -56,13 +60,15 @@ pub type Collector {
   marker: Marker,
   state: State = :idle,
   dirty_after_step: Size = 0,
+  // The words that were free when a collection last began or ended.
+  room: Size,
 }
 
-pub fn Collector.new(policy: Policy, heap_words: Size) -> Collector {
+pub fn Collector.new(policy: Policy, space: Space) -> Collector {
   claim result.policy == policy and result.phase() == :idle
   claim result.marker.is_at_rest()
 
-  Collector { policy, marker: Marker.new(heap_words) }
+  Collector { policy, marker: Marker.new(space.size), room: space.free_words() }
 }
 
 pub fn Collector.phase(self) -> Phase {
@@ -81,6 +87,8 @@ pub fn Collector.start(edit self, edit space: Space) {
   }
 
   if @state is not :idle { return }
+  @restart_count(edit space)
+  space.has_refused = false
   space.is_watched = true
   @marker.start(edit space)
   @state = :marking
@@ -160,6 +168,7 @@ fn Collector.advance(edit self, edit space: Space, budget: Size) -> Step {
     work = sweeper.sweep(edit space, budget)
     if space.is_swept() {
       space.rewind()
+      @restart_count(edit space)
       @state = :idle
     }
 

@@ -86,6 +86,10 @@ pub type Space {
   // How many words `used` has.
   recorded_words: Int = 0,
   freed_objects: Size = 0,
+  // Tends go by these, and the collector resets them: the words made since a collection last began
+  // or ended, and whether a request has failed since one began.
+  pub made_words: Size = 0,
+  pub has_refused: Bool = false,
   pub readonly plan: ProofOnly<Plan>,
   // For each address, whether an object there has been renewed in this collection.
   pub readonly renewed: ProofOnly<List<Bool>>,
@@ -120,6 +124,7 @@ pub fn Space.new(pages: Size, page_words: Size, roots: Size) -> Space {
   }
 
   if space.allocate(roots, 0) != root_table { panic("the roots fit at the start of the heap") }
+  space.made_words = 0
   space
 }
 
@@ -203,6 +208,7 @@ inline fn Space.cut_object(edit self, links: Size, data: Size) -> Size {
 
   address = @next_fit
   @next_fit = address + header_words + links + data
+  @made_words += header_words + links + data
   stamp = @serials.issue()
   @words[address + 1] = u64(links) | (u64(data) << 32)
   @words[address] = stamp
@@ -284,8 +290,7 @@ inline fn Space.open_short_run(edit self, start: Size, size: Int) {
   (@run_start, @next_fit, @run_end) = (start, start, end)
 }
 
-// Starts a run that's just long enough for one object, in the first gap after `from` that has room,
-// or else the first in the heap.
+// Starts a run that's just long enough for one object, of any size and anywhere in the heap.
 fn Space.open_exact_run(edit self, size: Int, from: Size) -> Bool {
   spec was_sound =
     (old self).is_sound() and size >= header_words and old @run_start == old @next_fit
@@ -298,15 +303,23 @@ fn Space.open_exact_run(edit self, size: Int, from: Size) -> Bool {
     @holds_same(old self) and @has_same_marks(old self) and @has_same_garbage(old self)
   }
 
-  if size > @size { return false }
-  gap = @gaps.find(@used, size, from) else @gaps.find(@used, size, 0)
-  start = gap else return false
+  start = @find_gap(size, from) else {
+    @has_refused = true
+    return false
+  }
+
   end = start + size
   @words[start..min(end, @words.size)].fill(0)
   if end + 4 * block_words > @words.size { @grow_to(min(end + growth_words, @size)) }
   @crossings[start / stretch_words + 1..end.ceil_div(stretch_words)].fill(u32(start))
   (@run_start, @next_fit, @run_end) = (start, start, end)
   true
+}
+
+// Returns the first gap after `from` that has room for `size` words, or else the first in the heap.
+fn Space.find_gap(edit self, size: Int, from: Size) -> Size? {
+  if size > @size { return none }
+  @gaps.find(@used, size, from) else @gaps.find(@used, size, 0)
 }
 
 // This is `fill(0)` without a loop to mispredict. The stores that would go past the end are made to
@@ -357,6 +370,8 @@ fn Space.adopt(edit self, object: Size) {
 }
 
 pub fn Space.used_words(self) -> Size { @recorded_words + @next_fit - @run_start }
+
+pub fn Space.free_words(self) -> Size { @size - @used_words() }
 
 pub fn Space.object_count(self) -> Size { @serials.issued() - @freed_objects }
 

@@ -1,6 +1,6 @@
 // The heap and its collector, written with no thought for speed. The package has to give exactly
 // these answers, down to each address and each step's work. It shares no code with the package.
-import dirtymark { Layout, Pause, Phase, Policy, Step, StopReason }
+import dirtymark { Layout, Pause, Phase, Policy, Step, StopReason, Tend }
 
 // The object at address 0 is the table of roots, and a link to it stands for none.
 pub data Cell { serial: Int, links: List<Size>, data: List<u64>, is_marked: Bool = false }
@@ -33,12 +33,16 @@ pub data PlainHeap {
   swept: Size = 0,
   // What's left of dead objects that the sweep has begun to free.
   dead_words: Deque<Size> = Deque(),
+  free_at_end: Size = 0,
+  made_since_end: Size = 0,
+  has_failed_since_start: Bool = false,
 }
 
 pub fn PlainHeap.new(layout: Layout, policy: Policy) -> PlainHeap {
   owners = List<Size?>.filled(layout.pages * layout.page_words, none)
   var heap = PlainHeap { layout, policy, owners }
   _ = heap.allocate(layout.roots, 0)
+  heap.end_collection()
   heap
 }
 
@@ -71,7 +75,10 @@ pub fn PlainHeap.allocate(edit self, links: Size, data: Size) -> Size? {
   size = 2 + links + data
   var class = 32
   while class < size { class *= 2 }
-  address = @find_gap(size, @next_fit.get(class) else 0) else try @find_gap(size, 0)
+  gap = @find_gap(size, @next_fit.get(class) else 0) else @find_gap(size, 0)
+  if gap is none { @has_failed_since_start = true }
+  address = try gap
+  @made_since_end += size
   @next_fit[class] = address + size
   @last_serial += 1
   @objects[address] = Cell {
@@ -103,7 +110,15 @@ fn PlainHeap.touch(edit self, word: Size) {
 pub fn PlainHeap.start_collection(edit self) {
   if @phase != :idle { return }
   @phase = :marking
+  @has_failed_since_start = false
   @mark(0)
+}
+
+pub fn PlainHeap.tend(edit self) -> Tend {
+  share = (@free_at_end * @policy.start_share).ceil_div(100)
+  if @made_since_end >= max(share, 1) or @has_failed_since_start { @start_collection() }
+  step = @step()
+  Tend { work: step.work, pause: step.pause }
 }
 
 pub fn PlainHeap.collect(edit self) {
@@ -231,4 +246,6 @@ fn PlainHeap.sweep(edit self, budget: Size) -> Size {
 fn PlainHeap.end_collection(edit self) {
   @phase = :idle
   @next_fit.clear()
+  @free_at_end = @owners.size - @used_words()
+  @made_since_end = 0
 }

@@ -1,5 +1,5 @@
 // Runs the same calls on the package and on the plain heap, and compares every answer.
-import dirtymark { Foreign, Freed, Layout, Object, PagedHeap, Policy }
+import dirtymark { Foreign, Freed, Layout, Object, PagedHeap, Policy, StartShare }
 import random
 import ./plain { PlainHeap }
 
@@ -25,6 +25,7 @@ type Call =
   | start
   | step
   | step_within(u16)
+  | tend
   | collect
 
 fn Pair.new(pages: Size, page_words: Size, policy: Policy) -> Pair {
@@ -73,6 +74,7 @@ fn Pair.call(edit self, call: Call) {
     }
     :step => expect @fast.step() == @plain.step()
     :step_within(budget) => expect @fast.step_within(budget) == @plain.step_within(budget)
+    :tend => expect @fast.tend() == @plain.tend()
     :collect => {
       @fast.collect()
       @plain.collect()
@@ -146,9 +148,10 @@ test "short programs get the plain heap's answers" (
   shift: PageShift,
   spare_pages: Few,
   limit: Few,
+  start_share: StartShare,
   calls: List<Call>,
 ) {
-  policy = Policy { step_work: 5, target_dirty_pages: spare_pages, trace_limit: limit }
+  policy = Policy { step_work: 5, target_dirty_pages: spare_pages, trace_limit: limit, start_share }
   var pair = Pair.new((200 >> shift) + 1 + spare_pages, 1 << shift, policy)
   for call in calls {
     pair.call(call)
@@ -189,6 +192,31 @@ test "long programs get the plain heap's answers" {
   step_share = 20 << rng.below(5)
   for n in 0..2000 + words {
     pair.call(random_call(edit rng, step_share, budget))
+    if n % 500 == 0 { pair.compare_objects() }
+  }
+
+  pair.compare_objects()
+}
+
+// Only tends begin these collections, though steps help them along.
+test "long programs that tend get the plain heap's answers" {
+  set_time_limit(120s)
+  var rng = random.new(each(0..40))
+  page_words = 1 << rng.below(8)
+  words = 300 + rng.below(5000)
+  budget = 1 << rng.below(8)
+  var pair = Pair.new(words.ceil_div(page_words), page_words, Policy {
+    step_work: budget,
+    target_dirty_pages: rng.below(4),
+    max_rounds: rng.below(6),
+    trace_limit: rng.below(6).pow(4),
+    start_share: 1 + rng.below(100),
+  })
+
+  step_share = rng.below(100)
+  for n in 0..2000 + words {
+    call = random_call(edit rng, step_share, budget)
+    pair.call(if call is :start or rng.below(10) == 0 { :tend } else { call })
     if n % 500 == 0 { pair.compare_objects() }
   }
 
