@@ -95,6 +95,9 @@ pub fn PagedHeap.new(layout: Layout, policy: Policy = Policy {}) -> PagedHeap us
 // Call this between the program's turns, in place of `start_collection` and `step`. It begins a
 // collection once the program has used up the policy's `start_share` of the free words, or has been
 // refused room. Any object that isn't reachable from a root may be freed.
+//
+// It does a step's work, and extra for the words made during the collection, so as to end that
+// before half of its room is used. If it's behind, the program may tend again at once to catch up.
 pub fn PagedHeap.tend(edit self) -> ignorable Tend { @collector.tend(edit @space) }
 
 // Begins a collection, unless one is under way. Only steps and tends move it forward.

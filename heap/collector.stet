@@ -36,6 +36,8 @@ pub data Policy {
   // A tend begins a collection once the program has made this percentage of the words that the last
   // one left free.
   start_share: StartShare = 50,
+  // The most work that a tend adds to a paced step's.
+  extra_limit: Size = 65_536,
 }
 
 pub type Phase = idle | marking | catching_up | sweeping
@@ -62,6 +64,10 @@ pub type Collector {
   dirty_after_step: Size = 0,
   // The words that were free when a collection last began or ended.
   room: Size,
+  // The extra work that this collection's tends have done.
+  extra_paid: i128 = 0,
+  // By how much its fixed budgets have fallen short of rescanning the pages dirtied before them.
+  shortfall: Size = 0,
 }
 
 pub fn Collector.new(policy: Policy, space: Space) -> Collector {
@@ -98,9 +104,13 @@ pub fn Collector.start(edit self, edit space: Space) {
 pub fn Collector.paced_budget(self, space: Space) -> Size {
   claim result == @paced_work(space)
 
-  if @state is not :catching_up(_, _) { return @policy.step_work }
-  newly_dirty = space.dirty.count() - @dirty_after_step
-  min(@policy.step_work + pace * newly_dirty * space.page_words(), unlimited)
+  min(@policy.step_work + pace * @new_rescan_work(space), unlimited)
+}
+
+// The rescanning that the program has added to a catch-up since the last step.
+fn Collector.new_rescan_work(self, space: Space) -> Int {
+  if @state is not :catching_up(_, _) { return 0 }
+  (space.dirty.count() - @dirty_after_step) * space.page_words()
 }
 
 pub fn Collector.step(edit self, edit space: Space, budget: Size) -> Step {
@@ -128,6 +138,7 @@ pub fn Collector.step(edit self, edit space: Space, budget: Size) -> Step {
   }
 
   spec is_in_order = @is_in_order(space)
+  @shortfall += max(@new_rescan_work(space) - budget, 0)
   step = @advance(edit space, budget)
   @dirty_after_step = space.dirty.count()
   prove every most: Size {

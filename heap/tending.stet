@@ -1,8 +1,13 @@
 // Begins collections and steps them for the program, by how many words it has made.
+//
+// Why a tended collection ends before half its room is made: it traces the heap at most once, and
+// rescans it at most once beyond what paced steps pay for. Tends spread that work over two fifths
+// of the room. The sweep is a 64th of a heap's worth, so it's over soon after.
 part of collector
 
-// What a tend did. Its `work` and `pause` are as a step's.
-pub data Tend { work: Size, pause: Pause? = none }
+// What a tend did. Its `work` and `pause` are as a step's. If it's behind, `extra_limit` made it
+// leave some work to later tends.
+pub data Tend { work: Size, pause: Pause? = none, is_behind: Bool = false }
 
 pub fn Collector.tend(edit self, edit space: Space) -> Tend {
   if @state is :idle {
@@ -10,8 +15,13 @@ pub fn Collector.tend(edit self, edit space: Space) -> Tend {
     @start(edit space)
   }
 
-  Step { work, pause } = take @step(edit space, @paced_budget(space))
-  Tend { work, pause }
+  owed = @extra_due(space) - @extra_paid
+  extra = Size(min(owed, @policy.extra_limit))
+
+  // This counts as paid even if a pause cuts the step short. The rate allows for that.
+  @extra_paid += extra
+  Step { work, pause } = take @step(edit space, min(@paced_budget(space) + extra, unlimited))
+  Tend { work, pause, is_behind: owed > extra and @state is not :idle }
 }
 
 fn Collector.is_due(self, space: Space) -> Bool {
@@ -19,8 +29,17 @@ fn Collector.is_due(self, space: Space) -> Bool {
     or (space.made_words > 0 and 100 * space.made_words >= @policy.start_share * @room)
 }
 
+// The extra work that this collection's tends should have done by now. A collection that began with
+// no room can still be given new objects, once its sweep has freed some.
+fn Collector.extra_due(self, space: Space) -> i128 {
+  most_work = i128(2 * space.size + @shortfall)
+  5 * most_work * space.made_words / (2 * max(@room, 1))
+}
+
 // Has to be called whenever a collection begins or ends.
 fn Collector.restart_count(edit self, edit space: Space) {
   @room = space.free_words()
+  @extra_paid = 0
+  @shortfall = 0
   space.made_words = 0
 }

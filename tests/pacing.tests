@@ -43,6 +43,22 @@ test "paced steps keep every pause near one turn's writes, whatever the heap's s
   expect heap.object_count() == roots * list_length
 }
 
+test "tends keep pauses as brief, in any mix with steps" {
+  (roots, list_length) = each((500, 1), (50_000, 1), (2000, 100))
+  swaps = each(1, 6, 60)
+  percent_tends = each(20, 100)
+  var heap = heap_of_lists(roots, list_length), rng = random.new(1)
+  pages_a_turn = 2 * swaps
+
+  heap.start_collection()
+  while heap.phase() != :idle {
+    pause = if rng.below(100) < percent_tends { heap.tend().pause } else { heap.step().pause }
+    expect (pause?.dirty_pages else 0) <= 8 + pages_a_turn * 4 / 3
+    swap_roots(edit heap, edit rng, swaps)
+    _ = heap.allocate(links: 0, data: rng.below(4))
+  }
+}
+
 test "a fixed budget that the program outruns stalls with a large backlog, and loses nothing" {
   var heap = heap_of_lists(roots: 50_000, list_length: 1), rng = random.new(1)
   pauses = run_collection(

@@ -36,6 +36,11 @@ pub data PlainHeap {
   free_at_end: Size = 0,
   made_since_end: Size = 0,
   has_failed_since_start: Bool = false,
+  // These are about the collection that's under way.
+  room: Size = 0,
+  made_since_start: Size = 0,
+  extra_done: Size = 0,
+  shortfall: Size = 0,
 }
 
 pub fn PlainHeap.new(layout: Layout, policy: Policy) -> PlainHeap {
@@ -79,6 +84,7 @@ pub fn PlainHeap.allocate(edit self, links: Size, data: Size) -> Size? {
   if gap is none { @has_failed_since_start = true }
   address = try gap
   @made_since_end += size
+  @made_since_start += size
   @next_fit[class] = address + size
   @last_serial += 1
   @objects[address] = Cell {
@@ -111,14 +117,23 @@ pub fn PlainHeap.start_collection(edit self) {
   if @phase != :idle { return }
   @phase = :marking
   @has_failed_since_start = false
+  @room = @owners.size - @used_words()
+  (@made_since_start, @extra_done, @shortfall) = (0, 0, 0)
   @mark(0)
 }
 
 pub fn PlainHeap.tend(edit self) -> Tend {
   share = (@free_at_end * @policy.start_share).ceil_div(100)
   if @made_since_end >= max(share, 1) or @has_failed_since_start { @start_collection() }
-  step = @step()
-  Tend { work: step.work, pause: step.pause }
+  extra = min(@owed(), @policy.extra_limit)
+  @extra_done += extra
+  step = @step_within(@step_budget() + extra)
+  Tend { work: step.work, pause: step.pause, is_behind: @owed() > 0 }
+}
+
+fn PlainHeap.owed(self) -> Int {
+  if @phase == :idle { return 0 }
+  @made_since_start * (10 * @owners.size + 5 * @shortfall) / max(2 * @room, 2) - @extra_done
 }
 
 pub fn PlainHeap.collect(edit self) {
@@ -127,12 +142,16 @@ pub fn PlainHeap.collect(edit self) {
   while @phase != :idle { _ = @step_within(1 << 56) }
 }
 
-pub fn PlainHeap.step(edit self) -> Step {
-  newly_dirty = if @phase == :catching_up { @dirty.size - @dirty_after_step } else { 0 }
-  @step_within(@policy.step_work + 4 * newly_dirty * @layout.page_words)
+pub fn PlainHeap.step(edit self) -> Step { @step_within(@step_budget()) }
+
+fn PlainHeap.step_budget(self) -> Size { @policy.step_work + 4 * @newly_dirty_words() }
+
+fn PlainHeap.newly_dirty_words(self) -> Size {
+  if @phase == :catching_up { (@dirty.size - @dirty_after_step) * @layout.page_words } else { 0 }
 }
 
 pub fn PlainHeap.step_within(edit self, budget: Size) -> Step {
+  if budget < @newly_dirty_words() { @shortfall += @newly_dirty_words() - budget }
   step = match @phase {
     :idle => Step { work: 0 }
     :marking | :catching_up => @mark_within(budget)

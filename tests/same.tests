@@ -149,9 +149,17 @@ test "short programs get the plain heap's answers" (
   spare_pages: Few,
   limit: Few,
   start_share: StartShare,
+  extra_limit: Size,
   calls: List<Call>,
 ) {
-  policy = Policy { step_work: 5, target_dirty_pages: spare_pages, trace_limit: limit, start_share }
+  policy = Policy {
+    step_work: 5,
+    target_dirty_pages: spare_pages,
+    trace_limit: limit,
+    start_share,
+    extra_limit,
+  }
+
   var pair = Pair.new((200 >> shift) + 1 + spare_pages, 1 << shift, policy)
   for call in calls {
     pair.call(call)
@@ -211,6 +219,7 @@ test "long programs that tend get the plain heap's answers" {
     max_rounds: rng.below(6),
     trace_limit: rng.below(6).pow(4),
     start_share: 1 + rng.below(100),
+    extra_limit: rng.below(6).pow(4),
   })
 
   step_share = rng.below(100)
