@@ -98,7 +98,19 @@ pub fn PagedHeap.new(layout: Layout, policy: Policy = Policy {}) -> PagedHeap us
 //
 // It does a step's work, and extra for the words made during the collection, so as to end that
 // before half of its room is used. If it's behind, the program may tend again at once to catch up.
-pub fn PagedHeap.tend(edit self) -> ignorable Tend { @collector.tend(edit @space) }
+pub fn PagedHeap.tend(edit self) -> ignorable Tend {
+  claim result.work <= (old self).step_budget() + @policy().extra_limit
+  claim terminates
+  claim if (old self).is_sound() {
+    @has_only_freed(old self) and ((old self).phase() == :idle or @has_advanced(old self, 1))
+  }
+
+  claim @ends_catch_up_by_rule(old self, result.step()) and @has_paused_briefly(result.step())
+  claim every most: Size { @keeps_pace(old self, result.step(), most) }
+  claim @newly_dirty() == 0
+
+  @collector.tend(edit @space)
+}
 
 // Begins a collection, unless one is under way. Only steps and tends move it forward.
 pub fn PagedHeap.start_collection(edit self) {
@@ -118,6 +130,7 @@ pub fn PagedHeap.step(edit self) -> ignorable Step {
   claim if (old self).is_sound() { @has_only_freed(old self) and @has_advanced(old self, 1) }
   claim @ends_catch_up_by_rule(old self, result) and @has_paused_briefly(result)
   claim every most: Size { @keeps_pace(old self, result, most) }
+  claim @newly_dirty() == 0
 
   @step_within(@collector.paced_budget(@space))
 }
@@ -132,7 +145,7 @@ pub fn PagedHeap.step_within(edit self, budget: Size) -> ignorable Step {
   }
 
   claim @ends_catch_up_by_rule(old self, result) and @has_paused_briefly(result)
-  claim if budget == (old @collector).paced_work(old @space) {
+  claim if budget >= (old self).step_budget() {
     every most: Size { @keeps_pace(old self, result, most) }
   }
 

@@ -127,6 +127,9 @@ pub spec fn PagedHeap.is_on_pace(self, most: Size) -> Bool {
   @collector.is_on_pace(@layout.page_words, most)
 }
 
+// The budget that `step` would have now.
+pub spec fn PagedHeap.step_budget(self) -> Int { @collector.paced_work(@space) }
+
 pub spec fn PagedHeap.newly_dirty(self) -> Int { @collector.newly_dirty(@space) }
 
 // If the heap was on pace, and at most `most` pages were newly dirty, then it's still on pace, and

@@ -15,7 +15,7 @@ pub type Action =
   | set_link(Size, Int, Size?)
   | set_data(Size, Int, u64)
 
-pub type Call = act(Action) | start_collection | step | step_within(Size) | collect
+pub type Call = act(Action) | tend | start_collection | step | step_within(Size) | collect
 
 // A heap after any calls at all, and every object that it has returned, freed or not. Any objects
 // of separately made heaps may be among them, so each law covers a program that mixes those in.
@@ -37,6 +37,7 @@ pub fn Program.call(edit self, call: Call) -> ignorable Bool {
 
   match call {
     :act(action) => return @act(action)
+    :tend => _ = @heap.tend()
     :start_collection => @heap.start_collection()
     :step => _ = @heap.step()
     :step_within(budget) => _ = @heap.step_within(budget)
@@ -297,9 +298,12 @@ fn Program.take_turn(edit self, actions: [Action]) {
   for action in actions { @act(action) }
 }
 
-// If a program dirties at most `most` pages between paced steps, no pause of a collection has more
-// than 8 + 4 * most / 3 of them, whatever the heap's size.
-pub fn pauses_are_brief(edit program: Program, turns: [List<Action>], most: Size) -> Bool {
+// What a program does, and whether it then tends or steps.
+pub data Turn { actions: List<Action>, tends: Bool }
+
+// If a program dirties at most `most` pages between paced steps and tends, no pause has more than
+// 8 + 4 * most / 3 of them, whatever the heap's size.
+pub fn pauses_are_brief(edit program: Program, turns: [Turn], most: Size) -> Bool {
   require program.heap.phase() == :idle
   claim if has_defaults(old program.heap) { result }
 
@@ -312,14 +316,14 @@ pub fn pauses_are_brief(edit program: Program, turns: [List<Action>], most: Size
     invariant program.heap.newly_dirty() == 0
 
     dirty_pages = program.heap.dirty_pages()
-    program.take_turn(turn)
+    program.take_turn(turn.actions)
     if program.heap.dirty_pages() - dirty_pages > most { return true }
-    step = program.heap.step()
+    pause = if turn.tends { program.heap.tend().pause } else { program.heap.step().pause }
     prove if has_defaults(old program.heap) {
-      program.heap.is_on_pace(most) and (step.pause?.dirty_pages else 0) <= 8 + 4 * most / 3
+      program.heap.is_on_pace(most) and (pause?.dirty_pages else 0) <= 8 + 4 * most / 3
     }
 
-    if step.pause is some(pause) and pause.dirty_pages > 8 + 4 * most / 3 { return false }
+    if (pause?.dirty_pages else 0) > 8 + 4 * most / 3 { return false }
   }
 
   true

@@ -24,6 +24,7 @@ test "every law can be run with every kind of call" {
     :act(:set_link(0, 0, none)),
     :act(:set_link(0, 0, 2)),
     :act(:set_data(0, 0, 7)),
+    :tend,
     :start_collection,
     :step,
     :step_within(1),
@@ -57,9 +58,11 @@ test "paced steps end a busy collection with a brief pause" {
   var program = Program.new(Layout { pages: 256, roots: 1 }, Policy {})
   program.act(:allocate(100_000, 0))
   program.act(:set_root(0, 0))
-  turns = List.filled_by(
-    100,
-    turn => List.filled_by(6, write => Action.set_link(0, (6 * turn + write) * 997 % 100_000, 0)),
-  )
+  is_mixed = each(false, true)
+  turns = List.filled_by(100, turn => Turn {
+    actions: List.filled_by(6, write => Action.set_link(0, (6 * turn + write) * 997 % 100_000, 0)),
+    tends: is_mixed and turn % 2 == 0,
+  })
+
   expect pauses_are_brief(edit program, turns, most: 6) and program.heap.phase() == :idle
 }

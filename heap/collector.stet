@@ -125,7 +125,7 @@ pub fn Collector.step(edit self, edit space: Space, budget: Size) -> Step {
   claim if was_in_order { @is_in_order(space) }
   claim if was_in_order { @follows_stop_rule(old self, result) }
   claim if was_in_order { @counts_truly(space, old self, old space, result) }
-  claim if was_in_order and budget == (old self).paced_work(old space) {
+  claim if was_in_order and budget >= (old self).paced_work(old space) {
     every most: Size { @keeps_pace(space, old self, old space, result, most) }
   }
 
@@ -142,11 +142,11 @@ pub fn Collector.step(edit self, edit space: Space, budget: Size) -> Step {
   step = @advance(edit space, budget)
   @dirty_after_step = space.dirty.count()
   prove every most: Size {
-    if is_in_order and budget == (old self).paced_work(old space) {
+    if is_in_order and budget >= (old self).paced_work(old space) {
       @keeps_pace(space, old self, old space, step, most)
     }
   } by {
-    pacing_holds(self, space, old self, old space, step, most)
+    pacing_holds(self, space, old self, old space, step, budget, most)
   }
 
   step

@@ -62,6 +62,7 @@ proof fn pacing_holds(
   before: Collector,
   space_before: Space,
   step: Step,
+  budget: Size,
   most: Size,
 ) {
   require before.is_in_order(space_before),
@@ -70,8 +71,9 @@ proof fn pacing_holds(
   require space.page_words() == space_before.page_words()
   require collector.follows_stop_rule(before, step),
     collector.counts_truly(space, before, space_before, step)
-  require collector.has_spent(space, before, before.paced_work(space_before))
+  require collector.has_spent(space, before, budget)
   require step.pause is none or collector.backlogs().size == 0
+  require budget >= before.paced_work(space_before)
   claim collector.keeps_pace(space, before, space_before, step, most)
 
   page_words = space.page_words()

@@ -9,7 +9,32 @@ part of collector
 // leave some work to later tends.
 pub data Tend { work: Size, pause: Pause? = none, is_behind: Bool = false }
 
+pub spec fn Tend.step(self) -> Step { Step { work: @work, pause: @pause } }
+
 pub fn Collector.tend(edit self, edit space: Space) -> Tend {
+  spec was_in_order = (old self).is_in_order(old space)
+
+  claim result.work <= (old self).paced_work(old space) + @policy.extra_limit
+  claim space.dirty.count() <= (old space).dirty.count()
+  claim if result.pause is some(pause) {
+    pause.work <= pause.dirty_pages * space.page_words() + @policy.trace_limit
+  }
+
+  claim if was_in_order { @is_in_order(space) and @newly_dirty(space) == 0 }
+  claim if was_in_order { @follows_stop_rule(old self, result.step()) }
+  claim if was_in_order { @counts_truly(space, old self, old space, result.step()) }
+  claim if was_in_order {
+    every most: Size { @keeps_pace(space, old self, old space, result.step(), most) }
+  }
+
+  claim if was_in_order and (old self).is_sound(old space) {
+    old @state is :idle or @has_advanced(space, old self, old space, 1)
+  }
+
+  claim if was_in_order and (old self).is_sound(old space) {
+    @is_sound(space) and space.has_only_freed(old space)
+  }
+
   if @state is :idle {
     if not @is_due(space) { return Tend { work: 0 } }
     @start(edit space)
