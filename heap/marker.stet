@@ -7,7 +7,7 @@ import ./bitmap { block_words }
 import ./link { guess_of, target_of }
 import ./plan { marking_one }
 import ./prefetch { prefetch_lines }
-import ./space { Space, header_words, max_words, root_table }
+import ./space { Space, header_words, root_table }
 
 part marker_rules
 

@@ -50,9 +50,9 @@ pub spec fn Marker.has_kept_up(self, space: Space, before: Marker, space_before:
   }
 }
 
-// A limit on the work of tracing. It allows each object that's left as many links as any can have.
+// A limit on the work of tracing, which begins at the size of the heap.
 pub spec fn Marker.work_left(self, space: Space) -> Int {
-  space.renewals_left() * (max_words + 1) + @links_end - @next_link
+  space.unrenewed_words() + @links_end - @next_link
 }
 
 // No link in from..to is missed, if its object begins before `next`.

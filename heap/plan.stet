@@ -128,6 +128,42 @@ pub spec fn Plan.with_only(self, chosen: [Bool]) -> Plan {
 
 pub spec fn is_chosen(chosen: [Bool], address: Int) -> Bool { chosen.get(address) else false }
 
+// How many of the words before `end` don't belong to a chosen object.
+pub spec fn Plan.words_left_out(self, chosen: [Bool], end: Int) -> Int {
+  opaque
+
+  claim 0 <= result <= max(end, 0)
+
+  if end <= 0 { return 0 }
+  @words_left_out(chosen, end - 1) + Int(not is_chosen(chosen, @owner(end - 1)))
+}
+
+// If no word stops being a chosen object's, the count falls by any run of words that start to be.
+pub proof fn choosing_more(
+  before: Plan,
+  chosen_before: [Bool],
+  plan: Plan,
+  chosen: [Bool],
+  from: Int,
+  to: Int,
+  end: Int,
+) {
+  require every word in 0..end {
+    if is_chosen(chosen_before, before.owner(word)) { is_chosen(chosen, plan.owner(word)) }
+  }
+
+  require every word in from..to {
+    not is_chosen(chosen_before, before.owner(word)) and is_chosen(chosen, plan.owner(word))
+  }
+
+  claim plan.words_left_out(chosen, end) + max(min(to, end) - max(from, 0), 0)
+    <= before.words_left_out(chosen_before, end)
+
+  if end > 0 {
+    choosing_more(before, chosen_before, plan, chosen, from, to, end - 1)
+  }
+}
+
 pub proof fn adding_keeps_valid(plan: Plan, address: Size, shape: Shape) {
   spec end = address + header_words + shape.links + shape.data
 

@@ -134,7 +134,7 @@ pub fn Space.new(pages: Size, page_words: Size, roots: Size) -> Space {
 // and allocating can't keep marking from ending.
 pub inline fn Space.allocate(edit self, links: Size, data: Size) -> Size? {
   claim if (old self).is_sound() { @is_sound() and @has_same_garbage(old self) }
-  claim @renewals_left() <= (old self).renewals_left()
+  claim if @is_watched { @unrenewed_words() <= (old self).unrenewed_words() }
 
   claim if (old self).is_sound() {
     if result is some(address) {
@@ -153,7 +153,7 @@ pub inline fn Space.allocate(edit self, links: Size, data: Size) -> Size? {
 // Gives an object a run of its own, and then goes back to where the small ones had got to.
 fn Space.allocate_large(edit self, links: Size, data: Size) -> Size? {
   claim if (old self).is_sound() { @is_sound() and @has_same_garbage(old self) }
-  claim @renewals_left() <= (old self).renewals_left()
+  claim if @is_watched { @unrenewed_words() <= (old self).unrenewed_words() }
 
   claim if (old self).is_sound() {
     if result is some(address) {
@@ -204,7 +204,7 @@ inline fn Space.cut_object(edit self, links: Size, data: Size) -> Size {
   }
 
   claim if was_sound { @has_same_garbage(old self) }
-  claim @renewals_left() <= (old self).renewals_left()
+  claim if @is_watched { @unrenewed_words() <= (old self).unrenewed_words() }
 
   address = @next_fit
   @next_fit = address + header_words + links + data
@@ -215,6 +215,10 @@ inline fn Space.cut_object(edit self, links: Size, data: Size) -> Size {
   @starts.add(address)
   @plan = proof_only(@plan.with_object(address, Shape { links, data, serial: @serials.last }))
   if @is_watched or address >= @unswept { @adopt(address) }
+  proof if @is_watched {
+    plan.choosing_more(old @plan, old @renewed, @plan, @renewed, 0, 0, @renewed.size)
+  }
+
   proof if (old self).agrees_with_plan() and (old self).has_run_for(header_words + links + data) {
     before = old self
     prove @next_fit <= @size and links < 1 << 32 and data < 1 << 32
@@ -353,8 +357,6 @@ pub inline fn Space.record_run(edit self) {
 // Keeps the newest object through this collection. Its pages stay as they are, since it has no link
 // to find until the program writes one.
 fn Space.adopt(edit self, object: Size) {
-  claim @renewals_left() <= (old self).renewals_left()
-
   claim every word: Int {
     @marks.is_set(word) == ((old @marks).is_set(word) or (word >= 0 and word / 2 == object / 2))
   }
@@ -471,12 +473,15 @@ pub fn Space.has_object_at(self, address: Size) -> Bool { @starts.has(address) }
 pub inline fn Space.renew(edit self, object: Size) {
   claim @has_renewed(old self, object)
   claim if (old self).may_renew(object) { @is_sound() }
-  claim @renewals_left() <= (old self).renewals_left() - Int((old self).may_renew(object))
+  claim if (old self).may_renew(object) {
+    @unrenewed_words() + @plan.end(object) - object <= (old self).unrenewed_words()
+  }
 
   @words[object] = renewed(@words[object])
   @renewed =
     proof_only(if object < @renewed.size { @renewed.with_item_at(object, true) } else { @renewed })
   proof if (old self).may_renew(object) {
+    plan.choosing_more(@plan, old @renewed, @plan, @renewed, object, @plan.end(object), @size)
     prove run_is_free(@plan, @used, @words, @next_fit, @run_end)
     prove headers_agree(@plan, @words)
     prove links_lead_to_objects(@plan, @words)

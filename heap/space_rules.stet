@@ -28,8 +28,8 @@ pub spec fn Space.has_made(self, address: Int, serial: Int) -> Bool {
 
 pub spec fn Space.is_renewed(self, object: Int) -> Bool { is_chosen(@renewed, object) }
 
-// This falls with each renewal, so there can only be so many in a collection.
-pub spec fn Space.renewals_left(self) -> Int { @renewed.count(is_renewed => not is_renewed) }
+// This falls by an object's size when it's renewed, so a collection only traces so much.
+pub spec fn Space.unrenewed_words(self) -> Int { @plan.words_left_out(@renewed, @renewed.size) }
 
 // A word of a freed object, which the sweep has yet to reach.
 pub spec fn Space.is_garbage(self, word: Int) -> Bool {
