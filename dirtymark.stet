@@ -63,6 +63,7 @@ pub type PagedHeap {
   collector: Collector,
 }
   claim @collector.is_in_order(@space) and @space.page_words() == @layout.page_words
+  claim @space.size == @layout.pages * @layout.page_words
   // Pages are only watched while a collection is marking. At other times none is dirty.
   claim @collector.is_marking() or @space.dirty.count() == 0
   // The settings and the identity never change, and only the collector's own calls move a
@@ -107,6 +108,7 @@ pub fn PagedHeap.tend(edit self) -> ignorable Tend {
 
   claim @ends_catch_up_by_rule(old self, result.step()) and @has_paused_briefly(result.step())
   claim every most: Size { @keeps_pace(old self, result.step(), most) }
+  claim if (old self).is_sound() { @keeps_schedule(old self, result) }
   claim @newly_dirty() == 0
 
   @collector.tend(edit @space)
@@ -116,6 +118,9 @@ pub fn PagedHeap.tend(edit self) -> ignorable Tend {
 pub fn PagedHeap.start_collection(edit self) {
   claim @phase() != :idle and ((old self).phase() == :idle or identical(self, old self))
   claim if (old self).is_sound() { @has_only_freed(old self) }
+  claim if (old self).is_sound() and (old self).phase() == :idle {
+    @is_on_schedule() and @room() == (old self).free_words() and @made_words() == 0
+  }
 
   @collector.start(edit @space)
 }
@@ -130,6 +135,7 @@ pub fn PagedHeap.step(edit self) -> ignorable Step {
   claim if (old self).is_sound() { @has_only_freed(old self) and @has_advanced(old self, 1) }
   claim @ends_catch_up_by_rule(old self, result) and @has_paused_briefly(result)
   claim every most: Size { @keeps_pace(old self, result, most) }
+  claim if (old self).is_sound() { @stays_on_schedule(old self, result) }
   claim @newly_dirty() == 0
 
   @step_within(@collector.paced_budget(@space))
@@ -148,6 +154,8 @@ pub fn PagedHeap.step_within(edit self, budget: Size) -> ignorable Step {
   claim if budget >= (old self).step_budget() {
     every most: Size { @keeps_pace(old self, result, most) }
   }
+
+  claim if (old self).is_sound() { @stays_on_schedule(old self, result) }
 
   @collector.step(edit @space, budget)
 }
@@ -190,6 +198,8 @@ pub fn PagedHeap.allocate(edit self, links: Size, data: Size = 0) -> Object fail
   }
 
   claim if succeeds { @owns(result) }
+  claim @made_words()
+    == (old self).made_words() + if succeeds { header_words + links + data } else { 0 }
   claim identical(@space.dirty, old @space.dirty)
 
   address = @space.allocate(links, data) else fail NoRoom { links, data }

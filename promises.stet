@@ -114,6 +114,7 @@ pub spec fn PagedHeap.has_not_stepped(self, before: PagedHeap) -> Bool {
   identical(@collector, before.collector)
     and @layout == before.layout
     and @distance() <= before.distance()
+    and (@is_on_schedule() or not before.is_on_schedule())
 }
 
 // The step left a collection closer to its end, unless it had no budget.
@@ -136,6 +137,30 @@ pub spec fn PagedHeap.newly_dirty(self) -> Int { @collector.newly_dirty(@space) 
 // any pause had at most 8 + 4 * most / 3 pages. The policy has to suit the size of a page.
 spec fn PagedHeap.keeps_pace(self, before: PagedHeap, step: Step, most: Size) -> Bool {
   @collector.keeps_pace(@space, before.collector, before.space, step, most)
+}
+
+pub spec fn PagedHeap.free_words(self) -> Int { @space.unused_words() }
+
+// The words that were free when this collection began, and those that have been made since.
+pub spec fn PagedHeap.room(self) -> Int { @collector.room }
+
+pub spec fn PagedHeap.made_words(self) -> Int { @space.made_words }
+
+// The work that this collection has left is covered by the extra that tends have yet to do.
+pub spec fn PagedHeap.is_on_schedule(self) -> Bool { @collector.is_on_schedule(@space) }
+
+// The most that can have been made, at a tend that leaves a collection on schedule.
+pub spec fn PagedHeap.most_made(self) -> Int { @collector.most_made() }
+
+spec fn PagedHeap.keeps_schedule(self, before: PagedHeap, tend: Tend) -> Bool {
+  @collector.keeps_schedule(@space, before.collector, before.space, tend)
+}
+
+// A step can't put a collection behind its schedule, unless its pause gives up.
+spec fn PagedHeap.stays_on_schedule(self, before: PagedHeap, step: Step) -> Bool {
+  @collector.has_same_count(@space, before.collector, before.space)
+    and (@phase() == :idle or @most_made() >= before.most_made())
+    and (@is_on_schedule() or step.gives_up() or not before.is_on_schedule())
 }
 
 spec fn PagedHeap.has_paused_briefly(self, step: Step) -> Bool {

@@ -1,8 +1,8 @@
 // The rules that span several calls, proved for every program. Each is a function that makes only
 // public calls and returns whether the rule held. Users can't import this file.
 import ./dirtymark {
-  Layout, Object, PagedHeap, Policy, StepWork, freeing_keeps_the_rest, keeps_target, link_place,
-  places_differ,
+  Layout, Object, PagedHeap, Pause, Policy, StepWork, freeing_keeps_the_rest, keeps_target,
+  link_place, places_differ,
 }
 import ./heap/space { root_table }
 
@@ -51,6 +51,7 @@ pub fn Program.call(edit self, call: Call) -> ignorable Bool {
 fn Program.act(edit self, action: Action) -> ignorable Bool {
   claim @heap.follows(old @heap) and @heap.has_not_stepped(old @heap)
   claim @has_acted(old self, action, result)
+  claim @heap.made_words() == (old @heap).made_words() + if result { words_of(action) } else { 0 }
 
   {
     match action {
@@ -66,6 +67,10 @@ fn Program.act(edit self, action: Action) -> ignorable Bool {
   }
 
   true
+}
+
+fn words_of(action: Action) -> Int {
+  if action is :allocate(links, data) { 2 + links + data } else { 0 }
 }
 
 fn Program.note(edit self, found: Object?) {
@@ -333,3 +338,56 @@ pub fn pauses_are_brief(edit program: Program, turns: [Turn], most: Size) -> Boo
 spec fn has_defaults(heap: PagedHeap) -> Bool {
   heap.policy() == Policy {} and heap.layout.page_words >= 512
 }
+
+// A collection that's tended ends before the program has made half the words that were free when it
+// began, whatever the policy and whatever other calls are mixed in. That's so long as the program
+// makes at most a hundredth of them between tends, no tend is behind and no pause gives up.
+pub fn ends_within_half_its_room(
+  edit program: Program,
+  is_begun_by_tend: Bool,
+  calls: [Call],
+) -> Bool {
+  require program.heap.phase() == :idle
+  claim result
+
+  room = program.heap.layout.pages * program.heap.layout.page_words - program.heap.used_words()
+  if room < 100 { return true }  // No object is as small as a hundredth of that.
+  if is_begun_by_tend {
+    if not program.tend_in_time() { return true }
+  } else {
+    program.heap.start_collection()
+  }
+
+  var made = 0, made_by_last_tend = 0
+  for call in calls {
+    invariant program.heap.phase() != :idle and program.heap.is_on_schedule()
+    invariant program.heap.room() == room and program.heap.made_words() == made
+    invariant made_by_last_tend <= program.heap.most_made()
+      and 100 * (made - made_by_last_tend) <= room
+
+    match call {
+      :act(action) => if program.act(action) { made += words_of(action) }
+      :tend => {
+        if not program.tend_in_time() { return true }
+        made_by_last_tend = made
+      }
+      :start_collection => program.heap.start_collection()
+      :step => if gives_up(program.heap.step().pause) { return true }
+      :step_within(budget) => if gives_up(program.heap.step_within(budget).pause) { return true }
+      :collect => program.heap.collect()
+    }
+
+    if program.heap.phase() == :idle or 100 * (made - made_by_last_tend) > room { return true }
+    if 2 * made >= room { return false }
+  }
+
+  true
+}
+
+// Tends, and returns whether a collection is still under way that the promise applies to.
+fn Program.tend_in_time(edit self) -> Bool {
+  tend = @heap.tend()
+  @heap.phase() != :idle and not tend.is_behind and not gives_up(tend.pause)
+}
+
+fn gives_up(pause: Pause?) -> Bool { pause?.has_finished == false }

@@ -66,3 +66,13 @@ test "paced steps end a busy collection with a brief pause" {
 
   expect pauses_are_brief(edit program, turns, most: 6) and program.heap.phase() == :idle
 }
+
+test "tends end a collection that steps alone would take too long over" {
+  var program = Program.new(Layout { pages: 64, roots: 1 }, Policy { step_work: 1 })
+  program.act(:allocate(20_000, 0))
+  program.act(:set_root(0, 0))
+  turn: List<Call> = [:act(:allocate(0, 100)), :act(:set_link(0, 0, 0)), :step_within(0), :tend]
+  calls = List.filled(60, turn).flat_map(each_turn => each_turn)
+  expect ends_within_half_its_room(edit program, is_begun_by_tend: each(false, true), calls)
+  expect program.heap.phase() == :idle and program.objects.size > 10
+}

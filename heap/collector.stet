@@ -10,7 +10,7 @@ import ./round { Round }
 import ./space { Space, max_words, root_table }
 import ./sweeper { Sweeper }
 
-part tending, collector_rules, pacing_rules
+part tending, collector_rules, pacing_rules, tending_rules
 
 // This is more than any heap has work for.
 const unlimited = 1 << 56
@@ -63,7 +63,7 @@ pub type Collector {
   state: State = :idle,
   dirty_after_step: Size = 0,
   // The words that were free when a collection last began or ended.
-  room: Size,
+  pub readonly room: Size,
   // The extra work that this collection's tends have done.
   extra_paid: i128 = 0,
   // By how much its fixed budgets have fallen short of rescanning the pages dirtied before them.
@@ -90,6 +90,10 @@ pub fn Collector.start(edit self, edit space: Space) {
   claim if (old self).is_in_order(old space) { @is_in_order(space) }
   claim if (old self).is_in_order(old space) and (old self).is_sound(old space) {
     @is_sound(space) and space.has_only_freed(old space)
+  }
+
+  claim if old @state is :idle and (old self).is_sound(old space) {
+    @is_on_schedule(space) and @room == (old space).unused_words() and space.made_words == 0
   }
 
   if @state is not :idle { return }
@@ -137,6 +141,20 @@ pub fn Collector.step(edit self, edit space: Space, budget: Size) -> Step {
     @is_sound(space) and space.has_only_freed(old space)
   }
 
+  claim if was_in_order and (old self).is_sound(old space) {
+    @has_worked(space, old self, old space, result, budget)
+  }
+
+  claim @has_same_count(space, old self, old space)
+  claim @state is :idle
+    or (@extra_paid == old @extra_paid
+      and @shortfall == old @shortfall + (old self).falls_short_by(old space, budget))
+  claim if was_in_order
+      and (old self).is_sound(old space)
+      and (old self).is_on_schedule(old space) {
+    result.gives_up() or @is_on_schedule(space)
+  }
+
   spec is_in_order = @is_in_order(space)
   @shortfall += max(@new_rescan_work(space) - budget, 0)
   step = @advance(edit space, budget)
@@ -172,6 +190,13 @@ fn Collector.advance(edit self, edit space: Space, budget: Size) -> Step {
   claim if was_in_order and (old self).is_sound(old space) {
     @is_sound(space) and space.has_only_freed(old space)
   }
+
+  claim if was_in_order and (old self).is_sound(old space) {
+    @has_worked(space, old self, old space, result, budget)
+  }
+
+  claim @has_same_count(space, old self, old space)
+  claim @state is :idle or (@extra_paid == old @extra_paid and @shortfall == old @shortfall)
 
   spec is_in_order = @is_in_order(space)
   spec is_sound = is_in_order and @is_sound(space)
@@ -216,6 +241,10 @@ fn Collector.advance(edit self, edit space: Space, budget: Size) -> Step {
     invariant if is_sound { @is_sound(space) and space.has_only_freed(old space) }
     invariant if is_sound {
       @marker.work_left(space) <= (old @marker).work_left(old space) - Int(old @state is :marking)
+    }
+
+    invariant if is_sound and @is_marking() {
+      @work_to_pause(space) + work <= (old self).work_to_pause(old space)
     }
 
     work += round.run(edit space, edit @marker, budget - work)

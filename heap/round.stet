@@ -1,7 +1,7 @@
 // One round of catch-up. It rescans the pages that were dirty when it began, and then traces what
 // it found there. The pause is one more round, with the program stopped.
 import ./marker { Marker }
-import ./space { Space }
+import ./space { Space, max_words }
 
 pub type Round {
   pub readonly pages_left: Size,
@@ -12,7 +12,7 @@ pub type Round {
   // would lengthen the pause, or lengthen a round while the dirty pages piled up.
   trace_left: Size,
 }
-  claim @next_word <= @page_end
+  claim @next_word <= @page_end <= @next_word + max_words
 
 // Each link that the marker has missed is still to be rescanned.
 pub spec fn Round.is_sound(self, space: Space, marker: Marker) -> Bool {
@@ -40,7 +40,7 @@ pub fn Round.run(edit self, edit space: Space, edit marker: Marker, budget: Size
   claim result == (old self).work_left(space.page_words()) - @work_left(space.page_words())
   claim @work_left(space.page_words()) >= 0
   claim if (old self).is_sound(old space, old marker) {
-    marker.work_left(space) <= (old marker).work_left(old space)
+    marker.work_left(space) + old @trace_left - @trace_left <= (old marker).work_left(old space)
   }
 
   claim if (old self).rescan_left(space.page_words()) <= budget { @has_rescanned_all() }
@@ -50,7 +50,7 @@ pub fn Round.run(edit self, edit space: Space, edit marker: Marker, budget: Size
 
   // It clears the flags of its own pages, and no others.
   claim space.dirty.count() - @pages_left == (old space).dirty.count() - old @pages_left
-  claim @pages_left <= old @pages_left
+  claim @pages_left <= old @pages_left and @trace_left <= old @trace_left
   claim space.dirty.pages() == (old space).dirty.pages()
   claim if (old self).is_sound(old space, old marker) {
     @is_sound(space, marker) and space.has_same_contents(old space)

@@ -144,6 +144,9 @@ pub inline fn Space.allocate(edit self, links: Size, data: Size) -> Size? {
     }
   }
 
+  claim @made_words
+    == old @made_words + if result is none { 0 } else { header_words + links + data }
+
   size = header_words + links + data
   if size > small_words { return @allocate_large(links, data) }
   if @next_fit + size > @run_end and not @open_run(size) { return none }

@@ -44,6 +44,8 @@ pub spec fn Space.has_same_garbage(self, before: Space) -> Bool {
   every word: Int { @is_inside_garbage(word) == before.is_inside_garbage(word) }
 }
 
+pub spec fn Space.unused_words(self) -> Int { @size - @recorded_words - (@next_fit - @run_start) }
+
 // Whether `used` is up to date.
 pub spec fn Space.is_recorded(self) -> Bool { @run_start == @next_fit }
 

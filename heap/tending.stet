@@ -1,15 +1,13 @@
 // Begins collections and steps them for the program, by how many words it has made.
 //
-// Why a tended collection ends before half its room is made: it traces the heap at most once, and
-// rescans it at most once beyond what paced steps pay for. Tends spread that work over two fifths
-// of the room. The sweep is a 64th of a heap's worth, so it's over soon after.
+// Before its pause, a collection traces the heap at most once, and rescans it at most once beyond
+// what paced steps pay for. Tends spread that work over two fifths of the room, and
+// tending_rules.stet has why that's enough.
 part of collector
 
 // What a tend did. Its `work` and `pause` are as a step's. If it's behind, `extra_limit` made it
 // leave some work to later tends.
 pub data Tend { work: Size, pause: Pause? = none, is_behind: Bool = false }
-
-pub spec fn Tend.step(self) -> Step { Step { work: @work, pause: @pause } }
 
 pub fn Collector.tend(edit self, edit space: Space) -> Tend {
   spec was_in_order = (old self).is_in_order(old space)
@@ -35,18 +33,29 @@ pub fn Collector.tend(edit self, edit space: Space) -> Tend {
     @is_sound(space) and space.has_only_freed(old space)
   }
 
+  claim if was_in_order and (old self).is_sound(old space) {
+    @keeps_schedule(space, old self, old space, result)
+  }
+
   if @state is :idle {
     if not @is_due(space) { return Tend { work: 0 } }
     @start(edit space)
   }
 
+  spec (before, space_before) = (self, space)
+  spec is_in_time = @is_in_order(space) and @is_sound(space) and @is_in_time(space)
   owed = @extra_due(space) - @extra_paid
   extra = Size(min(owed, @policy.extra_limit))
 
   // This counts as paid even if a pause cuts the step short. The rate allows for that.
   @extra_paid += extra
-  Step { work, pause } = take @step(edit space, min(@paced_budget(space) + extra, unlimited))
-  Tend { work, pause, is_behind: owed > extra and @state is not :idle }
+  budget = min(@paced_budget(space) + extra, unlimited)
+  step = @step(edit space, budget)
+  proof if is_in_time and owed == extra and @state is not :idle and not step.gives_up() {
+    schedule_holds(self, space, before, space_before, step, budget)
+  }
+
+  Tend { work: step.work, pause: step.pause, is_behind: owed > extra and @state is not :idle }
 }
 
 fn Collector.is_due(self, space: Space) -> Bool {
@@ -57,6 +66,10 @@ fn Collector.is_due(self, space: Space) -> Bool {
 // The extra work that this collection's tends should have done by now. A collection that began with
 // no room can still be given new objects, once its sweep has freed some.
 fn Collector.extra_due(self, space: Space) -> i128 {
+  claim if @room > 0 {
+    is_due_for(result, @most_work(space), space.made_words, @room)
+  }
+
   most_work = i128(2 * space.size + @shortfall)
   5 * most_work * space.made_words / (2 * max(@room, 1))
 }

@@ -1,0 +1,183 @@
+// Why a tended collection ends before half its room is made.
+//
+// The extra work that tends have done, and the most that's left before the pause, never add up to
+// more than `most_work`. All of that is due once two fifths of the room is made, so the next tend
+// that isn't behind has paused. The sweep is a 64th of a heap's worth, so it's over soon after.
+part of collector
+
+pub spec fn Tend.step(self) -> Step { Step { work: @work, pause: @pause } }
+
+pub spec fn Step.gives_up(self) -> Bool { @pause is some(pause) and not pause.has_finished }
+
+// A heap's worth of tracing, and one of rescanning beyond what steps' own budgets pay for.
+spec fn Collector.most_work(self, space: Space) -> Int { 2 * space.size + @shortfall }
+
+// What a budget leaves unpaid of the rescanning that the program has just added.
+spec fn Collector.falls_short_by(self, space: Space, budget: Int) -> Int {
+  if @state is not :catching_up(_, _) { return 0 }
+  max(@newly_dirty(space) * space.page_words() - budget, 0)
+}
+
+// The most that's left before the pause. Until catch-up begins, every page might need a rescan.
+spec fn Collector.work_to_pause(self, space: Space) -> Int {
+  @marker.work_left(space)
+    + if @state is :catching_up(_, round) {
+      round.rescan_left(space.page_words()) + @next_backlog(space) * space.page_words()
+    } else {
+      space.size
+    }
+}
+
+// The same, as of the last step. So the program's writes don't change it.
+spec fn Collector.work_after_step(self, space: Space) -> Int {
+  @marker.work_left(space)
+    + if @state is :catching_up(_, round) {
+      round.rescan_left(space.page_words())
+        + (@dirty_after_step - round.pages_left) * space.page_words()
+    } else {
+      space.size
+    }
+}
+
+pub spec fn Collector.is_on_schedule(self, space: Space) -> Bool {
+  @room <= space.size and match @state {
+    :idle => true
+    :sweeping(_) => 64 * @extra_paid <= 66 * @most_work(space) + space.unswept
+    else => @marker.work_left(space) <= space.size
+      and @extra_paid <= @most_work(space)
+      and @extra_paid + @work_after_step(space) <= @most_work(space)
+  }
+}
+
+// The most that can have been made at a tend that isn't behind, and doesn't end the collection.
+pub spec fn Collector.most_made(self) -> Int {
+  percent = if @is_marking() { 40 } else { 45 }
+  percent * @room / 100
+}
+
+// A step uses its whole budget, unless it pauses or ends the collection.
+spec fn Collector.has_worked(
+  self,
+  space: Space,
+  before: Collector,
+  space_before: Space,
+  step: Step,
+  budget: Int,
+) -> Bool {
+  match before.state {
+    :idle => @state is :idle and step.pause is none
+    :sweeping(_) => step.pause is none
+      and (@state is :idle
+        or (@state is :sweeping(_) and space.unswept == space_before.unswept + 64 * budget))
+    else => if step.pause is some(pause) {
+      not pause.has_finished or @state is :sweeping(_)
+    } else {
+      @is_marking()
+        and @marker.work_left(space) <= before.marker.work_left(space_before)
+        and @work_to_pause(space) + budget <= before.work_to_pause(space_before)
+    }
+  }
+}
+
+// Only a collection's end restarts the count.
+pub spec fn Collector.has_same_count(
+  self,
+  space: Space,
+  before: Collector,
+  space_before: Space,
+) -> Bool {
+  @room <= max(before.room, space.size)
+    and (@state is :idle or (@room == before.room and space.made_words == space_before.made_words))
+}
+
+// The collection is on schedule, and the program has made at most a hundredth of its room since the
+// last tend. With less room than 100, that's nothing.
+spec fn Collector.is_in_time(self, space: Space) -> Bool {
+  @room >= 100 and @is_on_schedule(space) and space.made_words <= @most_made() + @room / 100
+}
+
+// A tend that comes in time, isn't behind and doesn't give up leaves time for the next.
+pub spec fn Collector.keeps_schedule(
+  self,
+  space: Space,
+  before: Collector,
+  space_before: Space,
+  tend: Tend,
+) -> Bool {
+  if @state is :idle { return true }
+  has_begun = before.state is :idle
+  is_in_time = if has_begun { @room >= 100 } else { before.is_in_time(space_before) }
+  (if has_begun {
+    @room == space_before.unused_words() and space.made_words == 0
+  } else {
+    @has_same_count(space, before, space_before)
+  })
+    and (not is_in_time
+      or tend.is_behind
+      or tend.step().gives_up()
+      or (@is_on_schedule(space) and space.made_words <= @most_made()))
+}
+
+// `due` is 5/2 of `most` for the whole room, in proportion and rounded down.
+spec fn is_due_for(due: Int, most: Int, made: Int, room: Int) -> Bool {
+  opaque
+  2 * room * due <= 5 * most * made < 2 * room * (due + 1)
+}
+
+proof fn due_follows_made(due: Int, most: Int, made: Int, room: Int) {
+  require is_due_for(due, most, made, room), room >= 100, most >= 2 * room, made >= 0
+  claim if 100 * made <= 41 * room { 64 * due <= 66 * most }
+  claim if due <= most { 100 * made <= 40 * room }
+  claim if 64 * due <= 67 * most { 100 * made <= 45 * room }
+
+  prove if 100 * made <= 41 * room { 100 * made * most <= 41 * room * most }
+  prove if 100 * made <= 41 * room { 200 * due * room <= 205 * most * room }
+  prove if due <= most { 5 * made * most < (2 * room + 1) * most }
+  prove if 64 * due <= 67 * most { 9 * (due + 1) <= 10 * most }
+  prove if 64 * due <= 67 * most { 45 * made * most < 20 * room * most }
+}
+
+// This is about a tend that has paid all that was due.
+proof fn schedule_holds(
+  collector: Collector,
+  space: Space,
+  before: Collector,
+  space_before: Space,
+  step: Step,
+  budget: Size,
+) {
+  spec extra = collector.extra_paid - before.extra_paid
+
+  require before.is_in_order(space_before),
+    before.is_in_time(space_before),
+    space.size == space_before.size
+  require collector.is_in_order(space), collector.newly_dirty(space) == 0
+  require collector.state is not :idle, not step.gives_up(), space.unswept <= space.size
+  require is_due_for(
+    collector.extra_paid,
+    before.most_work(space_before),
+    space.made_words,
+    before.room,
+  )
+  require extra >= 0, budget == min(before.paced_work(space_before) + extra, unlimited)
+  require collector.has_worked(space, before, space_before, step, budget)
+  require collector.has_same_count(space, before, space_before),
+    collector.shortfall == before.shortfall
+
+  claim collector.is_on_schedule(space) and space.made_words <= collector.most_made()
+
+  due_follows_made(
+    collector.extra_paid,
+    before.most_work(space_before),
+    space.made_words,
+    before.room,
+  )
+  new_work = before.newly_dirty(space_before) * space_before.page_words()
+  prove 0 <= new_work <= max_words
+  if collector.is_marking() {
+    prove 0 <= collector.work_after_step(space) == collector.work_to_pause(space)
+    prove before.work_to_pause(space_before) <= 3 * max_words
+    prove budget < unlimited
+    prove collector.extra_paid + collector.work_after_step(space) <= collector.most_work(space)
+  }
+}
