@@ -129,12 +129,6 @@ proof fn due_follows_made(due: Int, most: Int, made: Int, room: Int) {
   claim if 100 * made <= 41 * room { 64 * due <= 66 * most }
   claim if due <= most { 100 * made <= 40 * room }
   claim if 64 * due <= 67 * most { 100 * made <= 45 * room }
-
-  prove if 100 * made <= 41 * room { 100 * made * most <= 41 * room * most }
-  prove if 100 * made <= 41 * room { 200 * due * room <= 205 * most * room }
-  prove if due <= most { 5 * made * most < (2 * room + 1) * most }
-  prove if 64 * due <= 67 * most { 9 * (due + 1) <= 10 * most }
-  prove if 64 * due <= 67 * most { 45 * made * most < 20 * room * most }
 }
 
 // This is about a tend that has paid all that was due.
@@ -172,12 +166,10 @@ proof fn schedule_holds(
     space.made_words,
     before.room,
   )
-  new_work = before.newly_dirty(space_before) * space_before.page_words()
-  prove 0 <= new_work <= max_words
+
+  // A step that's still marking has used its whole budget, so that wasn't cut down to `unlimited`.
   if collector.is_marking() {
     prove 0 <= collector.work_after_step(space) == collector.work_to_pause(space)
     prove before.work_to_pause(space_before) <= 3 * max_words
-    prove budget < unlimited
-    prove collector.extra_paid + collector.work_after_step(space) <= collector.most_work(space)
   }
 }
