@@ -29,15 +29,10 @@ None.
 - Every write dirties its page, even one of data, of an unchanged value or in a new object.
 - A pause that gives up at `trace_limit` is followed by a new catch-up, with its own count of rounds. So
   one collection can have many brief pauses. A very large `trace_limit` gives exactly one.
-- A new object goes in the first gap that fits after the last one of its size class, or else the first
-  in the heap. Every class starts again from the bottom when a collection ends.
-- A tend begins a collection exactly when none is under way, and either I've made at least one word and
-  `start_share` of what was free when the last one ended, or a request has failed since it began.
-- A tend's extra is in proportion to the words that I've made during the collection. What's over
-  `extra_limit` is owed to later tends, until the collection ends, and a tend that leaves any is behind.
-- A tend that stops at a pause doesn't owe the extra that it had no time to use, so a pause alone never
-  makes it behind.
 - Steps pay off nothing that tends owe.
+- A tend that ends a collection never begins the next, even if one is due.
+- Words that I make during a collection don't count toward the next one's start, but a request that fails
+  then does. So a program that keeps asking for what can't fit is collected again and again.
 - A freed object's words can't be reused until the sweep has passed them. It leaves `object_count` when
   the sweep passes its first word, and `used_words` counts whatever is left of it.
 - `set_link` checks its owner, then its index and then its target, and `set_root` its index and then its

@@ -19,11 +19,11 @@ fn main() {
   heap.set_root(0, owner)
   garbage = heap.allocate(links: 0, data: 100)
 
-  heap.start_collection()
-  while heap.phase() != :idle {
-    // The program's turn. By the next step, whatever it needs has to be reachable from a root.
-    heap.set_link(owner, 0, heap.allocate(links: 0))
-    heap.step()
+  // This makes enough to fill the heap nearly eight times.
+  for _ in 0..10_000 {
+    // The program's turn. By the next tend, whatever it needs has to be reachable from a root.
+    heap.set_link(owner, 0, heap.allocate(links: 0, data: 100))
+    heap.tend()
   }
 
   Console.print("{heap.has(owner)} {heap.has(garbage)}")  // true false
@@ -47,16 +47,59 @@ demo/main.stet shows the backlog falling (`stet build demo/main.stet -o tmp/demo
     pause (target_met): 4 dirty pages, 2048 words
     after: 200699 objects, in 129 steps that took 566289 words
 
+## Tending
+Call `tend()` between your turns, and it decides when to collect and how much to do. It returns a `Tend`,
+which has a step's `work` and `pause`, and `is_behind`. Words that you make include headers.
+
+**It begins a collection** if none is under way, and either you've made `start_share` percent of the words
+that were free when the last one ended (and at least one), or a request has failed since that one began.
+Every collection counts, however it was run, and a new heap counts as just collected.
+
+**It does a step's work, and extra** for each word that you've made during the collection. A collection's
+*room* is the words that were free when it began, and the rate is
+
+    5 × the heap's words ÷ the room
+
+So each word costs 10 words of work in a heap that was half full, and 50 in one that was nine tenths
+full. The total is rounded down, and a room of 0 counts as 1. One thing raises the rate: if a
+`step_within` in catch-up has less budget than the words of the pages just dirtied, half the difference
+is added to the heap's words, for that whole collection.
+
+**One tend's extra is at most `extra_limit`.** What's over is owed to later tends, until the collection
+ends, and a tend that leaves anything owed is *behind*. You may tend again at once to catch up. A tend
+stops at a pause, and doesn't owe the part of its own extra that it had no time to use.
+
+A tended collection ends, sweep included, before you've made half its room, so long as you make at most
+a hundredth of that between tends, no tend is behind and no pause gives up. The rate allows for the worst
+case, so a program that's behind may still have room to spare.
+
+## Where objects go
+**Each size class fills the heap from the bottom up, and starts again when a collection ends.** Objects of
+up to 32 words are one class, and the others end at 64, 128, 256 and so on. An object goes in the first
+gap that fits after the last of its class, or else the first in the heap. So small objects reuse low gaps,
+and leave the top of the heap clear.
+
+test/cache.stet keeps two million entries in 512 MB, of which one in 500 has a few kilobytes. They fill
+38% of the heap and never reach its top tenth. With 2,000 entries between tends, a typical tend that had
+work took 0.3 ms and the longest 4 ms. With 16, those were 0.03 ms and about 1 ms.
+
+**The limit:** only space that small objects never reach stays clear. Each cycle needs room for what's
+live, for what you make until the collection ends, and for the gaps that are too short to use. If that
+comes to the whole heap, or a burst of small objects once filled it, the survivors can be anywhere. They
+never move, so a large request can then fail in a heap that's mostly free, even just after a collection.
+A lower `start_share` keeps small objects lower, and costs more collections.
+
 ## Calls
 | Call | What it does |
 |-|-|
 | `PagedHeap.new(layout, policy)` | Makes a heap of `pages` pages of `page_words` 64-bit words (512 by default), up to 2^32 words. The policy is optional. |
-| `allocate(links, data)` | Makes an object, or fails with `NoRoom`. It never collects or dirties a page. Objects never move or overlap, but where one goes isn't promised. |
+| `allocate(links, data)` | Makes an object, or fails with `NoRoom`. It never collects, begins a collection or dirties a page. Objects never move or overlap. |
 | `root`, `link`, `data`, and `set_` for each | Read and write by index. An index out of range panics, a collected object fails with `Freed`, and another heap's with `Foreign`. |
+| `tend()` | Begins a collection if one is due, and does a step's work and extra, as above. It takes the place of the next two calls, and can be mixed with them. |
 | `start_collection()` | Begins a collection, unless one is under way. |
 | `step()` | Does a little work, and the pause if it's due, and reports both. In catch-up it rescans four more pages for each one that was just dirtied, so it gains on the program. |
 | `step_within(budget)` | The same with a fixed budget. If the program outruns it, catch-up stalls, and the pause has the whole backlog to rescan, so it can be long. |
-| `collect()` | Frees all garbage at once, as you might after `NoRoom`. It isn't brief. To avoid that, start a collection, and ask again after each step. |
+| `collect()` | Frees all garbage at once, as you might after `NoRoom`. It isn't brief. To avoid that, ask again after each tend. |
 | `has`, `link_count`, `data_count` | Describe an object. |
 | `phase`, `dirty_pages`, `object_count`, `used_words` | Describe the heap. |
 
@@ -75,15 +118,17 @@ one may be taken for a different object, and overwrite it or corrupt the heap.
 | `target_dirty_pages` | 8 | A backlog that's small enough to pause for |
 | `max_rounds` | 12 | The most rounds before a pause |
 | `trace_limit` | 8192 | The most that a round or a pause traces, beyond its dirty pages |
+| `start_share` | 50 | The percentage of the free words, from 1 to 100, that you make before a tend begins a collection |
+| `extra_limit` | 65,536 | The most work that a tend adds to a step's. It may be 0 |
 
 Work is counted in words: one for each object or link that's traced, each word of a rescanned page,
 and each 64 words that are swept.
 
 ## How brief the pause is
-With `step()`, the default policy and pages of 512 words or more, a program that dirties at most n
-pages between steps is paused for at most 8 + 4n/3 pages and `trace_limit` words, whatever the heap's
-size. Smaller pages can pass that bound, unless `trace_limit` is scaled down too. So can a program that
-outruns `step_within`: one got a pause of 49 ms in a 512 MB heap.
+With `step()` and `tend()`, the default policy and pages of 512 words or more, a program that dirties at
+most n pages between them is paused for at most 8 + 4n/3 pages and `trace_limit` words, whatever the
+heap's size. Smaller pages can pass that bound, unless `trace_limit` is scaled down too. So can a
+program that outruns `step_within`: one got a pause of 49 ms in a 512 MB heap.
 
 Only the pages that the program writes count toward n, and toward the next step's budget. Making an
 object dirties none, whatever its size.
@@ -105,18 +150,22 @@ or so calls. These are the middle of three runs on one shared machine:
 | Peak memory | 1097 MB | 1074 MB |
 
 Much of what's left is the program's own wait for memory as it follows links. Checking each object's
-heap came later, and adds no memory and about 4% to the run, which is less than runs vary by.
+heap came later, and adds no memory and about 4% to the run, which is less than runs vary by. Filling
+the heap from the bottom came later still. The run is as fast, and its peak is now about 780 MB.
 
 `PagedHeap.new` reserves the whole heap, and the program stops if the system refuses that much. A heap
-takes memory as allocation first reaches it, so a program that runs for long enough takes all of it,
-and about 5% more for the collector. The marker's queue adds 4 bytes for each object in the widest
-levels that it has traced. With one table of 45 million tiny objects, the collector took 21% in all.
-Where the system has huge pages, they're used, and the `allocate` that first reaches each 2 MB waits
-about 0.3 ms for it.
+takes memory as allocation first reaches it, and about 5% more for the collector. The marker's queue
+adds 4 bytes for each object in the widest levels that it has traced. With one table of 45 million tiny
+objects, the collector took 21% in all. Where the system has huge pages, they're used, and the
+`allocate` that first reaches each 2 MB waits about 0.3 ms for it.
 
 An `allocate` may have to search the whole heap, which takes about 5 ms for 1 GB. Asking again for as
 much or more is quick, since it only searches what has been swept since, and measures a few gaps. One
 of those can be slow if it's huge and still too short: about 1 ms a step for 500 MB, during the sweep.
+
+A long search is likeliest for the first object of a class after a collection. Each class searches for
+itself, so a program that does nothing but make objects of many larger sizes takes up to twice as long
+as it did with one search for all.
 
 ## What's proved
 These hold for any layout, any policy and any order of calls, on the tuned code itself.
@@ -130,18 +179,21 @@ These hold for any layout, any policy and any order of calls, on the tuned code 
 - **Another heap's object is refused, if the two heaps drew different identities.** A call that's given
   one fails and changes nothing, and `has` says false. The failure is `Foreign`, unless the call's owner
   has been freed. The other rules here hold for a program that makes this mistake too.
-- **Every collection ends.** Each step comes to an end, and if it has any budget, it lowers a measure
-  that can't fall forever, and that the program's reads, writes and allocations can't raise.
+- **Every collection ends.** Each step or tend comes to an end, and if it has any budget, it lowers a
+  measure that can't fall forever, and that the program's reads, writes and allocations can't raise.
+- **A tended collection ends before half its room is made,** on the terms above, whoever began it, whatever
+  is written and whichever steps are mixed in. Which tends are behind is only tested.
 - **Catch-up ends exactly when the dirty count meets the target, fails to fall or reaches the round
   limit,** and reports the first of those that holds. The counts are the real ones at the end of each
   round, and the policy is the one that the heap was made with.
 - **While a collection is marking, every write dirties its page,** in a new object too, and no other
   page. Taking a page to rescan clears its flag and no other. At other times no page is dirty.
 - **`allocate` leaves every flag as it was,** and no call but a write adds to the dirty count.
-- **The work that `step_within` reports is within its budget,** apart from the pause's. A pause reports
-  at most its dirty pages' words and `trace_limit`.
+- **The work that `step_within` reports is within its budget,** and a tend's is within `step()`'s budget
+  and `extra_limit`, apart from the pause's. A pause reports at most its dirty pages' words and
+  `trace_limit`.
 - **A pause has at most 8 + 4n/3 dirty pages,** on the terms above, if all of that collection's steps
-  are made by `step()`.
+  are made by `step()` or `tend()`, in any mix.
 
 Start with proved.stet, which states the rules about whole programs by making the public calls. The
 rest are claims in dirtymark.stet, whose terms are in promises.stet. Beneath them, heap/plan.stet says
@@ -162,9 +214,12 @@ build.
 - A collection frees all that was unreachable when it began, unless it's linked again, and keeps what's
   made during it. `collect()` returns, and leaves only what's reachable. Random programs move links
   between tiny steps, with pages of 1 to 64 words, and are compared with a plain graph after every step.
-- `allocate` fails only if no gap is long enough, and picks the next one that is. That, `object_count`,
-  `used_words` and each step's reported work are compared with the plain heap in tests/plain.tests.
-  test/load.sh also checks the whole 1 GB run against the answers of the untuned code.
+- `allocate` fails only if no gap is long enough, and picks the next one for its class. That,
+  `object_count`, `used_words`, each step's reported work, when a tend begins a collection, how much it
+  does and whether it's behind are compared with the plain heap in tests/plain.tests. test/load.sh also
+  checks the whole 1 GB run against the answers of the untuned code.
+- The cache above never runs out of room in twenty million entries, with a tend after every 16, 200 or
+  2,000 of them (test/cache.stet).
 - What `allocate` remembers of failed searches never hides a gap, and asking a full heap for room after
   every step doesn't hold a program up (test/full_heap.stet).
 - Another heap's object is refused as an owner before any index is looked at, so that doesn't panic. It
