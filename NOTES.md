@@ -6,7 +6,7 @@ None.
 ## Rules that must always hold
 1. An object that I can reach from a root is never freed or changed, wherever I move links between
    steps or tends, and whichever page edges it straddles, even if its only link is in an object made
-   during the collection.
+   or cloned during the collection.
 2. A page that I write during or after its rescan is rescanned again, since its flag is cleared
    first.
 3. Catch-up ends when the dirty count meets the target, fails to fall or reaches the round limit,
@@ -15,13 +15,15 @@ None.
    I've made, and a pause to the dirty pages and `trace_limit`. Asking a full heap for room again doesn't
    search all of it again.
 5. Every collection ends, and frees all that was unreachable when it began, unless I link it again.
-6. An object that has been freed can't be read, written or linked, even once its memory is reused.
+6. An object that has been freed can't be read, written, linked or cloned, even once its memory is reused.
 7. An object of a separately made heap never reads or changes anything in this heap, and is never
    linked into it.
-8. Making an object never adds to the dirty count, collects or begins a collection. It fails only if no
-   gap is long enough.
+8. Making or cloning an object never adds to the dirty count, collects or begins a collection. It's
+   refused room only if no gap is long enough.
 9. A collection that I tend ends before I've made half its room, so long as I make at most a hundredth of
    that room between tends, no tend is behind and no pause gives up.
+10. A clone starts with exactly what its original had, as far as both sizes go, and is empty beyond that.
+11. Writing to a clone never changes its original, nor the other way round.
 
 ## Other rules
 - If several reasons to end catch-up hold at once, the one reported is the first in rule 3.
@@ -38,3 +40,6 @@ None.
 - `set_link` checks its owner, then its index and then its target, and `set_root` its index and then its
   target. The first that's wrong decides between `Freed`, `Foreign` and a panic.
 - Pages are only watched while a collection is marking. At other times none is dirty.
+- A clone's links count as linking their targets again, for rule 5. If I make it while a collection is
+  marking, they survive that collection, even if I drop the clone or change its links at once. The original,
+  and the targets of links that didn't fit, aren't kept by it.
