@@ -210,6 +210,16 @@ pub fn PagedHeap.allocate(edit self, links: Size, data: Size = 0) -> Object fail
   Object { address: u32(address), heap_id: @id, serial: @space.serials.last }
 }
 
+// Makes an object with the same links and data as another. The links' targets aren't cloned. This
+// counts as an `allocate`, and takes time by the clone's size.
+pub fn PagedHeap.clone(edit self, original: Object) -> Object fails Freed | Foreign | NoRoom {
+  address = @address_of(original)
+  clone = @allocate(@space.link_count(address), @space.data_count(address))
+  @space.fill_from(clone.address, original: address)
+  @collector.notice_links(edit @space, clone.address)
+  clone
+}
+
 // Whether an object can still be used. If not, any call that's given it fails with Foreign if
 // it's another heap's, and otherwise with Freed.
 pub fn PagedHeap.has(self, object: Object) -> Bool {

@@ -2,7 +2,8 @@
 //
 // Why nothing reachable is freed: while marking, each link from a marked object to an unmarked one
 // is either still to be read by the marker, or on a page that's dirty or being rescanned. A write
-// keeps that true by setting the flag. Sweeping only begins when a pause has left none of those.
+// keeps that true by setting the flag, and a clone by marking its links' targets. Sweeping only
+// begins when a pause has left none of those.
 // collector_rules.stet has that as `is_sound`, which each step is proved to keep.
 import ./catch_up { CatchUp, StopReason }
 import ./marker { Marker, adding_misses_nothing, marking_is_complete }
@@ -102,6 +103,12 @@ pub fn Collector.start(edit self, edit space: Space) {
   space.is_watched = true
   @marker.start(edit space)
   @state = :marking
+}
+
+// Has to be told of a new object that starts with links, since it's never traced and no flag leads
+// to them. Reading them now leaves steps and pauses only the objects that were there before.
+pub fn Collector.notice_links(edit self, edit space: Space, object: Size) {
+  if space.is_watched { @marker.mark_links(edit space, object) }
 }
 
 // Returns a budget for the next step that gains on the program, however fast it's writing.

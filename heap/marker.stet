@@ -305,6 +305,11 @@ pub fn Marker.rescan(edit self, edit space: Space, from: Size, to: Size) {
   }
 }
 
+// Marks the targets of all of a marked object's links, and leaves them in the queue to be traced.
+pub fn Marker.mark_links(edit self, edit space: Space, object: Size) {
+  @rescan_object(edit space, object, from: 0, to: space.size)
+}
+
 // Rescans the objects that begin in one block, and in from..to.
 inline fn Marker.rescan_block(edit self, edit space: Space, block: Size, from: Size, to: Size) {
   spec was_ready = (old self).is_sound(old space)
