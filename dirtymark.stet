@@ -210,11 +210,17 @@ pub fn PagedHeap.allocate(edit self, links: Size, data: Size = 0) -> Object fail
   Object { address: u32(address), heap_id: @id, serial: @space.serials.last }
 }
 
-// Makes an object with the same links and data as another. The links' targets aren't cloned. This
-// counts as an `allocate`, and takes time by the clone's size.
-pub fn PagedHeap.clone(edit self, original: Object) -> Object fails Freed | Foreign | NoRoom {
+// Makes an object with another's first links and first words of data, as many of each as fit, and
+// empty beyond that. A size that's left out is the original's. The links' targets aren't cloned.
+// This counts as an `allocate`, and takes time by the clone's size.
+pub fn PagedHeap.clone(
+  edit self,
+  original: Object,
+  links: Size? = none,
+  data: Size? = none,
+) -> Object fails Freed | Foreign | NoRoom {
   address = @address_of(original)
-  clone = @allocate(@space.link_count(address), @space.data_count(address))
+  clone = @allocate(links else @space.link_count(address), data else @space.data_count(address))
   @space.fill_from(clone.address, original: address)
   @collector.notice_links(edit @space, clone.address)
   clone

@@ -421,12 +421,14 @@ pub inline fn Space.write_data(edit self, address: Size, value: u64) {
   @write(address, value)
 }
 
-// Gives a new object another's links and data. It isn't the program's write, so it sets no flag.
+// Gives a new object as many of another's links and data as fit. It isn't the program's write, so
+// it sets no flag.
 pub fn Space.fill_from(edit self, object: Size, original: Size) {
   (from, to) = (original + header_words, object + header_words)
-  links = @link_count(object)
-  @words.copy_items(from, to, links)
-  @copy_data(from + links, to + links, @data_count(object))
+  (from_links, to_links) = (@link_count(original), @link_count(object))
+  data = min(@data_count(original), @data_count(object))
+  @words.copy_items(from, to, min(from_links, to_links))
+  @copy_data(from + from_links, to + to_links, data)
 }
 
 // A word that was harmless where it was written may look like a stamp at its new address.

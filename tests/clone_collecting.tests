@@ -33,3 +33,49 @@ test "a clone links its targets again, but doesn't keep an original that was gar
   while heap.phase() != :idle { heap.step() }
   expect heap.has(clone) and heap.has(last) and not heap.has(original)
 }
+
+test "a link that doesn't fit in the clone keeps nothing" {
+  var heap = PagedHeap.new(Layout { pages: 4, roots: 1 })
+  (original, target) = chain(edit heap, 2)
+  heap.start_collection()
+  clone = heap.clone(original, links: 0, data: 1)
+  while heap.phase() != :idle { heap.step() }
+  expect heap.has(clone) and not heap.has(target)
+}
+
+test "a large clone dirties no page, and doesn't move the collection on" {
+  words = 1_000_000
+  var heap = PagedHeap.new(Layout { pages: 32_768, roots: 2 })
+  heap.set_root(0, chain(edit heap, 500_000).0)
+  buffer = heap.allocate(links: 0, data: words)
+  for index in 0..words { heap.set_data(buffer, index, u64(index)) }
+  heap.set_root(1, buffer)
+  heap.start_collection()
+  heap.step()
+
+  dirty_pages = heap.dirty_pages()
+  clone = heap.clone(buffer)
+  expect heap.dirty_pages() == dirty_pages and heap.phase() == :marking
+  expect heap.data_count(clone) == words
+  for index in 0..words { expect heap.data(clone, index) == u64(index) }
+}
+
+// If its links were left for the collector to read, each pause would give up at `trace_limit`.
+test "doubling a traced table leaves tends no more to do than making an empty one does" {
+  var heap = PagedHeap.new(Layout { pages: 4096, roots: 1 }, Policy { extra_limit: 0 })
+  table = heap.allocate(links: 20_000)
+  for index in 0..20_000 { heap.set_link(table, index, heap.allocate(links: 0)) }
+  heap.set_root(0, table)
+  written = heap.allocate(links: 0, data: 100 * 512)
+  heap.start_collection()
+  for page in 0..100 { heap.set_data(written, page * 512, 1) }
+  while heap.phase() == :marking { heap.tend() }
+  expect heap.phase() == :catching_up
+
+  var without = copy heap
+  while heap.phase() != :idle {
+    _ = heap.clone(table, links: 40_000)
+    _ = without.allocate(links: 40_000)
+    expect heap.tend() == without.tend()
+  }
+}
