@@ -1,5 +1,5 @@
 // Runs programs on the heap and on a plain graph, which knows nothing of pages, marks or rounds.
-import dirtymark { Layout, Object, PagedHeap, Policy, Step }
+import dirtymark { Layout, NoRoom, Object, PagedHeap, Policy, Step }
 import random
 
 const roots = 3
@@ -23,6 +23,7 @@ type World {
 // Each number picks among whatever there is at the time.
 type Action =
   | allocate(u8, u8)
+  | clone(u8, u8, u8, u8)
   | link(u8, u8, u8)
   | unlink(u8, u8)
   | move(u8, u8, u8, u8)
@@ -77,6 +78,9 @@ fn World.store(edit self, slot: (Size?, Size), target: Size?) -> Size? {
 fn World.act(edit self, action: Action) {
   match action {
     :allocate(size, place) => @allocate(size, place)
+    :clone(choice, links, data, place) => if @pick(choice) is some(node) {
+      @clone(node, pick_size(links), pick_size(data), place)
+    }
     :link(owner, slot, target) => _ = @store(@pick_slot(owner, slot), @pick(target))
     :unlink(owner, slot) => _ = @store(@pick_slot(owner, slot), none)
     :move(from, from_slot, to, to_slot) => {
@@ -105,8 +109,7 @@ fn World.allocate(edit self, size: u8, place: u8) {
   links = if size < 240 { Int(size) % 5 } else { Int(size) - 170 }
   data = if place < 250 { Int(place) % 3 } else { 70 }
   object = @heap.allocate(links, data) catch _ {
-    is_garbage_in_the_way = @heap.phase() == :sweeping and @heap.used_words() > @held_words()
-    expect @longest_gap() < 2 + links + data or is_garbage_in_the_way
+    @expect_no_room(links, data)
     return
   }
 
@@ -117,6 +120,46 @@ fn World.allocate(edit self, size: u8, place: u8) {
   displaced = @store(@pick_slot(place, size), node)
   if links > 0 { _ = @store((node, links - 1), displaced) }
   @held.push(node)
+}
+
+fn pick_size(choice: u8) -> Size? {
+  if choice % 2 == 0 { none } else { Int(choice) / 2 % 7 }
+}
+
+// Half of the time, the clone takes its original's place, in the roots and once in each object.
+fn World.clone(edit self, original: Size, links: Size?, data: Size?, place: u8) {
+  from = copy @nodes[original]
+  (link_count, data_count) = (links else from.links.size, data else from.data.size)
+  object = @heap.clone(from.object, links, data) catch NoRoom(refusal) {
+    expect refusal == NoRoom { links: link_count, data: data_count }
+    @expect_no_room(link_count, data_count)
+    return
+  }
+
+  node = @nodes.size
+  @nodes.push(Node {
+    object,
+    links: List.filled_by(link_count, index => from.links.get(index) else none),
+    data: List.filled_by(data_count, index => from.data.get(index) else 0),
+  })
+
+  if place % 2 == 0 { @redirect(original, node) }
+  @held.push(node)
+}
+
+fn World.redirect(edit self, from: Size, to: Size) {
+  for index in 0..roots {
+    if @roots[index] == from { _ = @store((none, index), to) }
+  }
+
+  for owner in copy @held {
+    if @nodes[owner].links.find(from) is some(index) { _ = @store((owner, index), to) }
+  }
+}
+
+fn World.expect_no_room(self, links: Size, data: Size) {
+  is_garbage_in_the_way = @heap.phase() == :sweeping and @heap.used_words() > @held_words()
+  expect @longest_gap() < 2 + links + data or is_garbage_in_the_way
 }
 
 fn World.size_of(self, node: Size) -> Int { 2 + @nodes[node].links.size + @nodes[node].data.size }
@@ -242,11 +285,12 @@ test "long programs agree with a plain graph" {
   step_share = 1 + rng.below(12)
   for _ in 0..1500 {
     [a, b, c, d] = List.filled_by(4, _ => u8(rng.below(256))) else panic("there are four")
-    world.act(match rng.below(10 + step_share) {
+    world.act(match rng.below(11 + step_share) {
       0..=2 => :allocate(a, b)
       3 => :link(a, b, c)
       4 => if d < 64 { :unlink(a, b) } else { :write(a, b) }
       5..=9 => :move(a, b, c, d)
+      10 => :clone(a, b, c, d)
       else => :step(a)
     })
   }

@@ -98,6 +98,19 @@ pub fn PlainHeap.allocate(edit self, links: Size, data: Size) -> Size? {
   address
 }
 
+pub fn PlainHeap.clone(edit self, original: Size, links: Size?, data: Size?) -> Size? {
+  from = copy @cell(original)
+  address = try @allocate(links else from.links.size, data else from.data.size)
+  edit clone = @cell(address)
+  for index, edit link in clone.links { link = from.links.get(index) else 0 }
+  for index, edit word in clone.data { word = from.data.get(index) else 0 }
+  if @is_marking() {
+    for word in address..address + @cell(address).size() { @read(word) }
+  }
+
+  address
+}
+
 pub fn PlainHeap.set_link(edit self, address: Size, index: Size, target: Size) {
   @cell(address).links[index] = target
   @touch(address + 2 + index)

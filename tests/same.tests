@@ -1,5 +1,5 @@
 // Runs the same calls on the package and on the plain heap, and compares every answer.
-import dirtymark { Foreign, Freed, Layout, Object, PagedHeap, Policy, StartShare }
+import dirtymark { Foreign, Freed, Layout, NoRoom, Object, PagedHeap, Policy, StartShare }
 import random
 import ./plain { PlainHeap }
 
@@ -18,6 +18,7 @@ type Pair { fast: PagedHeap, plain: PlainHeap, handles: List<Handle> = [] }
 type Call =
   | allocate(u8, u8)
   | allocate_large(u16, Bool)
+  | clone(u16, u8?, u8?)
   | set_root(u8, u16)
   | set_link(u16, u16, u16)
   | insert(u16, u16)
@@ -56,6 +57,9 @@ fn Pair.call(edit self, call: Call) {
       links = if has_links { Int(size) % 700 } else { 0 }
       @allocate(links, Int(size) % 700 - links)
     }
+    :clone(original, links, data) => if @pick(original) is some(object) {
+      @clone(object, links.map(count => Int(count)), data.map(count => Int(count)))
+    }
     :set_root(slot, target) => @set_root(Int(slot) % roots, @pick(target))
     :set_link(owner, slot, target) => if @pick_link(owner, slot) is some((object, index)) {
       @set_link(object, index, @pick(target))
@@ -88,6 +92,17 @@ fn Pair.call(edit self, call: Call) {
 fn Pair.allocate(edit self, links: Size, data: Size) {
   address = @plain.allocate(links, data)
   object = @fast.allocate(links, data) catch _ {
+    expect address is none
+    return
+  }
+
+  expect address == Int(object.address)
+  @handles.push(Handle { object, serial: @plain.last_serial })
+}
+
+fn Pair.clone(edit self, original: Object, links: Size?, data: Size?) {
+  address = @plain.clone(original.address, links, data)
+  object = @fast.clone(original, links, data) catch NoRoom(_) {
     expect address is none
     return
   }
@@ -167,9 +182,18 @@ test "short programs get the plain heap's answers" (
   }
 }
 
+// This is usually a few words, or else left out.
+fn random_size(edit rng: random.Rng) -> u8? {
+  if rng.below(2) == 0 {
+    none
+  } else {
+    u8(rng.below(if rng.below(16) == 0 { 256 } else { 6 }))
+  }
+}
+
 fn random_call(edit rng: random.Rng, step_share: Int, budget: Int) -> Call {
   (a, b, c) = (u16.wrap(rng.next()), u16.wrap(rng.next()), u16.wrap(rng.next()))
-  match rng.below(1000 + step_share) {
+  match rng.below(1060 + step_share) {
     0..=399 => :allocate(u8.wrap(a), u8.wrap(b))
     400..=403 => :allocate_large(a >> rng.below(11), b % 2 == 0)
     404..=405 => :set_root(u8.wrap(a), b)
@@ -179,6 +203,7 @@ fn random_call(edit rng: random.Rng, step_share: Int, budget: Int) -> Call {
     979 => :set_data(a, b, if c % 8 == 0 { like_a_stamp } else { 0 })
     980..=998 => :start
     999 => if a % 4 == 0 { :collect } else { :step_within(0) }
+    1000..=1059 => :clone(a, random_size(edit rng), random_size(edit rng))
     else => if a % 2 == 0 { :step } else { :step_within(u16(rng.below(budget))) }
   }
 }
@@ -239,6 +264,7 @@ fn Pair.offer(edit self, foreign: Object, index: Int, choice: u16) {
   expect not @fast.has(foreign) and @handles.all(handle => handle.object != foreign)
   expect @fast.link_count(foreign) fails Foreign { .. }
   expect @fast.data_count(foreign) fails Foreign { .. }
+  expect @fast.clone(foreign, data: Int(choice)) fails Foreign { .. }
   expect @fast.link(foreign, index) fails Foreign { .. }
   expect @fast.data(foreign, index) fails Foreign { .. }
   expect @fast.set_data(foreign, index, like_a_stamp) fails Foreign { .. }
