@@ -73,13 +73,17 @@ pub type PagedHeap {
   claim every pub method except [tend, start_collection, step, step_within, collect] {
     @has_not_stepped(old self)
   }
+  // A clone may add to the marker's queue. The program's other calls leave even that alone.
+  claim every pub method except [tend, start_collection, step, step_within, collect, clone] {
+    identical(@collector, old @collector)
+  }
   // Only a write gives the collector a page to rescan. Each claims that it's just its own.
   claim every pub method except [set_root, set_link, set_data] {
     @space.dirty.count() <= (old @space).dirty.count()
   }
-  // The heap stays sound, and no freed object comes back. The three calls that are left out claim
+  // The heap stays sound, and no freed object comes back. The four calls that are left out claim
   // the same, if it can judge the objects that they're given.
-  claim every pub method except [set_root, set_link, set_data] {
+  claim every pub method except [set_root, set_link, set_data, clone] {
     if (old self).is_sound() { @follows(old self) }
   }
 
@@ -219,10 +223,61 @@ pub fn PagedHeap.clone(
   links: Size? = none,
   data: Size? = none,
 ) -> Object fails Freed | Foreign | NoRoom {
+  spec was_ready = (old self).is_sound() and (old self).can_judge(original)
+  spec sizes = (old self).clone_sizes(original, links, data)
+
+  claim (fails Foreign(_)) == not @owns(original)
+  claim if fails Freed(_) or fails Foreign(_) { identical(self, old self) }
+  claim if was_ready { (succeeds or fails NoRoom(_)) == (old self).holds(original) }
+  claim if was_ready and fails NoRoom(refusal) {
+    refusal.links == sizes.0 and refusal.data == sizes.1
+  }
+
+  claim if was_ready { @follows(old self) }
+  claim if was_ready { @has_kept(old self, none) }
+  claim if was_ready {
+    every object: Object {
+      if (old self).holds(object) { @holds(object) }
+    }
+  }
+
+  claim if was_ready and succeeds {
+    @can_judge(result)
+      and @holds(result)
+      and not (old @space.plan).is_object(result.address)
+      and @space.plan.shape(result.address).links == sizes.0
+      and @space.plan.shape(result.address).data == sizes.1
+  }
+
+  claim if was_ready and succeeds { @starts_like(result.address, original.address) }
+  claim if was_ready {
+    @made_words()
+      == (old self).made_words() + if succeeds { header_words + sizes.0 + sizes.1 } else { 0 }
+  }
+
+  claim identical(@space.dirty, old @space.dirty)
+
   address = @address_of(original)
-  clone = @allocate(links else @space.link_count(address), data else @space.data_count(address))
+  link_count = links else @space.link_count(address)
+  data_count = data else @space.data_count(address)
+  prove if was_ready {
+    (link_count, data_count) == sizes and @space.plan.is_object(address)
+  }
+
+  clone = @allocate(link_count, data_count)
+
+  spec empty = @space
   @space.fill_from(clone.address, original: address)
+  proof if (old self).is_sound() and (old self).can_judge(original) {
+    adding_keeps_owners(old @space, empty, clone.address, link_count, data_count)
+    collector.filling_spares_the_rest(@collector, empty, @space, clone.address, address)
+  }
+
   @collector.notice_links(edit @space, clone.address)
+  proof if (old self).is_sound() and (old self).can_judge(original) {
+    filling_makes_a_clone(old self, empty, self, clone.address, address, link_count, data_count)
+  }
+
   clone
 }
 

@@ -46,6 +46,28 @@ pub spec fn PagedHeap.has_data(self, owner: Int, index: Int, value: u64) -> Bool
   0 <= index < @space.plan.shape(owner).data and @space.word(@data_place(owner, index)) == value
 }
 
+// An object has another's first links and first words of data, and is empty beyond those.
+pub spec fn PagedHeap.starts_like(self, clone: Int, original: Int) -> Bool {
+  (shape, had) = (@space.plan.shape(clone), @space.plan.shape(original))
+  (every index in 0..shape.links {
+    @space.target(link_place(clone, index))
+      == if index < had.links { @space.target(link_place(original, index)) } else { no_link }
+  })
+    and every index in 0..shape.data {
+      @space.word(@data_place(clone, index))
+        == if index < had.data { @space.word(@data_place(original, index)) } else { 0 }
+    }
+}
+
+// The numbers of links and of words of data that a clone is to have.
+pub spec fn PagedHeap.clone_sizes(self, original: Object, links: Size?, data: Size?) -> (Int, Int) {
+  had = @space.plan.shape(original.address)
+  (
+    if links is some(count) { count } else { had.links },
+    if data is some(count) { count } else { had.data },
+  )
+}
+
 // The heap is still sound, and no freed object has come back.
 pub spec fn PagedHeap.follows(self, before: PagedHeap) -> Bool {
   @is_sound() and @id == before.id and every object: Object {
@@ -111,7 +133,7 @@ pub spec fn PagedHeap.distance(self) -> (Int, Int, Int, Int) { @collector.distan
 
 // The program's own calls don't move a collection on, and can't set it back.
 pub spec fn PagedHeap.has_not_stepped(self, before: PagedHeap) -> Bool {
-  identical(@collector, before.collector)
+  @collector.has_same_state(before.collector)
     and @layout == before.layout
     and @distance() <= before.distance()
     and (@is_on_schedule() or not before.is_on_schedule())
@@ -197,6 +219,42 @@ pub proof fn freeing_keeps_the_rest(before: PagedHeap, heap: PagedHeap) {
 
   // This is all that's needed of a sound heap.
   prove heap.space.plan.is_valid()
+}
+
+proof fn adding_keeps_owners(before: Space, space: Space, object: Size, links: Size, data: Size) {
+  require before.plan.is_valid(), space.has_added(before, object, links, data)
+  claim not before.plan.is_taken(object)
+  claim every word: Int {
+    if before.plan.is_taken(word) { space.plan.owner(word) == before.plan.owner(word) }
+  }
+}
+
+// An empty object that's filled from another starts like it, and the rest are as they were.
+proof fn filling_makes_a_clone(
+  before: PagedHeap,
+  empty: Space,
+  heap: PagedHeap,
+  clone: Size,
+  original: Size,
+  links: Size,
+  data: Size,
+) {
+  require before.space.plan.is_valid(), before.space.plan.is_object(original)
+  require empty.has_added(before.space, clone, links, data)
+  require heap.space.plan == empty.plan, heap.space.has_filled(empty, clone, original)
+  claim heap.space.plan.shape(clone).links == links and heap.space.plan.shape(clone).data == data
+  claim heap.starts_like(clone, original)
+  claim heap.has_kept(before, none)
+
+  adding_keeps_owners(before.space, empty, clone, links, data)
+  prove heap.space.plan.shape(original) == before.space.plan.shape(original)
+  prove every word: Int {
+    if before.space.plan.is_taken(word) { heap.space.word(word) == before.space.word(word) }
+  }
+
+  prove every word in original..before.space.plan.end(original) {
+    heap.space.word(word) == empty.word(word)
+  }
 }
 
 // No two objects share a word.

@@ -9,6 +9,7 @@ import ./heap/space { root_table }
 // An object is named by its place among those that the program has so far.
 pub type Action =
   | allocate(Size, Size)
+  | clone(Size, Size?, Size?)
   | root(Int)
   | link(Size, Int)
   | set_root(Int, Size?)
@@ -51,11 +52,13 @@ pub fn Program.call(edit self, call: Call) -> ignorable Bool {
 fn Program.act(edit self, action: Action) -> ignorable Bool {
   claim @heap.follows(old @heap) and @heap.has_not_stepped(old @heap)
   claim @has_acted(old self, action, result)
-  claim @heap.made_words() == (old @heap).made_words() + if result { words_of(action) } else { 0 }
+  claim @heap.made_words()
+    == (old @heap).made_words() + if result { (old self).words_made_by(action) } else { 0 }
 
   {
     match action {
       :allocate(links, data) => @objects.push(@heap.allocate(links, data))
+      :clone(original, links, data) => @objects.push(@heap.clone(@objects[original], links, data))
       :root(index) => @note(@heap.root(index))
       :link(owner, index) => @note(@heap.link(@objects[owner], index))
       :set_root(index, target) => @heap.set_root(index, @named(target))
@@ -69,8 +72,32 @@ fn Program.act(edit self, action: Action) -> ignorable Bool {
   true
 }
 
-fn words_of(action: Action) -> Int {
-  if action is :allocate(links, data) { 2 + links + data } else { 0 }
+// The words that an action makes, if it succeeds.
+fn Program.words_of(self, action: Action) -> Int {
+  match action {
+    :allocate(links, data) => 2 + links + data
+    :clone(name, links, data) => {
+      original = @objects[name]
+      (
+        2 + (links else @heap.link_count(original)) + (data else @heap.data_count(original))
+      ) catch _ {
+        0
+      }
+    }
+    else => 0
+  }
+}
+
+spec fn Program.words_made_by(self, action: Action) -> Int {
+  match action {
+    :allocate(links, data) => 2 + links + data
+    :clone(name, links, data) => {
+      original = @object(name) else return 0
+      sizes = @heap.clone_sizes(original, links, data)
+      2 + sizes.0 + sizes.1
+    }
+    else => 0
+  }
 }
 
 fn Program.note(edit self, found: Object?) {
@@ -235,6 +262,7 @@ pub fn refuses_freed(
 
   if program.heap.has(program.objects[name]) { return true }
   not program.act(:link(name, index))
+    and not program.act(:clone(name, none, none))
     and not program.act(:set_data(name, index, value))
     and not program.act(:set_link(name, index, other))
     and not program.act(:set_link(other, index, name))
@@ -256,7 +284,7 @@ pub fn refuses_foreign(
 
   foreign = other.allocate(links: 1, data: 1) catch _ { return true }
   if heap.has(foreign) or (heap.has(own) and own == foreign) { return false }
-  for call in 0..8 {
+  for call in 0..9 {
     {
       match call {
         0 => _ = heap.link_count(foreign)
@@ -266,6 +294,7 @@ pub fn refuses_foreign(
         4 => heap.set_data(foreign, index, value)
         5 => heap.set_link(foreign, index, own)
         6 => heap.set_link(own, index, foreign)
+        7 => _ = heap.clone(foreign)
         else => heap.set_root(index, foreign)
       }
     } catch _ {
@@ -322,6 +351,7 @@ pub fn pauses_are_brief(edit program: Program, turns: [Turn], most: Size) -> Boo
 
     dirty_pages = program.heap.dirty_pages()
     program.take_turn(turn.actions)
+    prove if has_defaults(old program.heap) { program.heap.is_on_pace(most) }
     if program.heap.dirty_pages() - dirty_pages > most { return true }
     pause = if turn.tends { program.heap.tend().pause } else { program.heap.step().pause }
     prove if has_defaults(old program.heap) {
@@ -366,7 +396,10 @@ pub fn ends_within_half_its_room(
       and 100 * (made - made_by_last_tend) <= room
 
     match call {
-      :act(action) => if program.act(action) { made += words_of(action) }
+      :act(action) => {
+        words = program.words_of(action)
+        if program.act(action) { made += words }
+      }
       :tend => {
         if not program.tend_in_time() { return true }
         made_by_last_tend = made

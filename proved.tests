@@ -18,6 +18,10 @@ test "every law can be run with every kind of call" {
   call: Call = each(
     :act(:allocate(2, 2)),
     :act(:allocate(99, 0)),
+    :act(:clone(0, none, none)),
+    :act(:clone(0, 2, 0)),
+    :act(:clone(0, 99, none)),
+    :act(:clone(2, none, none)),
     :act(:root(0)),
     :act(:link(0, 0)),
     :act(:set_root(0, 1)),

@@ -108,6 +108,11 @@ pub fn Collector.start(edit self, edit space: Space) {
 // Has to be told of a new object that starts with links, since it's never traced and no flag leads
 // to them. Reading them now leaves steps and pauses only the objects that were there before.
 pub fn Collector.notice_links(edit self, edit space: Space, object: Size) {
+  claim if (old self).is_in_order(old space) { @is_in_order(space) }
+  claim if (old self).is_in_order(old space) and (old self).is_sound_but_for(old space, object) {
+    @is_sound(space)
+  }
+
   if space.is_watched { @marker.mark_links(edit space, object) }
 }
 

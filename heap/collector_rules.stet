@@ -160,6 +160,24 @@ pub spec fn Collector.is_sound(self, space: Space) -> Bool {
   }
 }
 
+// It's sound, apart from any links of one object that the marker has missed.
+pub spec fn Collector.is_sound_but_for(self, space: Space, object: Int) -> Bool {
+  if not @is_marking() { return @is_sound(space) }
+  space.plan.is_object(root_table)
+    and space.plan.is_object(object)
+    and @marker.is_sound(space)
+    and every link: Int {
+      if @marker.has_missed(space, link) and space.plan.owner(link) != object {
+        space.is_dirty(link) or (@state is :catching_up(_, round) and round.is_rescanning(link))
+      }
+    }
+}
+
+// Only the marker may have changed.
+pub spec fn Collector.has_same_state(self, before: Collector) -> Bool {
+  identical(self, Collector { ..before, marker: @marker })
+}
+
 spec fn misses_are_dirty(marker: Marker, space: Space) -> Bool {
   marker.is_sound(space) and every link: Int {
     if marker.has_missed(space, link) { space.is_dirty(link) }
@@ -185,4 +203,16 @@ pub proof fn adding_keeps_sound(
   if collector.is_marking() {
     adding_misses_nothing(collector.marker, before, space, object, links, data)
   }
+}
+
+pub proof fn filling_spares_the_rest(
+  collector: Collector,
+  before: Space,
+  space: Space,
+  object: Size,
+  original: Size,
+) {
+  require collector.is_sound(before), space.is_sound(), space.plan.is_object(object)
+  require space.has_filled(before, object, original), space.has_only_new_words(before)
+  claim collector.is_sound_but_for(space, object)
 }

@@ -307,6 +307,19 @@ pub fn Marker.rescan(edit self, edit space: Space, from: Size, to: Size) {
 
 // Marks the targets of all of a marked object's links, and leaves them in the queue to be traced.
 pub fn Marker.mark_links(edit self, edit space: Space, object: Size) {
+  spec was_ready = (old self).is_sound(old space) and (old space.plan).is_object(object)
+
+  claim (old self).is_done() or not @is_done()
+  claim if was_ready {
+    @is_sound(space) and @has_kept_up(space, old self, old space)
+  }
+
+  claim if was_ready {
+    every link: Int {
+      if space.plan.owner(link) == object { not @has_missed(space, link) }
+    }
+  }
+
   @rescan_object(edit space, object, from: 0, to: space.size)
 }
 
@@ -364,6 +377,7 @@ inline fn Marker.rescan_block(edit self, edit space: Space, block: Size, from: S
 inline fn Marker.rescan_object(edit self, edit space: Space, object: Size, from: Size, to: Size) {
   spec was_ready = (old self).is_sound(old space) and (old space.plan).is_object(object)
 
+  claim @next_level.size >= old @next_level.size
   claim if was_ready {
     @is_sound(space) and @has_kept_up(space, old self, old space)
   }

@@ -17,9 +17,11 @@ pub type Round {
 // Each link that the marker has missed is still to be rescanned.
 pub spec fn Round.is_sound(self, space: Space, marker: Marker) -> Bool {
   marker.is_sound(space) and every link: Int {
-    if marker.has_missed(space, link) { space.is_dirty(link) or @next_word <= link < @page_end }
+    if marker.has_missed(space, link) { space.is_dirty(link) or @is_rescanning(link) }
   }
 }
+
+pub spec fn Round.is_rescanning(self, word: Int) -> Bool { @next_word <= word < @page_end }
 
 pub fn Round.new(dirty_pages: Size, trace_limit: Size) -> Round {
   Round { pages_left: dirty_pages, trace_left: trace_limit }

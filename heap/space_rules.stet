@@ -154,12 +154,15 @@ spec fn crossings_agree(plan: Plan, crossings: [u32]) -> Bool {
   }
 }
 
-// No object links to a freed one, so whatever can be reached from a root is in the plan.
+// No object links to a freed one, so whatever can be reached from a root is in the plan. A link's
+// guess is inside the heap, so no copy of its word can be taken for a stamp.
 spec fn links_lead_to_objects(plan: Plan, words: [u64]) -> Bool {
   opaque
   every word: Int {
     if plan.is_link(word) {
-      target_of(word_at(words, word)) == no_link or plan.is_object(target_of(word_at(words, word)))
+      link = word_at(words, word)
+      (target_of(link) == no_link or plan.is_object(target_of(link)))
+        and guess_of(link) < plan.size()
     }
   }
 }
@@ -270,6 +273,33 @@ pub spec fn Space.has_written(self, before: Space, address: Int, value: u64) -> 
   every word: Int {
     @word(word) == if word == address { value } else { before.word(word) }
   }
+}
+
+spec fn Space.has_copied(self, before: Space, from: Int, to: Int, count: Int) -> Bool {
+  every word: Int {
+    @word(word)
+      == if to <= word < to + count { before.word(word - to + from) } else { before.word(word) }
+  }
+}
+
+// An object has been given as many of another's links and data as fit, and no other word has
+// changed.
+pub spec fn Space.has_filled(self, before: Space, object: Int, original: Int) -> Bool {
+  (links, data) = (object + header_words, @plan.links_end(object))
+  every word: Int {
+    @word(word)
+      == if links <= word < data and word - links < @plan.shape(original).links {
+        before.word(word - object + original)
+      } else if data <= word < @plan.end(object) and word - data < @plan.shape(original).data {
+        before.word(word - data + @plan.links_end(original))
+      } else {
+        before.word(word)
+      }
+  }
+}
+
+pub spec fn Space.has_only_new_words(self, before: Space) -> Bool {
+  identical(self, Space { ..before, words: @words, serials: @serials })
 }
 
 pub spec fn Space.is_link_word(self, value: u64) -> Bool {
