@@ -235,6 +235,74 @@ pub fn keeps_data(edit program: Program, call: Call, name: Size, index: Int) -> 
     and program.heap.data(object, index) == expected
 }
 
+// A clone has the sizes that were asked for, or else its original's. It reads as the original did
+// as far as both sizes go, and is empty beyond that.
+pub fn clone_starts_alike(
+  program: Program,
+  name: Size,
+  links: Size?,
+  data: Size?,
+  index: Size,
+) -> Bool {
+  claim succeeds and result
+
+  (before, original) = (program.heap, program.objects[name])
+  var heap = copy before
+  clone = heap.clone(original, links, data) catch _ { return true }
+  (had_links, had_data) = (before.link_count(original), before.data_count(original))
+  (link_count, data_count) = (heap.link_count(clone), heap.data_count(clone))
+  if link_count != (links else had_links) or data_count != (data else had_data) { return false }
+
+  proof places_differ(before)
+  link = if index < had_links { before.link(original, index) } else { none }
+  word = if index < had_data { before.data(original, index) } else { 0 }
+  (index >= link_count or heap.link(clone, index) == link)
+    and (index >= data_count or heap.data(clone, index) == word)
+}
+
+// Which of a clone and its original is written, and with what.
+pub data Write { is_to_clone: Bool, index: Int, value: Stored }
+
+pub type Stored = link(Size?) | data(u64)
+
+// However long after a clone was made, a write to it doesn't change its original, nor the other way
+// round.
+pub fn clone_stays_apart(
+  edit program: Program,
+  name: Size,
+  links: Size?,
+  data: Size?,
+  calls: [Call],
+  write: Write,
+  index: Size,
+) -> Bool {
+  claim succeeds and result
+
+  original = program.objects[name]
+  clone = program.heap.clone(original, links, data) catch _ { return true }
+  program.objects.push(clone)
+  for call in calls {
+    invariant program.heap.can_judge(original) and program.heap.can_judge(clone)
+
+    program.call(call)
+  }
+
+  (written, other) = if write.is_to_clone { (clone, original) } else { (original, clone) }
+  before = program.heap
+  if not before.has(other) { return true }
+  var heap = copy before
+  match write.value {
+    :link(target) => heap.set_link(written, write.index, program.named(target))
+    :data(word) => heap.set_data(written, write.index, word)
+  } catch _ {
+    return true
+  }
+
+  proof places_differ(before)
+  (index >= before.link_count(other) or heap.link(other, index) == before.link(other, index))
+    and (index >= before.data_count(other) or heap.data(other, index) == before.data(other, index))
+}
+
 // A freed object never comes back, whatever is later made or written where it was.
 pub fn stays_freed(edit program: Program, name: Size, calls: [Call]) -> Bool {
   claim result

@@ -45,6 +45,17 @@ test "every law can be run with every kind of call" {
   }
 }
 
+test "the laws of clones can be run" {
+  var program = running_program()
+  (links, data) = (each(none, 0, 2), each(none, 0, 2))
+  index = each(0, 1)
+  expect clone_starts_alike(program, name: 0, links, data, index)
+
+  value: Stored = each(:link(none), :data(7))
+  write = Write { is_to_clone: links == 2 and data == 2, index: 0, value }
+  expect clone_stays_apart(edit program, name: 0, links, data, calls: [:step], write, index)
+}
+
 test "the law of other heaps' objects can be run" {
   var heap = running_program().heap, other = running_program().heap
   own = heap.root(0) else panic("it's set")
