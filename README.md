@@ -73,6 +73,39 @@ A tended collection ends, sweep included, before you've made half its room, so l
 a hundredth of that between tends, no tend is behind and no pause gives up. The rate allows for the worst
 case, so a program that's behind may still have room to spare.
 
+## Cloning
+`clone(original, links, data)` makes an object with the original's first links and first words of data, as
+many of each as fit. Further links are none, further words are 0, and a size that you leave out is the
+original's. The links lead where the original's do, so one from the original to itself leads to the original.
+
+```stet
+import local/dirtymark { Layout, PagedHeap }
+
+fn main() {
+  var heap = PagedHeap.new(Layout { pages: 256, roots: 1 })
+  var array = heap.allocate(links: 4)
+  heap.set_root(0, array)
+
+  for index in 0..10_000 {
+    // The array doubles when it's full. The old one is garbage once the clone has its root.
+    if index == heap.link_count(array) {
+      array = heap.clone(array, links: 2 * index)
+      heap.set_root(0, array)
+    }
+
+    heap.set_link(array, index, heap.allocate(links: 0, data: 2))
+    heap.tend()
+  }
+
+  Console.print("{heap.link_count(array)} {heap.link(array, 0) is not none}")  // 16384 true
+}
+```
+
+A clone counts as making an object of its size, both for where it goes and for tending. It takes time by
+that size, and leaves the collector no page to rescan, since it marks its links' targets at once if a
+collection is marking. Doubling a table of two million links took 3 to 9 ms, depending on the phase. No
+tend after it took more than 0.8 ms, which is what a whole `extra_limit` of tracing cost in that heap.
+
 ## Where objects go
 **Each size class fills the heap from the bottom up, and starts again when a collection ends.** Objects of
 up to 32 words are one class, and the others end at 64, 128, 256 and so on. An object goes in the first
@@ -94,6 +127,7 @@ A lower `start_share` keeps small objects lower, and costs more collections.
 |-|-|
 | `PagedHeap.new(layout, policy)` | Makes a heap of `pages` pages of `page_words` 64-bit words (512 by default), up to 2^32 words. The policy is optional. |
 | `allocate(links, data)` | Makes an object, or fails with `NoRoom`. It never collects, begins a collection or dirties a page. Objects never move or overlap. |
+| `clone(original, links, data)` | Makes an object as `allocate` does, with as much of the original's links and data as fits. Both sizes are optional. It checks for `Freed` and `Foreign` first, and those aren't failed requests for room. |
 | `root`, `link`, `data`, and `set_` for each | Read and write by index. An index out of range panics, a collected object fails with `Freed`, and another heap's with `Foreign`. |
 | `tend()` | Begins a collection if one is due, and does a step's work and extra, as above. It takes the place of the next two calls, and can be mixed with them. |
 | `start_collection()` | Begins a collection, unless one is under way. |
@@ -130,8 +164,8 @@ most n pages between them is paused for at most 8 + 4n/3 pages and `trace_limit`
 heap's size. Smaller pages can pass that bound, unless `trace_limit` is scaled down too. So can a
 program that outruns `step_within`: one got a pause of 49 ms in a 512 MB heap.
 
-Only the pages that the program writes count toward n, and toward the next step's budget. Making an
-object dirties none, whatever its size.
+Only the pages that the program writes count toward n, and toward the next step's budget. Making or
+cloning an object dirties none, whatever its size.
 
 bench/main.stet (`stet build bench/main.stet -o tmp/bench`) has four million live objects in 384 MB,
 and makes 4 or 64 random writes between steps. On one machine, a typical step took under 0.1 ms, and
@@ -173,14 +207,17 @@ These hold for any layout, any policy and any order of calls, on the tuned code 
 - **No call frees an object that can be reached from a root,** wherever the program moves links between
   steps, and whichever page edges the object straddles.
 - **A root, a link or a word of data changes only when it's set,** for as long as its object hasn't
-  been freed, and it then reads back as what was stored. A new object starts empty.
+  been freed, and it then reads back as what was stored. An object from `allocate` starts empty.
+- **A clone starts with exactly what its original had,** as far as both sizes go, and is empty beyond that.
+  It has the sizes that were asked for, and `NoRoom` reports the same ones.
+- **Writing to a clone never changes its original, nor the other way round,** whatever calls come between.
 - **A freed object never comes back,** whatever is later made or written where it was. A call that's
   given one fails and changes nothing, and none of the heap's other objects is refused.
 - **Another heap's object is refused, if the two heaps drew different identities.** A call that's given
   one fails and changes nothing, and `has` says false. The failure is `Foreign`, unless the call's owner
   has been freed. The other rules here hold for a program that makes this mistake too.
 - **Every collection ends.** Each step or tend comes to an end, and if it has any budget, it lowers a
-  measure that can't fall forever, and that the program's reads, writes and allocations can't raise.
+  measure that can't fall forever, and that the program's reads, writes, allocations and clones can't raise.
 - **A tended collection ends before half its room is made,** on the terms above, whoever began it, whatever
   is written and whichever steps are mixed in. Which tends are behind is only tested.
 - **Catch-up ends exactly when the dirty count meets the target, fails to fall or reaches the round
@@ -188,7 +225,8 @@ These hold for any layout, any policy and any order of calls, on the tuned code 
   round, and the policy is the one that the heap was made with.
 - **While a collection is marking, every write dirties its page,** in a new object too, and no other
   page. Taking a page to rescan clears its flag and no other. At other times no page is dirty.
-- **`allocate` leaves every flag as it was,** and no call but a write adds to the dirty count.
+- **`allocate` and `clone` leave every flag as it was,** and never begin a collection or free anything. No
+  call but a write adds to the dirty count.
 - **The work that `step_within` reports is within its budget,** and a tend's is within `step()`'s budget
   and `extra_limit`, apart from the pause's. A pause reports at most its dirty pages' words and
   `trace_limit`.
@@ -207,14 +245,14 @@ build.
 - **They say nothing of a call that panics.** An index out of range is meant to. The package's own
   indexes and arithmetic, such as the room in the marker's queue, are checked at run time where they
   aren't proved safe. `PagedHeap.new` checks that the roots are at address 0.
-- **They don't say that anything is freed, or that `allocate` ever succeeds.** See below.
+- **They don't say that anything is freed, or that `allocate` or `clone` ever finds room.** See below.
 - **They bound the work that's reported,** and not time.
 
 ## What's only tested
 - A collection frees all that was unreachable when it began, unless it's linked again, and keeps what's
   made during it. `collect()` returns, and leaves only what's reachable. Random programs move links
   between tiny steps, with pages of 1 to 64 words, and are compared with a plain graph after every step.
-- `allocate` fails only if no gap is long enough, and picks the next one for its class. That,
+- `allocate` and `clone` find room if any gap is long enough, and pick the next for their class. That,
   `object_count`, `used_words`, each step's reported work, when a tend begins a collection, how much it
   does and whether it's behind are compared with the plain heap in tests/plain.tests. test/load.sh also
   checks the whole 1 GB run against the answers of the untuned code.
@@ -225,7 +263,9 @@ build.
 - Another heap's object is refused as an owner before any index is looked at, so that doesn't panic. It
   never equals one of this heap's freed objects.
 - Making a 100 MB object during catch-up changes no later step's work, and no pause.
+- A table of two million links that's doubled by a clone, in any phase, keeps its entries, and no pause
+  after it gives up (test/big_table.stet).
 - Proper calls don't panic, even in a heap that's full to its last word, and an index out of range does.
-- The example above runs in a new program that adds the package, with only the grant that's shown
+- Both examples above run in a new program that adds the package, with only the grant that's shown
   (test/import.sh).
 - That reported work is a fair measure of time is only seen in the benchmarks.

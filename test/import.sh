@@ -1,6 +1,6 @@
 #!/bin/sh
-# Adds the package to a new program, as a user would, and runs and proves the README's example there,
-# with only the grant that the README shows.
+# Adds the package to a new program, as a user would, and runs and proves the README's examples
+# there, with only the grant that the README shows.
 # A `proved require` on any `pub fn` would make each user prove the package's claims again.
 set -e
 package=$PWD
@@ -9,11 +9,20 @@ trap 'rm -rf "$app"' EXIT
 cd "$app"
 stet new . tool empty
 rm -f src/main.tests
-sed -n '/^```stet/,/^```$/p' "$package/README.md" | grep -v '^```' > src/main.stet
+use_example() {
+  awk -v wanted="$1" '/^```/ { is_in = /stet/ && ++seen == wanted; next } is_in' \
+    "$package/README.md" > src/main.stet
+}
+check_example() {
+  use_example "$1"
+  test "$(stet run src/main.stet)" = "$2"
+  stet prove -v > proof.txt
+  if grep 'deps/local.dirtymark/heap' proof.txt; then exit 1; fi
+}
+use_example 1
 status=0
 stet add "$package" local/dirtymark || status=$?
 test "$status" = 3  # It's added, and waits for its grant.
 grep '^  may use' "$package/README.md" >> package.stet
-test "$(stet run src/main.stet)" = "true false"
-stet prove -v > proof.txt
-if grep 'deps/local.dirtymark/heap' proof.txt; then exit 1; fi
+check_example 1 "true false"
+check_example 2 "16384 true"
