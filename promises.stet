@@ -247,7 +247,6 @@ proof fn filling_makes_a_clone(
   claim heap.has_kept(before, none)
 
   adding_keeps_owners(before.space, empty, clone, links, data)
-  prove heap.space.plan.shape(original) == before.space.plan.shape(original)
   prove every word: Int {
     if before.space.plan.is_taken(word) { heap.space.word(word) == before.space.word(word) }
   }

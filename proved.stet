@@ -253,7 +253,6 @@ pub fn clone_starts_alike(
   (link_count, data_count) = (heap.link_count(clone), heap.data_count(clone))
   if link_count != (links else had_links) or data_count != (data else had_data) { return false }
 
-  proof places_differ(before)
   link = if index < had_links { before.link(original, index) } else { none }
   word = if index < had_data { before.data(original, index) } else { 0 }
   (index >= link_count or heap.link(clone, index) == link)

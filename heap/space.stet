@@ -501,6 +501,7 @@ pub fn Space.page_words(self) -> Size { 1 << @page_shift }
 pub inline fn Space.has(self, address: u32, serial: u64) -> Bool {
   claim if @is_sound() and @has_made(address, serial) { result == @plan.has(address, serial) }
 
+  // An object's stamp reads as its serial number, and nothing else that's left there does.
   proof serials.stamp_reads_true(
     @serials,
     @word(address),
@@ -531,7 +532,6 @@ pub inline fn Space.renew(edit self, object: Size) {
     plan.choosing_more(@plan, old @renewed, @plan, @renewed, object, @plan.end(object), @size)
     prove run_is_free(@plan, @used, @words, @next_fit, @run_end)
     prove headers_agree(@plan, @words)
-    prove links_lead_to_objects(@plan, @words)
     prove stamps_agree(@plan, @words, @starts, @serials, @renewed)
   }
 }
