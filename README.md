@@ -202,7 +202,7 @@ itself, so a program that does nothing but make objects of many larger sizes tak
 as it did with one search for all.
 
 ## What's proved
-These hold for any layout, any policy and any order of calls, on the tuned code itself.
+These hold for any layout, any policy and any order of calls, unless a rule gives its own terms.
 
 - **No call frees an object that can be reached from a root,** wherever the program moves links between
   steps, and whichever page edges the object straddles.
@@ -214,24 +214,24 @@ These hold for any layout, any policy and any order of calls, on the tuned code 
 - **A freed object never comes back,** whatever is later made or written where it was. A call that's
   given one fails and changes nothing, and none of the heap's other objects is refused.
 - **Another heap's object is refused, if the two heaps drew different identities.** A call that's given
-  one fails and changes nothing, and `has` says false. The failure is `Foreign`, unless the call's owner
-  has been freed. The other rules here hold for a program that makes this mistake too.
-- **Every collection ends.** Each step or tend comes to an end, and if it has any budget, it lowers a
-  measure that can't fall forever, and that the program's reads, writes, allocations and clones can't raise.
-- **A tended collection ends before half its room is made,** on the terms above, whoever began it, whatever
-  is written and whichever steps are mixed in. Which tends are behind is only tested.
+  one fails and changes nothing, and `has` says false. The failure is `Foreign`, unless `set_link` is
+  asked to store it in a freed object. The other rules here hold for a program that makes this mistake too.
+- **Every collection ends, if you keep stepping or tending,** whatever you do in between. A budget of 1 is
+  enough, and every step and tend returns.
+- **A tended collection ends before you've made half its room,** so long as you make at most a hundredth of
+  that room between tends, no tend is behind and no pause gives up. You may begin it yourself, and mix in steps.
 - **Catch-up ends exactly when the dirty count meets the target, fails to fall or reaches the round
   limit,** and reports the first of those that holds. The counts are the real ones at the end of each
   round, and the policy is the one that the heap was made with.
-- **While a collection is marking, every write dirties its page,** in a new object too, and no other
-  page. Taking a page to rescan clears its flag and no other. At other times no page is dirty.
-- **`allocate` and `clone` leave every flag as it was,** and never begin a collection or free anything. No
+- **During marking and catch-up, every write dirties its page and no other,** in a new object too. A page's
+  flag is cleared as it's taken for a rescan. While the heap is sweeping or idle, no page is dirty.
+- **`allocate` and `clone` leave every dirty flag as it was,** and never begin a collection or free anything. No
   call but a write adds to the dirty count.
-- **The work that `step_within` reports is within its budget,** and a tend's is within `step()`'s budget
-  and `extra_limit`, apart from the pause's. A pause reports at most its dirty pages' words and
-  `trace_limit`.
-- **A pause has at most 8 + 4n/3 dirty pages,** on the terms above, if all of that collection's steps
-  are made by `step()` or `tend()`, in any mix.
+- **`step_within`, `tend` and a pause keep to their limits on work.** For `step_within`, that's the budget
+  that you give. For a tend, it's `step()`'s budget plus `extra_limit`. A pause is counted separately, and has
+  its dirty pages' words plus `trace_limit`. That `step()` itself keeps to its budget is only tested.
+- **A pause has at most 8 + 4n/3 dirty pages,** if you dirty at most n between steps. That's with the default
+  policy and pages of 512 words or more, in a collection whose steps are all made by `step()` or `tend()`.
 
 Start with proved.stet, which states the rules about whole programs by making the public calls. The
 rest are claims in dirtymark.stet, whose terms are in promises.stet. Beneath them, heap/plan.stet says
@@ -245,7 +245,10 @@ build.
 - **They say nothing of a call that panics.** An index out of range is meant to. The package's own
   indexes and arithmetic, such as the room in the marker's queue, are checked at run time where they
   aren't proved safe. `PagedHeap.new` checks that the roots are at address 0.
-- **They don't say that anything is freed, or that `allocate` or `clone` ever finds room.** See below.
+- **They don't say that you won't run out of room.** It's only tested that garbage is freed, that `allocate`
+  and `clone` find room, that free words are counted rightly, and that a tend begins a collection when it's due.
+- **They don't say when a tend is behind, or when a pause gives up.** Those are only tested too, and a
+  collection may have many pauses.
 - **They bound the work that's reported,** and not time.
 
 ## What's only tested
@@ -253,9 +256,9 @@ build.
   made during it. `collect()` returns, and leaves only what's reachable. Random programs move links
   between tiny steps, with pages of 1 to 64 words, and are compared with a plain graph after every step.
 - `allocate` and `clone` find room if any gap is long enough, and pick the next for their class. That,
-  `object_count`, `used_words`, each step's reported work, when a tend begins a collection, how much it
-  does and whether it's behind are compared with the plain heap in tests/plain.tests. test/load.sh also
-  checks the whole 1 GB run against the answers of the untuned code.
+  `object_count`, `used_words`, each step's reported work, which pauses give up, when a tend begins a
+  collection, how much it does and whether it's behind are compared with the plain heap in tests/plain.tests.
+  test/load.sh also checks the whole 1 GB run against the answers of the untuned code.
 - The cache above never runs out of room in twenty million entries, with a tend after every 16, 200 or
   2,000 of them (test/cache.stet).
 - What `allocate` remembers of failed searches never hides a gap, and asking a full heap for room after
