@@ -57,3 +57,71 @@ All of it ran in a separate program that adds the package.
 - Two slips in a scratch copy, to see what the claims permit: `step()` with no limit on its budget, and a pause that
   traces nothing, and so gives up whenever it finds an object. Every claim was still proved, and tests/same.tests caught
   each. README.md now says that those two things are only tested.
+
+## 2027-01-09, at ae445fd (a second look at the same code)
+I looked where the review above didn't, and found one more bug of memory use. The one above is still there. I found no
+wrong answer, lost object or panic.
+
+### Bug: new, nearly empty heaps take gigabytes, once earlier heaps have been dropped
+No heap is copied or collected here, and at most 100 exist at once.
+
+```stet
+for _ in 0..8 {
+  var heaps = List<PagedHeap>()
+  for _ in 0..100 {
+    var heap = PagedHeap.new(Layout { pages: 16_384, roots: 1 })  // 64 MB
+    heap.set_root(0, heap.allocate(links: 1))  // Six words are in use.
+    heaps.push(heap)
+  }
+}
+```
+
+**The right answer** is that eight batches peak at about what one does, since each is dropped before the next is made.
+README.md says that a heap "takes memory as allocation first reaches it, and about 5% more for the collector", and that
+the marker's queue adds only for the objects that it has traced.
+
+**What it did:** it peaked at 2,491 MB, where one batch takes 38 MB. These are from a release, and `stet build` gives
+about the same peaks.
+
+| 100 heaps, with one object each | One batch | Eight batches |
+|-|-|-|
+| 16 MB each | 148 MB, 0.04 s | 1,131 MB, 0.9 s |
+| 64 MB each | 38 MB, 0.02 s | 2,491 MB, 3.5 s |
+| 1 GB each | 175 MB, 0.05 s | 8,933 MB, 13 s, and still rising with each batch |
+
+A runtime with a heap for each worker or session would meet this. I kept 100 such heaps of 64 MB, and replaced one at
+random 2,000 times. The program went from 39 MB to 3,334 MB, which is half their full size. It depends on the size, since
+heaps of 256 MB only reached 161 MB that way. Making and dropping a single 1 GB heap 800 times stayed at 13 MB.
+
+### For the owner to decide
+These are in addition to the five above.
+
+6. **An ordinary queue can make nearly every pause give up, and the heap then runs out of room.** README.md makes its
+   promise only if "no pause gives up", but puts that down to a program that "hid a large structure". In 64 MB with the
+   default policy, I kept a linked queue of 1,800,000 four-word objects, which is 86% of the heap. Each turn moved 8,500
+   from its head to its tail, made 3,000 words of garbage and tended once.
+   - In 6,000 turns, 3,062 of 3,063 pauses gave up, and tends ended one collection. 15 requests for eight words failed
+     with `NoRoom`, and I called `collect()` after each. Moving 1,000 in each turn, no pause gave up and no request failed.
+   - A lower `trace_limit`, which README.md suggests for small pages, brings it on sooner. At 1,024, with the heap half
+     full of a list that I reversed 1,200 objects at a time, 762 pauses in a row gave up, and one request failed.
+   - Tends were behind in both, and tending until none was behind never ran out. Neither of README.md's examples does that.
+7. **With tiny pages, the collector takes much more than "about 5%".** I filled 256 MB with one buffer, and wrote all of
+   it while marking. The peak was 267 MB with default pages, 296 MB with pages of 8 words and 464 MB with pages of one.
+
+### What I tried
+All of it ran in a separate program that adds the package.
+
+- Addresses above 2^31, in an 18 GB heap that had one object of more than 2^31 words. Eight million objects were made or
+  cloned above it, and moved about a table through six tended collections. Every entry and the count were right, and no
+  tend took over 1 ms. I didn't ask for 2^32 words again, so addresses above 2.3 billion are still untried.
+- A splay tree of 200,000 keys with three million replacements, and 1, 16 or 200 of them between tends. No key was lost
+  or left over, and no request failed. With 200, the longest pause had 3,143 of the heap's 8,192 pages, and took 4 ms.
+- Queues and lists that are rotated or reversed faster than the marker follows them, in about 120 mixes of size, speed,
+  garbage and `trace_limit`. The queues kept their order.
+- Lifetimes of heaps from 16 KB to 1 GB: one after another, in batches and in a pool. Also, growing a copy of a half-full
+  1 GB heap, where no `allocate` took over 1 ms, and `collect()` on a nearly empty 8 GB heap, which took 2 ms.
+- What an importer can do. Building an `Object` from another, printing one, writing one as JSON and changing a heap's
+  layout don't compile. Objects work as keys of a `Set`. Negative indexes and sizes panic. A `Tend` or a `Pause` can't be
+  put in a string whole, though its fields can be read.
+- Heaps made in an importer's own tests, in a simulation and in 64 tasks at once were all told apart. An importer's
+  `stet release` passes with just the grant that README.md shows.
