@@ -7,6 +7,7 @@ import ./link { guess_of, no_link, target_of }
 import ./marks { Marks }
 import ./plan { Plan, marking_one }
 import ./prefetch { prefetch_object }
+import ./queue { Queue, storing_next }
 import ./space { header_words, word_at }
 
 // A batch is marked once it has this many links.
@@ -16,64 +17,34 @@ const capacity = 256
 pub const few_links = 32
 const copy_links = 4
 
-// How far ahead in a level an object is fetched.
+// How far ahead in the queue an object is fetched.
 pub const prefetch_distance = 16
-
-// Marked objects that are equally far from where the marker began. They're objects[..size], and the
-// list always has room for one more.
-pub data Level { objects: List<u32>, size: Size = 0 }
-
-pub spec fn Level.times(self, object: Int) -> Int { times_in(@objects, 0, @size, object) }
-
-// How many times an object is in objects[from..to].
-pub spec fn times_in(objects: [u32], from: Int, to: Int, object: Int) -> Int {
-  opaque
-
-  claim result >= 0
-  claim if from >= to { result == 0 }
-
-  if 0 <= from < to <= objects.size { objects[from..to].count(each => each == object) } else { 0 }
-}
-
-// Storing just past the end changes no count, and then taking that in adds one.
-pub proof fn storing_next(objects: [u32], size: Int, next: u32) {
-  require 0 <= size < objects.size
-  claim every object: Int {
-    times_in(objects.with_item_at(size, next), 0, size, object)
-      == times_in(objects, 0, size, object)
-  }
-
-  claim every object: Int {
-    times_in(objects.with_item_at(size, next), 0, size + 1, object)
-      == times_in(objects, 0, size, object) + Int(object == next)
-  }
-}
 
 // Marks have only been added, and only to objects. Each of those has been queued once.
 pub spec fn queues_new_marks(
   plan: Plan,
   marks_before: Marks,
-  level_before: Level,
+  queue_before: Queue,
   marks: Marks,
-  level: Level,
+  queue: Queue,
 ) -> Bool {
   plan.covers(marks)
-    and level.size <= level.objects.size
+    and queue.last.size <= queue.last.objects.size
     and (every word: Int {
       if marks_before.is_set(word) { marks.is_set(word) }
     })
     and every object: Int {
-      level.times(object) - level_before.times(object)
+      queue.times(object) - queue_before.times(object)
         == Int(plan.is_object(object) and marks.is_set(object) and not marks_before.is_set(object))
     }
 }
 
-pub spec fn can_mark(plan: Plan, marks: Marks, level: Level) -> Bool {
+pub spec fn can_mark(plan: Plan, marks: Marks, queue: Queue) -> Bool {
   plan.is_valid()
     and plan.is_object(no_link)
     and plan.covers(marks)
     and marks.is_set(no_link)
-    and level.size <= level.objects.size
+    and queue.last.size <= queue.last.objects.size
 }
 
 spec fn lead_to_objects(links: [u64], plan: Plan) -> Bool {
@@ -117,14 +88,14 @@ pub inline fn Batch.add(
   first: Size,
   count: Size,
   edit marks: Marks,
-  edit level: Level,
+  edit queue: Queue,
 ) {
-  spec was_ready = can_mark(plan, old marks, old level)
+  spec was_ready = can_mark(plan, old marks, old queue)
     and (old self).leads_to_objects(plan)
     and every at in first..first + count { plan.is_object(target_of(word_at(words, at))) }
 
   claim if was_ready {
-    queues_new_marks(plan, old marks, old level, marks, level) and @leads_to_objects(plan)
+    queues_new_marks(plan, old marks, old queue, marks, queue) and @leads_to_objects(plan)
   }
 
   claim if was_ready {
@@ -138,11 +109,11 @@ pub inline fn Batch.add(
   }
 
   if count > few_links or first + few_links > words.size {
-    @add_many(words, plan, words[first..first + count], edit marks, edit level)
+    @add_many(words, plan, words[first..first + count], edit marks, edit queue)
     return
   }
 
-  if @size >= capacity { @flush(words, plan, edit marks, edit level) }
+  if @size >= capacity { @flush(words, plan, edit marks, edit queue) }
   spec before = self
   var at = 0
   loop {
@@ -173,14 +144,14 @@ fn Batch.add_many(
   plan: ProofOnly<Plan>,
   links: [u64],
   edit marks: Marks,
-  edit level: Level,
+  edit queue: Queue,
 ) {
-  spec was_ready = can_mark(plan, old marks, old level)
+  spec was_ready = can_mark(plan, old marks, old queue)
     and (old self).leads_to_objects(plan)
     and lead_to_objects(links, plan)
 
   claim @is_empty()
-  claim if was_ready { queues_new_marks(plan, old marks, old level, marks, level) }
+  claim if was_ready { queues_new_marks(plan, old marks, old queue, marks, queue) }
   claim if was_ready {
     every object: Int {
       if (old self).will_mark(old marks, object) { marks.is_set(object) }
@@ -191,14 +162,14 @@ fn Batch.add_many(
     every link in links { marks.is_set(target_of(link)) }
   }
 
-  @flush(words, plan, edit marks, edit level)
+  @flush(words, plan, edit marks, edit queue)
   spec flushed = marks
   var done: Size = 0
   while done < links.size {
-    invariant if can_mark(plan, old marks, old level)
+    invariant if can_mark(plan, old marks, old queue)
         and (old self).leads_to_objects(plan)
         and lead_to_objects(links, plan) {
-      queues_new_marks(plan, old marks, old level, marks, level)
+      queues_new_marks(plan, old marks, old queue, marks, queue)
         and (every word: Int {
           if flushed.is_set(word) { marks.is_set(word) }
         })
@@ -206,23 +177,23 @@ fn Batch.add_many(
     }
 
     end = min(done + capacity, links.size)
-    mark_targets(words, plan, links[done..end], edit @targets, edit marks, edit level)
+    mark_targets(words, plan, links[done..end], edit @targets, edit marks, edit queue)
     done = end
   }
 }
 
-// Marks the links' targets, and adds to the level those that weren't marked before.
+// Marks the links' targets, and adds to the queue those that weren't marked before.
 pub fn Batch.flush(
   edit self,
   words: [u64],
   plan: ProofOnly<Plan>,
   edit marks: Marks,
-  edit level: Level,
+  edit queue: Queue,
 ) {
-  spec was_ready = can_mark(plan, old marks, old level) and (old self).leads_to_objects(plan)
+  spec was_ready = can_mark(plan, old marks, old queue) and (old self).leads_to_objects(plan)
 
   claim @is_empty()
-  claim if was_ready { queues_new_marks(plan, old marks, old level, marks, level) }
+  claim if was_ready { queues_new_marks(plan, old marks, old queue, marks, queue) }
   claim if was_ready {
     every object: Int {
       if (old self).will_mark(old marks, object) { marks.is_set(object) }
@@ -230,7 +201,7 @@ pub fn Batch.flush(
   }
 
   if @size == 0 { return }
-  mark_targets(words, plan, @links[..@size], edit @targets, edit marks, edit level)
+  mark_targets(words, plan, @links[..@size], edit @targets, edit marks, edit queue)
   @size = 0
 }
 
@@ -240,17 +211,17 @@ inline fn mark_targets(
   links: [u64],
   edit targets: [u32],
   edit marks: Marks,
-  edit level: Level,
+  edit queue: Queue,
 ) {
-  spec was_ready = can_mark(plan, old marks, old level) and lead_to_objects(links, plan)
+  spec was_ready = can_mark(plan, old marks, old queue) and lead_to_objects(links, plan)
 
   require links.size <= targets.size
-  claim if was_ready { queues_new_marks(plan, old marks, old level, marks, level) }
+  claim if was_ready { queues_new_marks(plan, old marks, old queue, marks, queue) }
   claim if was_ready {
     every link in links { marks.is_set(target_of(link)) }
   }
 
-  spec is_ready = can_mark(plan, marks, level) and lead_to_objects(links, plan)
+  spec is_ready = can_mark(plan, marks, queue) and lead_to_objects(links, plan)
   var count = 0
   for done, link in links {
     invariant if is_ready {
@@ -268,8 +239,10 @@ inline fn mark_targets(
 
   for target in targets[..count] { marks.prefetch(target) }
 
-  // Nothing else fetches the start of a level, which is all of it when a list is being traced.
-  var size = level.size
+  queue.make_room(count)
+
+  // Nothing else fetches the start of a piece, which is all of it when a list is being traced.
+  var size = queue.last.size
   if size < prefetch_distance {
     for link in links.first_items(2 * prefetch_distance) {
       prefetch_links(words, target_of(link))
@@ -279,18 +252,18 @@ inline fn mark_targets(
 
   for done, target in targets[..count] {
     invariant if is_ready {
-      queues_new_marks(plan, old marks, old level, marks, Level { objects: level.objects, size })
+      queues_new_marks(plan, old marks, old queue, marks, queue.with_last_size(size))
         and every i in 0..done { marks.is_set(targets[i]) }
     }
 
-    proof if size < level.objects.size { storing_next(level.objects, size, target) }
+    proof if size < queue.last.objects.size { storing_next(queue.last.objects, size, target) }
     proof if is_ready { marking_one(plan, target) }
-    level.objects[size] = target
+    queue.last.objects[size] = target
     size += Int(not marks.has(target))
     marks.add(target)
   }
 
-  level.size = size
+  queue.last.size = size
 }
 
 // Fetches an object's header and its first few links.

@@ -1,5 +1,6 @@
 import random
 import ./link { link_word }
+import ./queue { Piece }
 
 const words = 2000
 
@@ -12,20 +13,26 @@ test "targets are marked and queued in the order of their links, however they're
   seed: u8,
 ) {
   var rng = random.new(seed), marks = Marks.new(words), batch = Batch.new()
-  var level = Level { objects: List.filled(words / 2 + 1, u32(0)) }, expected = List<u32>()
+  var queue = Queue.new(words), expected = List<u32>()
   memory = List.filled_by(words, _ => any_link(edit rng))
   plan: ProofOnly<Plan> = proof_only(Plan.empty(words))
   marks.grow_to(words)
   for _ in 0..rng.below(200) {
     count = if rng.below(50) == 0 { rng.below(3 * capacity) } else { rng.below(few_links + 2) }
     first = if rng.below(50) == 0 { words - count } else { rng.below(words - count) }
-    batch.add(memory, plan, first, count, edit marks, edit level)
+    batch.add(memory, plan, first, count, edit marks, edit queue)
     for link in memory[first..first + count] {
       if target_of(link) != no_link { expected.push_unique(target_of(link)) }
     }
   }
 
-  batch.flush(memory, plan, edit marks, edit level)
-  expect level.objects[..level.size] == expected
+  batch.flush(memory, plan, edit marks, edit queue)
+  var piece = Piece.new(words), queued = List<u32>()
+  while not queue.is_empty() {
+    queue.take_piece(edit piece)
+    queued.extend(piece.objects[..piece.size])
+  }
+
+  expect queued == expected
   expect expected.all(object => marks.has(object))
 }

@@ -1,12 +1,10 @@
 // Marks what's reachable, breadth first, a limited number of words at a time.
-import ./batch {
-  Batch, Level, few_links, prefetch_distance, prefetch_links, can_mark, queues_new_marks,
-  storing_next, times_in,
-}
+import ./batch { Batch, few_links, prefetch_distance, prefetch_links, can_mark, queues_new_marks }
 import ./bitmap { block_words }
 import ./link { guess_of, target_of }
 import ./plan { marking_one }
 import ./prefetch { prefetch_lines }
+import ./queue { Piece, Queue, storing_next, times_in }
 import ./space { Space, header_words, root_table }
 
 part marker_rules
@@ -15,29 +13,22 @@ part marker_rules
 const rescan_prefetch_words = 512
 
 pub type Marker {
-  // The queue of marked objects whose links haven't been read is level[head..] and then all of
-  // `next_level`. Reusing two lists keeps only the two widest levels in memory.
-  level: Level,
+  // The marked objects whose links haven't been read are piece[head..], and then all of `queue`.
+  piece: Piece,
   head: Size = 0,
-  next_level: Level,
+  queue: Queue,
   // The links that are left of the object being traced. A large one takes many steps.
   next_link: Size = 0,
   links_end: Size = 0,
   // It's empty between calls.
   batch: Batch = Batch.new(),
 }
-  claim @head <= @level.size and @next_link <= @links_end
+  claim @head <= @piece.size and @next_link <= @links_end
 
 pub fn Marker.new(heap_words: Size) -> Marker {
   claim result.is_at_rest()
 
-  // With room for every object, a pause never waits for a level to be moved. The zeros take no
-  // memory until they're written, and then in small pages, so no step waits for a huge one either.
-  room = heap_words / header_words + 1
-  Marker {
-    level: Level { objects: List.filled(room, u32(0)) },
-    next_level: Level { objects: List.filled(room, u32(0)) },
-  }
+  Marker { piece: Piece.new(heap_words), queue: Queue.new(heap_words) }
 }
 
 // The last sweep has already cleared the marks.
@@ -48,16 +39,12 @@ pub fn Marker.start(edit self, edit space: Space) {
   }
 
   space.marks.add(root_table)
-  @next_level.objects[0] = root_table
-  @next_level.size = 1
-  proof if (old self).is_at_rest() and (old space).is_unmarked() and space.is_watched {
-    storing_next(old @next_level.objects, 0, root_table)
-  }
+  @queue.push(root_table)
 }
 
 // Whether every marked object's links have been read at least once.
 pub fn Marker.is_done(self) -> Bool {
-  @head == @level.size and @next_level.size == 0 and @next_link == @links_end
+  @head == @piece.size and @queue.is_empty() and @next_link == @links_end
 }
 
 // Follows links until it's done or has spent the budget, and returns what it spent: one for each
@@ -85,12 +72,10 @@ pub fn Marker.trace(edit self, edit space: Space, budget: Size) -> Size {
     }
 
     if @next_link == @links_end {
-      if @head == @level.size { @start_next_level() }
-      if @head + 1 == @level.size and @next_level.size == 0 {
-        left -= @trace_chain(edit space, left)
-      }
+      if @head == @piece.size { @start_next_piece() }
+      if @head + 1 == @piece.size and @queue.is_empty() { left -= @trace_chain(edit space, left) }
 
-      left -= @trace_level(edit space, left)
+      left -= @trace_piece(edit space, left)
     } else {
       count = min(left, @links_end - @next_link)
       @read_links(edit space, count)
@@ -111,7 +96,7 @@ inline fn Marker.read_links(edit self, edit space: Space, count: Size) {
     @is_tracing(space) and @has_kept_up(space, old self, old space)
   }
 
-  @batch.add(space.words, space.plan, @next_link, count, edit space.marks, edit @next_level)
+  @batch.add(space.words, space.plan, @next_link, count, edit space.marks, edit @queue)
   @next_link += count
 }
 
@@ -120,15 +105,12 @@ inline fn Marker.flush(edit self, edit space: Space) {
     @is_sound(space) and @has_kept_up(space, old self, old space)
   }
 
-  @batch.flush(space.words, space.plan, edit space.marks, edit @next_level)
+  @batch.flush(space.words, space.plan, edit space.marks, edit @queue)
 }
 
-fn Marker.start_next_level(edit self) {
-  claim @head == 0 and @next_level.size == 0 and @level == old @next_level
-
-  swap(edit @level, edit @next_level)
+fn Marker.start_next_piece(edit self) {
+  @queue.take_piece(edit @piece)
   @head = 0
-  @next_level.size = 0
 }
 
 // Traces the only object in the queue, and goes on while each leads to just one more. That's a
@@ -148,13 +130,13 @@ inline fn Marker.trace_chain(edit self, edit space: Space, budget: Size) -> Size
   }
 
   spec is_ready = @is_sound(space)
-  var object = @level.objects[@head], left = budget
+  var object = @piece.objects[@head], left = budget
   loop {
     decreases left
 
     invariant if is_ready {
       space.is_sound()
-        and can_mark(space.plan, space.marks, @next_level)
+        and can_mark(space.plan, space.marks, @queue)
         and (every other: Int { Int(other == object) == times_due(space, other) })
         and @has_kept_up(space, old self, old space)
     }
@@ -162,8 +144,8 @@ inline fn Marker.trace_chain(edit self, edit space: Space, budget: Size) -> Size
     first = Int(object) + header_words
     count = space.link_count(object)
     if count >= min(left, few_links) {
-      @level.objects[@head] = object
-      proof if is_ready { taking_first(@level.objects, @head, @level.size) }
+      @piece.objects[@head] = object
+      proof if is_ready { taking_first(@piece.objects, @head, @piece.size) }
       return budget - left
     }
 
@@ -171,7 +153,7 @@ inline fn Marker.trace_chain(edit self, edit space: Space, budget: Size) -> Size
     prove if is_ready { times_due(space, object) == 1 }
     space.renew(object)
     left -= 1 + count
-    spec (marks, level) = (space.marks, @next_level)
+    spec (marks, queue) = (space.marks, @queue)
     prove if is_ready {
       every at in first..first + count {
         space.plan.owner(at) == traced and space.plan.is_object(space.target(at))
@@ -181,12 +163,10 @@ inline fn Marker.trace_chain(edit self, edit space: Space, budget: Size) -> Size
     var found = 0
     for done, link in space.words[first..first + count] {
       invariant found == 0
-        or (found <= @next_level.objects.size and @next_level.objects[found - 1] == object)
+        or (found <= @queue.last.objects.size and @queue.last.objects[found - 1] == object)
       invariant if is_ready {
-        queues_new_marks(space.plan, marks, level, space.marks, Level {
-          objects: @next_level.objects,
-          size: found,
-        }) and every at in first..first + done { space.marks.is_set(space.target(at)) }
+        queues_new_marks(space.plan, marks, queue, space.marks, @queue.with_last_size(found))
+          and every at in first..first + done { space.marks.is_set(space.target(at)) }
       }
 
       prove link == space.word(first + done)
@@ -196,31 +176,31 @@ inline fn Marker.trace_chain(edit self, edit space: Space, budget: Size) -> Size
         object = target_of(link)
         prefetch_links(space.words, guess_of(link))
         proof if is_ready { marking_one(space.plan, object) }
-        proof if found < @next_level.objects.size {
-          storing_next(@next_level.objects, found, object)
+        proof if found < @queue.last.objects.size {
+          storing_next(@queue.last.objects, found, object)
         }
 
         space.marks.add(object)
-        @next_level.objects[found] = object
+        @queue.last.objects[found] = object
         found += 1
       }
     }
 
     if found != 1 {
       @head += 1
-      @next_level.size = found
+      @queue.last.size = found
       return budget - left
     }
 
-    proof taking_first(@next_level.objects, 0, 1)
+    proof taking_first(@queue.last.objects, 0, 1)
   }
 }
 
-// Traces objects until their level ends, or it has begun one that the budget doesn't cover.
-inline fn Marker.trace_level(edit self, edit space: Space, budget: Size) -> Size {
+// Traces objects until their piece ends, or it has begun one that the budget doesn't cover.
+inline fn Marker.trace_piece(edit self, edit space: Space, budget: Size) -> Size {
   spec was_ready = (old self).is_tracing(old space) and old @next_link == old @links_end
 
-  claim result <= budget and (result > 0 or budget == 0 or old @head == @level.size)
+  claim result <= budget and (result > 0 or budget == 0 or old @head == @piece.size)
   claim if was_ready {
     @work_left(space) + result <= (old self).work_left(old space)
   }
@@ -231,7 +211,7 @@ inline fn Marker.trace_level(edit self, edit space: Space, budget: Size) -> Size
 
   spec is_ready = @is_tracing(space) and @next_link == @links_end
   var head = @head, left = budget
-  objects = @level.objects[..@level.size]
+  objects = @piece.objects[..@piece.size]
   while head < objects.size and left > 0 {
     invariant head <= objects.size and (left < budget or head == @head)
     invariant if is_ready {
@@ -243,7 +223,7 @@ inline fn Marker.trace_level(edit self, edit space: Space, budget: Size) -> Size
     }
 
     spec object = objects[head]
-    proof taking_first(@level.objects, head, @level.size)
+    proof taking_first(@piece.objects, head, @piece.size)
     prove if is_ready { times_due(space, object) == 1 and space.may_renew(object) }
     if objects.get(head + prefetch_distance) is some(later) { prefetch_links(space.words, later) }
     first = Int(objects[head]) + header_words
@@ -264,7 +244,7 @@ inline fn Marker.trace_level(edit self, edit space: Space, budget: Size) -> Size
       break
     }
 
-    @batch.add(space.words, space.plan, first, count, edit space.marks, edit @next_level)
+    @batch.add(space.words, space.plan, first, count, edit space.marks, edit @queue)
     left -= count
   }
 
@@ -377,7 +357,7 @@ inline fn Marker.rescan_block(edit self, edit space: Space, block: Size, from: S
 inline fn Marker.rescan_object(edit self, edit space: Space, object: Size, from: Size, to: Size) {
   spec was_ready = (old self).is_sound(old space) and (old space.plan).is_object(object)
 
-  claim @next_level.size >= old @next_level.size
+  claim (old @queue).is_empty() or not @queue.is_empty()
   claim if was_ready {
     @is_sound(space) and @has_kept_up(space, old self, old space)
   }
@@ -393,7 +373,7 @@ inline fn Marker.rescan_object(edit self, edit space: Space, object: Size, from:
   links = object + header_words
   for at in max(links, from)..min(links + space.link_count(object), to) {
     invariant if is_ready {
-      queues_new_marks(space.plan, old space.marks, old @next_level, space.marks, @next_level)
+      queues_new_marks(space.plan, old space.marks, old @queue, space.marks, @queue)
         and every link in max(links, from)..at { space.marks.is_set(space.target(link)) }
     }
 
@@ -401,13 +381,8 @@ inline fn Marker.rescan_object(edit self, edit space: Space, object: Size, from:
     prove if is_ready { space.plan.is_link(at) and space.plan.is_object(target) }
     if not space.marks.has(target) {
       proof if is_ready { marking_one(space.plan, target) }
-      proof if @next_level.size < @next_level.objects.size {
-        storing_next(@next_level.objects, @next_level.size, target)
-      }
-
       space.marks.add(target)
-      @next_level.objects[@next_level.size] = target
-      @next_level.size += 1
+      @queue.push(target)
     }
   }
 }

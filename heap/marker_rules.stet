@@ -2,7 +2,7 @@
 part of marker
 
 pub spec fn Marker.is_at_rest(self) -> Bool {
-  @is_done() and @batch.is_empty() and @level.size <= @level.objects.size
+  @is_done() and @batch.is_empty() and @piece.size <= @piece.objects.size
 }
 
 // This holds between calls.
@@ -13,13 +13,13 @@ spec fn Marker.is_tracing(self, space: Space) -> Bool { @is_tracing_from(@head, 
 spec fn Marker.is_tracing_from(self, head: Int, space: Space) -> Bool {
   space.is_sound()
     and space.is_watched
-    and can_mark(space.plan, space.marks, @next_level)
+    and can_mark(space.plan, space.marks, @queue)
     and @batch.leads_to_objects(space.plan)
-    and 0 <= head <= @level.size <= @level.objects.size
+    and 0 <= head <= @piece.size <= @piece.objects.size
     and @next_link <= @links_end
     and (every link in @next_link..@links_end { space.plan.is_link(link) })
     and every object: Int {
-      times_in(@level.objects, head, @level.size, object) + @next_level.times(object)
+      times_in(@piece.objects, head, @piece.size, object) + @queue.times(object)
         == times_due(space, object)
     }
 }
@@ -31,7 +31,7 @@ spec fn times_due(space: Space, object: Int) -> Int {
 }
 
 spec fn Marker.has_lone_object(self) -> Bool {
-  @head + 1 == @level.size and @next_level.size == 0 and @next_link == @links_end
+  @head + 1 == @piece.size and @queue.is_empty() and @next_link == @links_end
 }
 
 // A link that tracing has passed and won't read again, and whose target isn't marked. Only a rescan

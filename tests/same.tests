@@ -257,6 +257,45 @@ test "long programs that tend get the plain heap's answers" {
   pair.compare_objects()
 }
 
+type Widening = by_tracing | by_cloning | by_rescanning
+
+// Thousands of objects wait to be traced at once here, so the marker's queue has many pieces. The
+// heap is replaced by its copy now and then.
+test "wide graphs get the plain heap's answers" {
+  set_time_limit(120s)
+  var rng = random.new(each(0..10))
+  budget = 16 << rng.below(8)
+  var pair = Pair.new(100, 512, Policy { step_work: budget, trace_limit: rng.below(6).pow(4) })
+  pair.allocate(links: 3000, data: 0)
+  for _ in 0..6000 { pair.allocate(links: rng.below(4), data: 0) }
+  objects = pair.handles.map(handle => handle.object)
+  for owner in objects {
+    for index in 0..pair.fast.link_count(owner) {
+      pair.set_link(owner, index, objects[rng.below(objects.size)])
+    }
+  }
+
+  table = objects[0]
+  for way in Widening.all {
+    // The first step reads this root, and stops there.
+    pair.set_root(0, if way == :by_tracing { table } else { none })
+    pair.call(:start)
+    pair.call(:step_within(2))
+    if way == :by_cloning { pair.clone(table, none, none) }
+    pair.set_root(0, table)
+    if way == :by_rescanning {
+      for index in 0..3000 by 500 { pair.set_link(table, index, table) }
+    }
+
+    while pair.fast.phase() != :idle {
+      if rng.below(20) == 0 { pair.fast = copy pair.fast }
+      pair.call(:step)
+    }
+
+    pair.compare_objects()
+  }
+}
+
 // Gives another heap's object to every call that takes one. The plain heap isn't told, so anything
 // that this changed would show in a later answer.
 fn Pair.offer(edit self, foreign: Object, index: Int, choice: u16) {

@@ -1,0 +1,104 @@
+// Marked objects that are waiting to be traced, oldest first.
+//
+// They're kept in pieces, so that the memory follows the most that have waited at once. A list with
+// room for every object would take a quarter of the heap's size, once it was copied or given memory
+// that had been used before. One that doubled would hold up the step that moved it.
+
+// Room can be made for this many objects at a time.
+pub const least_piece = 512
+const largest_piece = 8192
+
+// Some objects that are next to each other in the queue. They're objects[..size].
+pub data Piece { objects: List<u32>, size: Size = 0 }
+
+type FilledPiece = Piece where it.size > 0
+
+pub type Queue {
+  earlier: Deque<FilledPiece> = Deque(),
+  // The marker's loops write straight to this, after a call of `make_room`.
+  pub last: Piece,
+  // These are kept for reuse, so that no step waits for memory to be given back either.
+  spares: List<List<u32>> = [],
+}
+
+// A small heap has small pieces, since it starts with two.
+pub fn Piece.new(heap_words: Size) -> Piece {
+  claim result.size == 0
+
+  Piece { objects: List.filled((heap_words / 256).clamp(least_piece, largest_piece), u32(0)) }
+}
+
+pub fn Queue.new(heap_words: Size) -> Queue { Queue { last: Piece.new(heap_words) } }
+
+pub fn Queue.is_empty(self) -> Bool { @last.size == 0 and @earlier.is_empty() }
+
+// Leaves room in the last piece for `count` more objects.
+pub inline fn Queue.make_room(edit self, count: Size) {
+  require count <= least_piece
+
+  if @last.size + count > @last.objects.size { @add_piece() }
+}
+
+fn Queue.add_piece(edit self) {
+  objects = @spares.pop() else List.filled(@last.objects.size, u32(0))
+  @earlier.push_back(replace(edit @last, Piece { objects }))
+}
+
+pub inline fn Queue.push(edit self, object: u32) {
+  @make_room(1)
+  @last.objects[@last.size] = object
+  @last.size += 1
+}
+
+// Takes the oldest piece, in exchange for one whose objects have all been traced.
+pub inline fn Queue.take_piece(edit self, edit piece: Piece) {
+  if @earlier.pop_front() is some(first) {
+    @spares.push(replace(edit piece, first).objects)
+  } else {
+    swap(edit piece, edit @last)
+    @last.size = 0
+  }
+}
+
+// How many times an object is in the queue.
+pub spec fn Queue.times(self, object: Int) -> Int {
+  times_among(@earlier.items(), object) + times_in(@last.objects, 0, @last.size, object)
+}
+
+// The queue as it will be, once a loop has stored how far it has filled the last piece.
+pub spec fn Queue.with_last_size(self, size: Size) -> Queue {
+  Queue { ..self, last: Piece { objects: @last.objects, size } }
+}
+
+spec fn times_among(pieces: [FilledPiece], object: Int) -> Int {
+  opaque
+
+  claim result >= 0
+  claim if pieces.size == 0 { result == 0 }
+
+  pieces.sum(piece => times_in(piece.objects, 0, piece.size, object))
+}
+
+// How many times an object is in objects[from..to].
+pub spec fn times_in(objects: [u32], from: Int, to: Int, object: Int) -> Int {
+  opaque
+
+  claim result >= 0
+  claim if from >= to { result == 0 }
+
+  if 0 <= from < to <= objects.size { objects[from..to].count(each => each == object) } else { 0 }
+}
+
+// Storing just past the end changes no count, and then taking that in adds one.
+pub proof fn storing_next(objects: [u32], size: Int, next: u32) {
+  require 0 <= size < objects.size
+  claim every object: Int {
+    times_in(objects.with_item_at(size, next), 0, size, object)
+      == times_in(objects, 0, size, object)
+  }
+
+  claim every object: Int {
+    times_in(objects.with_item_at(size, next), 0, size + 1, object)
+      == times_in(objects, 0, size, object) + Int(object == next)
+  }
+}

@@ -1,0 +1,24 @@
+import random
+
+test "objects leave in the order that they came, and pieces are reused" {
+  var rng = random.new(each(0..20)), queue = Queue.new(0), piece = Piece.new(0)
+  var pushed: u32 = 0, taken: u32 = 0, most_waiting = 0
+  for _ in 0..200 {
+    for _ in 0..rng.below(1 << rng.below(12)) {
+      queue.push(pushed)
+      pushed += 1
+    }
+
+    most_waiting = max(most_waiting, Int(pushed - taken))
+    for _ in 0..rng.below(3) {
+      queue.take_piece(edit piece)
+      for object in piece.objects[..piece.size] {
+        expect object == taken
+        taken += 1
+      }
+    }
+
+    expect queue.is_empty() == (taken == pushed)
+    expect queue.earlier.size + queue.spares.size <= most_waiting / least_piece
+  }
+}
