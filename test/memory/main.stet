@@ -10,6 +10,7 @@ table Case          | limit_mb: Int {
   large_batches     | 1200
   copies            | 150
   copy_of_half_full | 1200
+  after_full_heaps  | 200
 }
 
 fn nearly_empty(pages: Size) -> PagedHeap {
@@ -42,6 +43,20 @@ fn keep_copies(buffers: Int, copies: Int) {
   check_kept(heaps)
 }
 
+// Each heap that's kept is made just after a full one has been dropped.
+fn follow_full_heaps() {
+  check_kept(List.filled_by(100, _ => {
+    fill_and_drop(4096)
+    nearly_empty(4096)
+  }))
+}
+
+fn fill_and_drop(pages: Size) {
+  var heap = nearly_empty(pages)
+  for _ in 1..pages { _ = heap.allocate(links: 0, data: 510) }
+  check_kept([heap])
+}
+
 fn main() -> u8 {
   [name] = Env.args() else {
     for case in Case.all { Console.print(case.name) }
@@ -55,6 +70,7 @@ fn main() -> u8 {
     :large_batches => make_batches(262_144)
     :copies => keep_copies(buffers: 0, copies: 10)
     :copy_of_half_full => keep_copies(buffers: 131_072, copies: 1)
+    :after_full_heaps => follow_full_heaps()
   }
 
   :ok(_, _, peak) = Process.resource_usage() else panic("the system reports the peak")
