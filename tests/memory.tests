@@ -65,6 +65,19 @@ test "a copy costs what its original has used, whatever that has done" {
   }
 }
 
+// Memory that's only reserved counts too, since it may be what a dropped heap had written. A list
+// that doubles is at most twice as long as it has to be, and has asked for as much again on the
+// way.
+test "a heap asks for memory only as it uses it, whether it's new or a copy" {
+  var history = History.new(each(0..30)), others = List<PagedHeap>()
+  layout = history.heap.layout
+  expect sim.bytes_allocated(() => others.push(PagedHeap.new(layout))) <= history.fair_bytes()
+  for _ in 0..12 {
+    bytes = sim.bytes_allocated(() => history.go_on())
+    expect bytes <= 4 * history.fair_bytes()
+  }
+}
+
 // Moving a list to make it longer would hold the program up for as long as the list is large.
 test "a step asks for memory by its own work, however much is waiting to be traced" {
   var history = History.new(each(0..30))
