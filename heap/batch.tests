@@ -12,7 +12,7 @@ fn any_link(edit rng: random.Rng) -> u64 {
 test "targets are marked and queued in the order of their links, however they're gathered" (
   seed: u8,
 ) {
-  var rng = random.new(seed), marks = Marks.new(words), batch = Batch.new()
+  var rng = random.new(seed), marks = Marks.new(), batch = Batch.new()
   var queue = Queue.new(words), expected = List<u32>()
   memory = List.filled_by(words, _ => any_link(edit rng))
   plan: ProofOnly<Plan> = proof_only(Plan.empty(words))

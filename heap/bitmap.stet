@@ -11,13 +11,10 @@ pub spec fn Bitmap.is_set(self, at: Int) -> Bool {
   0 <= at < block_words * @blocks.size and has_bit(@blocks[at / block_words], at % block_words)
 }
 
-// It starts with no bits, and can grow to `capacity` without being moved.
-pub fn Bitmap.new(capacity: Size) -> Bitmap {
+pub fn Bitmap.new() -> Bitmap {
   claim result.blocks.size == 0 and every at: Int { not result.is_set(at) }
 
-  var blocks = List<u64>()
-  blocks.reserve_exact(capacity.ceil_div(block_words))
-  Bitmap { blocks }
+  Bitmap { blocks: [] }
 }
 
 pub fn Bitmap.grow_to(edit self, size: Size) {

@@ -9,7 +9,7 @@ test "ranges and gaps agree with a list of Bools" (
   from: Position,
   to: Position,
 ) {
-  var bitmap = Bitmap.new(size), plain = List.filled(size, false)
+  var bitmap = Bitmap.new(), plain = List.filled(size, false)
   bitmap.grow_to(size)
   for (start, count) in ranges.first_items(4) {
     if start + count > size { continue }
@@ -41,7 +41,7 @@ fn plain_gap(bits: [Bool], length: Int, from: Int, to: Int) -> Size? {
 test "a gap is found only if it's long enough, across any block edges" {
   start = each(0, 1, 63, 64, 65)
   length = each(1, 63, 64, 65, 130)
-  var bitmap = Bitmap.new(size)
+  var bitmap = Bitmap.new()
   bitmap.grow_to(size)
   if start > 0 { bitmap.add_range(0, start) }
   bitmap.add(start + length)
@@ -51,7 +51,7 @@ test "a gap is found only if it's long enough, across any block edges" {
 }
 
 test "a gap may run on past the bits that have been added" {
-  var bitmap = Bitmap.new(size)
+  var bitmap = Bitmap.new()
   bitmap.grow_to(64)
   bitmap.add_range(0, 60)
   expect bitmap.find_gap(140, 0, size) == 60 and bitmap.find_gap(141, 0, size) is none
@@ -60,7 +60,7 @@ test "a gap may run on past the bits that have been added" {
 
 test "a short gap inside one block is found at every length" {
   length = each(1..=62)
-  var bitmap = Bitmap.new(64)
+  var bitmap = Bitmap.new()
   bitmap.grow_to(64)
   bitmap.add(0)
   bitmap.add_range(1 + length, 64)

@@ -4,7 +4,7 @@ import random
 test "a search finds the first gap, whatever earlier ones found and wherever words were freed" {
   var rng = random.new(each(0..200))
   size = 1 + rng.below(200)
-  var gaps = Gaps.new(size, region_words: 1 + rng.below(8)), used = Bitmap.new(size)
+  var gaps = Gaps.new(size, region_words: 1 + rng.below(8)), used = Bitmap.new()
 
   // Allocation may not have reached the end of the heap.
   reached = if rng.below(2) == 0 { size } else { 1 + rng.below(size) }

@@ -9,11 +9,10 @@ pub spec fn Marks.is_set(self, word: Int) -> Bool {
   word >= 0 and @pairs.is_set(word / 2)
 }
 
-// It starts with no words, and can grow to `capacity` without being moved.
-pub fn Marks.new(capacity: Size) -> Marks {
+pub fn Marks.new() -> Marks {
   claim every word: Int { not result.is_set(word) }
 
-  Marks { pairs: Bitmap.new(capacity.ceil_div(2)) }
+  Marks { pairs: Bitmap.new() }
 }
 
 pub fn Marks.grow_to(edit self, words: Size) {

@@ -1,6 +1,6 @@
 test "a mark is in its own block, and only clearing that block removes it" {
   object = each(0, 1, 62, 63, 64, 65, 127, 128, 190)
-  var marks = Marks.new(192)
+  var marks = Marks.new()
   marks.grow_to(192)
   marks.add(object)
   for block in 0..3 {

@@ -57,8 +57,8 @@ type Address = Int where 0 <= it <= max_words
 
 pub type Space {
   pub readonly size: Size,
-  // The words that allocation has reached so far. The rest are free. This list and the bitmaps are
-  // reserved and then grown, since that gets them huge pages, and `List.filled` with 0 doesn't.
+  // The words that allocation has reached so far. The rest are free. This list and the bitmaps
+  // aren't reserved in advance, since they might be given memory that a dropped heap had filled.
   pub readonly words: List<u64>,
   page_shift: Int,
   pub dirty: DirtyPages,
@@ -105,16 +105,14 @@ pub fn Space.new(pages: Size, page_words: Size, roots: Size) -> Space {
   claim result.dirty.pages() == pages and result.dirty.count() == 0 and not result.is_watched
 
   size = pages * page_words
-  var words = List<u64>()
-  words.reserve_exact(size)
   var space = Space {
     size,
-    words,
+    words: [],
     page_shift: page_words.trailing_zeros(),
     dirty: DirtyPages.new(pages),
-    used: Bitmap.new(size),
-    starts: Bitmap.new(size),
-    marks: Marks.new(size),
+    used: Bitmap.new(),
+    starts: Bitmap.new(),
+    marks: Marks.new(),
     gaps: Gaps.new(size, region_words),
     unswept: size,
     serials: Serials.new(size),
@@ -386,6 +384,8 @@ fn Space.grow_to(edit self, size: Size) {
   claim every word: Int { @starts.is_set(word) == (old @starts).is_set(word) }
   claim @has_same_marks(old self)
 
+  // The list's room doubles, but never passes the size of the heap.
+  @words.reserve_exact(min(1 << size.bit_width(), @size) - @words.size)
   @words.grow_to(size, 0)
   @used.grow_to(size)
   @starts.grow_to(size)
