@@ -13,7 +13,7 @@ test "targets are marked and queued in the order of their links, however they're
   seed: u8,
 ) {
   var rng = random.new(seed), marks = Marks.new(), batch = Batch.new()
-  var queue = Queue.new(words), expected = List<u32>()
+  var queue = Queue.new(), expected = List<u32>()
   memory = List.filled_by(words, _ => any_link(edit rng))
   plan: ProofOnly<Plan> = proof_only(Plan.empty(words))
   marks.grow_to(words)
@@ -27,7 +27,7 @@ test "targets are marked and queued in the order of their links, however they're
   }
 
   batch.flush(memory, plan, edit marks, edit queue)
-  var piece = Piece.new(words), queued = List<u32>()
+  var piece = Piece.new(), queued = List<u32>()
   while not queue.is_empty() {
     queue.take_piece(edit piece)
     queued.extend(piece.objects[..piece.size])

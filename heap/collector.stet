@@ -75,7 +75,7 @@ pub fn Collector.new(policy: Policy, space: Space) -> Collector {
   claim result.policy == policy and result.phase() == :idle
   claim result.marker.is_at_rest()
 
-  Collector { policy, marker: Marker.new(space.size), room: space.free_words() }
+  Collector { policy, marker: Marker.new(), room: space.free_words() }
 }
 
 pub fn Collector.phase(self) -> Phase {

@@ -67,7 +67,9 @@ fn Gaps.forget_in(edit self, region: Region, from: Size, to: Size) {
   claim @heap_words == old @heap_words
 
   if to <= region.from or region.to <= from { return }
-  @too_long[region.number] = 0
+
+  // A step mustn't be the first to write here, or it might wait for a huge page.
+  if @too_long[region.number] != 0 { @too_long[region.number] = 0 }
   if region.to - region.from <= @region_words { return }
   (low, high) = region.halves()
   @forget_in(low, from, to)

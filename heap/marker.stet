@@ -25,10 +25,10 @@ pub type Marker {
 }
   claim @head <= @piece.size and @next_link <= @links_end
 
-pub fn Marker.new(heap_words: Size) -> Marker {
+pub fn Marker.new() -> Marker {
   claim result.is_at_rest()
 
-  Marker { piece: Piece.new(heap_words), queue: Queue.new(heap_words) }
+  Marker { piece: Piece.new(), queue: Queue.new() }
 }
 
 // The last sweep has already cleared the marks.

@@ -4,9 +4,12 @@
 // room for every object would take a quarter of the heap's size, once it was copied or given memory
 // that had been used before. One that doubled would hold up the step that moved it.
 
-// Room can be made for this many objects at a time.
-pub const least_piece = 512
-const largest_piece = 8192
+// A marker starts with two pieces of this size. Room can't be made for more objects at once.
+const least_piece = 512
+
+// New pieces soon grow to this size, 1 MB, which usually comes from the system in small pages.
+// Short ones are likelier to be cut from a huge page, and then a step waits for all of that.
+const largest_piece = 1 << 18
 
 // Some objects that are next to each other in the queue. They're objects[..size].
 pub data Piece { objects: List<u32>, size: Size = 0 }
@@ -19,16 +22,16 @@ pub type Queue {
   pub last: Piece,
   // These are kept for reuse, so that no step waits for memory to be given back either.
   spares: List<List<u32>> = [],
+  newest_size: Size = least_piece,
 }
 
-// A small heap has small pieces, since it starts with two.
-pub fn Piece.new(heap_words: Size) -> Piece {
+pub fn Piece.new() -> Piece {
   claim result.size == 0
 
-  Piece { objects: List.filled((heap_words / 256).clamp(least_piece, largest_piece), u32(0)) }
+  Piece { objects: List.filled(least_piece, u32(0)) }
 }
 
-pub fn Queue.new(heap_words: Size) -> Queue { Queue { last: Piece.new(heap_words) } }
+pub fn Queue.new() -> Queue { Queue { last: Piece.new() } }
 
 pub fn Queue.is_empty(self) -> Bool { @last.size == 0 and @earlier.is_empty() }
 
@@ -40,7 +43,11 @@ pub inline fn Queue.make_room(edit self, count: Size) {
 }
 
 fn Queue.add_piece(edit self) {
-  objects = @spares.pop() else List.filled(@last.objects.size, u32(0))
+  objects = @spares.pop() else {
+    @newest_size = min(4 * @newest_size, largest_piece)
+    List.filled(@newest_size, u32(0))
+  }
+
   @earlier.push_back(replace(edit @last, Piece { objects }))
 }
 

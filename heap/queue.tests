@@ -1,10 +1,10 @@
 import random
 
 test "objects leave in the order that they came, and pieces are reused" {
-  var rng = random.new(each(0..20)), queue = Queue.new(0), piece = Piece.new(0)
+  var rng = random.new(each(0..20)), queue = Queue.new(), piece = Piece.new()
   var pushed: u32 = 0, taken: u32 = 0, most_waiting = 0
   for _ in 0..200 {
-    for _ in 0..rng.below(1 << rng.below(12)) {
+    for _ in 0..rng.below(1 << rng.below(14)) {
       queue.push(pushed)
       pushed += 1
     }
@@ -19,6 +19,6 @@ test "objects leave in the order that they came, and pieces are reused" {
     }
 
     expect queue.is_empty() == (taken == pushed)
-    expect queue.earlier.size + queue.spares.size <= most_waiting / least_piece
+    expect queue.newest_size <= max(16 * most_waiting, least_piece)
   }
 }

@@ -5,7 +5,7 @@ data Scene { space: Space, marker: Marker, table: Size, loose: Size }
 
 // The padding moves the table's header and links across the edges of pages and blocks.
 fn traced_scene(page_words: Size, padding: Size, links: Size) -> Scene {
-  var space = Space.new(pages: 512 / page_words, page_words, roots: 1), marker = Marker.new(512)
+  var space = Space.new(pages: 512 / page_words, page_words, roots: 1), marker = Marker.new()
   _ = space.allocate(0, padding)
   table = space.allocate(links, 1) else panic("it fits")
   loose = space.allocate(3, 0) else panic("it fits")

@@ -21,13 +21,12 @@ fn History.new(seed: Int) -> History {
   History { heap: PagedHeap.new(Layout { pages, roots: 4 }), rng }
 }
 
-// Makes a table, with a new object in each slot that there's room for, and usually roots it.
-fn History.add_table(edit self) {
-  (links, data) = (@rng.below(1 << @rng.below(18)), @rng.below(1 << @rng.below(5)))
+// Makes a table, with a new object in each slot that there's room for.
+fn History.add_table(edit self, links: Size, data: Size, root: Int?) {
   {
     table = @heap.allocate(links)
     @reached_words = max(@reached_words, Int(table.address) + 2 + links)
-    if @rng.below(4) > 0 { @heap.set_root(@rng.below(4), table) }
+    if root is some(index) { @heap.set_root(index, table) }
     for index in 0..links {
       entry = @heap.allocate(links: 0, data)
       @reached_words = max(@reached_words, Int(entry.address) + 2 + data)
@@ -40,7 +39,11 @@ fn History.add_table(edit self) {
 
 fn History.go_on(edit self) {
   match @rng.below(6) {
-    0 | 1 => @add_table()
+    0 | 1 => {
+      (links, data) = (@rng.below(1 << @rng.below(18)), @rng.below(1 << @rng.below(5)))
+      root = if @rng.below(4) > 0 { @rng.below(4) } else { none }
+      @add_table(links, data, root)
+    }
     2 => @heap.start_collection()
     3 => for _ in 0..@rng.below(100) { @heap.tend() }
     4 => @heap.collect()
@@ -48,11 +51,11 @@ fn History.go_on(edit self) {
   }
 }
 
-// The words that have been reached and their bitmaps, a place in the marker's queue for each
-// object, and 1% of the full size.
+// The words that have been reached and their bitmaps, the marker's queue, and 1% of the full size.
 fn History.fair_bytes(self) -> Int {
+  queue_bytes = 4 * @most_objects + min(64 * @most_objects, 2048 * kilobyte)
   full_bytes = 8 * @heap.layout.pages * @heap.layout.page_words
-  8 * @reached_words * 105 / 100 + 8 * @most_objects + full_bytes / 100 + 128 * kilobyte
+  8 * @reached_words * 105 / 100 + queue_bytes + full_bytes / 100 + 128 * kilobyte
 }
 
 // A copy has every list that its original has, whether or not that has been written.
@@ -79,12 +82,14 @@ test "a heap asks for memory only as it uses it, whether it's new or a copy" {
 }
 
 // Moving a list to make it longer would hold the program up for as long as the list is large.
-test "a step asks for memory by its own work, however much is waiting to be traced" {
-  var history = History.new(each(0..30))
-  for _ in 0..4 { history.add_table() }
+test "a step asks for little memory, however much is waiting to be traced" {
+  set_time_limit(120s)
+  var history = History.new(each(0..4))
+  history.heap = PagedHeap.new(Layout { pages: 32_768, roots: 4 })
+  history.add_table(links: 1_000_000 + history.rng.below(1_000_000), data: 0, root: 0)
   history.heap.start_collection()
   while history.heap.phase() != :idle {
-    if history.rng.below(20) == 0 { history.heap = copy history.heap }
-    expect sim.bytes_allocated(() => _ = history.heap.step()) <= 64 * kilobyte
+    if history.rng.below(100) == 0 { history.heap = copy history.heap }
+    expect sim.bytes_allocated(() => _ = history.heap.step()) <= 1100 * kilobyte
   }
 }
