@@ -37,6 +37,8 @@ pub fn Collector.tend(edit self, edit space: Space) -> Tend {
     @keeps_schedule(space, old self, old space, result)
   }
 
+  claim if was_in_order { @has_done_its_extra(old self, result) }
+
   if @state is :idle {
     if not @is_due(space) { return Tend { work: 0 } }
     @start(edit space)

@@ -118,6 +118,13 @@ pub spec fn Collector.keeps_schedule(
       or (@is_on_schedule(space) and space.made_words <= @most_made()))
 }
 
+// A pause that gives up is no reason to skip extra work that counts as done. Only having nothing
+// left to mark is.
+spec fn Collector.has_done_its_extra(self, before: Collector, tend: Tend) -> Bool {
+  extra = @extra_paid - if before.state is :idle { 0 } else { before.extra_paid }
+  not tend.step().gives_up() or tend.work >= extra or @marker.is_done()
+}
+
 // `due` is 5/2 of `most` for the whole room, in proportion and rounded down.
 spec fn is_due_for(due: Int, most: Int, made: Int, room: Int) -> Bool {
   opaque

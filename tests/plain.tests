@@ -140,8 +140,11 @@ pub fn PlainHeap.tend(edit self) -> Tend {
   if @made_since_end >= max(share, 1) or @has_failed_since_start { @start_collection() }
   extra = min(@owed(), @policy.extra_limit)
   @extra_done += extra
-  step = @step_within(@step_budget() + extra)
-  Tend { work: step.work, pause: step.pause, is_behind: @owed() > 0 }
+  step_budget = @step_budget()
+  step = @step_within(step_budget + extra)
+  extra_spent = max(step.work - step_budget, 0)
+  marked = if step.pause?.has_finished == false { @trace(extra - extra_spent) } else { 0 }
+  Tend { work: step.work + marked, pause: step.pause, is_behind: @owed() > 0 }
 }
 
 fn PlainHeap.owed(self) -> Int {
