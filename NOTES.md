@@ -12,8 +12,8 @@ None.
 3. Catch-up ends when the dirty count meets the target, fails to fall or reaches the round limit,
    and at no other time.
 4. I'm never held up for long. A step keeps to its budget, a tend to that plus `extra_limit` whatever
-   I've made, and a pause to the dirty pages and `trace_limit`. Asking a full heap for room again doesn't
-   search all of it again.
+   I've made, apart from its one pause, and a pause to the dirty pages and `trace_limit`. Asking a full heap
+   for room again doesn't search all of it again.
 5. Every collection ends, and frees all that was unreachable when it began, unless I link it again.
 6. An object that has been freed can't be read, written, linked or cloned, even once its memory is reused.
 7. An object of a separately made heap never reads or changes anything in this heap, and is never
@@ -24,6 +24,8 @@ None.
    that room between tends, no tend is behind and no pause gives up.
 10. A clone starts with exactly what its original had, as far as both sizes go, and is empty beyond that.
 11. Writing to a clone never changes its original, nor the other way round.
+12. A heap's memory follows what it has used, whether it's new or a copy, and whatever heaps came before it.
+    With default pages, a nearly empty heap takes at most 1% of its full size, plus a few megabytes.
 
 ## Other rules
 - If several reasons to end catch-up hold at once, the one reported is the first in rule 3.
@@ -32,6 +34,8 @@ None.
 - A pause that gives up at `trace_limit` is followed by a new catch-up, with its own count of rounds. So
   one collection can have many brief pauses. A very large `trace_limit` gives exactly one.
 - Steps pay off nothing that tends owe.
+- A tend that finds nothing left to mark after its pause leaves the heap marking. The next step or tend
+  begins the new catch-up.
 - A tend that ends a collection never begins the next, even if one is due.
 - Words that I make during a collection don't count toward the next one's start, but a request that fails
   then does. So a program that keeps asking for what can't fit is collected again and again.

@@ -103,6 +103,7 @@ pub fn PagedHeap.new(layout: Layout, policy: Policy = Policy {}) -> PagedHeap us
 //
 // It does a step's work, and extra for the words made during the collection, so as to end that
 // before half of its room is used. If it's behind, the program may tend again at once to catch up.
+// It pauses at most once. If that pause gives up, it goes on marking with its unspent extra.
 pub fn PagedHeap.tend(edit self) -> ignorable Tend {
   claim result.work <= (old self).step_budget() + @policy().extra_limit
   claim terminates

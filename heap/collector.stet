@@ -290,6 +290,7 @@ fn Collector.pause(
   claim space.dirty.count() <= result.dirty_pages == (old space).dirty.count()
   claim result.reason == reason and result.backlogs == backlogs
   claim @phase() == if result.has_finished { :sweeping } else { :marking }
+  claim result.has_finished == @marker.is_done()
   claim if was_sound and not result.has_finished {
     @marker.work_left(space) <= (old @marker).work_left(old space)
   }

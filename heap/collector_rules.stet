@@ -21,10 +21,10 @@ spec fn Collector.is_set_up(self, space: Space) -> Bool {
 }
 
 // A step never stops at the end of a phase or a round. It goes on to the next, or to the pause.
+// But a tend can't pause twice, so it may stop with nothing left to mark.
 spec fn Collector.has_work_in_phase(self, space: Space) -> Bool {
   match @state {
-    :idle => true
-    :marking => not @marker.is_done()
+    :idle | :marking => true
     :catching_up(catch_up, round) => not round.is_done(@marker) and catch_up.backlogs.size > 0
     :sweeping(_) => not space.is_swept()
   }
@@ -121,11 +121,13 @@ spec fn Collector.has_spent(self, space: Space, before: Collector, budget: Int) 
 
 // How far a collection is from its end, to be compared from the left. No part is negative, so this
 // can't fall forever. A pause that gives up goes back to marking, which has to trace something.
+// If a tend then traces all there is, the whole of the next catch-up is still to come.
 pub spec fn Collector.distance(self, space: Space) -> (Int, Int, Int, Int) {
   match @state {
     :idle => (0, 0, 0, 0)
     :sweeping(_) => (1, space.size - space.unswept, 0, 0)
-    :marking => (2, @marker.work_left(space), 0, 0)
+    :marking =>
+      (2, @marker.work_left(space), if @marker.is_done() { 2 + @policy.max_rounds } else { 0 }, 0)
     :catching_up(catch_up, _) => (
       2,
       @marker.work_left(space),

@@ -5,8 +5,8 @@
 // tending_rules.stet has why that's enough.
 part of collector
 
-// What a tend did. Its `work` and `pause` are as a step's. If it's behind, `extra_limit` made it
-// leave some work to later tends.
+// What a tend did. Its `work` leaves out the pause's, and includes any marking after that. If it's
+// behind, `extra_limit` made it leave some work to later tends.
 pub data Tend { work: Size, pause: Pause? = none, is_behind: Bool = false }
 
 pub fn Collector.tend(edit self, edit space: Space) -> Tend {
@@ -49,7 +49,7 @@ pub fn Collector.tend(edit self, edit space: Space) -> Tend {
   owed = @extra_due(space) - @extra_paid
   extra = Size(min(owed, @policy.extra_limit))
 
-  // This counts as paid even if a pause cuts the step short. The rate allows for that.
+  // This counts as paid even if marking ends before it's spent. The rate allows for that.
   @extra_paid += extra
   budget = min(@paced_budget(space) + extra, unlimited)
   step = @step(edit space, budget)
@@ -57,7 +57,14 @@ pub fn Collector.tend(edit self, edit space: Space) -> Tend {
     schedule_holds(self, space, before, space_before, step, budget)
   }
 
-  Tend { work: step.work, pause: step.pause, is_behind: owed > extra and @state is not :idle }
+  // Stopping at every pause would let a program that keeps making them give up outrun the marker.
+  // The step's own budget is spent first, and what's left of that isn't carried past the pause.
+  var work = step.work
+  if step.pause?.has_finished == false {
+    work += @marker.trace(edit space, min(extra, budget - work))
+  }
+
+  Tend { work, pause: step.pause, is_behind: owed > extra and @state is not :idle }
 }
 
 fn Collector.is_due(self, space: Space) -> Bool {
