@@ -29,7 +29,7 @@ pub spec fn queues_new_marks(
   queue: Queue,
 ) -> Bool {
   plan.covers(marks)
-    and queue.last.size <= queue.last.objects.size
+    and queue.is_valid()
     and (every word: Int {
       if marks_before.is_set(word) { marks.is_set(word) }
     })
@@ -44,7 +44,7 @@ pub spec fn can_mark(plan: Plan, marks: Marks, queue: Queue) -> Bool {
     and plan.is_object(no_link)
     and plan.covers(marks)
     and marks.is_set(no_link)
-    and queue.last.size <= queue.last.objects.size
+    and queue.is_valid()
 }
 
 spec fn lead_to_objects(links: [u64], plan: Plan) -> Bool {

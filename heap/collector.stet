@@ -133,6 +133,7 @@ pub fn Collector.step(edit self, edit space: Space, budget: Size) -> Step {
   spec was_in_order = (old self).is_in_order(old space)
 
   claim result.work <= budget
+  claim if result.gives_up() { @state is :marking }
   claim space.dirty.count() <= (old space).dirty.count()
   claim if result.pause is some(pause) {
     pause.work <= pause.dirty_pages * space.page_words() + @policy.trace_limit
@@ -186,6 +187,7 @@ fn Collector.advance(edit self, edit space: Space, budget: Size) -> Step {
   spec was_in_order = (old self).is_in_order(old space)
 
   claim result.work <= budget
+  claim if result.gives_up() { @state is :marking }
   claim space.dirty.count() <= (old space).dirty.count()
   claim if result.pause is some(pause) {
     pause.work <= pause.dirty_pages * space.page_words() + @policy.trace_limit
@@ -252,7 +254,9 @@ fn Collector.advance(edit self, edit space: Space, budget: Size) -> Step {
 
     invariant if is_sound { @is_sound(space) and space.has_only_freed(old space) }
     invariant if is_sound {
-      @marker.work_left(space) <= (old @marker).work_left(old space) - Int(old @state is :marking)
+      @marker.work_left(space)
+        <= (old @marker).work_left(old space)
+          - Int(old @state is :marking and not (old @marker).is_done())
     }
 
     invariant if is_sound and @is_marking() {

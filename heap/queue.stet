@@ -14,7 +14,7 @@ const largest_piece = 1 << 18
 // Some objects that are next to each other in the queue. They're objects[..size].
 pub data Piece { objects: List<u32>, size: Size = 0 }
 
-type FilledPiece = Piece where it.size > 0
+type FilledPiece = Piece where 0 < it.size <= it.objects.size
 
 pub type Queue {
   earlier: Deque<FilledPiece> = Deque(),
@@ -38,11 +38,14 @@ pub fn Queue.is_empty(self) -> Bool { @last.size == 0 and @earlier.is_empty() }
 // Leaves room in the last piece for `count` more objects.
 pub inline fn Queue.make_room(edit self, count: Size) {
   require count <= least_piece
+  claim @holds_same(old self)
 
   if @last.size + count > @last.objects.size { @add_piece() }
 }
 
 fn Queue.add_piece(edit self) {
+  claim @holds_same(old self)
+
   objects = @spares.pop() else {
     @newest_size = min(4 * @newest_size, largest_piece)
     List.filled(@newest_size, u32(0))
@@ -52,13 +55,25 @@ fn Queue.add_piece(edit self) {
 }
 
 pub inline fn Queue.push(edit self, object: u32) {
+  claim not @is_empty() and @is_valid()
+  claim every other: Int {
+    @times(other) == (old self).times(other) + Int(other == object)
+  }
+
   @make_room(1)
+  proof if @last.size < @last.objects.size { storing_next(@last.objects, @last.size, object) }
   @last.objects[@last.size] = object
   @last.size += 1
 }
 
 // Takes the oldest piece, in exchange for one whose objects have all been traced.
 pub inline fn Queue.take_piece(edit self, edit piece: Piece) {
+  claim (old self).is_empty() or piece.size > 0
+  claim if (old self).is_valid() { @is_valid() and piece.size <= piece.objects.size }
+  claim every object: Int {
+    times_in(piece.objects, 0, piece.size, object) + @times(object) == (old self).times(object)
+  }
+
   if @earlier.pop_front() is some(first) {
     @spares.push(replace(edit piece, first).objects)
   } else {
@@ -70,6 +85,14 @@ pub inline fn Queue.take_piece(edit self, edit piece: Piece) {
 // How many times an object is in the queue.
 pub spec fn Queue.times(self, object: Int) -> Int {
   times_among(@earlier.items(), object) + times_in(@last.objects, 0, @last.size, object)
+}
+
+pub spec fn Queue.is_valid(self) -> Bool { @last.size <= @last.objects.size }
+
+spec fn Queue.holds_same(self, before: Queue) -> Bool {
+  @is_empty() == before.is_empty()
+    and (@is_valid() or not before.is_valid())
+    and every object: Int { @times(object) == before.times(object) }
 }
 
 // The queue as it will be, once a loop has stored how far it has filled the last piece.
