@@ -26,3 +26,24 @@ test "$status" = 3  # It's added, and waits for its grant.
 grep '^  may use' "$package/README.md" >> package.stet
 check_example 1 "true false"
 check_example 2 "16384 true"
+
+# Tending as the array example does keeps up with clones of a much larger table.
+tending=$(grep 'heap\.tend()' src/main.stet)
+cat > src/main.stet <<END
+import local/dirtymark { Layout, PagedHeap }
+
+fn main() {
+  var heap = PagedHeap.new(Layout { pages: 131_072, roots: 1 })
+  var array = heap.allocate(links: 1_000_000)
+  heap.set_root(0, array)
+  for index in 0..1_000_000 { heap.set_link(array, index, heap.allocate(links: 0, data: 10)) }
+
+  for _ in 0..300 {
+    array = heap.clone(array)
+    heap.set_root(0, array)
+$tending
+  }
+}
+END
+stet build -o clones
+./clones
