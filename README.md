@@ -66,8 +66,16 @@ full. The total is rounded down, and a room of 0 counts as 1. One thing raises t
 is added to the heap's words, for that whole collection.
 
 **One tend's extra is at most `extra_limit`.** What's over is owed to later tends, until the collection
-ends, and a tend that leaves anything owed is *behind*. You may tend again at once to catch up. A tend
-stops at a pause, and doesn't owe the part of its own extra that it had no time to use.
+ends, and a tend that leaves anything owed is *behind*. A tend doesn't owe any part of its own extra
+that it had no use for.
+
+**Catch up if a turn can make more than one tend pays for,** with `while heap.tend().is_behind {}`. That's
+`extra_limit` ÷ the rate, or about 6,500 words in a heap that was half full, so one large object or clone
+is enough. A program that's behind turn after turn can run out of room in a heap that's mostly garbage.
+Each tend stays brief, but you wait for them all: the rate's worth of work for each word that you made,
+and at most the rest of the collection. In 512 MB with a fifth live, cloning a table of a million links
+in every turn ran out at the 76th clone with one tend each. Catching up never ran out. One turn in 30 had
+to, which took up to 45 tends and 20 ms.
 
 A tended collection ends, sweep included, before you've made half its room, so long as you make at most
 a hundredth of that between tends, no tend is behind and no pause gives up. The rate allows for the worst
@@ -94,7 +102,9 @@ fn main() {
     }
 
     heap.set_link(array, index, heap.allocate(links: 0, data: 2))
-    heap.tend()
+
+    // A large clone can leave more work than one tend may do.
+    while heap.tend().is_behind {}
   }
 
   Console.print("{heap.link_count(array)} {heap.link(array, 0) is not none}")  // 16384 true
@@ -270,5 +280,5 @@ build.
   after it gives up (test/big_table.stet).
 - Proper calls don't panic, even in a heap that's full to its last word, and an index out of range does.
 - Both examples above run in a new program that adds the package, with only the grant that's shown
-  (test/import.sh).
+  (test/import.sh). Catching up as the second does, 300 clones of a million links never run out of room.
 - That reported work is a fair measure of time is only seen in the benchmarks.
