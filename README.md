@@ -36,7 +36,8 @@ fn main() {
    links that marked objects have on that page, even if the object began pages earlier. It ends when
    the dirty count meets the target, fails to fall or reaches the round limit.
 3. **The pause** rescans the last dirty pages, and traces what they lead to. If that's more than
-   `trace_limit`, because the program hid a large structure, it gives up and marking goes on in steps.
+   `trace_limit`, because the program hid a large structure or moves links quickly, it gives up and
+   marking goes on in steps.
 4. **Sweeping** frees the rest, also in steps. Objects made during a collection survive it.
 
 demo/main.stet shows the backlog falling (`stet build demo/main.stet -o tmp/demo`):
@@ -76,6 +77,21 @@ Each tend stays brief, but you wait for them all: the rate's worth of work for e
 and at most the rest of the collection. In 512 MB with a fifth live, cloning a table of a million links
 in every turn ran out at the 76th clone with one tend each. Catching up never ran out. One turn in 30 had
 to, which took up to 45 tends and 20 ms.
+
+**A tend pauses at most once, and stops at a pause that finishes.** After one that gives up, it goes on
+marking with its unspent extra, until that's spent or nothing is left to mark. What it did before the pause
+counts against the step's budget first. That marking is part of the tend's `work`, and not the pause's.
+
+**A program that moves links quickly can make pauses give up again and again,** which delays the
+collection, and can run it out of room. A linked queue or a list that's being reversed will do, if each turn
+takes more entries out of the marker's sight than a pause may trace. A queue of 1,800,000 entries that
+moved 12,000 in each turn had one such pause in each collection, and at 26,000 it had over 30. If a
+pause's `has_finished` is often false:
+- Catch up whenever a tend is behind. That's enough for some programs, but pauses can give up when none is.
+- Raise `trace_limit`, to about twice the objects and links that you move in a turn. Pauses can then be that
+  much longer.
+- Or, after a pause that gives up, keep tending until `phase` is `sweeping` before you take another turn.
+  That always works, and you wait for the rest of the marking.
 
 A tended collection ends, sweep included, before you've made half its room, so long as you make at most
 a hundredth of that between tends, no tend is behind and no pause gives up. The rate allows for the worst
@@ -240,6 +256,8 @@ These hold for any layout, any policy and any order of calls, unless a rule give
 - **`step_within`, `tend` and a pause keep to their limits on work.** For `step_within`, that's the budget
   that you give. For a tend, it's `step()`'s budget plus `extra_limit`. A pause is counted separately, and has
   its dirty pages' words plus `trace_limit`. That `step()` itself keeps to its budget is only tested.
+- **A tend whose pause gives up still does at least the extra that it counts as done,** unless nothing is left
+  to mark. Exactly how much it does is only tested.
 - **A pause has at most 8 + 4n/3 dirty pages,** if you dirty at most n between steps. That's with the default
   policy and pages of 512 words or more, in a collection whose steps are all made by `step()` or `tend()`.
 
@@ -271,6 +289,8 @@ build.
   test/load.sh also checks the whole 1 GB run against the answers of the untuned code.
 - The cache above never runs out of room in twenty million entries, with a tend after every 16, 200 or
   2,000 of them (test/cache.stet).
+- A queue that moves 8,500 or 12,000 entries between tends never runs out of room, and few of its pauses
+  give up (test/queue.stet).
 - What `allocate` remembers of failed searches never hides a gap, and asking a full heap for room after
   every step doesn't hold a program up (test/full_heap.stet).
 - Another heap's object is refused as an owner before any index is looked at, so that doesn't panic. It
