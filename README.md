@@ -211,13 +211,31 @@ or so calls. These are the middle of three runs on one shared machine:
 
 Much of what's left is the program's own wait for memory as it follows links. Checking each object's
 heap came later, and adds no memory and about 4% to the run, which is less than runs vary by. Filling
-the heap from the bottom came later still. The run is as fast, and its peak is now about 780 MB.
+the heap from the bottom came later still. The run is as fast, and its peak is now about 770 MB.
 
-`PagedHeap.new` reserves the whole heap, and the program stops if the system refuses that much. A heap
-takes memory as allocation first reaches it, and about 5% more for the collector. The marker's queue
-adds 4 bytes for each object in the widest levels that it has traced. With one table of 45 million tiny
-objects, the collector took 21% in all. Where the system has huge pages, they're used, and the
-`allocate` that first reaches each 2 MB waits about 0.3 ms for it.
+**A heap's memory follows what it has used,** whether it's new or a copy, and whatever heaps came before it.
+With default pages, a nearly empty heap takes at most about 0.5% of its full size, plus 0.1 MB. That's 0.4 MB
+for a 64 MB heap, and 5 MB for 1 GB. Nothing is reserved in advance, and the program stops if the system refuses a
+heap more memory as it grows. A heap never shrinks, until it's dropped.
+
+| For each | A heap takes |
+|-|-|
+| Word that allocation has reached | 8 bytes, and 4% more for the collector's bitmaps |
+| Kilobyte of its full size, used or not | Up to 4.5 bytes, for finding gaps and objects |
+| Page, used or not | Up to 1 byte, for its flag |
+| Page that's dirty, at the most that have been at once | 5 to 10 bytes |
+| Object that's waiting to be traced, at the most that have been at once | 4 bytes, and up to 3 MB to spare in all |
+
+So the collector usually takes about 5% more than the words do, but **each page costs up to 11 bytes, whatever
+its size.** With one buffer of 256 MB, all written while marking, the peak was 268 MB with default pages,
+296 MB with pages of 8 words and 464 MB with pages of one. With one table of 44 million tiny objects, the
+collector took 21% in all.
+
+The lists that hold the words and bitmaps double as they grow. Their spare room takes no memory, unless it's
+memory that the program had used before. Where the system has huge pages, they're used, and the `allocate` that
+first reaches each 2 MB waits about 0.3 ms for it. One that doubles a list can take a few milliseconds. The
+marker's queue is never moved, and grows by at most 1 MB at a time. A step that makes it longer than it has ever
+been may wait for a huge page too, mostly in a program that has already dropped a large heap.
 
 An `allocate` may have to search the whole heap, which takes about 5 ms for 1 GB. Asking again for as
 much or more is quick, since it only searches what has been swept since, and measures a few gaps. One
@@ -301,4 +319,6 @@ build.
 - Proper calls don't panic, even in a heap that's full to its last word, and an index out of range does.
 - Both examples above run in a new program that adds the package, with only the grant that's shown
   (test/import.sh). Catching up as the second does, 300 clones of a million links never run out of room.
+- All that's said of memory. tests/memory.tests limits what random heaps, their copies and their steps ask
+  the system for, and test/memory.sh measures real peaks.
 - That reported work is a fair measure of time is only seen in the benchmarks.

@@ -11,6 +11,9 @@ table Case          | limit_mb: Int {
   copies            | 150
   copy_of_half_full | 1200
   after_full_heaps  | 200
+  default_pages     | 280
+  eight_word_pages  | 310
+  one_word_pages    | 480
 }
 
 fn nearly_empty(pages: Size) -> PagedHeap {
@@ -57,6 +60,18 @@ fn fill_and_drop(pages: Size) {
   check_kept([heap])
 }
 
+// The limits are README.md's figures, with a little to spare.
+fn dirty_every_page(page_words: Size) {
+  words = 1 << 25
+  var heap = PagedHeap.new(Layout { pages: words / page_words, page_words, roots: 1 })
+  buffer = heap.allocate(links: 0, data: words - 5)
+  heap.set_root(0, buffer)
+  heap.start_collection()
+  for index in 0..words - 5 { heap.set_data(buffer, index, 1) }
+  while heap.phase() != :idle { heap.step() }
+  check_kept([heap])
+}
+
 fn main() -> u8 {
   [name] = Env.args() else {
     for case in Case.all { Console.print(case.name) }
@@ -71,6 +86,9 @@ fn main() -> u8 {
     :copies => keep_copies(buffers: 0, copies: 10)
     :copy_of_half_full => keep_copies(buffers: 131_072, copies: 1)
     :after_full_heaps => follow_full_heaps()
+    :default_pages => dirty_every_page(512)
+    :eight_word_pages => dirty_every_page(8)
+    :one_word_pages => dirty_every_page(1)
   }
 
   :ok(_, _, peak) = Process.resource_usage() else panic("the system reports the peak")
