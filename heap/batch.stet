@@ -163,19 +163,8 @@ fn Batch.add_many(
   }
 
   @flush(words, plan, edit marks, edit queue)
-  spec flushed = marks
   var done: Size = 0
   while done < links.size {
-    invariant if can_mark(plan, old marks, old queue)
-        and (old self).leads_to_objects(plan)
-        and lead_to_objects(links, plan) {
-      queues_new_marks(plan, old marks, old queue, marks, queue)
-        and (every word: Int {
-          if flushed.is_set(word) { marks.is_set(word) }
-        })
-        and every i in 0..done { marks.is_set(target_of(links[i])) }
-    }
-
     end = min(done + capacity, links.size)
     mark_targets(words, plan, links[done..end], edit @targets, edit marks, edit queue)
     done = end

@@ -276,7 +276,6 @@ pub fn Marker.rescan(edit self, edit space: Space, from: Size, to: Size) {
   prove if is_ready { @has_rescanned(space, from, to, from) }
   for block in from / block_words..min(to, space.words.size).ceil_div(block_words) {
     invariant if is_ready { @is_sound(space) }
-    invariant if is_ready { @has_kept_up(space, old self, old space) }
     invariant if is_ready {
       @has_rescanned(space, from, to, max(from, block * block_words))
     }

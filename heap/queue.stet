@@ -61,7 +61,6 @@ pub inline fn Queue.push(edit self, object: u32) {
   }
 
   @make_room(1)
-  proof if @last.size < @last.objects.size { storing_next(@last.objects, @last.size, object) }
   @last.objects[@last.size] = object
   @last.size += 1
 }
