@@ -1,6 +1,6 @@
 #!/bin/sh
 # A peak is the whole program's resident memory, so each case has a run of its own.
-stet build test/memory/main.stet -o tmp/memory || exit
+stet build bench/memory.stet -o tmp/memory || exit
 cases=$(tmp/memory) || exit
 status=0
 for name in $cases; do
