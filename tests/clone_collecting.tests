@@ -34,6 +34,19 @@ test "a clone links its targets again, but doesn't keep an original that was gar
   expect heap.has(clone) and heap.has(last) and not heap.has(original)
 }
 
+test "a clone's targets survive the collection, even if its links are changed at once" {
+  var heap = PagedHeap.new(Layout { pages: 4, roots: 1 })
+  (original, target) = chain(edit heap, 2)
+  heap.start_collection()
+  clone = heap.clone(original)
+  heap.set_link(clone, 0, none)
+  while heap.phase() != :idle { heap.step() }
+  expect not heap.has(original) and heap.has(target) and heap.has(clone)
+
+  heap.collect()
+  expect heap.object_count() == 0
+}
+
 test "a link that doesn't fit in the clone keeps nothing" {
   var heap = PagedHeap.new(Layout { pages: 4, roots: 1 })
   (original, target) = chain(edit heap, 2)

@@ -71,3 +71,19 @@ test "the widest level that fits in a heap is marked, by tracing or by a rescan"
   while heap.phase() != :idle { heap.step() }
   expect objects.all(object => heap.has(object)) and heap.object_count() == count
 }
+
+test "steps keep what was marked or made during their collection, and `collect` doesn't" {
+  var stepped = PagedHeap.new(Layout { pages: 4, roots: 1 })
+  a = stepped.allocate(links: 1)
+  stepped.set_root(0, a)
+  stepped.start_collection()
+  stepped.step_within(2)
+  stepped.set_root(0, none)
+  b = stepped.allocate(links: 0)
+  var collected = copy stepped
+
+  while stepped.phase() != :idle { stepped.step() }
+  expect stepped.has(a) and stepped.has(b) and stepped.used_words() == 8
+  collected.collect()
+  expect not collected.has(a) and not collected.has(b) and collected.used_words() == 3
+}

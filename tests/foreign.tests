@@ -1,5 +1,7 @@
 // What a heap does with the objects of a heap that was made separately.
 import dirtymark { Foreign, Freed, Layout, Object, PagedHeap }
+import sim
+import tasks
 
 // Returns a new heap, and its first object, which is its root.
 fn heap_with(word: u64) -> (PagedHeap, Object) {
@@ -59,4 +61,32 @@ test "a copy accepts the objects that were made before it, and no other heap's" 
   c.set_data(x, 0, 6)
   expect c.data(x, 0) == 6 and a.data(x, 0) == 5
   expect c.data(y, 0) fails Foreign { .. }
+}
+
+// The freed object and the other heap's have one link each, as the live one does.
+data Mix { heap: PagedHeap, live: Object, freed: Object, foreign: Object }
+
+fn Mix.new() -> Mix {
+  var (heap, live) = heap_with(5)
+  freed = heap.allocate(links: 1)
+  heap.collect()
+  Mix { heap, live, freed, foreign: heap_with(7).1 }
+}
+
+test "an owner is checked before the index and the target" {
+  var mix = Mix.new()
+  expect mix.heap.set_link(mix.freed, 5, mix.foreign) fails Freed { .. }
+  expect mix.heap.set_link(mix.foreign, 5, mix.freed) fails Foreign { .. }
+}
+
+fn store_out_of_range(is_root: Bool, is_freed: Bool) {
+  var mix = Mix.new()
+  target = if is_freed { mix.freed } else { mix.foreign }
+  if is_root { mix.heap.set_root(1, target) } else { mix.heap.set_link(mix.live, 5, target) }
+}
+
+test "an index is checked before the target" {
+  sim.allow_panics(1)
+  (is_root, is_freed) = (each(false, true), each(false, true))
+  expect tasks.isolated(() => store_out_of_range(is_root, is_freed)) fails tasks.StopReport { .. }
 }

@@ -51,6 +51,47 @@ test "an index out of range panics, and can't reach a neighboring word" {
   expect tasks.isolated(() => write_to(place, index)) fails tasks.StopReport { .. }
 }
 
+fn read_from(place: Place, index: Int) {
+  var heap = PagedHeap.new(Layout { pages: 4, roots: 1 })
+  object = heap.allocate(links: 1, data: 1)
+  match place {
+    :root => _ = heap.root(index)
+    :link => _ = heap.link(object, index)
+    :data => _ = heap.data(object, index)
+  }
+}
+
+test "reading at an index out of range panics too" {
+  sim.allow_panics(1)
+  place = each(Place.all)
+  index = each(-1, 1)
+  expect read_from(place, 0) succeeds
+  expect tasks.isolated(() => read_from(place, index)) fails tasks.StopReport { .. }
+}
+
+test "the roots can fill a heap" {
+  var heap = PagedHeap.new(Layout { pages: 1, page_words: 4, roots: 2 })
+  expect heap.used_words() == 4
+  expect heap.allocate(links: 0) fails NoRoom { .. }
+}
+
+test "a heap with no roots keeps nothing" {
+  var heap = PagedHeap.new(Layout { pages: 1, page_words: 4, roots: 0 })
+  expect heap.allocate(links: 0).address == 2
+  heap.collect()
+  expect heap.object_count() == 0 and heap.used_words() == 2
+}
+
+fn layout_of(pages: Size, page_words: Size, roots: Size) -> Layout {
+  Layout { pages, page_words, roots }
+}
+
+test "a layout panics if the roots don't fit, a page isn't a power of two or the heap is too large" {
+  sim.allow_panics(1)
+  (pages, page_words, roots) = each((1, 4, 3), (4, 12, 1), (8_388_609, 512, 1))
+  expect tasks.isolated(() => layout_of(pages, page_words, roots)) fails tasks.StopReport { .. }
+}
+
 test "an object can be a key in the program's own tables" {
   var heap = small_heap(), names = Map<Object, Text>()
   first = heap.allocate(0)

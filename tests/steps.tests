@@ -1,4 +1,4 @@
-import dirtymark { Freed, Layout, NoRoom, Object, PagedHeap, Pause, Policy }
+import dirtymark { Freed, Layout, NoRoom, Object, PagedHeap, Pause, Policy, Step }
 import ./helpers { chain, run_collection }
 
 const page_words = 16
@@ -74,6 +74,22 @@ test "a pause that finds a long hidden list stays brief, and a later one finishe
 test "without a real limit, the first pause finishes" {
   pauses = hide_a_list(Policy { trace_limit: 1 << 56 }, length: 2000)
   expect pauses.map(pause => pause.has_finished) == [true]
+}
+
+// The marker changes its method at 32 links, and its queue's first piece ends at 512 objects.
+test "a table costs a word of work for each link and each object, whatever its size" {
+  (links, work) = each((31, 65), (32, 67), (33, 69), (511, 1025), (512, 1027), (513, 1029))
+  var heap = PagedHeap.new(Layout { pages: 8, roots: 1 })
+  table = heap.allocate(links)
+  heap.set_root(0, table)
+  for index in 0..links { heap.set_link(table, index, heap.allocate(links: 0)) }
+
+  heap.start_collection()
+  step = heap.step()
+  pause = step.pause else panic("the first step pauses")
+  expect step.work == work and pause.has_finished and pause.dirty_pages == 0 and pause.work == 0
+  expect heap.step() == Step { work: 64 }
+  expect heap.phase() == :idle and heap.object_count() == links + 1
 }
 
 test "garbage can't be linked again between the pause and its sweep" {

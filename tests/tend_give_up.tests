@@ -52,6 +52,25 @@ test "a tend that runs out of objects to mark leaves the second pause to the nex
   expect objects_at_end(edit heap) == 5002
 }
 
+test "a step with no budget can be that second pause, and it still sees the program's writes" {
+  (is_rooted, dirty_pages, work) = each((false, 0, 0), (true, 1, 513))
+  var heap = PagedHeap.new(Layout { pages: 32_768, roots: 1 })
+  heap.set_root(0, heap.allocate(links: 1))
+  first = chain(edit heap, 5000).0
+  loose = heap.allocate(links: 0)
+  heap.start_collection()
+  heap.step_within(2)
+  heap.set_root(0, first)
+  _ = heap.allocate(links: 0, data: 100_000)
+  tend = heap.tend()
+  expect tend.work == 1810 and tend.pause?.has_finished == false and heap.phase() == :marking
+
+  if is_rooted { heap.set_root(0, loose) }
+  pause = heap.step_within(0).pause else panic("nothing is left to mark")
+  expect pause.has_finished and pause.dirty_pages == dirty_pages and pause.work == work
+  expect heap.has(loose) == is_rooted
+}
+
 // There are two words of work before the pause.
 test "what a tend did before its pause counts against the step's budget first" {
   (step_work, work) = each((1, 101), (2, 102), (3, 102))
