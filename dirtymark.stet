@@ -75,7 +75,7 @@ pub type PagedHeap {
   }
   // A clone may add to the marker's queue. The program's other calls leave even that alone.
   claim every pub method except [tend, start_collection, step, step_within, collect, clone] {
-    identical(@collector, old @collector)
+    @collector.has_same_marker(old @collector)
   }
   // Only a write gives the collector a page to rescan. Each claims that it's just its own.
   claim every pub method except [set_root, set_link, set_data] {
@@ -207,7 +207,12 @@ pub fn PagedHeap.allocate(edit self, links: Size, data: Size = 0) -> Object fail
     == (old self).made_words() + if succeeds { header_words + links + data } else { 0 }
   claim identical(@space.dirty, old @space.dirty)
 
-  address = @space.allocate(links, data) else fail NoRoom { links, data }
+  address = @space.allocate(links, data) else {
+    @collector.notice_refusal()
+    fail NoRoom { links, data }
+  }
+
+  @collector.notice_made(header_words + links + data)
   proof if (old self).is_sound() {
     collector.adding_keeps_sound(@collector, old @space, @space, address, links, data)
   }

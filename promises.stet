@@ -164,9 +164,9 @@ spec fn PagedHeap.keeps_pace(self, before: PagedHeap, step: Step, most: Size) ->
 pub spec fn PagedHeap.free_words(self) -> Int { @space.unused_words() }
 
 // The words that were free when this collection began, and those that have been made since.
-pub spec fn PagedHeap.room(self) -> Int { @collector.room }
+pub spec fn PagedHeap.room(self) -> Int { @collector.ledger.room }
 
-pub spec fn PagedHeap.made_words(self) -> Int { @space.made_words }
+pub spec fn PagedHeap.made_words(self) -> Int { @collector.ledger.made_words }
 
 // The work that this collection has left is covered by the extra that tends have yet to do.
 pub spec fn PagedHeap.is_on_schedule(self) -> Bool { @collector.is_on_schedule(@space) }
@@ -180,7 +180,7 @@ spec fn PagedHeap.keeps_schedule(self, before: PagedHeap, tend: Tend) -> Bool {
 
 // A step can't put a collection behind its schedule, unless its pause gives up.
 spec fn PagedHeap.stays_on_schedule(self, before: PagedHeap, step: Step) -> Bool {
-  @collector.has_same_count(@space, before.collector, before.space)
+  @collector.has_same_count(@space, before.collector)
     and (@phase() == :idle or @most_made() >= before.most_made())
     and (@is_on_schedule() or step.gives_up() or not before.is_on_schedule())
 }

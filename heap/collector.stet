@@ -6,6 +6,7 @@
 // begins when a pause has left none of those.
 // collector_rules.stet has that as `is_sound`, which each step is proved to keep.
 import ./catch_up { CatchUp, StopReason }
+import ./ledger { Ledger, is_due_for }
 import ./marker { Marker, adding_misses_nothing, marking_is_complete }
 import ./round { Round }
 import ./space { Space, max_words, root_table }
@@ -63,19 +64,14 @@ pub type Collector {
   marker: Marker,
   state: State = :idle,
   dirty_after_step: Size = 0,
-  // The words that were free when a collection last began or ended.
-  pub readonly room: Size,
-  // The extra work that this collection's tends have done.
-  extra_paid: i128 = 0,
-  // By how much its fixed budgets have fallen short of rescanning the pages dirtied before them.
-  shortfall: Size = 0,
+  pub readonly ledger: Ledger,
 }
 
 pub fn Collector.new(policy: Policy, space: Space) -> Collector {
   claim result.policy == policy and result.phase() == :idle
   claim result.marker.is_at_rest()
 
-  Collector { policy, marker: Marker.new(), room: space.free_words() }
+  Collector { policy, marker: Marker.new(), ledger: Ledger.new(space.free_words()) }
 }
 
 pub fn Collector.phase(self) -> Phase {
@@ -94,12 +90,13 @@ pub fn Collector.start(edit self, edit space: Space) {
   }
 
   claim if old @state is :idle and (old self).is_sound(old space) {
-    @is_on_schedule(space) and @room == (old space).unused_words() and space.made_words == 0
+    @is_on_schedule(space)
+      and @ledger.room == (old space).unused_words()
+      and @ledger.made_words == 0
   }
 
   if @state is not :idle { return }
-  @restart_count(edit space)
-  space.has_refused = false
+  @ledger.note_start(space.free_words())
   space.is_watched = true
   @marker.start(edit space)
   @state = :marking
@@ -158,10 +155,10 @@ pub fn Collector.step(edit self, edit space: Space, budget: Size) -> Step {
     @has_worked(space, old self, old space, result, budget)
   }
 
-  claim @has_same_count(space, old self, old space)
+  claim @has_same_count(space, old self)
   claim @state is :idle
-    or (@extra_paid == old @extra_paid
-      and @shortfall == old @shortfall + (old self).falls_short_by(old space, budget))
+    or (@ledger.extra_granted == old @ledger.extra_granted
+      and @ledger.shortfall == old @ledger.shortfall + (old self).falls_short_by(old space, budget))
   claim if was_in_order
       and (old self).is_sound(old space)
       and (old self).is_on_schedule(old space) {
@@ -169,7 +166,7 @@ pub fn Collector.step(edit self, edit space: Space, budget: Size) -> Step {
   }
 
   spec is_in_order = @is_in_order(space)
-  @shortfall += max(@new_rescan_work(space) - budget, 0)
+  @ledger.note_budget(budget, @new_rescan_work(space))
   step = @advance(edit space, budget)
   @dirty_after_step = space.dirty.count()
   prove every most: Size {
@@ -209,8 +206,10 @@ fn Collector.advance(edit self, edit space: Space, budget: Size) -> Step {
     @has_worked(space, old self, old space, result, budget)
   }
 
-  claim @has_same_count(space, old self, old space)
-  claim @state is :idle or (@extra_paid == old @extra_paid and @shortfall == old @shortfall)
+  claim @has_same_count(space, old self)
+  claim @state is :idle
+    or (@ledger.extra_granted == old @ledger.extra_granted
+      and @ledger.shortfall == old @ledger.shortfall)
 
   spec is_in_order = @is_in_order(space)
   spec is_sound = is_in_order and @is_sound(space)
@@ -218,7 +217,7 @@ fn Collector.advance(edit self, edit space: Space, budget: Size) -> Step {
     work = sweeper.sweep(edit space, budget)
     if space.is_swept() {
       space.rewind()
-      @restart_count(edit space)
+      @ledger.note_end(space.free_words())
       @state = :idle
     }
 

@@ -175,9 +175,14 @@ pub spec fn Collector.is_sound_but_for(self, space: Space, object: Int) -> Bool 
     }
 }
 
-// Only the marker may have changed.
+// Only the marker, and the counts of the program's requests, may have changed.
 pub spec fn Collector.has_same_state(self, before: Collector) -> Bool {
-  identical(self, Collector { ..before, marker: @marker })
+  identical(self, Collector { ..before, marker: @marker, ledger: @ledger })
+    and @ledger.has_only_noted_requests(before.ledger)
+}
+
+pub spec fn Collector.has_same_marker(self, before: Collector) -> Bool {
+  identical(@marker, before.marker)
 }
 
 spec fn misses_are_dirty(marker: Marker, space: Space) -> Bool {

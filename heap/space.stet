@@ -86,10 +86,6 @@ pub type Space {
   // How many words `used` has.
   recorded_words: Int = 0,
   freed_objects: Size = 0,
-  // Tends go by these, and the collector resets them: the words made since a collection last began
-  // or ended, and whether a request has failed since one began.
-  pub made_words: Size = 0,
-  pub has_refused: Bool = false,
   pub readonly plan: ProofOnly<Plan>,
   // For each address, whether an object there has been renewed in this collection.
   pub readonly renewed: ProofOnly<List<Bool>>,
@@ -122,7 +118,6 @@ pub fn Space.new(pages: Size, page_words: Size, roots: Size) -> Space {
   }
 
   if space.allocate(roots, 0) != root_table { panic("the roots fit at the start of the heap") }
-  space.made_words = 0
   space
 }
 
@@ -141,9 +136,6 @@ pub inline fn Space.allocate(edit self, links: Size, data: Size) -> Size? {
       @holds_same(old self) and @has_same_marks(old self) and @renewed == old @renewed
     }
   }
-
-  claim @made_words
-    == old @made_words + if result is none { 0 } else { header_words + links + data }
 
   size = header_words + links + data
   if size > small_words { return @allocate_large(links, data) }
@@ -209,7 +201,6 @@ inline fn Space.cut_object(edit self, links: Size, data: Size) -> Size {
 
   address = @next_fit
   @next_fit = address + header_words + links + data
-  @made_words += header_words + links + data
   stamp = @serials.issue()
   @words[address + 1] = u64(links) | (u64(data) << 32)
   @words[address] = stamp
@@ -306,11 +297,7 @@ fn Space.open_exact_run(edit self, size: Int, from: Size) -> Bool {
     @holds_same(old self) and @has_same_marks(old self) and @has_same_garbage(old self)
   }
 
-  start = @find_gap(size, from) else {
-    @has_refused = true
-    return false
-  }
-
+  start = @find_gap(size, from) else return false
   end = start + size
   @words[start..min(end, @words.size)].fill(0)
   if end + 4 * block_words > @words.size { @grow_to(min(end + growth_words, @size)) }

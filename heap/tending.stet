@@ -1,13 +1,14 @@
-// Begins collections and steps them for the program, by how many words it has made.
-//
-// Before its pause, a collection traces the heap at most once, and rescans it at most once beyond
-// what paced steps pay for. Tends spread that work over two fifths of the room, and
-// tending_rules.stet has why that's enough.
+// Begins collections and steps them for the program, by the counts in the ledger.
 part of collector
 
 // What a tend did. Its `work` leaves out the pause's, and includes any marking after that. If it's
 // behind, `extra_limit` made it leave some work to later tends.
 pub data Tend { work: Size, pause: Pause? = none, is_behind: Bool = false }
+
+// One of these has to be told of each request for room.
+pub fn Collector.notice_made(edit self, words: Size) { @ledger.note_made(words) }
+
+pub fn Collector.notice_refusal(edit self) { @ledger.note_refusal() }
 
 pub fn Collector.tend(edit self, edit space: Space) -> Tend {
   spec was_in_order = (old self).is_in_order(old space)
@@ -40,17 +41,17 @@ pub fn Collector.tend(edit self, edit space: Space) -> Tend {
   claim if was_in_order { @has_done_its_extra(old self, result) }
 
   if @state is :idle {
-    if not @is_due(space) { return Tend { work: 0 } }
+    if not @ledger.is_collection_due(@policy.start_share) { return Tend { work: 0 } }
     @start(edit space)
   }
 
   spec (before, space_before) = (self, space)
   spec is_in_time = @is_in_order(space) and @is_sound(space) and @is_in_time(space)
-  owed = @extra_due(space) - @extra_paid
+  owed = @ledger.extra_owed(space.size)
   extra = Size(min(owed, @policy.extra_limit))
 
-  // This counts as paid even if marking ends before it's spent. The rate allows for that.
-  @extra_paid += extra
+  // This is no longer owed, even if marking ends before it's spent. The rate allows for that.
+  @ledger.grant_extra(extra)
   budget = min(@paced_budget(space) + extra, unlimited)
   step = @step(edit space, budget)
   proof if is_in_time and owed == extra and @state is not :idle and not step.gives_up() {
@@ -65,28 +66,4 @@ pub fn Collector.tend(edit self, edit space: Space) -> Tend {
   }
 
   Tend { work, pause: step.pause, is_behind: owed > extra and @state is not :idle }
-}
-
-fn Collector.is_due(self, space: Space) -> Bool {
-  space.has_refused
-    or (space.made_words > 0 and 100 * space.made_words >= @policy.start_share * @room)
-}
-
-// The extra work that this collection's tends should have done by now. A collection that began with
-// no room can still be given new objects, once its sweep has freed some.
-fn Collector.extra_due(self, space: Space) -> i128 {
-  claim if @room > 0 {
-    is_due_for(result, @most_work(space), space.made_words, @room)
-  }
-
-  most_work = i128(2 * space.size + @shortfall)
-  5 * most_work * space.made_words / (2 * max(@room, 1))
-}
-
-// Has to be called whenever a collection begins or ends.
-fn Collector.restart_count(edit self, edit space: Space) {
-  @room = space.free_words()
-  @extra_paid = 0
-  @shortfall = 0
-  space.made_words = 0
 }

@@ -1,16 +1,14 @@
 // Why a tended collection ends before half its room is made.
 //
-// The extra work that tends have done, and the most that's left before the pause, never add up to
-// more than `most_work`. All of that is due once two fifths of the room is made, so the next tend
-// that isn't behind has paused. The sweep is a 64th of a heap's worth, so it's over soon after.
+// The extra work that tends have been granted, and the most that's left before the pause, never add
+// up to more than `most_work`. All of that is due once two fifths of the room is made, so the next
+// tend that isn't behind has paused. The sweep is a 64th of a heap's worth, so it's over soon
+// after.
 part of collector
 
 pub spec fn Tend.step(self) -> Step { Step { work: @work, pause: @pause } }
 
 pub spec fn Step.gives_up(self) -> Bool { @pause is some(pause) and not pause.has_finished }
-
-// A heap's worth of tracing, and one of rescanning beyond what steps' own budgets pay for.
-spec fn Collector.most_work(self, space: Space) -> Int { 2 * space.size + @shortfall }
 
 // What a budget leaves unpaid of the rescanning that the program has just added.
 spec fn Collector.falls_short_by(self, space: Space, budget: Int) -> Int {
@@ -40,19 +38,19 @@ spec fn Collector.work_after_step(self, space: Space) -> Int {
 }
 
 pub spec fn Collector.is_on_schedule(self, space: Space) -> Bool {
-  @room <= space.size and match @state {
+  @ledger.room <= space.size and match @state {
     :idle => true
-    :sweeping(_) => 64 * @extra_paid <= 66 * @most_work(space) + space.unswept
+    :sweeping(_) => 64 * @ledger.extra_granted <= 66 * @ledger.most_work(space.size) + space.unswept
     else => @marker.work_left(space) <= space.size
-      and @extra_paid <= @most_work(space)
-      and @extra_paid + @work_after_step(space) <= @most_work(space)
+      and @ledger.extra_granted <= @ledger.most_work(space.size)
+      and @ledger.extra_granted + @work_after_step(space) <= @ledger.most_work(space.size)
   }
 }
 
 // The most that can have been made at a tend that isn't behind, and doesn't end the collection.
 pub spec fn Collector.most_made(self) -> Int {
   percent = if @is_marking() { 40 } else { 45 }
-  percent * @room / 100
+  percent * @ledger.room / 100
 }
 
 // A step uses its whole budget, unless it pauses or ends the collection.
@@ -80,20 +78,18 @@ spec fn Collector.has_worked(
 }
 
 // Only a collection's end restarts the count.
-pub spec fn Collector.has_same_count(
-  self,
-  space: Space,
-  before: Collector,
-  space_before: Space,
-) -> Bool {
-  @room <= max(before.room, space.size)
-    and (@state is :idle or (@room == before.room and space.made_words == space_before.made_words))
+pub spec fn Collector.has_same_count(self, space: Space, before: Collector) -> Bool {
+  @ledger.room <= max(before.ledger.room, space.size)
+    and (@state is :idle
+      or (@ledger.room == before.ledger.room and @ledger.made_words == before.ledger.made_words))
 }
 
 // The collection is on schedule, and the program has made at most a hundredth of its room since the
 // last tend. With less room than 100, that's nothing.
 spec fn Collector.is_in_time(self, space: Space) -> Bool {
-  @room >= 100 and @is_on_schedule(space) and space.made_words <= @most_made() + @room / 100
+  @ledger.room >= 100
+    and @is_on_schedule(space)
+    and @ledger.made_words <= @most_made() + @ledger.room / 100
 }
 
 // A tend that comes in time, isn't behind and doesn't give up leaves time for the next.
@@ -106,29 +102,24 @@ pub spec fn Collector.keeps_schedule(
 ) -> Bool {
   if @state is :idle { return true }
   has_begun = before.state is :idle
-  is_in_time = if has_begun { @room >= 100 } else { before.is_in_time(space_before) }
+  is_in_time = if has_begun { @ledger.room >= 100 } else { before.is_in_time(space_before) }
   (if has_begun {
-    @room == space_before.unused_words() and space.made_words == 0
+    @ledger.room == space_before.unused_words() and @ledger.made_words == 0
   } else {
-    @has_same_count(space, before, space_before)
+    @has_same_count(space, before)
   })
     and (not is_in_time
       or tend.is_behind
       or tend.step().gives_up()
-      or (@is_on_schedule(space) and space.made_words <= @most_made()))
+      or (@is_on_schedule(space) and @ledger.made_words <= @most_made()))
 }
 
-// A pause that gives up is no reason to skip extra work that counts as done. Only having nothing
+// A pause that gives up is no reason to skip extra work that has been granted. Only having nothing
 // left to mark is.
 spec fn Collector.has_done_its_extra(self, before: Collector, tend: Tend) -> Bool {
-  extra = @extra_paid - if before.state is :idle { 0 } else { before.extra_paid }
+  extra = @ledger.extra_granted
+    - if before.state is :idle { 0 } else { before.ledger.extra_granted }
   not tend.step().gives_up() or tend.work >= extra or @marker.is_done()
-}
-
-// `due` is 5/2 of `most` for the whole room, in proportion and rounded down.
-spec fn is_due_for(due: Int, most: Int, made: Int, room: Int) -> Bool {
-  opaque
-  2 * room * due <= 5 * most * made < 2 * room * (due + 1)
 }
 
 proof fn due_follows_made(due: Int, most: Int, made: Int, room: Int) {
@@ -138,7 +129,7 @@ proof fn due_follows_made(due: Int, most: Int, made: Int, room: Int) {
   claim if 64 * due <= 67 * most { 100 * made <= 45 * room }
 }
 
-// This is about a tend that has paid all that was due.
+// This is about a tend that has been granted all that was due.
 proof fn schedule_holds(
   collector: Collector,
   space: Space,
@@ -147,7 +138,7 @@ proof fn schedule_holds(
   step: Step,
   budget: Size,
 ) {
-  spec extra = collector.extra_paid - before.extra_paid
+  spec extra = collector.ledger.extra_granted - before.ledger.extra_granted
 
   require before.is_in_order(space_before),
     before.is_in_time(space_before),
@@ -155,23 +146,23 @@ proof fn schedule_holds(
   require collector.is_in_order(space), collector.newly_dirty(space) == 0
   require collector.state is not :idle, not step.gives_up(), space.unswept <= space.size
   require is_due_for(
-    collector.extra_paid,
-    before.most_work(space_before),
-    space.made_words,
-    before.room,
+    collector.ledger.extra_granted,
+    before.ledger.most_work(space_before.size),
+    collector.ledger.made_words,
+    before.ledger.room,
   )
   require extra >= 0, budget == min(before.paced_work(space_before) + extra, unlimited)
   require collector.has_worked(space, before, space_before, step, budget)
-  require collector.has_same_count(space, before, space_before),
-    collector.shortfall == before.shortfall
+  require collector.has_same_count(space, before),
+    collector.ledger.shortfall == before.ledger.shortfall
 
-  claim collector.is_on_schedule(space) and space.made_words <= collector.most_made()
+  claim collector.is_on_schedule(space) and collector.ledger.made_words <= collector.most_made()
 
   due_follows_made(
-    collector.extra_paid,
-    before.most_work(space_before),
-    space.made_words,
-    before.room,
+    collector.ledger.extra_granted,
+    before.ledger.most_work(space_before.size),
+    collector.ledger.made_words,
+    before.ledger.room,
   )
 
   // A step that's still marking has used its whole budget, so that wasn't cut down to `unlimited`.
