@@ -39,34 +39,42 @@ pub type Space {
   // aren't reserved in advance, since they might be given memory that a dropped heap had filled.
   pub readonly words: List<u64>,
   page_shift: Int,
-  pub dirty: DirtyPages,
-  // Writes only set flags while this is true, as a runtime only protects pages while it marks.
-  pub is_watched: Bool = false,
   // Every word of every object, once `record_run` has been called.
   pub readonly used: Bitmap,
+  // How many words `used` has.
+  recorded_words: Int = 0,
   // The first word of every object.
   pub readonly starts: Bitmap,
-  pub marks: Marks,
-  pub gaps: Gaps,
-  // The sweep has yet to pass the words from here on. Unless one is under way, there are none.
-  pub readonly unswept: Size,
   // For each stretch that begins inside an object, that object's address, unless it came from a
   // short run. Other entries are stale.
   crossings: List<u32>,
-  // New objects are cut in order from a run of free words. Those in run_start..next_fit aren't in
-  // `used` yet, and next_fit..run_end is all zeros. A small object's search begins at `next_fit`.
+  pub marks: Marks,
+  pub readonly plan: ProofOnly<Plan>,
+
+  // These are for placing.stet. New objects are cut in order from a run of free words. Those in
+  // run_start..next_fit aren't in `used` yet, and next_fit..run_end is all zeros. A small object's
+  // search begins at `next_fit`.
   run_start: Address = 0,
   next_fit: Address = 0,
   run_end: Address = 0,
   // Where the search begins for each class of larger objects.
   next_large_fit: [Size; size_classes] = [0; size_classes],
+  gaps: Gaps,
+
+  // These are for access.stet. Writes only set flags while pages are watched, as a runtime only
+  // protects pages while it marks.
+  pub dirty: DirtyPages,
+  pub is_watched: Bool = false,
+
+  // These are for stamps.stet.
   pub readonly serials: Serials,
-  // How many words `used` has.
-  recorded_words: Int = 0,
-  freed_objects: Size = 0,
-  pub readonly plan: ProofOnly<Plan>,
   // For each address, whether an object there has been renewed in this collection.
   pub readonly renewed: ProofOnly<List<Bool>>,
+
+  // These are for sweeping.stet. The sweep has yet to pass the words from `unswept` on. Unless one
+  // is under way, there are none.
+  pub readonly unswept: Size,
+  freed_objects: Size = 0,
 } where 0 <= page_shift <= 32
 
 pub fn Space.new(pages: Size, page_words: Size, roots: Size) -> Space {

@@ -228,6 +228,14 @@ spec fn Space.has_run_for(self, size: Int) -> Bool {
       }))
 }
 
+// A run has been opened if one was found, and the objects are as they were.
+spec fn Space.has_sought_run(self, before: Space, size: Int, is_found: Bool) -> Bool {
+  (if is_found { @agrees_with_plan() and @has_run_for(size) } else { @is_sound() })
+    and @holds_same(before)
+    and @has_same_marks(before)
+    and @has_same_garbage(before)
+}
+
 pub spec fn Space.may_renew(self, object: Int) -> Bool {
   @is_sound() and @is_watched and @plan.is_object(object) and not @is_renewed(object)
 }
@@ -266,6 +274,19 @@ pub spec fn Space.has_added(self, before: Space, object: Size, links: Int, data:
       @marks.is_set(word)
         == (before.marks.is_set(word)
           or (word >= 0 and word / 2 == object / 2 and (@is_watched or object >= @unswept)))
+    }
+}
+
+// An object has been added, or else no object has changed. Neither gives the marker more to do.
+pub spec fn Space.has_allocated(self, before: Space, object: Size?, links: Int, data: Int) -> Bool {
+  if @is_watched and @unrenewed_words() > before.unrenewed_words() { return false }
+  if not before.is_sound() { return true }
+  @is_sound()
+    and @has_same_garbage(before)
+    and if object is some(address) {
+      @has_added(before, address, links, data)
+    } else {
+      @holds_same(before) and @has_same_marks(before) and @renewed == before.renewed
     }
 }
 

@@ -2,17 +2,16 @@
 import ./bitmap { block_words }
 import ./space { Space, garbage_shows }
 
+// The space has the sweep's position, since allocating goes by it too.
 pub type Sweeper {
-  next_block: Size = 0,
   // Whether the next block begins in the middle of a dead object.
   is_in_dead_object: Bool = false,
 }
 
-// The sweeper is where the space has it, and knows whether that's inside garbage.
+// The sweeper knows whether the sweep is inside garbage.
 pub spec fn Sweeper.is_sound(self, space: Space) -> Bool {
   space.is_sound()
     and not space.is_watched
-    and space.unswept == min(@next_block * block_words, space.size)
     and @is_in_dead_object == space.is_inside_garbage(space.unswept)
 }
 
@@ -36,8 +35,9 @@ pub fn Sweeper.sweep(edit self, edit space: Space, budget: Size) -> Size {
   space.record_run()
 
   // The blocks that allocation hasn't reached count as work, though there's nothing to do in them.
-  count = min(budget, space.size.ceil_div(block_words) - @next_block)
-  for block in @next_block..min(@next_block + count, space.used.blocks.size) {
+  first = space.unswept.ceil_div(block_words)
+  count = min(budget, space.size.ceil_div(block_words) - first)
+  for block in first..min(first + count, space.used.blocks.size) {
     invariant if (old self).is_sound(old space) {
       space.is_sound()
         and space.unswept == min(block * block_words, space.size)
@@ -47,9 +47,7 @@ pub fn Sweeper.sweep(edit self, edit space: Space, budget: Size) -> Size {
     @is_in_dead_object = sweep_block(edit space, block, @is_in_dead_object)
   }
 
-  space.gaps.forget(@next_block * block_words, (@next_block + count) * block_words)
-  @next_block += count
-  space.skip_to_block(@next_block)
+  space.finish_blocks(first, first + count)
   count
 }
 

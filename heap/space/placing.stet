@@ -27,16 +27,7 @@ const prefetch_words = 256
 // An object that's made during a collection survives it. So a pause never has to trace new objects,
 // and allocating can't keep marking from ending.
 pub inline fn Space.allocate(edit self, links: Size, data: Size) -> Size? {
-  claim if (old self).is_sound() { @is_sound() and @has_same_garbage(old self) }
-  claim if @is_watched { @unrenewed_words() <= (old self).unrenewed_words() }
-
-  claim if (old self).is_sound() {
-    if result is some(address) {
-      @has_added(old self, address, links, data)
-    } else {
-      @holds_same(old self) and @has_same_marks(old self) and @renewed == old @renewed
-    }
-  }
+  claim @has_allocated(old self, result, links, data)
 
   size = header_words + links + data
   if size > small_words { return @allocate_large(links, data) }
@@ -46,16 +37,7 @@ pub inline fn Space.allocate(edit self, links: Size, data: Size) -> Size? {
 
 // Gives an object a run of its own, and then goes back to where the small ones had got to.
 fn Space.allocate_large(edit self, links: Size, data: Size) -> Size? {
-  claim if (old self).is_sound() { @is_sound() and @has_same_garbage(old self) }
-  claim if @is_watched { @unrenewed_words() <= (old self).unrenewed_words() }
-
-  claim if (old self).is_sound() {
-    if result is some(address) {
-      @has_added(old self, address, links, data)
-    } else {
-      @holds_same(old self) and @has_same_marks(old self) and @renewed == old @renewed
-    }
-  }
+  claim @has_allocated(old self, result, links, data)
 
   size = header_words + links + data
   class = (size - 1).bit_width()
@@ -139,16 +121,8 @@ inline fn Space.cut_object(edit self, links: Size, data: Size) -> Size {
 // Starts a run at the next gap that has room for a small object, or returns false. Sizes and gaps
 // are too varied to predict, so this hardly branches on either.
 fn Space.open_run(edit self, size: Int) -> Bool {
-  spec was_sound = (old self).is_sound()
-
   require header_words <= size <= small_words
-  claim if was_sound {
-    if result { @agrees_with_plan() and @has_run_for(size) } else { @is_sound() }
-  }
-
-  claim if was_sound {
-    @holds_same(old self) and @has_same_marks(old self) and @has_same_garbage(old self)
-  }
+  claim if (old self).is_sound() { @has_sought_run(old self, size, is_found: result) }
 
   @record_run()
   var from = @next_fit
@@ -190,13 +164,7 @@ fn Space.open_exact_run(edit self, size: Int, from: Size) -> Bool {
   spec was_sound =
     (old self).is_sound() and size >= header_words and old @run_start == old @next_fit
 
-  claim if was_sound {
-    if result { @agrees_with_plan() and @has_run_for(size) } else { @is_sound() }
-  }
-
-  claim if was_sound {
-    @holds_same(old self) and @has_same_marks(old self) and @has_same_garbage(old self)
-  }
+  claim if was_sound { @has_sought_run(old self, size, is_found: result) }
 
   start = @find_gap(size, from) else return false
   end = start + size

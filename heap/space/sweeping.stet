@@ -74,9 +74,10 @@ inline fn Space.free_in_block(edit self, block: Size, dead: u64) {
   @starts.remove_in_block(block, dead)
 }
 
-// Moves the sweep on to a block, over any that allocation hasn't reached.
-pub fn Space.skip_to_block(edit self, block: Size) {
-  spec end = min(block * block_words, old @size)
+// Ends a step's sweep of the blocks in from..to. It skips any that allocation hasn't reached, and
+// lets searches for a gap see what was freed.
+pub fn Space.finish_blocks(edit self, from: Size, to: Size) {
+  spec end = min(to * block_words, old @size)
   spec skips_nothing = old @unswept == end or (old @words.size <= old @unswept <= end)
 
   claim @unswept == end
@@ -84,7 +85,8 @@ pub fn Space.skip_to_block(edit self, block: Size) {
     @is_sound() and @is_inside_garbage(@unswept) == (old self).is_inside_garbage(old @unswept)
   }
 
-  @unswept = min(block * block_words, @size)
+  @gaps.forget(from * block_words, to * block_words)
+  @unswept = min(to * block_words, @size)
 }
 
 pub fn Space.is_swept(self) -> Bool { @unswept == @size }
