@@ -388,6 +388,9 @@ pub fn collection_ends(edit program: Program, turns: [List<Action>], budget: Ste
     decreases (distance.0, distance.1, distance.2, distance.3)
 
     program.heap.step_within(budget)
+
+    // The step brings the end closer, and the program's turn can't put it further off.
+    prove program.heap.distance() < distance
     program.take_turn(turns[turn % turns.size])
     turn += 1
   }

@@ -4,7 +4,7 @@
 // is either still to be read by the marker, or on a page that's dirty or being rescanned. A write
 // keeps that true by setting the flag, and a clone by marking its links' targets. Sweeping only
 // begins when a pause has left none of those.
-// collector_rules.stet has that as `is_sound`, which each step is proved to keep.
+// `Round.covers_misses` states that rule, and each step is proved to keep it.
 import ./catch_up { CatchUp, StopReason }
 import ./ledger { Ledger, is_due_for }
 import ./marker { Marker, adding_misses_nothing, marking_is_complete }
@@ -231,7 +231,7 @@ fn Collector.advance(edit self, edit space: Space, budget: Size) -> Step {
 
     // An empty round leads straight to the first decision.
     @state =
-      :catching_up(CatchUp.new(@policy.target_dirty_pages, @policy.max_rounds), Round.new(0, 0))
+      :catching_up(CatchUp.new(@policy.target_dirty_pages, @policy.max_rounds), Round.empty())
   }
 
   while edit @state is :catching_up(catch_up, round) {
@@ -284,7 +284,7 @@ fn Collector.pause(
   take backlogs: List<Size>,
 ) -> Pause {
   spec was_set_up = (old self).is_set_up(old space) and old space.is_watched
-  spec was_sound = was_set_up and misses_are_dirty(old @marker, old space)
+  spec was_sound = was_set_up and Round.empty().covers_misses(old space, old @marker, excused: none)
 
   claim if was_set_up {
     @is_set_up(space) and @has_work_in_phase(space) and space.dirty.count() == 0
@@ -301,7 +301,7 @@ fn Collector.pause(
   claim result.work <= result.dirty_pages * space.page_words() + @policy.trace_limit
   claim if was_sound { @is_sound(space) and space.has_only_freed(old space) }
 
-  spec is_sound = @is_set_up(space) and misses_are_dirty(@marker, space)
+  spec is_sound = @is_set_up(space) and Round.empty().covers_misses(space, @marker, excused: none)
   dirty_pages = space.dirty.count()
   var round = Round.new(dirty_pages, @policy.trace_limit)
   work = round.run(edit space, edit @marker, unlimited)

@@ -43,10 +43,13 @@ spec fn Collector.rounds_left(self) -> Int {
   if @state is :catching_up(catch_up, _) { catch_up.max_rounds - catch_up.backlogs.size } else { 0 }
 }
 
-// How many of the dirty pages this round has yet to take.
-spec fn Collector.pages_left(self) -> Int {
-  if @state is :catching_up(_, round) { round.pages_left } else { 0 }
+// The round that's under way, or else an empty one.
+spec fn Collector.round(self) -> Round {
+  if @state is :catching_up(_, round) { round } else { Round.empty() }
 }
+
+// How many of the dirty pages this round has yet to take.
+spec fn Collector.pages_left(self) -> Int { @round().pages_left }
 
 // The other dirty pages, which are the backlog that this round will leave.
 spec fn Collector.next_backlog(self, space: Space) -> Int { space.dirty.count() - @pages_left() }
@@ -104,9 +107,7 @@ spec fn Collector.counts_after(self, step: Step) -> [Size] {
 }
 
 // The most work that this round has left.
-spec fn Collector.round_left(self, space: Space) -> Int {
-  if @state is :catching_up(_, round) { round.work_left(space.page_words()) } else { 0 }
-}
+spec fn Collector.round_left(self, space: Space) -> Int { @round().work_left(space.page_words()) }
 
 // A round that goes on has used the step's whole budget, and a new one has only its backlog to do.
 spec fn Collector.has_spent(self, space: Space, before: Collector, budget: Int) -> Bool {
@@ -128,11 +129,11 @@ pub spec fn Collector.distance(self, space: Space) -> (Int, Int, Int, Int) {
     :sweeping(_) => (1, space.size - space.unswept, 0, 0)
     :marking =>
       (2, @marker.work_left(space), if @marker.is_done() { 2 + @policy.max_rounds } else { 0 }, 0)
-    :catching_up(catch_up, _) => (
+    :catching_up(catch_up, round) => (
       2,
       @marker.work_left(space),
       1 + catch_up.max_rounds - catch_up.backlogs.size,
-      @round_left(space),
+      round.work_left(space.page_words()),
     )
   }
 }
@@ -153,26 +154,16 @@ pub spec fn Collector.has_advanced(
 }
 
 // This holds as long as the heap isn't given an object that a copy made after the two parted.
-pub spec fn Collector.is_sound(self, space: Space) -> Bool {
+pub spec fn Collector.is_sound(self, space: Space) -> Bool { @is_sound_but_for(space, none) }
+
+// The marker may also have missed any links of one object.
+pub spec fn Collector.is_sound_but_for(self, space: Space, excused: Int?) -> Bool {
   space.plan.is_object(root_table) and match @state {
     :idle => space.is_sound() and space.is_swept() and @marker.is_at_rest()
-    :marking => misses_are_dirty(@marker, space)
-    :catching_up(_, round) => round.is_sound(space, @marker)
+    :marking | :catching_up(_, _) => space.plan.is_object(excused else root_table)
+      and @round().covers_misses(space, @marker, excused)
     :sweeping(sweeper) => sweeper.is_sound(space) and @marker.is_at_rest()
   }
-}
-
-// It's sound, apart from any links of one object that the marker has missed.
-pub spec fn Collector.is_sound_but_for(self, space: Space, object: Int) -> Bool {
-  if not @is_marking() { return @is_sound(space) }
-  space.plan.is_object(root_table)
-    and space.plan.is_object(object)
-    and @marker.is_sound(space)
-    and every link: Int {
-      if @marker.has_missed(space, link) and space.plan.owner(link) != object {
-        space.is_dirty(link) or (@state is :catching_up(_, round) and round.is_rescanning(link))
-      }
-    }
 }
 
 // Only the marker, and the counts of the program's requests, may have changed.
@@ -183,12 +174,6 @@ pub spec fn Collector.has_same_state(self, before: Collector) -> Bool {
 
 pub spec fn Collector.has_same_marker(self, before: Collector) -> Bool {
   identical(@marker, before.marker)
-}
-
-spec fn misses_are_dirty(marker: Marker, space: Space) -> Bool {
-  marker.is_sound(space) and every link: Int {
-    if marker.has_missed(space, link) { space.is_dirty(link) }
-  }
 }
 
 pub proof fn adding_keeps_sound(

@@ -14,18 +14,22 @@ pub type Round {
 }
   claim @next_word <= @page_end <= @next_word + max_words
 
-// Each link that the marker has missed is still to be rescanned.
-pub spec fn Round.is_sound(self, space: Space, marker: Marker) -> Bool {
+// This is the central rule: each link that the marker has missed is on a dirty page, or in what's
+// left of the page being rescanned. A new clone is excused until the marker is told of its links.
+pub spec fn Round.covers_misses(self, space: Space, marker: Marker, excused: Int?) -> Bool {
   marker.is_sound(space) and every link: Int {
-    if marker.has_missed(space, link) { space.is_dirty(link) or @is_rescanning(link) }
+    if marker.has_missed(space, link) and excused != space.plan.owner(link) {
+      space.is_dirty(link) or @next_word <= link < @page_end
+    }
   }
 }
-
-pub spec fn Round.is_rescanning(self, word: Int) -> Bool { @next_word <= word < @page_end }
 
 pub fn Round.new(dirty_pages: Size, trace_limit: Size) -> Round {
   Round { pages_left: dirty_pages, trace_left: trace_limit }
 }
+
+// It has nothing to rescan or trace.
+pub fn Round.empty() -> Round { Round.new(dirty_pages: 0, trace_limit: 0) }
 
 // A round that reaches its limit leaves the rest of the tracing in the marker's queue.
 pub fn Round.is_done(self, marker: Marker) -> Bool {
@@ -37,11 +41,13 @@ pub fn Round.has_rescanned_all(self) -> Bool { @pages_left == 0 and @next_word =
 // Works until it's done or has spent the budget, and returns what it spent. A rescan costs one for
 // each word of the page, whatever is there.
 pub fn Round.run(edit self, edit space: Space, edit marker: Marker, budget: Size) -> Size {
+  spec was_sound = (old self).covers_misses(old space, old marker, excused: none)
+
   claim result <= budget
   claim result == budget or @is_done(marker)
   claim result == (old self).work_left(space.page_words()) - @work_left(space.page_words())
   claim @work_left(space.page_words()) >= 0
-  claim if (old self).is_sound(old space, old marker) {
+  claim if was_sound {
     marker.work_left(space) + old @trace_left - @trace_left <= (old marker).work_left(old space)
   }
 
@@ -54,15 +60,16 @@ pub fn Round.run(edit self, edit space: Space, edit marker: Marker, budget: Size
   claim space.dirty.count() - @pages_left == (old space).dirty.count() - old @pages_left
   claim @pages_left <= old @pages_left and @trace_left <= old @trace_left
   claim space.dirty.pages() == (old space).dirty.pages()
-  claim if (old self).is_sound(old space, old marker) {
-    @is_sound(space, marker) and space.has_same_contents(old space)
+  claim if was_sound {
+    @covers_misses(space, marker, excused: none) and space.has_same_contents(old space)
   }
 
+  spec is_sound = @covers_misses(space, marker, excused: none)
   var left = budget
   while left > 0 and not @has_rescanned_all() {
     decreases left
-    invariant if (old self).is_sound(old space, old marker) {
-      @is_sound(space, marker) and space.has_same_contents(old space)
+    invariant if is_sound {
+      @covers_misses(space, marker, excused: none) and space.has_same_contents(old space)
     }
 
     if @next_word == @page_end {
