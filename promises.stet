@@ -186,11 +186,7 @@ spec fn PagedHeap.stays_on_schedule(self, before: PagedHeap, step: Step) -> Bool
 }
 
 spec fn PagedHeap.has_paused_briefly(self, step: Step) -> Bool {
-  if step.pause is some(pause) {
-    pause.work <= pause.dirty_pages * @layout.page_words + @policy().trace_limit
-  } else {
-    true
-  }
+  collector.is_brief(step.pause, @layout.page_words, @policy())
 }
 
 // The collector can't free an object's target without freeing the object.

@@ -85,9 +85,7 @@ pub fn Collector.phase(self) -> Phase {
 
 pub fn Collector.start(edit self, edit space: Space) {
   claim if (old self).is_in_order(old space) { @is_in_order(space) }
-  claim if (old self).is_in_order(old space) and (old self).is_sound(old space) {
-    @is_sound(space) and space.has_only_freed(old space)
-  }
+  claim @stays_sound(space, old self, old space)
 
   claim if old @state is :idle and (old self).is_sound(old space) {
     @is_on_schedule(space)
@@ -126,42 +124,22 @@ fn Collector.new_rescan_work(self, space: Space) -> Int {
   (space.dirty.count() - @dirty_after_step) * space.page_words()
 }
 
+// Advances the collection, and keeps the counts that pace later steps and tends.
 pub fn Collector.step(edit self, edit space: Space, budget: Size) -> Step {
   spec was_in_order = (old self).is_in_order(old space)
 
-  claim result.work <= budget
-  claim if result.gives_up() { @state is :marking }
-  claim space.dirty.count() <= (old space).dirty.count()
-  claim if result.pause is some(pause) {
-    pause.work <= pause.dirty_pages * space.page_words() + @policy.trace_limit
-  }
-
+  claim @has_stepped(space, old self, old space, result)
+  claim @has_used_budget(space, old self, old space, result, budget)
   claim if was_in_order { @is_in_order(space) }
-  claim if was_in_order { @follows_stop_rule(old self, result) }
-  claim if was_in_order { @counts_truly(space, old self, old space, result) }
   claim if was_in_order and budget >= (old self).paced_work(old space) {
     every most: Size { @keeps_pace(space, old self, old space, result, most) }
-  }
-
-  claim if was_in_order and (old self).is_sound(old space) {
-    @has_advanced(space, old self, old space, budget)
-  }
-
-  claim if was_in_order and (old self).is_sound(old space) {
-    @is_sound(space) and space.has_only_freed(old space)
-  }
-
-  claim if was_in_order and (old self).is_sound(old space) {
-    @has_worked(space, old self, old space, result, budget)
   }
 
   claim @has_same_count(space, old self)
   claim @state is :idle
     or (@ledger.extra_granted == old @ledger.extra_granted
       and @ledger.shortfall == old @ledger.shortfall + (old self).falls_short_by(old space, budget))
-  claim if was_in_order
-      and (old self).is_sound(old space)
-      and (old self).is_on_schedule(old space) {
+  claim if (old self).is_intact(old space) and (old self).is_on_schedule(old space) {
     result.gives_up() or @is_on_schedule(space)
   }
 
@@ -180,86 +158,57 @@ pub fn Collector.step(edit self, edit space: Space, budget: Size) -> Step {
   step
 }
 
+// Spends a budget on the phase that's under way.
 fn Collector.advance(edit self, edit space: Space, budget: Size) -> Step {
-  spec was_in_order = (old self).is_in_order(old space)
-
-  claim result.work <= budget
-  claim if result.gives_up() { @state is :marking }
-  claim space.dirty.count() <= (old space).dirty.count()
-  claim if result.pause is some(pause) {
-    pause.work <= pause.dirty_pages * space.page_words() + @policy.trace_limit
+  claim @has_stepped(space, old self, old space, result)
+  claim @has_used_budget(space, old self, old space, result, budget)
+  claim if (old self).is_in_order(old space) {
+    @is_set_up(space) and @has_work_in_phase(space) and @has_spent(space, old self, budget)
   }
 
-  claim if was_in_order { @is_set_up(space) and @has_work_in_phase(space) }
-  claim if was_in_order { @follows_stop_rule(old self, result) }
-  claim if was_in_order { @counts_truly(space, old self, old space, result) }
-  claim if was_in_order { @has_spent(space, old self, budget) }
-  claim if was_in_order and (old self).is_sound(old space) {
-    @has_advanced(space, old self, old space, budget)
-  }
+  claim @has_same_count(space, old self) and (@state is :idle or identical(@ledger, old @ledger))
 
-  claim if was_in_order and (old self).is_sound(old space) {
-    @is_sound(space) and space.has_only_freed(old space)
-  }
-
-  claim if was_in_order and (old self).is_sound(old space) {
-    @has_worked(space, old self, old space, result, budget)
-  }
-
-  claim @has_same_count(space, old self)
-  claim @state is :idle
-    or (@ledger.extra_granted == old @ledger.extra_granted
-      and @ledger.shortfall == old @ledger.shortfall)
-
-  spec is_in_order = @is_in_order(space)
-  spec is_sound = is_in_order and @is_sound(space)
-  if edit @state is :sweeping(sweeper) {
-    work = sweeper.sweep(edit space, budget)
-    if space.is_swept() {
-      space.rewind()
-      @ledger.note_end(space.free_words())
-      @state = :idle
+  match edit @state {
+    :idle => Step { work: 0 }
+    :marking => @mark(edit space, budget)
+    :catching_up(_, _) => @run_rounds(edit space, budget)
+    :sweeping(sweeper) => {
+      work = sweeper.sweep(edit space, budget)
+      if space.is_swept() { @end(edit space) }
+      Step { work }
     }
-
-    return Step { work }
   }
+}
 
+// Traces, and goes on to catch-up if that leaves nothing to trace.
+fn Collector.mark(edit self, edit space: Space, budget: Size) -> Step {
+  traced = @marker.trace(edit space, budget)
+  if not @marker.is_done() { return Step { work: traced } }
+
+  // An empty round leads straight to the first decision.
+  @state = :catching_up(CatchUp.new(@policy.target_dirty_pages, @policy.max_rounds), Round.empty())
+  rest = @run_rounds(edit space, budget - traced)
+  Step { work: traced + rest.work, pause: rest.pause }
+}
+
+// Runs rounds of catch-up, until the budget is spent or it's time to pause.
+fn Collector.run_rounds(edit self, edit space: Space, budget: Size) -> Step {
+  spec is_ready = @is_in_catch_up(space)
+  spec is_sound = is_ready and @is_sound(space)
   var work: Size = 0
-  if @state is :marking {
-    work = @marker.trace(edit space, budget)
-    if not @marker.is_done() { return Step { work } }
-
-    // An empty round leads straight to the first decision.
-    @state =
-      :catching_up(CatchUp.new(@policy.target_dirty_pages, @policy.max_rounds), Round.empty())
-  }
-
   while edit @state is :catching_up(catch_up, round) {
     decreases @rounds_left()
-    invariant space.dirty.count() <= (old space).dirty.count()
-    invariant (old self).is_marking() == @is_marking() and @state is :idle | :catching_up(_, _)
-    invariant if is_in_order { @is_set_up(space) and @has_spent(space, old self, 0) }
-    invariant if is_in_order {
-      work == 0 or @backlogs().size > (old self).backlogs().size or old @state is :marking
-    }
-
-    invariant if is_in_order and @state is :catching_up(_, first) and @backlogs().size == 0 {
-      first.is_done(@marker) and @marker.is_done()
-    }
-
-    invariant if is_in_order {
+    invariant work <= budget and space.dirty.count() <= (old space).dirty.count()
+    invariant if is_ready { @is_in_catch_up(space) and @has_spent(space, old self, 0) }
+    invariant if is_ready { work == 0 or @backlogs().size > (old self).backlogs().size }
+    invariant if is_ready {
       @has_counted(space, @backlogs(), (old self).backlogs(), (old self).next_backlog(old space))
     }
 
     invariant if is_sound { @is_sound(space) and space.has_only_freed(old space) }
     invariant if is_sound {
-      @marker.work_left(space)
-        <= (old @marker).work_left(old space)
-          - Int(old @state is :marking and not (old @marker).is_done())
-    }
-
-    invariant if is_sound and @is_marking() {
-      @work_to_pause(space) + work <= (old self).work_to_pause(old space)
+      @marker.work_left(space) <= (old @marker).work_left(old space)
+        and @work_to_pause(space) + work <= (old self).work_to_pause(old space)
     }
 
     work += round.run(edit space, edit @marker, budget - work)
@@ -277,6 +226,7 @@ fn Collector.advance(edit self, edit space: Space, budget: Size) -> Step {
   Step { work }
 }
 
+// Runs a last round with the program stopped, and begins the sweep if that leaves nothing to trace.
 fn Collector.pause(
   edit self,
   edit space: Space,
@@ -298,7 +248,7 @@ fn Collector.pause(
     @marker.work_left(space) <= (old @marker).work_left(old space)
   }
 
-  claim result.work <= result.dirty_pages * space.page_words() + @policy.trace_limit
+  claim is_brief(result, space.page_words(), @policy)
   claim if was_sound { @is_sound(space) and space.has_only_freed(old space) }
 
   spec is_sound = @is_set_up(space) and Round.empty().covers_misses(space, @marker, excused: none)
@@ -325,12 +275,17 @@ fn Collector.pause(
   Pause { reason, backlogs, dirty_pages, work, has_finished }
 }
 
+fn Collector.end(edit self, edit space: Space) {
+  space.rewind()
+  @ledger.note_end(space.free_words())
+  @state = :idle
+}
+
+// Runs the collection that's under way to its end, without letting the program run.
 pub fn Collector.finish(edit self, edit space: Space) {
   claim @phase() == :idle
   claim if (old self).is_in_order(old space) { @is_in_order(space) }
-  claim if (old self).is_in_order(old space) and (old self).is_sound(old space) {
-    @is_sound(space) and space.has_only_freed(old space)
-  }
+  claim @stays_sound(space, old self, old space)
 
   while @state is not :idle { _ = @step(edit space, unlimited) }
 }

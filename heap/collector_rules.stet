@@ -30,6 +30,13 @@ spec fn Collector.has_work_in_phase(self, space: Space) -> Bool {
   }
 }
 
+// A catch-up that has no count yet is in the empty round that follows marking.
+spec fn Collector.is_in_catch_up(self, space: Space) -> Bool {
+  @is_set_up(space)
+    and @state is :catching_up(catch_up, round)
+    and (catch_up.backlogs.size > 0 or (round.is_done(@marker) and @marker.is_done()))
+}
+
 spec fn has_flag_for_each_page(space: Space) -> Bool {
   space.dirty.pages() * space.page_words() == space.size and 0 < space.size <= max_words
 }
@@ -164,6 +171,52 @@ pub spec fn Collector.is_sound_but_for(self, space: Space, excused: Int?) -> Boo
       and @round().covers_misses(space, @marker, excused)
     :sweeping(sweeper) => sweeper.is_sound(space) and @marker.is_at_rest()
   }
+}
+
+pub spec fn Collector.is_intact(self, space: Space) -> Bool {
+  @is_in_order(space) and @is_sound(space)
+}
+
+// If it was intact, it's still sound, and the objects that it hasn't freed are as they were.
+spec fn Collector.stays_sound(self, space: Space, before: Collector, space_before: Space) -> Bool {
+  not before.is_intact(space_before) or (@is_sound(space) and space.has_only_freed(space_before))
+}
+
+// What every step and every tend does, whatever its budget.
+spec fn Collector.has_stepped(
+  self,
+  space: Space,
+  before: Collector,
+  space_before: Space,
+  step: Step,
+) -> Bool {
+  space.dirty.count() <= space_before.dirty.count()
+    and is_brief(step.pause, space.page_words(), @policy)
+    and @stays_sound(space, before, space_before)
+    and (not before.is_in_order(space_before)
+      or (@follows_stop_rule(before, step) and @counts_truly(space, before, space_before, step)))
+}
+
+// A step keeps to its budget, and gets that much further. It stops at a pause that gives up.
+spec fn Collector.has_used_budget(
+  self,
+  space: Space,
+  before: Collector,
+  space_before: Space,
+  step: Step,
+  budget: Int,
+) -> Bool {
+  step.work <= budget
+    and (not step.gives_up() or @state is :marking)
+    and (not before.is_intact(space_before)
+      or (@has_advanced(space, before, space_before, budget)
+        and @has_worked(space, before, space_before, step, budget)))
+}
+
+// A pause keeps to its dirty pages' words and `trace_limit`.
+pub spec fn is_brief(pause: Pause?, page_words: Int, policy: Policy) -> Bool {
+  made = pause else return true
+  made.work <= made.dirty_pages * page_words + policy.trace_limit
 }
 
 // Only the marker, and the counts of the program's requests, may have changed.

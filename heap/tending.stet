@@ -10,35 +10,24 @@ pub fn Collector.notice_made(edit self, words: Size) { @ledger.note_made(words) 
 
 pub fn Collector.notice_refusal(edit self) { @ledger.note_refusal() }
 
+// Begins a collection if one is due, and steps it with a paced budget and the extra that's owed.
 pub fn Collector.tend(edit self, edit space: Space) -> Tend {
   spec was_in_order = (old self).is_in_order(old space)
+  spec was_intact = (old self).is_intact(old space)
 
+  claim @has_stepped(space, old self, old space, result.step())
   claim result.work <= (old self).paced_work(old space) + @policy.extra_limit
-  claim space.dirty.count() <= (old space).dirty.count()
-  claim if result.pause is some(pause) {
-    pause.work <= pause.dirty_pages * space.page_words() + @policy.trace_limit
-  }
-
   claim if was_in_order { @is_in_order(space) and @newly_dirty(space) == 0 }
-  claim if was_in_order { @follows_stop_rule(old self, result.step()) }
-  claim if was_in_order { @counts_truly(space, old self, old space, result.step()) }
+  claim if was_in_order { @has_done_its_extra(old self, result) }
   claim if was_in_order {
     every most: Size { @keeps_pace(space, old self, old space, result.step(), most) }
   }
 
-  claim if was_in_order and (old self).is_sound(old space) {
+  claim if was_intact {
     old @state is :idle or @has_advanced(space, old self, old space, 1)
   }
 
-  claim if was_in_order and (old self).is_sound(old space) {
-    @is_sound(space) and space.has_only_freed(old space)
-  }
-
-  claim if was_in_order and (old self).is_sound(old space) {
-    @keeps_schedule(space, old self, old space, result)
-  }
-
-  claim if was_in_order { @has_done_its_extra(old self, result) }
+  claim if was_intact { @keeps_schedule(space, old self, old space, result) }
 
   if @state is :idle {
     if not @ledger.is_collection_due(@policy.start_share) { return Tend { work: 0 } }
@@ -46,7 +35,7 @@ pub fn Collector.tend(edit self, edit space: Space) -> Tend {
   }
 
   spec (before, space_before) = (self, space)
-  spec is_in_time = @is_in_order(space) and @is_sound(space) and @is_in_time(space)
+  spec is_in_time = @is_intact(space) and @is_in_time(space)
   owed = @ledger.extra_owed(space.size)
   extra = Size(min(owed, @policy.extra_limit))
 
