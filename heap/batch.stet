@@ -7,7 +7,7 @@ import ./link { guess_of, no_link, target_of }
 import ./marks { Marks }
 import ./plan { Plan, marking_one }
 import ./prefetch { prefetch_object }
-import ./queue { Queue, storing_next }
+import ./queue { Queue }
 import ./space { header_words, word_at }
 
 // A batch is marked once it has this many links.
@@ -245,14 +245,15 @@ inline fn mark_targets(
         and every i in 0..done { marks.is_set(targets[i]) }
     }
 
-    proof if size < queue.last.objects.size { storing_next(queue.last.objects, size, target) }
     proof if is_ready { marking_one(plan, target) }
-    queue.last.objects[size] = target
+
+    // A target that's marked already is stored too, and the next one overwrites it.
+    queue.store(size, target)
     size += Int(not marks.has(target))
     marks.add(target)
   }
 
-  queue.last.size = size
+  queue.keep_stored(size)
 }
 
 // Fetches an object's header and its first few links.

@@ -4,7 +4,7 @@ import ./bitmap { block_words }
 import ./link { guess_of, target_of }
 import ./plan { marking_one }
 import ./prefetch { prefetch_lines }
-import ./queue { Piece, Queue, storing_next, times_in }
+import ./queue { Piece, Queue, times_in }
 import ./space { Space, header_words, root_table }
 
 part marker_rules
@@ -130,6 +130,9 @@ inline fn Marker.trace_chain(edit self, edit space: Space, budget: Size) -> Size
   }
 
   spec is_ready = @is_sound(space)
+
+  // The queue stays empty until the chain ends, so every object's finds are stored from place 0.
+  @queue.make_room(few_links)
   var object = @piece.objects[@head], left = budget
   loop {
     decreases left
@@ -144,6 +147,8 @@ inline fn Marker.trace_chain(edit self, edit space: Space, budget: Size) -> Size
     first = Int(object) + header_words
     count = space.link_count(object)
     if count >= min(left, few_links) {
+      // This one is left to `trace_piece`. It may never have been queued, so it takes the place of
+      // the chain's first object, which has then been traced.
       @piece.objects[@head] = object
       proof if is_ready { taking_first(@piece.objects, @head, @piece.size) }
       return budget - left
@@ -176,19 +181,16 @@ inline fn Marker.trace_chain(edit self, edit space: Space, budget: Size) -> Size
         object = target_of(link)
         prefetch_links(space.words, guess_of(link))
         proof if is_ready { marking_one(space.plan, object) }
-        proof if found < @queue.last.objects.size {
-          storing_next(@queue.last.objects, found, object)
-        }
-
         space.marks.add(object)
-        @queue.last.objects[found] = object
+        @queue.store(found, object)
         found += 1
       }
     }
 
+    // A lone object is traced next, without entering the queue.
     if found != 1 {
       @head += 1
-      @queue.last.size = found
+      @queue.keep_stored(found)
       return budget - left
     }
 

@@ -18,8 +18,7 @@ type FilledPiece = Piece where 0 < it.size <= it.objects.size
 
 pub type Queue {
   earlier: Deque<FilledPiece> = Deque(),
-  // The marker's loops write straight to this, after a call of `make_room`.
-  pub last: Piece,
+  pub readonly last: Piece,
   // These are kept for reuse, so that no step waits for memory to be given back either.
   spares: List<List<u32>> = [],
   newest_size: Size = least_piece,
@@ -35,13 +34,26 @@ pub fn Queue.new() -> Queue { Queue { last: Piece.new() } }
 
 pub fn Queue.is_empty(self) -> Bool { @last.size == 0 and @earlier.is_empty() }
 
-// Leaves room in the last piece for `count` more objects.
+// A hot loop adds objects in three moves, so that it tests for room only once and keeps the size in
+// a register: it calls `make_room`, then `store` for each object, and then `keep_stored`.
+//
+// This leaves room in the last piece for `count` more objects. Every piece has room for
+// `least_piece`, so a queue that's empty stays in its piece.
 pub inline fn Queue.make_room(edit self, count: Size) {
   require count <= least_piece
   claim @holds_same(old self)
 
   if @last.size + count > @last.objects.size { @add_piece() }
 }
+
+// Puts an object in the last piece, at or past its end. It isn't in the queue yet.
+pub inline fn Queue.store(edit self, at: Size, object: u32) {
+  proof if at < @last.objects.size { storing_next(@last.objects, at, object) }
+  @last.objects[at] = object
+}
+
+// Takes in what has been stored, up to this size of the last piece.
+pub inline fn Queue.keep_stored(edit self, size: Size) { @last.size = size }
 
 fn Queue.add_piece(edit self) {
   claim @holds_same(old self)
@@ -94,7 +106,7 @@ spec fn Queue.holds_same(self, before: Queue) -> Bool {
     and every object: Int { @times(object) == before.times(object) }
 }
 
-// The queue as it will be, once a loop has stored how far it has filled the last piece.
+// The queue as it will be after `keep_stored(size)`.
 pub spec fn Queue.with_last_size(self, size: Size) -> Queue {
   Queue { ..self, last: Piece { objects: @last.objects, size } }
 }
@@ -119,7 +131,7 @@ pub spec fn times_in(objects: [u32], from: Int, to: Int, object: Int) -> Int {
 }
 
 // Storing just past the end changes no count, and then taking that in adds one.
-pub proof fn storing_next(objects: [u32], size: Int, next: u32) {
+proof fn storing_next(objects: [u32], size: Int, next: u32) {
   require 0 <= size < objects.size
   claim every object: Int {
     times_in(objects.with_item_at(size, next), 0, size, object)
