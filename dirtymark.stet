@@ -212,7 +212,7 @@ pub fn PagedHeap.allocate(edit self, links: Size, data: Size = 0) -> Object fail
     fail NoRoom { links, data }
   }
 
-  @collector.notice_made(header_words + links + data)
+  @collector.notice_made(links, data)
   proof if (old self).is_sound() {
     collector.adding_keeps_sound(@collector, old @space, @space, address, links, data)
   }

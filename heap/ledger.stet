@@ -3,12 +3,13 @@
 // Before its pause, a collection traces the heap at most once, and rescans it at most once beyond
 // what paced steps pay for. Tends spread that work over two fifths of the room, and
 // tending_rules.stet has why that's enough.
+import ./space { header_words }
 
 // The counts start again whenever a collection begins or ends, apart from `has_refused`.
 pub type Ledger {
   // The words that were free then, and those that the program has made since.
   pub readonly room: Size,
-  pub readonly made_words: Size = 0,
+  pub readonly made_words: Int = 0,
   // Whether a request has failed since a collection last began.
   has_refused: Bool = false,
   // The extra work that tends have been allowed, including any that they had no use for.
@@ -16,6 +17,7 @@ pub type Ledger {
   // By how much fixed budgets have fallen short of rescanning the pages dirtied before them.
   pub readonly shortfall: Size = 0,
 }
+  claim @made_words >= 0
 
 // A new heap counts as just collected.
 pub fn Ledger.new(free_words: Size) -> Ledger { Ledger { room: free_words } }
@@ -27,7 +29,9 @@ pub fn Ledger.note_end(edit self, free_words: Size) {
   self = Ledger { room: free_words, has_refused: @has_refused }
 }
 
-pub fn Ledger.note_made(edit self, words: Size) { @made_words += words }
+pub fn Ledger.note_made(edit self, links: Size, data: Size) {
+  @made_words += header_words + links + data
+}
 
 pub fn Ledger.note_refusal(edit self) { @has_refused = true }
 

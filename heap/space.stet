@@ -51,6 +51,11 @@ pub type Space {
   pub marks: Marks,
   pub readonly plan: ProofOnly<Plan>,
 
+  // These are for access.stet. Writes only set flags while pages are watched, as a runtime only
+  // protects pages while it marks.
+  pub dirty: DirtyPages,
+  pub is_watched: Bool = false,
+
   // These are for placing.stet. New objects are cut in order from a run of free words. Those in
   // run_start..next_fit aren't in `used` yet, and next_fit..run_end is all zeros. A small object's
   // search begins at `next_fit`.
@@ -60,11 +65,6 @@ pub type Space {
   // Where the search begins for each class of larger objects.
   next_large_fit: [Size; size_classes] = [0; size_classes],
   gaps: Gaps,
-
-  // These are for access.stet. Writes only set flags while pages are watched, as a runtime only
-  // protects pages while it marks.
-  pub dirty: DirtyPages,
-  pub is_watched: Bool = false,
 
   // These are for stamps.stet.
   pub readonly serials: Serials,

@@ -6,7 +6,7 @@ part of collector
 pub data Tend { work: Size, pause: Pause? = none, is_behind: Bool = false }
 
 // One of these has to be told of each request for room.
-pub fn Collector.notice_made(edit self, words: Size) { @ledger.note_made(words) }
+pub fn Collector.notice_made(edit self, links: Size, data: Size) { @ledger.note_made(links, data) }
 
 pub fn Collector.notice_refusal(edit self) { @ledger.note_refusal() }
 
@@ -43,6 +43,9 @@ pub fn Collector.tend(edit self, edit space: Space) -> Tend {
   @ledger.grant_extra(extra)
   budget = min(@paced_budget(space) + extra, unlimited)
   step = @step(edit space, budget)
+
+  // What follows only traces, which leaves this true.
+  prove if was_in_order { @is_in_order(space) and @newly_dirty(space) == 0 }
   proof if is_in_time and owed == extra and @state is not :idle and not step.gives_up() {
     schedule_holds(self, space, before, space_before, step, budget)
   }
