@@ -1,5 +1,6 @@
 // What a clone holds, and how it counts as a new object.
 import dirtymark { Foreign, Freed, Layout, NoRoom, Object, PagedHeap, Tend }
+import ./helpers { tend_to_end }
 
 fn new_heap() -> PagedHeap { PagedHeap.new(Layout { pages: 4, roots: 1 }) }
 
@@ -128,6 +129,6 @@ test "a clone's words count toward the next collection, which only a tend begins
 
   heap.tend()
   expect heap.phase() != :idle
-  while heap.phase() != :idle { heap.tend() }
+  tend_to_end(edit heap)
   expect heap.object_count() == 1 and heap.has(original) and not heap.has(clone)
 }

@@ -1,6 +1,6 @@
 // Clones that are made during a collection.
 import dirtymark { Layout, PagedHeap, Policy }
-import ./helpers { chain }
+import ./helpers { chain, reach_catch_up, rooted_table, step_to_end }
 
 // The only other way to the chain is through the original, which is let go of at the same time.
 test "a clone keeps what it links to, at whichever step of a collection it's made" {
@@ -18,7 +18,7 @@ test "a clone keeps what it links to, at whichever step of a collection it's mad
   clone = heap.clone(original)
   expect heap.phase() == phase and heap.dirty_pages() == dirty_pages
   heap.set_root(1, clone)
-  while heap.phase() != :idle { heap.step_within(1) }
+  step_to_end(edit heap, budget: 1)
   expect heap.link(clone, 1) == first and heap.has(first) and heap.has(last)
 
   heap.collect()
@@ -30,7 +30,7 @@ test "a clone links its targets again, but doesn't keep an original that was gar
   (original, last) = chain(edit heap, 3)
   heap.start_collection()
   clone = heap.clone(original)
-  while heap.phase() != :idle { heap.step() }
+  step_to_end(edit heap)
   expect heap.has(clone) and heap.has(last) and not heap.has(original)
 }
 
@@ -40,7 +40,7 @@ test "a clone's targets survive the collection, even if its links are changed at
   heap.start_collection()
   clone = heap.clone(original)
   heap.set_link(clone, 0, none)
-  while heap.phase() != :idle { heap.step() }
+  step_to_end(edit heap)
   expect not heap.has(original) and heap.has(target) and heap.has(clone)
 
   heap.collect()
@@ -52,7 +52,7 @@ test "a link that doesn't fit in the clone keeps nothing" {
   (original, target) = chain(edit heap, 2)
   heap.start_collection()
   clone = heap.clone(original, links: 0, data: 1)
-  while heap.phase() != :idle { heap.step() }
+  step_to_end(edit heap)
   expect heap.has(clone) and not heap.has(target)
 }
 
@@ -76,14 +76,8 @@ test "a large clone dirties no page, and doesn't move the collection on" {
 // If its links were left for the collector to read, each pause would give up at `trace_limit`.
 test "doubling a traced table leaves tends no more to do than making an empty one does" {
   var heap = PagedHeap.new(Layout { pages: 4096, roots: 1 }, Policy { extra_limit: 0 })
-  table = heap.allocate(links: 20_000)
-  for index in 0..20_000 { heap.set_link(table, index, heap.allocate(links: 0)) }
-  heap.set_root(0, table)
-  written = heap.allocate(links: 0, data: 100 * 512)
-  heap.start_collection()
-  for page in 0..100 { heap.set_data(written, page * 512, 1) }
-  while heap.phase() == :marking { heap.tend() }
-  expect heap.phase() == :catching_up
+  table = rooted_table(edit heap, links: 20_000)
+  reach_catch_up(edit heap)
 
   var without = copy heap
   while heap.phase() != :idle {

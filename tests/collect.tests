@@ -1,4 +1,5 @@
 import dirtymark { Freed, Layout, NoRoom, PagedHeap }
+import ./helpers { step_to_end }
 
 fn small_heap() -> PagedHeap { PagedHeap.new(Layout { pages: 4, page_words: 8, roots: 1 }) }
 
@@ -68,7 +69,7 @@ test "the widest level that fits in a heap is marked, by tracing or by a rescan"
   heap.start_collection()
   if is_hidden { heap.step_within(count + 1) }  // This reads all but the last of the roots.
   for index in 0..=count { heap.set_root(index, objects[index % count]) }
-  while heap.phase() != :idle { heap.step() }
+  step_to_end(edit heap)
   expect objects.all(object => heap.has(object)) and heap.object_count() == count
 }
 
@@ -82,7 +83,7 @@ test "steps keep what was marked or made during their collection, and `collect` 
   b = stepped.allocate(links: 0)
   var collected = copy stepped
 
-  while stepped.phase() != :idle { stepped.step() }
+  step_to_end(edit stepped)
   expect stepped.has(a) and stepped.has(b) and stepped.used_words() == 8
   collected.collect()
   expect not collected.has(a) and not collected.has(b) and collected.used_words() == 3

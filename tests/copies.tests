@@ -1,4 +1,5 @@
 import dirtymark { Layout, PagedHeap }
+import ./helpers { rooted_table }
 
 const entry_count = 2_000_000
 
@@ -8,13 +9,7 @@ test "a copy of a nearly empty heap can be filled, and copied again while it's m
   first.set_root(0, first.allocate(links: 1))
 
   var second = copy first
-  table = second.allocate(links: entry_count)
-  second.set_root(0, table)
-  for index in 0..entry_count {
-    entry = second.allocate(links: 0, data: 1)
-    second.set_data(entry, 0, u64(index))
-    second.set_link(table, index, entry)
-  }
+  table = rooted_table(edit second, links: entry_count, data: 1)
 
   second.start_collection()
   for _ in 0..5 { second.step() }

@@ -2,6 +2,7 @@
 import dirtymark { Foreign, Freed, Layout, Object, PagedHeap }
 import sim
 import tasks
+import ./helpers { step_to_end }
 
 // Returns a new heap, and its first object, which is its root.
 fn heap_with(word: u64) -> (PagedHeap, Object) {
@@ -33,7 +34,7 @@ test "another heap's object can't be linked, and trying dirties nothing" {
   expect b.set_link(y, 0, x) fails Foreign { .. }
   expect b.dirty_pages() == 0 and b.root(0) == y and b.link(y, 0) is none
 
-  while b.phase() != :idle { b.step() }
+  step_to_end(edit b)
   expect b.object_count() == 1
 }
 

@@ -1,5 +1,6 @@
 // Objects that are made during a collection.
-import dirtymark { Layout, PagedHeap, Step }
+import dirtymark { Layout, PagedHeap }
+import ./helpers { reach_catch_up, step_to_end }
 
 // This is 100 MB.
 const buffer_words = 13_107_200
@@ -17,7 +18,7 @@ test "a large new object has no dirty pages but those that are written" {
   pause = heap.step().pause else panic("the first step pauses")
   expect pause.reason == :target_met and pause.backlogs == []
   expect pause.dirty_pages == 2 and pause.has_finished
-  while heap.phase() != :idle { heap.step() }
+  step_to_end(edit heap)
   expect heap.data(buffer, buffer_words - 1) == 5
 }
 
@@ -34,39 +35,22 @@ test "a new object survives, and so does an old one whose only link it holds" {
   r = heap.allocate(links: 0, data: 30)
   expect heap.dirty_pages() == 2
 
-  while heap.phase() != :idle { heap.step_within(1) }
+  step_to_end(edit heap, budget: 1)
   expect heap.has(p) and heap.has(q) and heap.has(r)
   heap.collect()
   expect heap.has(p) and heap.has(q) and not heap.has(r)
 }
 
-// Returns a heap whose first round has most of 100 dirty pages left.
-fn catching_up() -> PagedHeap {
-  var heap = PagedHeap.new(Layout { pages: 32_768, roots: 1 })
-  written = heap.allocate(links: 0, data: 100 * 512)
-  heap.start_collection()
-  for page in 0..100 { heap.set_data(written, page * 512, 1) }
-  heap.step()
-  expect heap.phase() == :catching_up
-  heap
-}
-
-fn steps_to_the_end(edit heap: PagedHeap, is_paced: Bool) -> List<Step> {
-  var steps = List<Step>()
-  while heap.phase() != :idle {
-    steps.push(if is_paced { heap.step() } else { heap.step_within(4096) })
-  }
-
-  steps
-}
-
 test "a large object that's made during catch-up changes no step and no pause" {
   (links, data) = each((0, buffer_words), (buffer_words, 0))
-  is_paced = each(true, false)
-  var heap = catching_up(), without = catching_up()
+  budget = each(none, 4096)
+  layout = Layout { pages: 32_768, roots: 1 }
+  var heap = PagedHeap.new(layout), without = PagedHeap.new(layout)
+  reach_catch_up(edit heap)
+  reach_catch_up(edit without)
   large = heap.allocate(links, data)
-  steps = steps_to_the_end(edit heap, is_paced)
+  steps = step_to_end(edit heap, budget)
   expect steps[0].work == 4096
-  expect steps == steps_to_the_end(edit without, is_paced)
+  expect steps == step_to_end(edit without, budget)
   expect heap.has(large)
 }

@@ -1,6 +1,6 @@
 import dirtymark { Layout, PagedHeap, Pause, Policy }
 import random
-import ./helpers { chain, run_collection }
+import ./helpers { chain, hide_from_marker, run_collection }
 
 // These are the defaults, scaled down to pages of 8 words.
 const page_words = 8
@@ -86,9 +86,7 @@ test "with tiny pages and the default policy, a pause can have two turns' pages"
   list = chain(edit heap, 10_000).0
   heap.set_root(0, buffer)
   heap.set_root(1, chain(edit heap, 100).0)
-  heap.start_collection()
-  heap.step_within(3)  // This reads just the roots.
-  heap.set_root(1, list)
+  hide_from_marker(edit heap, root: 1, list)
 
   var pause: Pause? = none, written = 0
   while pause is none {

@@ -1,5 +1,5 @@
 import dirtymark { Freed, Layout, NoRoom, Object, PagedHeap, Pause, Policy, Step }
-import ./helpers { chain, run_collection }
+import ./helpers { chain, hide_from_marker, rooted_table, run_collection, step_to_end }
 
 const page_words = 16
 
@@ -49,12 +49,10 @@ fn hide_a_list(policy: Policy, length: Int) -> List<Pause> {
   (first, last) = chain(edit heap, length)
   heap.set_link(holder, 0, first)
   heap.set_root(0, holder)
-  heap.start_collection()
-  heap.step_within(3)  // This reads just the roots.
-  heap.set_root(1, first)
+  hide_from_marker(edit heap, root: 1, first)
   heap.set_link(holder, 0, none)
 
-  pauses = run_collection(edit heap, 8, (edit _running) => {})
+  pauses = step_to_end(edit heap, budget: 8).filter_map(step => step.pause)
   expect heap.has(last) and heap.object_count() == length + 1
   pauses
 }
@@ -80,9 +78,7 @@ test "without a real limit, the first pause finishes" {
 test "a table costs a word of work for each link and each object, whatever its size" {
   (links, work) = each((31, 65), (32, 67), (33, 69), (511, 1025), (512, 1027), (513, 1029))
   var heap = PagedHeap.new(Layout { pages: 8, roots: 1 })
-  table = heap.allocate(links)
-  heap.set_root(0, table)
-  for index in 0..links { heap.set_link(table, index, heap.allocate(links: 0)) }
+  rooted_table(edit heap, links)
 
   heap.start_collection()
   step = heap.step()

@@ -1,21 +1,19 @@
 // What a tend does after a pause that gives up.
 import dirtymark { Layout, PagedHeap, Policy, Tend }
-import ./helpers { chain }
+import ./helpers { chain, hide_from_marker, tend_to_end }
 
-// The chain gets its root just after the marker has read that, so only the pause can find it.
+// Only the pause can find the chain. A buffer that's made afterward gives the next tend extra.
 fn hiding_a_chain(length: Int, buffer_words: Size?, policy: Policy = Policy {}) -> PagedHeap {
   var heap = PagedHeap.new(Layout { pages: 32_768, roots: 1 }, policy)
   heap.set_root(0, heap.allocate(links: 1))
   first = chain(edit heap, length).0
-  heap.start_collection()
-  heap.step_within(2)
-  heap.set_root(0, first)
+  hide_from_marker(edit heap, root: 0, first)
   if buffer_words is some(data) { _ = heap.allocate(links: 0, data) }
   heap
 }
 
 fn objects_at_end(edit heap: PagedHeap) -> Int {
-  while heap.phase() != :idle { heap.tend() }
+  tend_to_end(edit heap)
   heap.object_count()
 }
 
@@ -58,9 +56,7 @@ test "a step with no budget can be that second pause, and it still sees the prog
   heap.set_root(0, heap.allocate(links: 1))
   first = chain(edit heap, 5000).0
   loose = heap.allocate(links: 0)
-  heap.start_collection()
-  heap.step_within(2)
-  heap.set_root(0, first)
+  hide_from_marker(edit heap, root: 0, first)
   _ = heap.allocate(links: 0, data: 100_000)
   tend = heap.tend()
   expect tend.work == 1810 and tend.pause?.has_finished == false and heap.phase() == :marking

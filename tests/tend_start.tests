@@ -2,6 +2,7 @@
 import dirtymark { Layout, NoRoom, PagedHeap, Policy, StartShare, Tend }
 import sim
 import tasks
+import ./helpers { step_to_end, tend_to_end }
 
 // It has 2,045 words free.
 fn new_heap(policy: Policy = Policy {}) -> PagedHeap {
@@ -58,7 +59,7 @@ test "a collection counts however it was run" {
     heap.collect()
   } else {
     heap.start_collection()
-    while heap.phase() != :idle { heap.step() }
+    step_to_end(edit heap)
   }
 
   expect_quiet(edit heap)
@@ -119,9 +120,9 @@ test "a request that fails during a collection leads to another, and words made 
   expect make(edit refused, data: 2000) fails NoRoom { .. }
   refused.start_collection()  // This begins nothing, so the failure still counts.
 
-  while served.phase() != :idle { served.tend() }
+  tend_to_end(edit served)
   expect_quiet(edit served)
-  while refused.phase() != :idle { refused.tend() }
+  tend_to_end(edit refused)
   expect_collection(edit refused)
   expect_quiet(edit refused)
 }
