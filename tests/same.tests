@@ -191,70 +191,94 @@ fn random_size(edit rng: random.Rng) -> u8? {
   }
 }
 
-fn random_call(edit rng: random.Rng, step_share: Int, budget: Int) -> Call {
+// How often a random program makes each kind of call. Each program has its own weight for steps.
+table Kind       | weight: Int {
+  allocate       | 400
+  allocate_large | 4
+  set_root       | 2
+  set_link       | 94
+  insert         | 350
+  set_data       | 129
+  set_odd_data   | 1
+  start          | 19
+  extreme_step   | 1
+  clone          | 60
+  step           | 0
+}
+
+fn random_kind(edit rng: random.Rng, step_weight: Int) -> Kind {
+  var left = rng.below(Kind.all.sum(kind => kind.weight) + step_weight)
+  for kind in Kind.all {
+    if left < kind.weight { return kind }
+    left -= kind.weight
+  }
+
+  :step
+}
+
+fn random_call(edit rng: random.Rng, step_weight: Int, budget: Int) -> Call {
   (a, b, c) = (u16.wrap(rng.next()), u16.wrap(rng.next()), u16.wrap(rng.next()))
-  match rng.below(1060 + step_share) {
-    0..=399 => :allocate(u8.wrap(a), u8.wrap(b))
-    400..=403 => :allocate_large(a >> rng.below(11), b % 2 == 0)
-    404..=405 => :set_root(u8.wrap(a), b)
-    406..=499 => :set_link(a, b, c)
-    500..=849 => :insert(a, b)
-    850..=978 => :set_data(a, b, rng.next() >> rng.below(64))
-    979 => :set_data(a, b, if c % 8 == 0 { like_a_stamp } else { 0 })
-    980..=998 => :start
-    999 => if a % 4 == 0 { :collect } else { :step_within(0) }
-    1000..=1059 => :clone(a, random_size(edit rng), random_size(edit rng))
-    else => if a % 2 == 0 { :step } else { :step_within(u16(rng.below(budget))) }
+  match random_kind(edit rng, step_weight) {
+    :allocate => :allocate(u8.wrap(a), u8.wrap(b))
+    :allocate_large => :allocate_large(a >> rng.below(11), b % 2 == 0)
+    :set_root => :set_root(u8.wrap(a), b)
+    :set_link => :set_link(a, b, c)
+    :insert => :insert(a, b)
+    :set_data => :set_data(a, b, rng.next() >> rng.below(64))
+    :set_odd_data => :set_data(a, b, if c % 8 == 0 { like_a_stamp } else { 0 })
+    :start => :start
+    :extreme_step => if a % 4 == 0 { :collect } else { :step_within(0) }
+    :clone => :clone(a, random_size(edit rng), random_size(edit rng))
+    :step => if a % 2 == 0 { :step } else { :step_within(u16(rng.below(budget))) }
   }
 }
 
-// These fill heaps of up to 20,000 words several times over.
+fn random_policy(edit rng: random.Rng, step_work: Int) -> Policy {
+  Policy {
+    step_work,
+    target_dirty_pages: rng.below(4),
+    max_rounds: rng.below(6),
+    trace_limit: rng.below(6).pow(4),
+  }
+}
+
+// The program fills its heap several times over. If it tends, only tends begin its collections,
+// though steps help them along.
+data LongProgram { words: Size, page_words: Size, policy: Policy, step_weight: Int, tends: Bool }
+
+fn LongProgram.run(self, edit rng: random.Rng) {
+  var pair = Pair.new(@words.ceil_div(@page_words), @page_words, @policy)
+  for n in 0..2000 + @words {
+    call = random_call(edit rng, @step_weight, budget: @policy.step_work)
+    pair.call(if @tends and (call is :start or rng.below(10) == 0) { :tend } else { call })
+    if n % 500 == 0 { pair.compare_objects() }
+  }
+
+  pair.compare_objects()
+}
+
 test "long programs get the plain heap's answers" {
   set_time_limit(120s)
   var rng = random.new(each(0..40))
   page_words = 1 << rng.below(10)
   words = 300 + (rng.below(20_000) >> rng.below(4))
-  budget = 4 << rng.below(9)
-  var pair = Pair.new(words.ceil_div(page_words), page_words, Policy {
-    step_work: budget,
-    target_dirty_pages: rng.below(4),
-    max_rounds: rng.below(6),
-    trace_limit: rng.below(6).pow(4),
-  })
-
-  step_share = 20 << rng.below(5)
-  for n in 0..2000 + words {
-    pair.call(random_call(edit rng, step_share, budget))
-    if n % 500 == 0 { pair.compare_objects() }
-  }
-
-  pair.compare_objects()
+  step_work = 4 << rng.below(9)
+  policy = random_policy(edit rng, step_work)
+  step_weight = 20 << rng.below(5)
+  LongProgram { words, page_words, policy, step_weight, tends: false }.run(edit rng)
 }
 
-// Only tends begin these collections, though steps help them along.
 test "long programs that tend get the plain heap's answers" {
   set_time_limit(120s)
   var rng = random.new(each(0..40))
   page_words = 1 << rng.below(8)
   words = 300 + rng.below(5000)
-  budget = 1 << rng.below(8)
-  var pair = Pair.new(words.ceil_div(page_words), page_words, Policy {
-    step_work: budget,
-    target_dirty_pages: rng.below(4),
-    max_rounds: rng.below(6),
-    trace_limit: rng.below(6).pow(4),
-    start_share: 1 + rng.below(100),
-    extra_limit: rng.below(6).pow(4),
-  })
-
-  step_share = rng.below(100)
-  for n in 0..2000 + words {
-    call = random_call(edit rng, step_share, budget)
-    pair.call(if call is :start or rng.below(10) == 0 { :tend } else { call })
-    if n % 500 == 0 { pair.compare_objects() }
-  }
-
-  pair.compare_objects()
+  step_work = 1 << rng.below(8)
+  var policy = random_policy(edit rng, step_work)
+  policy.start_share = 1 + rng.below(100)
+  policy.extra_limit = rng.below(6).pow(4)
+  step_weight = rng.below(100)
+  LongProgram { words, page_words, policy, step_weight, tends: true }.run(edit rng)
 }
 
 type Widening = by_tracing | by_cloning | by_rescanning
@@ -322,11 +346,13 @@ test "no object of another heap changes any answer, whatever either heap has don
   (pages, other_pages) = each((100, 100), (40, 400))
   policy = Policy { step_work: 16, target_dirty_pages: 1, trace_limit: 16 }
   var other = Pair.new(other_pages, 8, policy), other_rng = random.new(other_seed)
-  for _ in 0..1000 { other.call(random_call(edit other_rng, 200, 16)) }
+  for _ in 0..1000 {
+    other.call(random_call(edit other_rng, step_weight: 200, budget: 16))
+  }
 
   var pair = Pair.new(pages, 8, policy), rng = random.new(seed), offers = random.new(seed + 20)
   for _ in 0..1000 {
-    pair.call(random_call(edit rng, 200, 16))
+    pair.call(random_call(edit rng, step_weight: 200, budget: 16))
     foreign = other.handles[offers.below(other.handles.size)].object
     pair.offer(foreign, index: offers.below(8) - 1, choice: u16.wrap(offers.next()))
   }
