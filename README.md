@@ -303,7 +303,7 @@ build.
   between tiny steps, with pages of 1 to 64 words, and are compared with a plain graph after every step.
 - `allocate` and `clone` find room if any gap is long enough, and pick the next for their class. That,
   `object_count`, `used_words`, each step's reported work, which pauses give up, when a tend begins a
-  collection, how much it does and whether it's behind are compared with the plain heap in tests/plain.tests.
+  collection, how much it does and whether it's behind are compared with the plain heap in tests/plain_heap.tests.
   test/load.sh also checks the whole 1 GB run against the answers of the untuned code.
 - The cache above never runs out of room in twenty million entries, with a tend after every 16, 200 or
   2,000 of them (test/cache.stet).

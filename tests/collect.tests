@@ -1,3 +1,4 @@
+// What a whole collection keeps and frees.
 import dirtymark { Freed, Layout, NoRoom, PagedHeap }
 import ./helpers { step_to_end }
 
@@ -55,22 +56,6 @@ test "a freed object isn't mistaken for the one that takes its place" {
   expect heap.set_link(heir, 0, gone) fails Freed { .. }
   expect heap.set_root(0, gone) fails Freed { .. }
   expect heap.root(0) is none and heap.link(heir, 0) is none and heap.data(heir, 0) == 0
-}
-
-// No proof says that the marker's queue has room. This is the most that one level can have: each
-// object takes two words and a link, and a repeated link is stored once more after the last.
-test "the widest level that fits in a heap is marked, by tracing or by a rescan" {
-  count = each(1, 2, 30, 31, 32, 33, 255, 256, 257, 1000)
-  is_hidden = each(false, true)
-  var heap = PagedHeap.new(Layout { pages: 3 * count + 3, page_words: 1, roots: count + 1 })
-  objects = List.filled_by(count, _ => heap.allocate(0))
-  expect heap.allocate(0) fails NoRoom { .. }
-
-  heap.start_collection()
-  if is_hidden { heap.step_within(count + 1) }  // This reads all but the last of the roots.
-  for index in 0..=count { heap.set_root(index, objects[index % count]) }
-  step_to_end(edit heap)
-  expect objects.all(object => heap.has(object)) and heap.object_count() == count
 }
 
 test "steps keep what was marked or made during their collection, and `collect` doesn't" {

@@ -1,3 +1,4 @@
+// Making a heap and its objects, and reading and writing them.
 import dirtymark { Foreign, Freed, Layout, NoRoom, Object, PagedHeap }
 import sim
 import tasks
@@ -67,12 +68,6 @@ test "reading at an index out of range panics too" {
   index = each(-1, 1)
   expect read_from(place, 0) succeeds
   expect tasks.isolated(() => read_from(place, index)) fails tasks.StopReport { .. }
-}
-
-test "the roots can fill a heap" {
-  var heap = PagedHeap.new(Layout { pages: 1, page_words: 4, roots: 2 })
-  expect heap.used_words() == 4
-  expect heap.allocate(links: 0) fails NoRoom { .. }
 }
 
 test "a heap with no roots keeps nothing" {

@@ -1,3 +1,4 @@
+// How many dirty pages a pause has, with paced steps, tends and fixed budgets.
 import dirtymark { Layout, PagedHeap, Pause, Policy }
 import random
 import ./helpers { chain, hide_from_marker, run_collection }

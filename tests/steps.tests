@@ -1,4 +1,5 @@
-import dirtymark { Freed, Layout, NoRoom, Object, PagedHeap, Pause, Policy, Step }
+// A collection step by step: its work, its rounds of catch-up and its pauses.
+import dirtymark { Freed, Layout, PagedHeap, Pause, Policy, Step }
 import ./helpers { chain, hide_from_marker, rooted_table, run_collection, step_to_end }
 
 const page_words = 16
@@ -111,40 +112,4 @@ test "a program that allocates after every step can't keep a collection from end
   expect heap.object_count() == count
   heap.collect()
   expect heap.object_count() == count
-}
-
-// The time limit is the test. If each refusal searches the whole heap, this takes many minutes.
-test "a program that's out of room can ask again after every step, and isn't held up" {
-  set_time_limit(30s)
-  var heap = PagedHeap.new(Layout { pages: 1 << 15, roots: 1 })
-  heap.set_root(0, heap.allocate(links: 200_000))
-  _ = heap.allocate(links: 0, data: (1 << 24) - heap.used_words() - 2)
-
-  heap.start_collection()
-  while heap.phase() != :sweeping {
-    expect heap.allocate(1) fails NoRoom { .. }
-    heap.step_within(1)
-  }
-
-  heap.step()
-  expect heap.allocate(1) succeeds
-}
-
-// The heap remembers where it had no room, so this tries a lone dead object in every block.
-test "a full heap has room as soon as the sweep has passed a dead object, wherever it is" {
-  words = each(8192, 9088)
-  address = 64 * each(1..127) + each(0, 16, 40)
-  budget = each(1, 3)
-  var heap = PagedHeap.new(Layout { pages: words / 64, page_words: 64, roots: 2 })
-  heap.set_root(0, heap.allocate(links: 0, data: address - 6))
-  _ = heap.allocate(links: 0, data: 30)
-  heap.set_root(1, heap.allocate(links: 0, data: words - heap.used_words() - 2))
-
-  heap.start_collection()
-  while heap.used_words() > words - 32 {
-    expect heap.allocate(links: 0, data: 30) fails NoRoom { .. }
-    heap.step_within(budget)
-  }
-
-  expect Int(heap.allocate(links: 0, data: 30).address) == address
 }

@@ -1,8 +1,8 @@
-// What a heap does with the objects of a heap that was made separately.
+// What a heap does with the objects of a heap that was made separately, and with its copies.
 import dirtymark { Foreign, Freed, Layout, Object, PagedHeap }
 import sim
 import tasks
-import ./helpers { step_to_end }
+import ./helpers { rooted_table, step_to_end }
 
 // Returns a new heap, and its first object, which is its root.
 fn heap_with(word: u64) -> (PagedHeap, Object) {
@@ -54,16 +54,6 @@ test "a heap refuses the objects of one that was dropped to make way for it" {
   expect heap.data(x, 0) fails Foreign { .. }
 }
 
-test "a copy accepts the objects that were made before it, and no other heap's" {
-  (a, x) = heap_with(5)
-  (_, y) = heap_with(7)
-  var c = copy a
-  expect c.has(x) and c.data(x, 0) == 5
-  c.set_data(x, 0, 6)
-  expect c.data(x, 0) == 6 and a.data(x, 0) == 5
-  expect c.data(y, 0) fails Foreign { .. }
-}
-
 // The freed object and the other heap's have one link each, as the live one does.
 data Mix { heap: PagedHeap, live: Object, freed: Object, foreign: Object }
 
@@ -90,4 +80,38 @@ test "an index is checked before the target" {
   sim.allow_panics(1)
   (is_root, is_freed) = (each(false, true), each(false, true))
   expect tasks.isolated(() => store_out_of_range(is_root, is_freed)) fails tasks.StopReport { .. }
+}
+
+test "a copy accepts the objects that were made before it, and no other heap's" {
+  (a, x) = heap_with(5)
+  (_, y) = heap_with(7)
+  var c = copy a
+  expect c.has(x) and c.data(x, 0) == 5
+  c.set_data(x, 0, 6)
+  expect c.data(x, 0) == 6 and a.data(x, 0) == 5
+  expect c.data(y, 0) fails Foreign { .. }
+}
+
+test "a copy of a nearly empty heap can be filled, and copied again while it's marking" {
+  set_time_limit(120s)
+  entry_count = 2_000_000
+  var first = PagedHeap.new(Layout { pages: 131_072, roots: 1 })
+  first.set_root(0, first.allocate(links: 1))
+
+  var second = copy first
+  table = rooted_table(edit second, links: entry_count, data: 1)
+
+  second.start_collection()
+  for _ in 0..5 { second.step() }
+  var third = copy second
+  while second.phase() != :idle { expect second.step() == third.step() }
+
+  for heap in [second, third] {
+    expect heap.phase() == :idle and heap.object_count() == entry_count + 1
+    for index in 0..entry_count {
+      expect heap.data(heap.link(table, index) else panic("it's set"), 0) == u64(index)
+    }
+  }
+
+  expect first.object_count() == 1 and first.has(first.root(0) else panic("it's set"))
 }

@@ -1,7 +1,7 @@
-// Runs the same calls on the package and on the plain heap, and compares every answer.
+// Runs the same calls on the package and on plain_heap.tests, and compares every answer.
 import dirtymark { Foreign, Freed, Layout, NoRoom, Object, PagedHeap, Policy, StartShare }
 import random
-import ./plain { PlainHeap }
+import ./plain_heap { PlainHeap }
 
 const roots = 4
 
