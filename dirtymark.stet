@@ -9,7 +9,7 @@ import ./heap/collector { Collector }
 import ./heap/link { no_link }
 import ./heap/space { Space, header_words, max_words, root_table }
 
-part promises
+part promises, lemmas
 
 pub type Policy = collector.Policy
 pub type StepWork = collector.StepWork

@@ -53,7 +53,7 @@ pub data Pause {
   backlogs: List<Size>,
   dirty_pages: Size,
   work: Size,
-  // If it's false, the pause reached `trace_limit`, and marking goes on in steps.
+  // If it's false, the pause reached `trace_limit`, and the heap goes back to marking.
   has_finished: Bool,
 }
 

@@ -1,4 +1,4 @@
-// What the collector keeps true from one step to the next.
+// What the collector keeps true from one step to the next, and what each step does.
 part of collector
 
 pub spec fn Collector.is_marking(self) -> Bool { @state is :marking | :catching_up(_, _) }
@@ -173,6 +173,7 @@ pub spec fn Collector.is_sound_but_for(self, space: Space, excused: Int?) -> Boo
   }
 }
 
+// Most claims about what a step frees, or how far it gets, take this as their condition.
 pub spec fn Collector.is_intact(self, space: Space) -> Bool {
   @is_in_order(space) and @is_sound(space)
 }

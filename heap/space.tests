@@ -59,7 +59,7 @@ test "data where a freed object began can't bring it back" {
   expect not space.has(u32(gone), serial) and space.has(u32(heir), space.serials.last)
 }
 
-// A step begins by recording the run, and doesn't count that as work.
+// A step records the run before it rescans or sweeps, and doesn't count that as work.
 test "a new object of any size leaves the next step at most a short run to record" {
   var space = Space.new(pages: 64, page_words: 512, roots: 1)
   size = each(2, small_words, short_run_words, short_run_words + 1, 30_000)

@@ -39,7 +39,7 @@ pub data PlainHeap {
   // These are about the collection that's under way.
   room: Size = 0,
   made_since_start: Size = 0,
-  extra_done: Size = 0,
+  extra_granted: Size = 0,
   shortfall: Size = 0,
 }
 
@@ -131,7 +131,7 @@ pub fn PlainHeap.start_collection(edit self) {
   @phase = :marking
   @has_failed_since_start = false
   @room = @owners.size - @used_words()
-  (@made_since_start, @extra_done, @shortfall) = (0, 0, 0)
+  (@made_since_start, @extra_granted, @shortfall) = (0, 0, 0)
   @mark(0)
 }
 
@@ -139,7 +139,7 @@ pub fn PlainHeap.tend(edit self) -> Tend {
   share = (@free_at_end * @policy.start_share).ceil_div(100)
   if @made_since_end >= max(share, 1) or @has_failed_since_start { @start_collection() }
   extra = min(@owed(), @policy.extra_limit)
-  @extra_done += extra
+  @extra_granted += extra
   step_budget = @step_budget()
   step = @step_within(step_budget + extra)
   extra_spent = max(step.work - step_budget, 0)
@@ -149,7 +149,7 @@ pub fn PlainHeap.tend(edit self) -> Tend {
 
 fn PlainHeap.owed(self) -> Int {
   if @phase == :idle { return 0 }
-  @made_since_start * (10 * @owners.size + 5 * @shortfall) / max(2 * @room, 2) - @extra_done
+  @made_since_start * (10 * @owners.size + 5 * @shortfall) / max(2 * @room, 2) - @extra_granted
 }
 
 pub fn PlainHeap.collect(edit self) {

@@ -90,7 +90,7 @@ test "a tend that does exactly the limit isn't behind" {
   expect heap.tend() == Tend { work: 810, is_behind: false }
 }
 
-test "a tend stops at a pause, and only what was over the limit stays owed" {
+test "a tend stops at a pause that finishes, and only what was over the limit stays owed" {
   (extra_limit, is_behind, next_work) = each((20_000, false, 10), (19_000, true, 1010))
   var heap = three_quarters_full(Policy { step_work: 10, extra_limit })
   heap.set_root(0, none)
