@@ -207,6 +207,12 @@ pub fn keeps_links(edit program: Program, call: Call, name: Size, index: Int) ->
     before.heap.link(object, index)
   }
 
+  // A link that wasn't set has the same word, and its target hasn't been freed.
+  prove if not is_set { before.heap.links(object.address, index, expected) }
+  prove if not is_set { program.heap.links(object.address, index, expected) } by {
+    keeps_target(before.heap, program.heap, object.address, index, expected)
+  }
+
   program.heap.link_count(object) == before.heap.link_count(object)
     and program.heap.link(object, index) == expected
 }
@@ -387,6 +393,8 @@ pub fn collection_ends(edit program: Program, turns: [List<Action>], budget: Ste
 
     decreases (distance.0, distance.1, distance.2, distance.3)
 
+    // It can't fall forever.
+    prove distance.0 >= 0 and distance.1 >= 0 and distance.2 >= 0 and distance.3 >= 0
     program.heap.step_within(budget)
 
     // The step brings the end closer, and the program's turn can't put it further off.
