@@ -213,7 +213,8 @@ the rules about whole programs, and the rest are claims in dirtymark.stet and he
 - A freed object never comes back, whatever is later made or written where it was. A call that's given one fails and
   changes nothing, and none of the heap's other objects is refused.
 - A call that's given another heap's object fails and changes nothing, if the two heaps drew different identities.
-  The failure is `Foreign`, unless `set_link` is asked to store it in a freed object.
+  The failure is `Foreign`, unless `set_link` is asked to store it in a freed object. The other rules here hold for
+  a program that makes this mistake too.
 - Every collection ends if you keep stepping or tending, whatever you do in between. A budget of 1 is enough, and
   every step and tend returns.
 - A tended collection ends, sweep included, before you've made half its room. That's so long as you make at most a
@@ -232,9 +233,10 @@ the rules about whole programs, and the rest are claims in dirtymark.stet and he
 - A pause has at most 8 + 4n/3 dirty pages, on the terms under Limits, in a collection whose steps are all made by
   `step()` or `tend()`.
 
-The proofs assume that a heap and its copy don't swap objects that were made after the copy. They say nothing of a
-call that panics. The package's own indexes and arithmetic, such as the room in the marker's queue, are checked at
-run time where they aren't proved safe. They bound the work that's reported, and not time.
+The proofs assume that a heap and its copy don't swap objects that were made after the copy, and that two heaps
+don't draw the same identity. They say nothing of a call that panics. The package's own indexes and arithmetic, such
+as the room in the marker's queue, are checked at run time where they aren't proved safe. The proofs bound the work
+that's reported, and not time.
 
 ## What's only tested
 `stet test --scripts` runs these tests.
